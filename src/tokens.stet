@@ -38,6 +38,10 @@ pub fn split(text: Str, offset: Size = 0) -> List<Token> {
 
 pub fn keys(text: Str) -> List<Text> { split(text).map(token => token.key) }
 
+pub fn begin_with(tokens: [Token], prefix: [Text]) -> Bool {
+  tokens.size >= prefix.size and every at in 0..prefix.size { tokens[at].key == prefix[at] }
+}
+
 fn add_word(edit tokens: List<Token>, word: Str, start: Size) {
   if word.is_empty() { return }
 
