@@ -1,6 +1,9 @@
 // Loads a game's terms, and finds them in a run of tokens.
 
+part vocabulary_checks
+
 import json
+import ./numbers
 import ./terms { Spelling, Terms, WordClass }
 import ./tokens { Token }
 
@@ -17,11 +20,15 @@ data Phrase { keys: List<Text>, spelling: Spelling }
 pub data Match { class: WordClass, index: Size, size: Size }
 
 pub fn Vocabulary.from_json(source: Str) -> Vocabulary {
-  terms = json.decode_strict<Terms>(source) catch e { fail InvalidVocabulary { message: "{e}" } }
-  var phrases = terms.spellings().map(spelling => Phrase.new(spelling))
+  game = json.decode_strict<Terms>(source) catch e { fail invalid("{e}") }
+  var phrases = game.spellings().map(spelling => Phrase.new(spelling))
   phrases.sort_by_int(phrase => -phrase.keys.size)
-  Vocabulary { terms, phrases: phrases.group_by(phrase => phrase.keys[0]) }
+  vocabulary = Vocabulary { terms: game, phrases: phrases.group_by(phrase => phrase.keys[0]) }
+  vocabulary.check()
+  vocabulary
 }
+
+fn invalid(take message: Text) -> InvalidVocabulary { InvalidVocabulary { message } }
 
 fn Phrase.new(spelling: Spelling) -> Phrase {
   text = spelling.text
@@ -29,9 +36,7 @@ fn Phrase.new(spelling: Spelling) -> Phrase {
     or text.char_list().any(character => character.is_space() and character != ' ')
 
   if has_stray_space or tokens.has_punctuation(text) {
-    fail InvalidVocabulary {
-      message: "\"{text}\" has to be words with single spaces between them, and no punctuation",
-    }
+    fail invalid("\"{text}\" has to be words with single spaces between them, and no punctuation")
   }
 
   Phrase { keys: tokens.keys(text), spelling }

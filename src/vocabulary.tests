@@ -22,3 +22,55 @@ test "a term has to be plain words" {
 test "a misspelled field is refused" {
   expect refusal(`{"nouns": [{"name": "ally", "plurl": "allies"}]}`).contains("plurl")
 }
+
+test "a list may only name nouns and places, and each name means one of them" {
+  expect refusal(`{"verbs": [{"name": "heal", "objects": ["this", "aly"]}]}`)
+    == `"aly" isn't the name of a noun or a place`
+  expect refusal(`{"nouns": [{"name": "deck"}], "places": [{"name": "deck"}]}`)
+    == `the name "deck" is already taken`
+}
+
+test "a term can't use the grammar's words" {
+  name = each("hit and run", "draw 2", "at once", "go to", "the boot", "beat the", "it's")
+  expect refusal("\{\"verbs\": [\{\"name\": \"{name}\"}]}").contains("as the grammar uses")
+}
+
+test "terms that can stand in the same position can't be written the same way" {
+  expect refusal(
+    each(
+      `{"verbs": [{"name": "heal"}, {"name": "repair", "synonyms": ["Heal"]}]}`,
+      `{"nouns": [{"name": "enemy"}], "adjectives": [{"name": "enemy", "describes": []}]}`,
+      `{"verbs": [{"name": "discard"}], "places": [{"name": "the pile", "short": "discard"}]}`,
+    )
+  ).ends_with("has two meanings")
+
+  to = `{"name": "to", "objects": []}`
+  expect refusal("\{\"verbs\": [\{\"name\": \"go\", \"prepositions\": [{to}, {to}]}]}")
+    == `"go" has two prepositions that are written the same way`
+}
+
+test "a term can't look like two others in a row" {
+  expect refusal("""
+    \{"nouns": [\{"name": "unit"}, \{"name": "friendly unit"}],
+     "adjectives": [\{"name": "friendly", "describes": ["unit"]}]}
+    """)
+    == `"friendly unit" could be mistaken for "friendly" followed by "unit"`
+  expect refusal(`{"verbs": [{"name": "pick"}, {"name": "pick up"}]}`)
+    == `"pick up" could be mistaken for "pick" followed by "up to"`
+  expect refusal("""
+    \{"nouns": [\{"name": "attack", "plural": "attacks", "can_be_this": true}],
+     "events": [\{"name": "attacks", "subjects": ["this"]}]}
+    """)
+    == `after "this", the noun "attacks" could be mistaken for "attacks"`
+}
+
+test "terms may share words where no sentence could confuse them" {
+  expect refusal(
+    each(
+      `{"verbs": [{"name": "ready"}], "adjectives": [{"name": "ready", "describes": []}]}`,
+      `{"verbs": [{"name": "discard"}], "places": [{"name": "discard pile"}]}`,
+      `{"nouns": [{"name": "sheep", "plural": "sheep"}, {"name": "sheep of the hills"}]}`,
+      `{"verbs": [{"name": "pick up"}, {"name": "look at"}]}`,
+    )
+  ) == "accepted"
+}
