@@ -1,0 +1,78 @@
+// A position in one line of a card's text, and the errors that point into that line.
+
+import json { Json }
+import ./tokens { Span, Token }
+
+pub data Unreadable is Json { span: Span, message: Text }
+
+pub type Cursor {
+  pub readonly text: Str,  // This is the whole card's text, which spans refer to.
+  tokens: List<Token>,
+  line_end: Size,
+  pub readonly position: Size = 0,
+}
+
+pub fn Cursor.new(text: Str, line: Span) -> Cursor {
+  Cursor { text, tokens: tokens.split(text[line.start..line.end], line.start), line_end: line.end }
+}
+
+pub fn Cursor.upcoming(self) -> [Token] { @tokens[@position..] }
+
+pub fn Cursor.is_at_end(self) -> Bool { @position == @tokens.size }
+
+pub fn Cursor.skip(edit self, count: Size) { @position += count }
+
+// `phrase` is one key, or several with spaces between them.
+pub fn Cursor.sees(self, phrase: Str) -> Bool {
+  tokens.begin_with(@upcoming(), phrase.split(' ').map(key => "{key}"))
+}
+
+pub fn Cursor.eat(edit self, phrase: Str) -> Bool {
+  if not @sees(phrase) { return false }
+  @skip(phrase.split(' ').count())
+  true
+}
+
+pub fn Cursor.eat_any(edit self, phrases: [Str]) -> Bool {
+  for phrase in phrases {
+    if @eat(phrase) { return true }
+  }
+
+  false
+}
+
+// Consumes the next token if `read_number` finds a number in it.
+pub fn Cursor.eat_number(edit self, read_number: fn(Str) -> Int?) -> Int? {
+  number = try read_number((try @upcoming().first()).key)
+  @skip(1)
+  number
+}
+
+// Covers the tokens that were consumed since the position `start`.
+pub fn Cursor.span_from(self, start: Size) -> Span {
+  require start < @position
+
+  Span { start: @tokens[start].span.start, end: @tokens[@position - 1].span.end }
+}
+
+pub fn Cursor.keys_from(self, start: Size) -> List<Text> {
+  @tokens[start..@position].map(token => token.key)
+}
+
+pub fn Cursor.quote(self, span: Span) -> Text { "\"{@text[span.start..span.end]}\"" }
+
+// An error about the next token.
+pub fn Cursor.expected(self, what: Str) -> Unreadable {
+  next = @upcoming().first() else return Unreadable {
+    span: Span { start: @line_end, end: @line_end },
+    message: "expected {what}, but the ability ends there",
+  }
+
+  Unreadable { span: next.span, message: "expected {what}, but found {@quote(next.span)}" }
+}
+
+// An error about the tokens since `start`. They're quoted, and `complaint` ends the sentence.
+pub fn Cursor.reject(self, start: Size, complaint: Str) -> Unreadable {
+  span = @span_from(start)
+  Unreadable { span, message: "{@quote(span)} {complaint}" }
+}

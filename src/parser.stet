@@ -1,0 +1,56 @@
+// Reads a card's text into records, by recursive descent. README.md describes the grammar.
+
+part parser_targets
+
+import ./cursor { Cursor }
+import ./numbers
+import ./record { Action, Amount, Complement, Count, Named, Quantity, Selection, Target }
+import ./terms { Preposition, Verb, WordClass }
+import ./tokens
+import ./vocabulary { Vocabulary }
+
+// Reads one ability.
+type Parser { vocabulary: read Vocabulary, input: Cursor, selection_count: Size = 0 }
+
+fn Parser.action(edit self) -> Action {
+  index = @eat_term(:verb) else fail @input.expected("a verb")
+  verb = @vocabulary.terms.verbs[index]
+  var action = Action { verb: verb.name }
+  if not verb.objects.is_empty() {
+    action.object = @target(Slot { word: verb.name, accepts: verb.objects })
+  }
+
+  for preposition in verb.prepositions {
+    if @eat_preposition(preposition) {
+      slot = Slot { word: "{verb.name} … {preposition.name}", accepts: preposition.objects }
+      action.complements.push(Complement { preposition: preposition.name, target: @target(slot) })
+    } else if not preposition.is_optional {
+      fail @input.expected("\"{preposition.name}\"")
+    }
+  }
+
+  action
+}
+
+fn Parser.eat_preposition(edit self, preposition: Preposition) -> Bool {
+  // Before a verb, "to" ends a cost.
+  if @input.sees("to") and @sees_verb(after: 1) { return false }
+
+  found = @vocabulary.longest_match(@input.upcoming(), [:preposition]) else return false
+  keys = @input.upcoming()[..found.size].map(token => token.key)
+  if not preposition.spellings().any(text => tokens.keys(text) == keys) { return false }
+  @input.skip(found.size)
+  true
+}
+
+fn Parser.sees_verb(self, after: Size = 0) -> Bool {
+  @vocabulary.longest_match(@input.upcoming()[after..], [:verb, :place])?.class == :verb
+}
+
+// Consumes a term of this class, and returns its index. A longer one of the class `rival` stops it.
+fn Parser.eat_term(edit self, class: WordClass, rival: WordClass? = none) -> Size? {
+  found = try @vocabulary.longest_match(@input.upcoming(), [class, rival else class])
+  if found.class != class { return none }
+  @input.skip(found.size)
+  found.index
+}

@@ -1,0 +1,102 @@
+// Reads the phrases that say what an action, an event or a condition applies to.
+
+part of parser
+
+// A position in a sentence that takes a target. `word` is the term that it belongs to.
+data Slot { word: Text, accepts: List<Text> }
+
+// Adjectives and a noun. Some nouns, such as "sheep", can be both singular and plural.
+data NounPhrase { adjectives: List<Text>, noun: Text, can_be_singular: Bool, can_be_plural: Bool }
+
+fn Parser.target(edit self, slot: Slot) -> Target {
+  start = @input.position
+  target = @new_target()
+  kind = match target {
+    :this => terms.this_card
+    :place(place) => place.name
+    :chosen(selection) => selection.noun
+  }
+
+  @check_fit(start, kind, slot)
+  target
+}
+
+fn Parser.check_fit(self, start: Size, kind: Str, slot: Slot) {
+  if not slot.accepts.has(kind) {
+    fail @input.reject(
+      start,
+      "can't go with \"{slot.word}\", which takes: {slot.accepts.join(", ")}",
+    )
+  }
+}
+
+fn Parser.new_target(edit self) -> Target {
+  if @input.eat("this") {
+    found = @vocabulary.longest_match(@input.upcoming(), [:noun])
+    if found is some(noun) and @vocabulary.terms.nouns[noun.index].can_be_this {
+      @input.skip(noun.size)
+    }
+
+    return :this
+  }
+
+  if @eat_term(:place) is some(index) {
+    return :place(Named { name: @vocabulary.terms.places[index].name })
+  }
+
+  :chosen(@selection())
+}
+
+fn Parser.selection(edit self) -> Selection {
+  start = @input.position
+  is_another = @input.sees("another")
+  is_all = @input.sees("all")
+  quantity = @quantity()
+  is_other = is_another or @input.eat("other")
+  _ = @input.eat("target")
+  phrase = @noun_phrase()
+
+  // "Draw 2 card" has a slip in the number or in the noun, and there's no telling which.
+  needs_plural = if quantity is :each { is_all } else { quantity.is_plural() }
+  if not (if needs_plural { phrase.can_be_plural } else { phrase.can_be_singular }) {
+    fail @input.reject(start, "mixes singular and plural")
+  }
+
+  @selection_count += 1
+  Selection {
+    id: @selection_count,
+    quantity,
+    is_other,
+    adjectives: phrase.adjectives,
+    noun: phrase.noun,
+  }
+}
+
+fn Parser.quantity(edit self) -> Quantity {
+  if @input.eat_any(["a", "an", "another"]) or @input.sees("target") { return record.just_one }
+  if @input.eat_any(["each", "every", "all"]) { return :each }
+
+  start = @input.position
+  is_limit = @input.eat("up to")
+  number = @input.eat_number(numbers.read_cardinal)
+    else fail @input.expected(if is_limit { "a number" } else { "a target" })
+
+  amount = Amount { count: Count.of(number) else fail @input.reject(start, "selects nothing") }
+  if is_limit { :up_to(amount) } else { :exactly(amount) }
+}
+
+fn Parser.noun_phrase(edit self) -> NounPhrase {
+  var indexes = List<Size>()
+  while @eat_term(:adjective, rival: :noun) is some(index) { indexes.push_unique(index) }
+
+  start = @input.position
+  noun_index = @eat_term(:noun) else fail @input.expected("a noun")
+  noun = @vocabulary.terms.nouns[noun_index]
+  written = @input.keys_from(start)
+  NounPhrase {
+    adjectives: indexes.sorted().map(index => @vocabulary.terms.adjectives[index].name),
+    noun: noun.name,
+    can_be_singular: noun.forms().any(form => tokens.keys(form.name) == written),
+    can_be_plural: noun.forms().any(form => tokens.keys(form.plural else form.name) == written),
+  }
+}
