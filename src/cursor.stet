@@ -73,6 +73,9 @@ pub fn Cursor.expected(self, what: Str) -> Unreadable {
 
 // An error about the tokens since `start`. They're quoted, and `complaint` ends the sentence.
 pub fn Cursor.reject(self, start: Size, complaint: Str) -> Unreadable {
-  span = @span_from(start)
+  @reject_span(@span_from(start), complaint)
+}
+
+pub fn Cursor.reject_span(self, span: Span, complaint: Str) -> Unreadable {
   Unreadable { span, message: "{@quote(span)} {complaint}" }
 }

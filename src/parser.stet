@@ -1,10 +1,10 @@
 // Reads a card's text into records, by recursive descent. README.md describes the grammar.
 
-part parser_targets
+part parser_sentences, parser_targets
 
 import ./cursor { Cursor }
 import ./numbers
-import ./record { Action, Amount, Complement, Count, Named, Quantity, Selection, Target }
+import ./record { Ability, Action, Amount, Card, Clause, Complement, Count, Named, Target }
 import ./terms { Preposition, Verb, WordClass }
 import ./tokens
 import ./vocabulary { Vocabulary }
@@ -12,7 +12,19 @@ import ./vocabulary { Vocabulary }
 // Reads one ability.
 type Parser { vocabulary: read Vocabulary, input: Cursor, selection_count: Size = 0 }
 
+// Each line that isn't blank is one ability.
+pub fn parse(vocabulary: Vocabulary, text: Str) -> Card {
+  var card = Card {}
+  for line in tokens.lines(text) {
+    var parser = Parser { vocabulary, input: Cursor(text, line) }
+    if not parser.input.is_at_end() { card.abilities.push(parser.ability()) }
+  }
+
+  card
+}
+
 fn Parser.action(edit self) -> Action {
+  _ = @input.eat("you")
   index = @eat_term(:verb) else fail @input.expected("a verb")
   verb = @vocabulary.terms.verbs[index]
   var action = Action { verb: verb.name }
@@ -25,7 +37,7 @@ fn Parser.action(edit self) -> Action {
       slot = Slot { word: "{verb.name} … {preposition.name}", accepts: preposition.objects }
       action.complements.push(Complement { preposition: preposition.name, target: @target(slot) })
     } else if not preposition.is_optional {
-      fail @input.expected("\"{preposition.name}\"")
+      fail @input.expected("\"{preposition.name}\" and a target")
     }
   }
 
@@ -43,7 +55,7 @@ fn Parser.eat_preposition(edit self, preposition: Preposition) -> Bool {
   true
 }
 
-fn Parser.sees_verb(self, after: Size = 0) -> Bool {
+fn Parser.sees_verb(self, after: Size) -> Bool {
   @vocabulary.longest_match(@input.upcoming()[after..], [:verb, :place])?.class == :verb
 }
 

@@ -11,23 +11,23 @@ data NounPhrase { adjectives: List<Text>, noun: Text, can_be_singular: Bool, can
 fn Parser.target(edit self, slot: Slot) -> Target {
   start = @input.position
   target = @new_target()
-  kind = match target {
+  @check_fit(@input.span_from(start), kind_of(target), slot)
+  target
+}
+
+fn kind_of(target: Target) -> Text {
+  match target {
     :this => terms.this_card
     :place(place) => place.name
     :chosen(selection) => selection.noun
   }
-
-  @check_fit(start, kind, slot)
-  target
 }
 
-fn Parser.check_fit(self, start: Size, kind: Str, slot: Slot) {
-  if not slot.accepts.has(kind) {
-    fail @input.reject(
-      start,
-      "can't go with \"{slot.word}\", which takes: {slot.accepts.join(", ")}",
-    )
-  }
+fn Parser.check_fit(self, span: tokens.Span, kind: Str, slot: Slot) {
+  if slot.accepts.has(kind) { return }
+
+  accepted = slot.accepts.join(", ")
+  fail @input.reject_span(span, "can't go with \"{slot.word}\", which takes: {accepted}")
 }
 
 fn Parser.new_target(edit self) -> Target {
@@ -47,7 +47,7 @@ fn Parser.new_target(edit self) -> Target {
   :chosen(@selection())
 }
 
-fn Parser.selection(edit self) -> Selection {
+fn Parser.selection(edit self) -> record.Selection {
   start = @input.position
   is_another = @input.sees("another")
   is_all = @input.sees("all")
@@ -63,7 +63,7 @@ fn Parser.selection(edit self) -> Selection {
   }
 
   @selection_count += 1
-  Selection {
+  record.Selection {
     id: @selection_count,
     quantity,
     is_other,
@@ -72,7 +72,7 @@ fn Parser.selection(edit self) -> Selection {
   }
 }
 
-fn Parser.quantity(edit self) -> Quantity {
+fn Parser.quantity(edit self) -> record.Quantity {
   if @input.eat_any(["a", "an", "another"]) or @input.sees("target") { return record.just_one }
   if @input.eat_any(["each", "every", "all"]) { return :each }
 

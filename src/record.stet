@@ -3,7 +3,24 @@
 
 import json { Json }
 
-pub data Action is Json { verb: Text, object: Target? = none, complements: List<Complement> = [] }
+pub data Card is Json { abilities: List<Ability> = [] }
+
+pub data Ability { trigger: Trigger? = none, clauses: List<Clause> }
+
+pub type Trigger = event(Occurrence) | phase(Named)
+
+pub Trigger is Json { tag = :member("type") }
+
+// The event `name` happens to `subject`.
+pub data Occurrence { name: Text, subject: Target }
+
+// One sentence of house wording. The effects happen in order, if all the costs are paid.
+pub data Clause { is_optional: Bool = false, costs: List<Action> = [], effects: List<Action> }
+
+// Whether the effects simply happen.
+pub fn Clause.is_plain(self) -> Bool { not @is_optional and @costs.is_empty() }
+
+pub data Action { verb: Text, object: Target? = none, complements: List<Complement> = [] }
 
 // The "to an enemy" of "deal 2 damage to an enemy".
 pub data Complement { preposition: Text, target: Target }

@@ -18,6 +18,19 @@ const punctuation: List<Text> = [".", ",", ";", ":", "&", "->", arrow]
 
 pub fn has_punctuation(text: Str) -> Bool { punctuation.any(mark => text.contains(mark)) }
 
+// Word processors and layout programs end their lines in several ways.
+pub fn lines(text: Str) -> List<Span> {
+  var spans = List<Span>(), start = 0
+  for (at, character) in unicode.char_indices(text) {
+    if character is '\n'..='\r' | '\u{85}' | '\u{2028}' | '\u{2029}' {
+      spans.push(Span { start, end: at })
+      start = at + character.utf8_size()
+    }
+  }
+
+  spans + [Span { start, end: text.size }]
+}
+
 // `offset` is where `text` begins in the caller's text.
 pub fn split(text: Str, offset: Size = 0) -> List<Token> {
   var tokens = List<Token>(), word_start = 0

@@ -1,0 +1,126 @@
+// Reads an ability's trigger and sentences, and settles what each cost or choice covers.
+
+part of parser
+
+const then_phrases: [Str] = [", and then", "and then", ", then", "; then", "then", ";"]
+
+fn Parser.ability(edit self) -> Ability {
+  var ability = Ability { trigger: @leading_trigger(), clauses: [] }
+  var is_after_colon = false
+  loop {
+    start = @input.position
+    @sentence(edit ability.clauses)
+
+    // In many games, a cost before a colon pays for the whole paragraph.
+    if is_after_colon {
+      fail @input.reject(
+        start,
+        "may or may not be paid for by the cost before the colon, so join it on with \"then\", "
+          + "or write the cost with \"to\"",
+      )
+    }
+
+    is_after_colon = @input.keys_from(start).has(":")
+    has_period = @input.eat(".")
+    if @input.is_at_end() { return ability }
+    if not has_period { fail @input.expected("the end of the sentence") }
+    _ = @input.eat_any(["then ,", "then"])
+  }
+}
+
+fn Parser.leading_trigger(edit self) -> record.Trigger? {
+  trigger = try (@label() else @trigger())
+  _ = @input.eat_any([",", ":"])
+  trigger
+}
+
+// Reads the "Enter" of "Enter: Draw 1 card".
+fn Parser.label(edit self) -> record.Trigger? {
+  found = try @vocabulary.longest_match(@input.upcoming(), [:event_label, :phase_label])
+  if @input.upcoming().get(found.size)?.key != ":" { return none }
+
+  @input.skip(found.size)
+  if found.class is :event_label {
+    :event(record.Occurrence { name: @vocabulary.terms.events[found.index].name, subject: :this })
+  } else {
+    :phase(Named { name: @vocabulary.terms.phases[found.index].name })
+  }
+}
+
+fn Parser.trigger(edit self) -> record.Trigger? {
+  if @input.eat_any(["when", "whenever", "each time", "every time"]) {
+    return :event(@occurrence())
+  }
+
+  if not @input.eat("at") { return none }
+
+  index = @eat_term(:phase) else fail @input.expected("a phase")
+  :phase(Named { name: @vocabulary.terms.phases[index].name })
+}
+
+fn Parser.occurrence(edit self) -> record.Occurrence {
+  start = @input.position
+  subject = @new_target()
+  span = @input.span_from(start)
+  if subject is :chosen(selection) and selection.quantity != record.just_one {
+    fail @input.reject(start, "has to be one thing, to set off a trigger")
+  }
+
+  index = @eat_term(:event) else fail @input.expected("an event")
+  event = @vocabulary.terms.events[index]
+  @check_fit(span, kind_of(subject), Slot { word: event.name, accepts: event.subjects })
+  record.Occurrence { name: event.name, subject }
+}
+
+// A sentence is one or more clauses with "then" between them.
+fn Parser.sentence(edit self, edit clauses: List<Clause>) {
+  var clause = @clause()
+  while @input.eat_any(then_phrases) {
+    _ = @input.eat(",")
+    start = @input.position
+    next = @clause()
+    if next.is_plain() {
+      clause.effects.extend(next.effects)
+    } else if clause.is_plain() {
+      add_clause(edit clauses, replace(edit clause, next))
+    } else {
+      fail @input.reject(
+        start,
+        "needs a sentence of its own, as this one already has a condition, a cost or a choice",
+      )
+    }
+  }
+
+  add_clause(edit clauses, clause)
+}
+
+// Joins plain clauses, so that "Draw a card. Pass." has the record of "Draw a card, then pass."
+fn add_clause(edit clauses: List<Clause>, take clause: Clause) {
+  if clause.is_plain() and edit clauses.last() is some(previous) and previous.is_plain() {
+    previous.effects.extend(clause.effects)
+  } else {
+    clauses.push(clause)
+  }
+}
+
+fn Parser.clause(edit self) -> Clause {
+  is_optional = @input.eat_any(["you may", "may"])
+  var clause = Clause { is_optional, effects: @actions() }
+  if @input.eat_any(["to", ":", tokens.arrow, ". if you do ,", ". if you do"]) {
+    clause.costs = replace(edit clause.effects, @actions())
+  }
+
+  clause
+}
+
+// Reads a list such as "pay 1 gold, discard a card and exhaust this".
+fn Parser.actions(edit self) -> List<Action> {
+  var actions = List<Action>()
+  loop {
+    actions.push(@action())
+    if then_phrases.any(phrase => @input.sees(phrase))
+        or not @input.eat_any([", and", "and", ","]) {
+      return actions
+    }
+  }
+}
