@@ -1,16 +1,24 @@
 // Reads a card's text into records, by recursive descent. README.md describes the grammar.
 
-part parser_sentences, parser_targets
+part parser_references, parser_sentences, parser_targets
 
+import json { Json }
 import ./cursor { Cursor }
 import ./numbers
+import ./pronouns { Context, Mention, NounPhrase, Pronoun, Slot }
 import ./record { Ability, Action, Amount, Card, Clause, Complement, Count, Named, Target }
 import ./terms { Preposition, Verb, WordClass }
-import ./tokens
+import ./tokens { Span }
 import ./vocabulary { Vocabulary }
 
 // Reads one ability.
-type Parser { vocabulary: read Vocabulary, input: Cursor, selection_count: Size = 0 }
+type Parser {
+  vocabulary: read Vocabulary,
+  input: Cursor,
+  selection_count: Size = 0,
+  context: Context = Context {},
+  first_spans: Map<Target, Span> = Map(),  // This is where each target first appears.
+}
 
 // Each line that isn't blank is one ability.
 pub fn parse(vocabulary: Vocabulary, text: Str) -> Card {
@@ -28,14 +36,19 @@ fn Parser.action(edit self) -> Action {
   index = @eat_term(:verb) else fail @input.expected("a verb")
   verb = @vocabulary.terms.verbs[index]
   var action = Action { verb: verb.name }
+  var taken = List<Target>()
   if not verb.objects.is_empty() {
-    action.object = @target(Slot { word: verb.name, accepts: verb.objects })
+    object = @target(Slot { word: verb.name, accepts: verb.objects })
+    taken.push(object.referent())
+    action.object = object
   }
 
   for preposition in verb.prepositions {
     if @eat_preposition(preposition) {
-      slot = Slot { word: "{verb.name} … {preposition.name}", accepts: preposition.objects }
-      action.complements.push(Complement { preposition: preposition.name, target: @target(slot) })
+      word = "{verb.name} … {preposition.name}"
+      target = @target(Slot { word, accepts: preposition.objects, taken })
+      taken.push(target.referent())
+      action.complements.push(Complement { preposition: preposition.name, target })
     } else if not preposition.is_optional {
       fail @input.expected("\"{preposition.name}\" and a target")
     }

@@ -1,13 +1,8 @@
-import ./samples { skirmish }
+import ./samples { refusal, skirmish }
 
 fn ability(text: Str) -> Ability { parse(skirmish(), text).abilities[0] }
 
 fn action(text: Str) -> Action { ability(text).clauses[0].effects[0] }
-
-fn refusal(text: Str) -> Text {
-  _ = parse(skirmish(), text) catch cursor.Unreadable(e) { return e.message }
-  "accepted"
-}
 
 test "an action has a verb, an object and complements" {
   damage = record.Selection { id: 1, quantity: :exactly(Amount { count: 3 }), noun: "damage" }

@@ -41,6 +41,7 @@ fn Parser.label(edit self) -> record.Trigger? {
 
   @input.skip(found.size)
   if found.class is :event_label {
+    @context.add_trigger_subject(pronouns.this_mention)
     :event(record.Occurrence { name: @vocabulary.terms.events[found.index].name, subject: :this })
   } else {
     :phase(Named { name: @vocabulary.terms.phases[found.index].name })
@@ -60,7 +61,7 @@ fn Parser.trigger(edit self) -> record.Trigger? {
 
 fn Parser.occurrence(edit self) -> record.Occurrence {
   start = @input.position
-  subject = @new_target()
+  (subject, mention) = @new_target()
   span = @input.span_from(start)
   if subject is :chosen(selection) and selection.quantity != record.just_one {
     fail @input.reject(start, "has to be one thing, to set off a trigger")
@@ -68,7 +69,9 @@ fn Parser.occurrence(edit self) -> record.Occurrence {
 
   index = @eat_term(:event) else fail @input.expected("an event")
   event = @vocabulary.terms.events[index]
-  @check_fit(span, kind_of(subject), Slot { word: event.name, accepts: event.subjects })
+  @check_fit(span, mention.kind, Slot { word: event.name, accepts: event.subjects })
+  @first_spans[mention.target] = span
+  @context.add_trigger_subject(mention)
   record.Occurrence { name: event.name, subject }
 }
 

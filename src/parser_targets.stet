@@ -2,49 +2,51 @@
 
 part of parser
 
-// A position in a sentence that takes a target. `word` is the term that it belongs to.
-data Slot { word: Text, accepts: List<Text> }
-
-// Adjectives and a noun. Some nouns, such as "sheep", can be both singular and plural.
-data NounPhrase { adjectives: List<Text>, noun: Text, can_be_singular: Bool, can_be_plural: Bool }
-
 fn Parser.target(edit self, slot: Slot) -> Target {
   start = @input.position
-  target = @new_target()
-  @check_fit(@input.span_from(start), kind_of(target), slot)
+  (target, mention) = if @back_reference() is some(reference) {
+    meant = @settle(reference, @input.span_from(start), slot)
+    (meant.target, meant)
+  } else {
+    @new_target()
+  }
+
+  span = @input.span_from(start)
+  @check_fit(span, mention.kind, slot)
+  @remember(mention, span)
   target
 }
 
-fn kind_of(target: Target) -> Text {
-  match target {
-    :this => terms.this_card
-    :place(place) => place.name
-    :chosen(selection) => selection.noun
-  }
+fn Parser.remember(edit self, mention: Mention, span: Span) {
+  _ = @first_spans.get_or_insert(mention.target, span)
+  @context.add(mention)
 }
 
-fn Parser.check_fit(self, span: tokens.Span, kind: Str, slot: Slot) {
+fn Parser.check_fit(self, span: Span, kind: Str, slot: Slot) {
   if slot.accepts.has(kind) { return }
 
   accepted = slot.accepts.join(", ")
   fail @input.reject_span(span, "can't go with \"{slot.word}\", which takes: {accepted}")
 }
 
-fn Parser.new_target(edit self) -> Target {
+fn Parser.new_target(edit self) -> (Target, Mention) {
   if @input.eat("this") {
     found = @vocabulary.longest_match(@input.upcoming(), [:noun])
     if found is some(noun) and @vocabulary.terms.nouns[noun.index].can_be_this {
       @input.skip(noun.size)
     }
 
-    return :this
+    return (:this, pronouns.this_mention)
   }
 
   if @eat_term(:place) is some(index) {
-    return :place(Named { name: @vocabulary.terms.places[index].name })
+    place = Named { name: @vocabulary.terms.places[index].name }
+    return (:place(place), Mention.of_place(place))
   }
 
-  :chosen(@selection())
+  selection = @selection()
+  noun = @vocabulary.terms.noun(selection.noun) else panic("the noun was just read")
+  (:chosen(selection), Mention.of_selection(selection, noun))
 }
 
 fn Parser.selection(edit self) -> record.Selection {

@@ -25,9 +25,14 @@ pub data Action { verb: Text, object: Target? = none, complements: List<Compleme
 // The "to an enemy" of "deal 2 damage to an enemy".
 pub data Complement { preposition: Text, target: Target }
 
-pub type Target = this | place(Named) | chosen(Selection)
+pub type Target = this | place(Named) | chosen(Selection) | earlier(Reference)
 
 pub Target is Json { tag = :member("type") }
+
+// How later parts of the ability refer to this target.
+pub fn Target.referent(self) -> Target {
+  if self is :chosen(selection) { :earlier(Reference { id: selection.id }) } else { self }
+}
 
 pub data Named { name: Text }
 
@@ -39,6 +44,9 @@ pub data Selection {
   adjectives: List<Text> = [],  // These are in the vocabulary's order.
   noun: Text,
 }
+
+// What a pronoun was settled to mean: the selection in the same ability that has this id.
+pub data Reference { id: Int }
 
 pub type Quantity = exactly(Amount) | up_to(Amount) | each
 

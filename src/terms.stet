@@ -92,6 +92,8 @@ pub type WordClass =
 // verb's.
 pub data Spelling { text: Text, class: WordClass, index: Size }
 
+pub fn Terms.noun(self, name: Str) -> read Noun? { @nouns.first_where(noun => noun.name == name) }
+
 pub fn Noun.forms(self) -> List<Forms> {
   [Forms { name: @name, plural: @plural }] + listed(@short) + @synonyms
 }

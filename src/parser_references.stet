@@ -1,0 +1,79 @@
+// Reads pronouns and phrases such as "that ally", and reports those that could mean several things.
+
+part of parser
+
+pub data Ambiguous is Json { span: Span, message: Text, readings: List<Reading> }
+
+pub data Reading {
+  target: Span,  // This is where the thing that the pronoun would mean first appears.
+  phrase: Text,  // This says the same as the pronoun would, and can't mean anything else.
+  text: Text,    // This is the whole card's text, with `phrase` in the pronoun's place.
+}
+
+// Words that refer back. `ordinal` is the 2 of "the second ally".
+data BackReference { pronoun: Pronoun, ordinal: Int? = none }
+
+// Returns none, and consumes nothing, if the next words don't refer back.
+fn Parser.back_reference(edit self) -> BackReference? {
+  if @input.eat("it") { return BackReference { pronoun: :it } }
+  if @input.eat_any(["them", "they"]) { return BackReference { pronoun: :them } }
+  if @input.eat("that") { return BackReference { pronoun: @description(:singular) } }
+  if @input.eat_any(["those", "these"]) { return BackReference { pronoun: @description(:plural) } }
+
+  // A place may begin with "the" too.
+  is_place = @vocabulary.longest_match(@input.upcoming(), [:place]) is not none
+  if is_place or not @input.eat("the") { return none }
+
+  ordinal = @input.eat_number(numbers.read_ordinal)
+  if ordinal is none { return BackReference { pronoun: @description(none) } }
+
+  is_group = @input.eat("group of")
+  BackReference { pronoun: @description(if is_group { :plural } else { :singular }), ordinal }
+}
+
+// Reads the rest of a phrase whose first words gave it this number, if any.
+fn Parser.description(edit self, number: pronouns.Number?) -> Pronoun {
+  var phrase = @noun_phrase()
+  if number == :singular { phrase.can_be_plural = false }
+  if number == :plural { phrase.can_be_singular = false }
+  :description(phrase)
+}
+
+// Finds the one thing that the words at `span` can mean.
+fn Parser.settle(self, reference: BackReference, span: Span, slot: Slot) -> Mention {
+  if reference.ordinal is some(ordinal) {
+    return @context.candidates(reference.pronoun, slot).get(ordinal - 1) else fail @dangling(span)
+  }
+
+  match @context.resolve(reference.pronoun, slot) {
+    :nothing => fail @dangling(span)
+    :one(mention) => mention
+    :several(mentions) => fail @ambiguity(span, mentions)
+  }
+}
+
+fn Parser.dangling(self, span: Span) -> cursor.Unreadable {
+  @input.reject_span(span, "has no earlier target that it could mean")
+}
+
+fn Parser.ambiguity(self, span: Span, mentions: [Mention]) -> Ambiguous {
+  readings = mentions.map(mention => @reading(span, mention))
+  choices = readings.map(reading => "{@input.quote(reading.target)} (write \"{reading.phrase}\")")
+  Ambiguous { span, message: "{@input.quote(span)} could mean {choices.join(" or ")}", readings }
+}
+
+fn Parser.reading(self, pronoun: Span, mention: Mention) -> Reading {
+  plural = @vocabulary.terms.noun(mention.kind)?.plural
+  word = if mention.number is :plural {
+    plural else panic("only a count noun is plural")
+  } else {
+    mention.kind
+  }
+
+  phrase = @context.clear_reference(mention, word)
+  Reading {
+    target: @first_spans.get(mention.target) else panic("every mention has a span"),
+    phrase,
+    text: "{@input.text[..pronoun.start]}{phrase}{@input.text[pronoun.end..]}",
+  }
+}

@@ -1,0 +1,109 @@
+// Keeps track of what an ability has mentioned, and says what a pronoun can mean at that point.
+// The parser and the writer both ask here, which is why they agree.
+
+import ./numbers
+import ./record { Selection, Target }
+import ./terms { Noun }
+
+// A mass noun, such as "gold", can be both "it" and "them", since it may be written as "2 coins".
+pub type Number = singular | plural | mass
+
+pub data Mention {
+  target: Target,  // This is how a record refers back to it.
+  kind: Text,      // This is the name of a noun or a place, or "this".
+  number: Number = :singular,
+  adjectives: List<Text> = [],
+  is_person: Bool = false,
+}
+
+pub const this_mention = Mention { target: :this, kind: terms.this_card }
+
+pub fn Mention.of_place(place: record.Named) -> Mention {
+  Mention { target: :place(place), kind: place.name }
+}
+
+pub fn Mention.of_selection(selection: Selection, noun: Noun) -> Mention {
+  counted: Number = if selection.quantity.is_plural() { :plural } else { :singular }
+  Mention {
+    target: :earlier(record.Reference { id: selection.id }),
+    kind: noun.name,
+    number: if noun.plural is none { :mass } else { counted },
+    adjectives: selection.adjectives,
+    is_person: noun.is_person,
+  }
+}
+
+pub type Pronoun = it | them | description(NounPhrase)
+
+// Adjectives and a noun. Some nouns, such as "sheep", can be both singular and plural.
+pub data NounPhrase {
+  adjectives: List<Text> = [],
+  noun: Text,
+  can_be_singular: Bool,
+  can_be_plural: Bool,
+}
+
+// A position in a sentence that takes a target.
+pub data Slot {
+  word: Text,  // This is the term that it belongs to.
+  accepts: List<Text>,
+
+  // The action's other targets. In "swap an enemy with it", "it" can't be that enemy.
+  taken: List<Target> = [],
+}
+
+pub fn Mention.fits(self, pronoun: Pronoun, slot: Slot) -> Bool {
+  is_available = slot.accepts.has(@kind) and not slot.taken.has(@target)
+  match pronoun {
+    :it => is_available and @number is not :plural and not @is_person
+    :them => is_available and (@number is not :singular or @is_person)
+    :description(phrase) => phrase.noun == @kind
+      and phrase.adjectives.all(adjective => @adjectives.has(adjective))
+      and (@number is not :singular or phrase.can_be_singular)
+      and (@number is not :plural or phrase.can_be_plural)
+  }
+}
+
+pub data Context {
+  mentions: List<Mention> = [],  // Each target is here once, in the order that they first appear.
+  is_triggered_by_this: Bool = false,
+}
+
+pub fn Context.add(edit self, take mention: Mention) { @mentions.push_unique(mention) }
+
+// The "this" of "when this enters" only says when the ability happens, so it isn't a target.
+pub fn Context.add_trigger_subject(edit self, take mention: Mention) {
+  if mention.target is :this { @is_triggered_by_this = true } else { @add(mention) }
+}
+
+pub type Meaning = nothing | one(Mention) | several(List<Mention>)
+
+pub fn Context.resolve(self, pronoun: Pronoun, slot: Slot) -> Meaning {
+  candidates = @candidates(pronoun, slot)
+  match candidates {
+    [] if @is_triggered_by_this and this_mention.fits(pronoun, slot) => :one(this_mention)
+    [] => :nothing
+    [only] => :one(only)
+    else => :several(candidates)
+  }
+}
+
+pub fn Context.candidates(self, pronoun: Pronoun, slot: Slot) -> List<Mention> {
+  @mentions.filter(mention => mention.fits(pronoun, slot))
+}
+
+// Returns a phrase that can only mean `mention`, such as "that ally" or "the second ally". `word`
+// is its noun or place, as it should be written.
+pub fn Context.clear_reference(self, mention: Mention, word: Str) -> Text {
+  if mention.target is not :earlier(_) { return word }
+
+  is_plural = mention.number is :plural
+  alike = @mentions.filter(other => other.kind == mention.kind and other.number == mention.number)
+  if alike.size == 1 {
+    return if is_plural { "those {word}" } else { "that {word}" }
+  }
+
+  index = alike.find(mention) else panic("only what has been mentioned is referred to")
+  ordinal = numbers.ordinal(index + 1)
+  if is_plural { "the {ordinal} group of {word}" } else { "the {ordinal} {word}" }
+}

@@ -1,0 +1,103 @@
+import ./parser { Ambiguous, Reading, parse }
+import ./samples { refusal, skirmish }
+import ./tokens { Span }
+
+fn last_target(text: Str) -> Target? {
+  card = parse(skirmish(), text)
+  action = try (try card.abilities[0].clauses.last()).effects.last()
+  action.complements.last()?.target else action.object
+}
+
+fn earlier(id: Int) -> Target { :earlier(record.Reference { id }) }
+
+fn readings(text: Str) -> List<Reading> {
+  _ = parse(skirmish(), text) catch Ambiguous(e) { return e.readings }
+  []
+}
+
+fn phrases(text: Str) -> List<Text> { readings(text).map(reading => reading.phrase) }
+
+test "a pronoun means the one target that its verb can take" {
+  expect last_target("When this enters, discard a card to move an ally, then heal it") == earlier(2)
+  expect last_target("Draw a card, move an ally, then discard it") == earlier(1)
+  expect last_target("When another ally enters, draw a card. Heal it.") == earlier(1)
+  expect last_target("Search your deck, then shuffle it")
+    == :place(record.Named { name: "your deck" })
+}
+
+test "a pronoun agrees with its target" {
+  expect last_target("Move two allies and move an enemy, then heal them") == earlier(1)
+  expect last_target("Move an ally and move each enemy, then heal it") == earlier(1)
+  expect last_target("Choose an enemy and choose an opponent, then attack it") == earlier(1)
+  expect last_target("Choose an opponent and choose an enemy, then attack them") == earlier(1)
+  expect last_target("Gain 2 coins, then pay {each("it", "them", "that gold", "those coins")}")
+    == earlier(1)
+}
+
+test "a pronoun isn't another target of its own action" {
+  expect last_target("Move an ally, then swap an enemy with it") == earlier(1)
+}
+
+test "a trigger's this is only meant when no target fits" {
+  expect last_target(each("When this enters, draw a card, then heal it", "Enter: Heal it")) == :this
+  expect phrases("When this enters, exhaust this to move an ally, then ready it")
+    == ["this", "that ally"]
+  expect last_target("Move this, exhaust this, then heal it") == :this
+}
+
+test "a description picks by noun, number, adjective or position" {
+  start = "Move a wounded ally, move an ally, move two allies, move an enemy, then heal"
+  expect last_target("{start} {each("the first ally", "the 1st ally", "that damaged ally")}")
+    == earlier(1)
+  expect last_target("{start} the second ally") == earlier(2)
+  expect last_target("{start} {each("those allies", "the allies", "the first group of allies")}")
+    == earlier(3)
+  expect last_target("{start} {each("that foe", "the enemy")}") == earlier(4)
+}
+
+test "a pronoun that could mean two targets is reported with both readings" {
+  expect parse(skirmish(), "Pass.\nSwap an ally with a foe, then heal it.") fails Ambiguous {
+    span: Span { start: 41, end: 43 },
+    message: `"it" could mean "an ally" (write "that ally") or "a foe" (write "that enemy")`,
+    readings: [
+      Reading {
+        target: Span { start: 11, end: 18 },
+        phrase: "that ally",
+        text: "Pass.\nSwap an ally with a foe, then heal that ally.",
+      },
+      Reading {
+        target: Span { start: 24, end: 29 },
+        phrase: "that enemy",
+        text: "Pass.\nSwap an ally with a foe, then heal that enemy.",
+      },
+    ],
+  }
+}
+
+test "targets with the same noun are told apart by position" {
+  expect phrases("When an ally enters, move another ally, then heal {each("it", "that ally")}")
+    == ["the first ally", "the second ally"]
+  expect phrases("Move two allies and exhaust all allies, then heal them")
+    == ["the first group of allies", "the second group of allies"]
+}
+
+test "each reading's text means that reading" {
+  count = each(2, 3, 23)
+  found = readings("Move an ally. ".repeat(count) + "Heal it.")
+  expect found.size == count
+  for index, reading in found { expect last_target(reading.text) == earlier(index + 1) }
+}
+
+test "a pronoun with nothing to mean is refused" {
+  text = each(
+    "Heal it",
+    "Heal it, then move an ally",
+    "Draw a card, then heal it",
+    "Move an ally.\nHeal it.",
+    "Move an ally, then heal them",
+    "Move an ally, then heal that enemy",
+    "Move an ally, then heal the second ally",
+    "Move an ally, then heal the 0th ally",
+  )
+  expect refusal(text).ends_with("has no earlier target that it could mean")
+}
