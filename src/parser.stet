@@ -1,12 +1,12 @@
 // Reads a card's text into records, by recursive descent. README.md describes the grammar.
 
-part parser_references, parser_sentences, parser_targets
+part parser_conditions, parser_references, parser_sentences, parser_targets
 
 import json { Json }
 import ./cursor { Cursor }
 import ./numbers
 import ./pronouns { Context, Mention, NounPhrase, Pronoun, Slot }
-import ./record { Ability, Action, Amount, Card, Clause, Complement, Count, Named, Target }
+import ./record { Ability, Action, Amount, Bound, Card, Clause, Condition, Count, Named, Target }
 import ./terms { Preposition, Verb, WordClass }
 import ./tokens { Span }
 import ./vocabulary { Vocabulary }
@@ -16,7 +16,7 @@ type Parser {
   vocabulary: read Vocabulary,
   input: Cursor,
   selection_count: Size = 0,
-  context: Context = Context {},
+  context: Context = Context(),
   first_spans: Map<Target, Span> = Map(),  // This is where each target first appears.
 }
 
@@ -48,7 +48,7 @@ fn Parser.action(edit self) -> Action {
       word = "{verb.name} … {preposition.name}"
       target = @target(Slot { word, accepts: preposition.objects, taken })
       taken.push(target.referent())
-      action.complements.push(Complement { preposition: preposition.name, target })
+      action.complements.push(record.Complement { preposition: preposition.name, target })
     } else if not preposition.is_optional {
       fail @input.expected("\"{preposition.name}\" and a target")
     }

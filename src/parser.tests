@@ -17,14 +17,16 @@ test "an action has a verb, an object and complements" {
   expect action("Inflict 3 dmg on up to two other damaged adjacent foes") == Action {
     verb: "deal",
     object: :chosen(damage),
-    complements: [Complement { preposition: "to", target: :chosen(enemies) }],
+    complements: [record.Complement { preposition: "to", target: :chosen(enemies) }],
   }
 
   expect action("pass") == Action { verb: "pass" }
   expect action("return this card to hand") == Action {
     verb: "return",
     object: :this,
-    complements: [Complement { preposition: "to", target: :place(Named { name: "your hand" }) }],
+    complements: [
+      record.Complement { preposition: "to", target: :place(Named { name: "your hand" }) },
+    ],
   }
 }
 
@@ -132,4 +134,72 @@ test "nothing is skipped" {
     span: tokens.Span { start: 12, end: 18 },
     ..,
   }
+}
+
+fn conditions(text: Str) -> List<Condition> { ability("{text}, pass").clauses[0].conditions }
+
+fn allies(bound: Bound) -> Condition {
+  :count(record.Tally { relation: "control", bound, noun: "ally" })
+}
+
+test "phrasings of one minimum have one record" {
+  expect conditions(
+    each(
+      "If you control two or more allies",
+      "If you control two allies",
+      "If you control 2+ allies",
+      "If you control at least 2 allies",
+      "If you control more than one ally",
+      "Unless you control fewer than two allies",
+      "Unless you control at most one ally",
+    )
+  ) == [allies(:at_least(Amount { count: 2 }))]
+}
+
+test "phrasings of one maximum have one record" {
+  expect conditions(
+    each(
+      "If you control two or fewer allies",
+      "If you control no more than two allies",
+      "If you control less than 3 allies",
+      "Unless you control three allies",
+      "Unless you control more than two allies",
+    )
+  ) == [allies(:at_most(Amount { count: 2 }))]
+
+  expect conditions(
+    each("If you control no allies", "If you control 0 allies", "Unless you control an ally")
+  ) == [allies(:no)]
+}
+
+test "a condition can ask about a target's state" {
+  unhurt: Condition =
+    :state(record.State { subject: :this, adjective: "wounded", is_negated: true })
+  expect conditions(
+    each("If this isn't damaged", "Unless this is wounded", "Enter: If it's not wounded")
+  ) == [unhurt]
+  expect conditions("If this is not wounded and you control no allies") == [unhurt, allies(:no)]
+  expect conditions("If this is wounded") == conditions("Unless this isn't wounded")
+}
+
+test "a condition can follow a single action, and covers only its own sentence" {
+  expect ability("You may draw a card if you have 3 gold. Pass.")
+    == ability("If you have 3 gold, then you may draw a card. Pass.")
+  expect outline("If you have 3 gold, draw a card, then heal this. Pass.")
+    == ["[] draw heal", "[] pass"]
+  expect outline("Move an ally, then if it is wounded, heal it") == ["[] move", "[] heal"]
+}
+
+test "a condition whose reach is in doubt is refused" {
+  start = each("Pass and draw a card", "Pass, then draw a card", "Pay 1 gold to draw a card")
+  expect refusal("{start} if this is wounded").starts_with(`"if" could cover all of this sentence`)
+  expect refusal("Draw a card if this is wounded, then pass")
+    == `expected the end of the sentence, but found ","`
+  expect refusal("Unless this is wounded and this is exhausted, pass")
+    == `expected a verb, but found "and"`
+}
+
+test "a condition that tests nothing is refused" {
+  amount = each("0 or more", "fewer than 0", "more than 9223372036854775807")
+  expect refusal("If you have {amount} gold, pass").ends_with("always holds, or never does")
 }

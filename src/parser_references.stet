@@ -49,6 +49,10 @@ fn Parser.settle(self, reference: BackReference, span: Span, slot: Slot) -> Ment
     :nothing => fail @dangling(span)
     :one(mention) => mention
     :several(mentions) => fail @ambiguity(span, mentions)
+    :not_a_target => fail @input.reject_span(
+      span,
+      "could mean what a condition counts, which isn't a target, so say which target is meant",
+    )
   }
 }
 
@@ -71,9 +75,13 @@ fn Parser.reading(self, pronoun: Span, mention: Mention) -> Reading {
   }
 
   phrase = @context.clear_reference(mention, word)
+
+  // The span of a contraction, such as "it's", has a verb in it too.
+  words = [phrase]
+    + tokens.keys(@input.text[pronoun.start..pronoun.end]).filter(key => key is "is" | "are")
   Reading {
     target: @first_spans.get(mention.target) else panic("every mention has a span"),
     phrase,
-    text: "{@input.text[..pronoun.start]}{phrase}{@input.text[pronoun.end..]}",
+    text: "{@input.text[..pronoun.start]}{words.join(" ")}{@input.text[pronoun.end..]}",
   }
 }

@@ -1,4 +1,4 @@
-// Reads an ability's trigger and sentences, and settles what each cost or choice covers.
+// Reads an ability's trigger and sentences, and settles what each condition, cost or choice covers.
 
 part of parser
 
@@ -78,6 +78,13 @@ fn Parser.occurrence(edit self) -> record.Occurrence {
 // A sentence is one or more clauses with "then" between them.
 fn Parser.sentence(edit self, edit clauses: List<Clause>) {
   var clause = @clause()
+  is_one_action =
+    clause.conditions.is_empty() and clause.costs.is_empty() and clause.effects.size == 1
+  if is_one_action and @sees_condition() {
+    clause.conditions = @conditions()
+    return add_clause(edit clauses, clause)
+  }
+
   while @input.eat_any(then_phrases) {
     _ = @input.eat(",")
     start = @input.position
@@ -94,8 +101,19 @@ fn Parser.sentence(edit self, edit clauses: List<Clause>) {
     }
   }
 
+  if @sees_condition() {
+    start = @input.position
+    @input.skip(1)
+    fail @input.reject(
+      start,
+      "could cover all of this sentence or just its end, so put it before what it covers",
+    )
+  }
+
   add_clause(edit clauses, clause)
 }
+
+fn Parser.sees_condition(self) -> Bool { @input.sees("if") or @input.sees("unless") }
 
 // Joins plain clauses, so that "Draw a card. Pass." has the record of "Draw a card, then pass."
 fn add_clause(edit clauses: List<Clause>, take clause: Clause) {
@@ -107,8 +125,11 @@ fn add_clause(edit clauses: List<Clause>, take clause: Clause) {
 }
 
 fn Parser.clause(edit self) -> Clause {
+  conditions = @conditions()
+  if not conditions.is_empty() { _ = @input.eat_any([", then", "then", ","]) }
+
   is_optional = @input.eat_any(["you may", "may"])
-  var clause = Clause { is_optional, effects: @actions() }
+  var clause = Clause { conditions, is_optional, effects: @actions() }
   if @input.eat_any(["to", ":", tokens.arrow, ". if you do ,", ". if you do"]) {
     clause.costs = replace(edit clause.effects, @actions())
   }

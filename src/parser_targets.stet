@@ -30,23 +30,26 @@ fn Parser.check_fit(self, span: Span, kind: Str, slot: Slot) {
 }
 
 fn Parser.new_target(edit self) -> (Target, Mention) {
+  if @named_target() is some(mention) { return (mention.target, mention) }
+
+  selection = @selection()
+  noun = @vocabulary.terms.noun(selection.noun) else panic("the noun was just read")
+  (:chosen(selection), Mention.of_selection(selection, noun))
+}
+
+// Reads "this" or a place.
+fn Parser.named_target(edit self) -> Mention? {
   if @input.eat("this") {
     found = @vocabulary.longest_match(@input.upcoming(), [:noun])
     if found is some(noun) and @vocabulary.terms.nouns[noun.index].can_be_this {
       @input.skip(noun.size)
     }
 
-    return (:this, pronouns.this_mention)
+    return pronouns.this_mention
   }
 
-  if @eat_term(:place) is some(index) {
-    place = Named { name: @vocabulary.terms.places[index].name }
-    return (:place(place), Mention.of_place(place))
-  }
-
-  selection = @selection()
-  noun = @vocabulary.terms.noun(selection.noun) else panic("the noun was just read")
-  (:chosen(selection), Mention.of_selection(selection, noun))
+  index = try @eat_term(:place)
+  Mention.of_place(Named { name: @vocabulary.terms.places[index].name })
 }
 
 fn Parser.selection(edit self) -> record.Selection {

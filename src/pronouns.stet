@@ -5,8 +5,8 @@ import ./numbers
 import ./record { Selection, Target }
 import ./terms { Noun }
 
-// A mass noun, such as "gold", can be both "it" and "them", since it may be written as "2 coins".
-pub type Number = singular | plural | mass
+// A mass noun, such as "gold", can be either "it" or "them", since it may be written as "2 coins".
+pub type Number = singular | plural | either
 
 pub data Mention {
   target: Target,  // This is how a record refers back to it.
@@ -27,7 +27,7 @@ pub fn Mention.of_selection(selection: Selection, noun: Noun) -> Mention {
   Mention {
     target: :earlier(record.Reference { id: selection.id }),
     kind: noun.name,
-    number: if noun.plural is none { :mass } else { counted },
+    number: if noun.plural is none { :either } else { counted },
     adjectives: selection.adjectives,
     is_person: noun.is_person,
   }
@@ -52,22 +52,40 @@ pub data Slot {
   taken: List<Target> = [],
 }
 
+table agrees(pronoun: Pronoun, number: Number, is_person: Bool) -> Bool {
+  :it   | :singular or :either | false => true
+  :them | :plural or :either   | _     => true
+  :them | :singular            | true  => true
+  _     | _                    | _     => false
+}
+
 pub fn Mention.fits(self, pronoun: Pronoun, slot: Slot) -> Bool {
-  is_available = slot.accepts.has(@kind) and not slot.taken.has(@target)
-  match pronoun {
-    :it => is_available and @number is not :plural and not @is_person
-    :them => is_available and (@number is not :singular or @is_person)
-    :description(phrase) => phrase.noun == @kind
+  if pronoun is :description(phrase) {
+    return phrase.noun == @kind
       and phrase.adjectives.all(adjective => @adjectives.has(adjective))
       and (@number is not :singular or phrase.can_be_singular)
       and (@number is not :plural or phrase.can_be_plural)
   }
+
+  agrees(pronoun, @number, @is_person) and slot.accepts.has(@kind) and not slot.taken.has(@target)
 }
 
-pub data Context {
-  mentions: List<Mention> = [],  // Each target is here once, in the order that they first appear.
+// The "an ally" of "if you control an ally". It isn't a target, since you may control several, but
+// a reader could still take a pronoun to mean it.
+data Counted { kind: Text, number: Number, is_person: Bool }
+
+fn Counted.fits(self, pronoun: Pronoun, slot: Slot) -> Bool {
+  agrees(pronoun, @number, @is_person) and slot.accepts.has(@kind)
+}
+
+pub type Context {
+  // Each target is here once, in the order that they first appear.
+  pub readonly mentions: List<Mention> = [],
+  counted: List<Counted> = [],
   is_triggered_by_this: Bool = false,
 }
+
+pub fn Context.new() -> Context { Context {} }
 
 pub fn Context.add(edit self, take mention: Mention) { @mentions.push_unique(mention) }
 
@@ -76,15 +94,28 @@ pub fn Context.add_trigger_subject(edit self, take mention: Mention) {
   if mention.target is :this { @is_triggered_by_this = true } else { @add(mention) }
 }
 
-pub type Meaning = nothing | one(Mention) | several(List<Mention>)
+pub fn Context.add_tally(edit self, tally: record.Tally, noun: Noun) {
+  count = match tally.bound {
+    :at_least(amount) | :at_most(amount) => amount.count
+    :no => return
+  }
+
+  // "An ally" and "one or more allies" have the same record, so either pronoun could mean that.
+  number: Number = if count == 1 or noun.plural is none { :either } else { :plural }
+  @counted.push_unique(Counted { kind: noun.name, number, is_person: noun.is_person })
+}
+
+pub type Meaning = nothing | one(Mention) | several(List<Mention>) | not_a_target
 
 pub fn Context.resolve(self, pronoun: Pronoun, slot: Slot) -> Meaning {
   candidates = @candidates(pronoun, slot)
-  match candidates {
-    [] if @is_triggered_by_this and this_mention.fits(pronoun, slot) => :one(this_mention)
-    [] => :nothing
-    [only] => :one(only)
-    else => :several(candidates)
+  if candidates.size > 1 { return :several(candidates) }
+  if @counted.any(counted => counted.fits(pronoun, slot)) { return :not_a_target }
+  if candidates is [only] { return :one(only) }
+  if @is_triggered_by_this and this_mention.fits(pronoun, slot) {
+    :one(this_mention)
+  } else {
+    :nothing
   }
 }
 

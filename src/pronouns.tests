@@ -101,3 +101,22 @@ test "a pronoun with nothing to mean is refused" {
   )
   expect refusal(text).ends_with("has no earlier target that it could mean")
 }
+
+test "an adjective narrows what a pronoun can mean" {
+  expect last_target("Exhaust an item and exhaust an ally. If it is wounded, heal it.")
+    == earlier(2)
+  expect readings("Tap an item and tap an ally. If it’s tapped, pass.").map(reading => reading.text)
+    == [
+      "Tap an item and tap an ally. If that item is tapped, pass.",
+      "Tap an item and tap an ally. If that ally is tapped, pass.",
+    ]
+}
+
+test "a pronoun isn't given to another target when it could mean what a condition counts" {
+  trigger = each("", "When this enters,", "When an enemy enters,")
+  expect refusal("{trigger} if you control a wounded ally, heal it")
+    .starts_with(`"it" could mean what a condition counts`)
+  expect last_target(
+    "If you control {each("no allies", "an item", "3+ allies")}, move a unit, then heal it"
+  ) == earlier(1)
+}

@@ -14,11 +14,39 @@ pub Trigger is Json { tag = :member("type") }
 // The event `name` happens to `subject`.
 pub data Occurrence { name: Text, subject: Target }
 
-// One sentence of house wording. The effects happen in order, if all the costs are paid.
-pub data Clause { is_optional: Bool = false, costs: List<Action> = [], effects: List<Action> }
+// One sentence of house wording. The effects happen in order, if all the conditions hold and all
+// the costs are paid.
+pub data Clause {
+  conditions: List<Condition> = [],
+  is_optional: Bool = false,
+  costs: List<Action> = [],
+  effects: List<Action>,
+}
 
 // Whether the effects simply happen.
-pub fn Clause.is_plain(self) -> Bool { not @is_optional and @costs.is_empty() }
+pub fn Clause.is_plain(self) -> Bool {
+  @conditions.is_empty() and not @is_optional and @costs.is_empty()
+}
+
+pub type Condition = count(Tally) | state(State)
+
+pub Condition is Json { tag = :member("type") }
+
+// "You control two or more other wounded allies."
+pub data Tally {
+  relation: Text,
+  bound: Bound,
+  is_other: Bool = false,
+  adjectives: List<Text> = [],
+  noun: Text,
+}
+
+pub type Bound = at_least(Amount) | at_most(Amount) | no
+
+pub Bound is Json { tag = :member("type") }
+
+// "That ally is not wounded." The subject is never a new selection.
+pub data State { subject: Target, adjective: Text, is_negated: Bool = false }
 
 pub data Action { verb: Text, object: Target? = none, complements: List<Complement> = [] }
 
