@@ -22,6 +22,15 @@ pub fn Cursor.is_at_end(self) -> Bool { @position == @tokens.size }
 
 pub fn Cursor.skip(edit self, count: Size) { @position += count }
 
+// Ends this cursor after `count` more tokens, and returns one for the rest of the line.
+pub fn Cursor.split_off(edit self, count: Size) -> Cursor {
+  require count < @upcoming().size
+
+  rest = @tokens.split_off(@position + count)
+  line_end = replace(edit @line_end, rest[0].span.start)
+  Cursor { text: @text, tokens: rest, line_end }
+}
+
 // `phrase` is one key, or several with spaces between them.
 pub fn Cursor.sees(self, phrase: Str) -> Bool {
   tokens.begin_with(@upcoming(), phrase.split(' ').map(key => "{key}"))

@@ -203,3 +203,18 @@ test "a condition that tests nothing is refused" {
   amount = each("0 or more", "fewer than 0", "more than 9223372036854775807")
   expect refusal("If you have {amount} gold, pass").ends_with("always holds, or never does")
 }
+
+test "a trigger can follow a single effect" {
+  expect ability("Pay 1 gold to heal it when an ally enters.")
+    == ability("When an ally enters, pay 1 gold to heal it.")
+  expect ability("Draw a card at the start of your turn") == ability("Dawn: Draw a card.")
+  expect refusal("Pass, then draw a card when this enters")
+    .starts_with(`"when this enters" could cover all`)
+  expect refusal("Draw a card when this enters. Pass.")
+    == `expected the end of the ability, but found "Pass"`
+}
+
+test "an ability has one trigger" {
+  expect refusal("{each("", "Dawn: ")}Pass. When this enters, pass.")
+    == `expected a new line before another ability, but found "When"`
+}

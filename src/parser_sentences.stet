@@ -4,12 +4,54 @@ part of parser
 
 const then_phrases: [Str] = [", and then", "and then", ", then", "; then", "then", ";"]
 
+const unclear_reach =
+  "could cover all of this sentence or just its end, so put it before what it covers"
+
 fn Parser.ability(edit self) -> Ability {
-  var ability = Ability { trigger: @leading_trigger(), clauses: [] }
-  var is_after_colon = false
+  trigger = @leading_trigger()
+  if trigger is none and @find_trailing_trigger() is some(at) { return @inverted_ability(at) }
+
+  Ability { trigger, clauses: @sentences() }
+}
+
+// Finds the "when" of "Draw a card when this enters", or the "at" before a phase.
+fn Parser.find_trailing_trigger(self) -> Size? {
+  upcoming = @input.upcoming()
+  for at in 1..upcoming.size {
+    if upcoming[at - 1].key == "." { return none }
+    if @begins_trigger(upcoming[at..]) { return at }
+  }
+
+  none
+}
+
+fn Parser.begins_trigger(self, upcoming: [tokens.Token]) -> Bool {
+  first = upcoming.first() else return false
+  first.key is "when" | "whenever"
+    or (first.key == "at" and @vocabulary.longest_match(upcoming[1..], [:phase]) is not none)
+}
+
+// The trigger is read first, so that targets are numbered as they are in house wording.
+fn Parser.inverted_ability(edit self, trigger_at: Size) -> Ability {
+  ending = @input.split_off(trigger_at)
+  body = replace(edit @input, ending)
+  trigger = @trigger()
+  span = @input.span_from(0)
+  _ = @input.eat(".")
+  if not @input.is_at_end() { fail @input.expected("the end of the ability") }
+
+  @input = body
+  clauses = @sentences()
+  if clauses.sum(clause => clause.effects.size) > 1 { fail @input.reject_span(span, unclear_reach) }
+
+  Ability { trigger, clauses }
+}
+
+fn Parser.sentences(edit self) -> List<Clause> {
+  var clauses = List<Clause>(), is_after_colon = false
   loop {
     start = @input.position
-    @sentence(edit ability.clauses)
+    @sentence(edit clauses)
 
     // In many games, a cost before a colon pays for the whole paragraph.
     if is_after_colon {
@@ -22,8 +64,12 @@ fn Parser.ability(edit self) -> Ability {
 
     is_after_colon = @input.keys_from(start).has(":")
     has_period = @input.eat(".")
-    if @input.is_at_end() { return ability }
+    if @input.is_at_end() { return clauses }
     if not has_period { fail @input.expected("the end of the sentence") }
+    if @begins_trigger(@input.upcoming()) {
+      fail @input.expected("a new line before another ability")
+    }
+
     _ = @input.eat_any(["then ,", "then"])
   }
 }
@@ -104,10 +150,7 @@ fn Parser.sentence(edit self, edit clauses: List<Clause>) {
   if @sees_condition() {
     start = @input.position
     @input.skip(1)
-    fail @input.reject(
-      start,
-      "could cover all of this sentence or just its end, so put it before what it covers",
-    )
+    fail @input.reject(start, unclear_reach)
   }
 
   add_clause(edit clauses, clause)
