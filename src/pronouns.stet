@@ -123,6 +123,15 @@ pub fn Context.candidates(self, pronoun: Pronoun, slot: Slot) -> List<Mention> {
   @mentions.filter(mention => mention.fits(pronoun, slot))
 }
 
+pub fn Context.find(self, target: Target) -> Mention? {
+  @mentions.first_where(mention => mention.target == target)
+}
+
+// Returns the newest target that the pronoun agrees with, whatever the verb.
+pub fn Context.latest(self, pronoun: Pronoun) -> Mention? {
+  @mentions.last_where(mention => agrees(pronoun, mention.number, mention.is_person))
+}
+
 // Returns a phrase that can only mean `mention`, such as "that ally" or "the second ally". `word`
 // is its noun or place, as it should be written.
 pub fn Context.clear_reference(self, mention: Mention, word: Str) -> Text {

@@ -94,9 +94,9 @@ pub data Spelling { text: Text, class: WordClass, index: Size }
 
 pub fn Terms.noun(self, name: Str) -> read Noun? { @nouns.first_where(noun => noun.name == name) }
 
-pub fn Noun.forms(self) -> List<Forms> {
-  [Forms { name: @name, plural: @plural }] + listed(@short) + @synonyms
-}
+pub fn Noun.full_forms(self) -> Forms { Forms { name: @name, plural: @plural } }
+
+pub fn Noun.forms(self) -> List<Forms> { [@full_forms()] + listed(@short) + @synonyms }
 
 pub fn Preposition.spellings(self) -> List<Text> { [@name] + @synonyms }
 

@@ -1,0 +1,184 @@
+// Writes a record in house wording. Both styles have the same structure, and differ only in their
+// words and marks.
+
+part writer_targets
+
+import json { Json }
+import unicode
+import ./cursor
+import ./numbers
+import ./parser
+import ./pronouns { Context, Mention, Slot }
+import ./record { Ability, Action, Card, Clause, Condition, Target }
+import ./terms { Noun, Terms }
+import ./vocabulary { Vocabulary }
+
+pub table Style | may: Str   | between_costs: Str | after_costs: Str | between_effects: Str {
+  full          | "you may " | " and "            | " to "           | ", then "
+  compact       | "may "     | " & "              | " → "            | "; "
+}
+
+// Only a record that the parser didn't make, or made with another vocabulary, can be invalid.
+pub data InvalidRecord is Json { message: Text }
+
+// Writes each ability on a line of its own.
+pub fn write(vocabulary: Vocabulary, card: Card, style: Style) -> Text {
+  claim if succeeds { parser.parse(vocabulary, result) == card }
+
+  text = card.abilities.map(ability => write_ability(vocabulary.terms, ability, style)).join("\n")
+  read_back = parser.parse(vocabulary, text) catch e {
+    reason = match e {
+      cursor.Unreadable(unreadable) => unreadable.message
+      parser.Ambiguous(ambiguous) => ambiguous.message
+    }
+
+    fail InvalidRecord { message: "its wording, \"{text}\", can't be read back: {reason}" }
+  }
+
+  if read_back != card {
+    fail InvalidRecord { message: "its wording, \"{text}\", reads back as a different record" }
+  }
+
+  text
+}
+
+// Writes one ability.
+type Writer { terms: read Terms, style: Style, context: Context = Context() }
+
+fn write_ability(game: Terms, ability: Ability, style: Style) -> Text {
+  var writer = Writer { terms: game, style }, label = "", opening = ""
+  if ability.trigger is some(trigger) {
+    (wording, short) = writer.trigger(trigger)
+    if style is :compact and short is some(word) {
+      label = "{word}: "
+    } else {
+      opening = "{wording}, "
+    }
+  }
+
+  var sentences = List<Text>()
+  for clause in ability.clauses {
+    sentences.push(capitalized("{replace(edit opening, "")}{writer.clause(clause)}."))
+  }
+
+  capitalized(label) + sentences.join(" ")
+}
+
+// Returns the trigger in full, and the label that can stand for it.
+fn Writer.trigger(edit self, trigger: record.Trigger) -> (Text, Text?) {
+  match trigger {
+    :phase(named) => {
+      phase = @terms.phases.first_where(phase => phase.name == named.name)
+        else fail unknown("phase", named.name)
+      ("at {phase.name}", phase.label)
+    }
+    :event(occurrence) => {
+      event = @terms.events.first_where(event => event.name == occurrence.name)
+        else fail unknown("event", occurrence.name)
+
+      // "When 1 foe enters" could be taken to rule out two at once.
+      subject = @name(occurrence.subject, :full)
+      @context.add_trigger_subject(@mention(occurrence.subject))
+      ("when {subject} {event.name}", if occurrence.subject is :this { event.label } else { none })
+    }
+  }
+}
+
+fn Writer.clause(edit self, clause: Clause) -> Text {
+  if clause.conditions.is_empty() { return @costs_and_effects(clause) }
+
+  // In "destroy an enemy if that enemy is wounded", the condition can't come first.
+  looks_ahead = clause.conditions.any(condition => {
+    condition is :state(state)
+      and state.subject is :earlier(_)
+      and @context.find(state.subject) is none
+  })
+
+  if looks_ahead {
+    actions = @costs_and_effects(clause)
+    "{actions} {@conditions(clause.conditions)}"
+  } else {
+    conditions = @conditions(clause.conditions)
+    "{conditions}, {@costs_and_effects(clause)}"
+  }
+}
+
+fn Writer.costs_and_effects(edit self, clause: Clause) -> Text {
+  var text: Text = if clause.is_optional { @style.may } else { "" }
+  if not clause.costs.is_empty() {
+    costs = clause.costs.map(cost => @action(cost))
+    text += costs.join(@style.between_costs) + @style.after_costs
+  }
+
+  effects = clause.effects.map(effect => @action(effect))
+  text + effects.join(@style.between_effects)
+}
+
+fn Writer.action(edit self, action: Action) -> Text {
+  verb = @terms.verbs.first_where(verb => verb.name == action.verb)
+    else fail unknown("verb", action.verb)
+  var text = @style.choose(verb.name, verb.short), taken = List<Target>()
+  if action.object is some(object) {
+    text += " {@target(object, Slot { word: verb.name, accepts: verb.objects })}"
+    taken.push(object.referent())
+  }
+
+  for complement in action.complements {
+    preposition = verb.prepositions.first_where(each => each.name == complement.preposition)
+      else fail unknown("preposition", "{verb.name} … {complement.preposition}")
+    slot = Slot { word: preposition.name, accepts: preposition.objects, taken }
+    text += " {preposition.name} {@target(complement.target, slot)}"
+    taken.push(complement.target.referent())
+  }
+
+  text
+}
+
+fn Writer.conditions(edit self, conditions: [Condition]) -> Text {
+  phrases = conditions.map(condition => match condition {
+    :count(tally) => @tally(tally)
+    :state(state) => @state(state)
+  })
+
+  "if {phrases.join(" and ")}"
+}
+
+fn Writer.state(edit self, state: record.State) -> Text {
+  adjective = @adjective(state.adjective)
+  is_plural = @mention(state.subject).number is :plural
+  subject = @target(state.subject, Slot { word: adjective.name, accepts: adjective.describes })
+  opening = if subject == "them" {
+    "they are"
+  } else if is_plural {
+    "{subject} are"
+  } else {
+    "{subject} is"
+  }
+
+  "{opening}{if state.is_negated { " not" } else { "" }} {@style.choose(adjective.name, adjective.short)}"
+}
+
+fn Writer.tally(edit self, tally: record.Tally) -> Text {
+  relation = @terms.relations.first_where(relation => relation.name == tally.relation)
+    else fail unknown("relation", tally.relation)
+  things = @things(tally.is_other, tally.adjectives, tally.noun)
+  @context.add_tally(tally, things.noun)
+  "you {@style.choose(relation.name, relation.short)} {things.bounded(tally.bound, @style)}"
+}
+
+fn Style.choose(self, name: Str, short: Text?) -> Text {
+  if self is :compact and short is some(abbreviation) { abbreviation } else { name }
+}
+
+fn unknown(what: Str, name: Str) -> InvalidRecord {
+  InvalidRecord { message: "the vocabulary has no {what} \"{name}\"" }
+}
+
+fn capitalized(text: Str) -> Text {
+  (first, size) = text.decode_char(0) else return ""
+  capital = unicode.title_char(first)
+
+  // The capital of a dotless ı is I, which would read back as a different word.
+  if unicode.fold_char(capital) != unicode.fold_char(first) { return text }
+  "{capital}{text[size..]}"
+}

@@ -1,0 +1,90 @@
+import ./samples { skirmish }
+
+fn wordings(text: Str) -> (Text, Text) {
+  game = skirmish()
+  card = parser.parse(game, text)
+  (write(game, card, :full), write(game, card, :compact))
+}
+
+test "the spec's example" {
+  expect wordings("When this enters, discard a card to move an ally, then heal it")
+    == (
+      "When this enters, discard a card to move an ally, then heal that ally.",
+      "Enter: Discard 1 card → move 1 ally; heal it.",
+    )
+}
+
+test "conditions, choices and costs are in both wordings" {
+  expect wordings(
+    "Dawn: If you hold 3 coins, may spend two gold and tap this. If you do, get 2 VP. Pass"
+  )
+    == (
+      "At the start of your turn, if you have 3 or more gold, you may pay 2 gold and exhaust this "
+        + "to gain two victory points. Pass.",
+      "Dawn: If you have 3+ gold, may pay 2 gold & exhaust this → gain 2 VP. Pass.",
+    )
+  expect wordings("Pass if you have at most 2 cards and you have less than 3 gold")
+    == (
+      "If you have two or fewer cards and you have 2 or less gold, pass.",
+      "If you have 2 or fewer cards and you have 2 or less gold, pass.",
+    )
+  expect wordings("Pass unless you control another ally").0
+    == "If you control no other allies, pass."
+}
+
+test "each ability has a line, and only this card's own triggers have labels" {
+  expect wordings("when 1 other foe enters play heal all units\n\nwhen this dies return it to hand")
+    == (
+      "When another enemy enters, heal each unit.\nWhen this is destroyed, return this to your hand.",
+      "When another enemy enters, heal each unit.\nWhen this is destroyed, return this to hand.",
+    )
+  expect wordings("") == ("", "")
+}
+
+test "an article suits the word after it" {
+  expect wordings("move 1 unit; move 1 adj unit; move 1 wounded ally; pay all coins").0
+    == "Move a unit, then move an adjacent unit, then move a wounded ally, then pay all gold."
+}
+
+test "a condition about its own sentence's target stays at the end" {
+  expect wordings("Destroy a foe unless it's tapped")
+    == ("Destroy an enemy if that enemy is not exhausted.", "Destroy 1 foe if it is not exhausted.")
+  expect wordings("Move up to 2 foes. Heal them if they're damaged")
+    == (
+      "Move up to two enemies. If those enemies are wounded, heal those enemies.",
+      "Move up to 2 foes. If they are wounded, heal them.",
+    )
+}
+
+test "compact wording only uses a pronoun that is clear" {
+  text = each(
+    "Swap 1 ally with 1 foe; heal that foe.",
+    "Move 1 ally; draw 1 card; heal that ally.",
+    "Move 1 ally; move 1 other ally; heal the second ally.",
+    "Move 2 allies; move 3 allies; heal the first group of allies.",
+    "If you control an ally, move 1 foe; heal that foe.",
+    "Choose 1 opponent; attack them.",
+  )
+  expect wordings(text).1 == text
+}
+
+// Returns why a card whose only clauses are these can't be written.
+fn rejection(clauses: List<Clause>) -> Text {
+  card = Card { abilities: [Ability { clauses }] }
+  write(skirmish(), card, :full) catch InvalidRecord(e) { e.message }
+}
+
+fn healing(object: Target) -> Clause { Clause { effects: [Action { verb: "heal", object }] } }
+
+test "a record that no text could mean is refused" {
+  expect rejection([Clause { effects: [Action { verb: "juggle" }] }])
+    == `the vocabulary has no verb "juggle"`
+  expect rejection([healing(:earlier(record.Reference { id: 1 }))])
+    == "no earlier target has the id 1"
+  expect rejection([healing(:place(record.Named { name: "your hand" }))])
+    .starts_with(`its wording, "Heal your hand.", can't be read back: "your hand" can't go with`)
+  expect rejection([]) == `its wording, "", reads back as a different record`
+  expect rejection([healing(:this), healing(:this)]).ends_with("reads back as a different record")
+}
+
+expect capitalized("élan") == "Élan" and capitalized("ılık") == "ılık"
