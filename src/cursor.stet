@@ -22,14 +22,7 @@ pub fn Cursor.is_at_end(self) -> Bool { @position == @tokens.size }
 
 pub fn Cursor.skip(edit self, count: Size) { @position += count }
 
-// Ends this cursor after `count` more tokens, and returns one for the rest of the line.
-pub fn Cursor.split_off(edit self, count: Size) -> Cursor {
-  require count < @upcoming().size
-
-  rest = @tokens.split_off(@position + count)
-  line_end = replace(edit @line_end, rest[0].span.start)
-  Cursor { text: @text, tokens: rest, line_end }
-}
+pub fn Cursor.move_to(edit self, position: Size) { @position = position }
 
 // `phrase` is one key, or several with spaces between them.
 pub fn Cursor.sees(self, phrase: Str) -> Bool {

@@ -218,3 +218,12 @@ test "an ability has one trigger" {
   expect refusal("{each("", "Dawn: ")}Pass. When this enters, pass.")
     == `expected a new line before another ability, but found "When"`
 }
+
+test "an at inside a term doesn't begin a trigger" {
+  game = Vocabulary.from_json("""
+    \{"nouns": [\{"name": "card"}], "places": [\{"name": "the night market"}],
+     "verbs": [\{"name": "look at", "objects": ["the night market"]}],
+     "phases": [\{"name": "the night"}]}
+    """)
+  expect parse(game, "Look at the night market").abilities[0].trigger is none
+}

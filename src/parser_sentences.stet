@@ -7,70 +7,79 @@ const then_phrases: [Str] = [", and then", "and then", ", then", "; then", "then
 const unclear_reach =
   "could cover all of this sentence or just its end, so put it before what it covers"
 
+const unclear_cost = "may or may not be paid for by the cost before the colon, so join it on with "
+  + "\"then\", or write the cost with \"to\""
+
 fn Parser.ability(edit self) -> Ability {
   trigger = @leading_trigger()
-  if trigger is none and @find_trailing_trigger() is some(at) { return @inverted_ability(at) }
+  if trigger is none and @find_trailing_event() is some(at) { return @inverted_ability(at) }
 
-  Ability { trigger, clauses: @sentences() }
-}
-
-// Finds the "when" of "Draw a card when this enters", or the "at" before a phase.
-fn Parser.find_trailing_trigger(self) -> Size? {
-  upcoming = @input.upcoming()
-  for at in 1..upcoming.size {
-    if upcoming[at - 1].key == "." { return none }
-    if @begins_trigger(upcoming[at..]) { return at }
+  var clauses = List<Clause>(), start = @input.position
+  @sentence(edit clauses)
+  if trigger is none and @input.sees("at") {
+    (phase, span) = @trailing_trigger()
+    @check_reach(span, clauses)
+    return Ability { trigger: phase, clauses }
   }
 
-  none
-}
-
-fn Parser.begins_trigger(self, upcoming: [tokens.Token]) -> Bool {
-  first = upcoming.first() else return false
-  first.key is "when" | "whenever"
-    or (first.key == "at" and @vocabulary.longest_match(upcoming[1..], [:phase]) is not none)
-}
-
-// The trigger is read first, so that targets are numbered as they are in house wording.
-fn Parser.inverted_ability(edit self, trigger_at: Size) -> Ability {
-  ending = @input.split_off(trigger_at)
-  body = replace(edit @input, ending)
-  trigger = @trigger()
-  span = @input.span_from(0)
-  _ = @input.eat(".")
-  if not @input.is_at_end() { fail @input.expected("the end of the ability") }
-
-  @input = body
-  clauses = @sentences()
-  if clauses.sum(clause => clause.effects.size) > 1 { fail @input.reject_span(span, unclear_reach) }
-
-  Ability { trigger, clauses }
-}
-
-fn Parser.sentences(edit self) -> List<Clause> {
-  var clauses = List<Clause>(), is_after_colon = false
-  loop {
+  while @next_sentence() {
+    is_after_colon = @input.keys_from(start).has(":")
     start = @input.position
     @sentence(edit clauses)
 
     // In many games, a cost before a colon pays for the whole paragraph.
-    if is_after_colon {
-      fail @input.reject(
-        start,
-        "may or may not be paid for by the cost before the colon, so join it on with \"then\", "
-          + "or write the cost with \"to\"",
-      )
-    }
+    if is_after_colon { fail @input.reject(start, unclear_cost) }
+  }
 
-    is_after_colon = @input.keys_from(start).has(":")
-    has_period = @input.eat(".")
-    if @input.is_at_end() { return clauses }
-    if not has_period { fail @input.expected("the end of the sentence") }
-    if @begins_trigger(@input.upcoming()) {
-      fail @input.expected("a new line before another ability")
-    }
+  Ability { trigger, clauses }
+}
 
-    _ = @input.eat_any(["then ,", "then"])
+// Consumes the end of a sentence, and returns whether another follows.
+fn Parser.next_sentence(edit self) -> Bool {
+  has_period = @input.eat(".")
+  if @input.is_at_end() { return false }
+  if not has_period { fail @input.expected("the end of the sentence") }
+  if ["when", "whenever", "at"].any(word => @input.sees(word)) {
+    fail @input.expected("a new line before another ability")
+  }
+
+  _ = @input.eat_any(["then ,", "then"])
+  true
+}
+
+// Finds the "when" of "Draw a card when this enters".
+fn Parser.find_trailing_event(self) -> Size? {
+  upcoming = @input.upcoming()
+  at = try upcoming.find_where(token => token.key is "." | "when" | "whenever")
+  if upcoming[at].key == "." { none } else { at }
+}
+
+// The event is read first, so that targets are numbered as they are in house wording.
+fn Parser.inverted_ability(edit self, trigger_at: Size) -> Ability {
+  @input.move_to(trigger_at)
+  (trigger, span) = @trailing_trigger()
+
+  @input.move_to(0)
+  var clauses = List<Clause>()
+  @sentence(edit clauses)
+  if @input.position != trigger_at { fail @input.expected("the end of the sentence") }
+  @check_reach(span, clauses)
+  Ability { trigger, clauses }
+}
+
+fn Parser.trailing_trigger(edit self) -> (record.Trigger, Span) {
+  start = @input.position
+  trigger = @trigger() else panic("the caller saw a trigger's first word")
+  span = @input.span_from(start)
+  _ = @input.eat(".")
+  if not @input.is_at_end() { fail @input.expected("the end of the ability") }
+  (trigger, span)
+}
+
+// After several effects, a trigger might only be meant to delay the last.
+fn Parser.check_reach(self, trigger: Span, clauses: [Clause]) {
+  if clauses.sum(clause => clause.effects.size) > 1 {
+    fail @input.reject_span(trigger, unclear_reach)
   }
 }
 

@@ -1,0 +1,149 @@
+// Makes valid records at random, straight from a game's terms and without the parser or the writer.
+
+import random
+import ./record { Ability, Action, Amount, Card, Clause, Condition, Named, Target }
+import ./terms { Terms }
+
+// Each list of the game's, and each list of what a term applies to, needs at least one entry.
+pub fn random_card(game: Terms, seed: Int) -> Card {
+  var dealer = Dealer { game, rng: random.new(seed), nouns: [] }
+  count = dealer.rng.between(1, 2)
+  Card { abilities: List.filled_by(count, _ => dealer.ability()) }
+}
+
+// `nouns` has the noun of each selection so far in the current ability.
+type Dealer { game: read Terms, rng: random.Rng, nouns: List<Text> }
+
+pub fn pick<T: Copy>(edit rng: random.Rng, items: [T]) -> T { items[rng.below(items.size)] }
+
+fn Dealer.ability(edit self) -> Ability {
+  @nouns.clear()
+  var ability = Ability { trigger: @trigger(), clauses: [] }
+  for _ in 0..@rng.between(1, 3) {
+    var clause = @clause()
+
+    // Two plain clauses in a row would be one clause.
+    if clause.is_plain() and ability.clauses.last()?.is_plain() == true {
+      clause.is_optional = true
+    }
+
+    ability.clauses.push(clause)
+  }
+
+  ability
+}
+
+fn Dealer.trigger(edit self) -> record.Trigger? {
+  match @rng.below(4) {
+    0 => none
+    1 => :phase(Named { name: pick(edit @rng, @game.phases).name })
+    else => {
+      event = pick(edit @rng, @game.events)
+      :event(record.Occurrence {
+        name: event.name,
+        subject: @target(event.subjects, record.just_one),
+      })
+    }
+  }
+}
+
+fn Dealer.clause(edit self) -> Clause {
+  is_optional = @rng.chance(0.3)
+  condition_count = @rng.below(3)
+
+  // These conditions may ask about the effect's own targets.
+  if @rng.chance(0.2) {
+    effect = @action()
+    return Clause {
+      conditions: List.filled_by(condition_count, _ => @condition()),
+      is_optional,
+      effects: [effect],
+    }
+  }
+
+  cost_count = @rng.below(3)
+  effect_count = @rng.between(1, 4)
+  conditions = List.filled_by(condition_count, _ => @condition())
+  costs = List.filled_by(cost_count, _ => @action())
+  Clause { conditions, is_optional, costs, effects: List.filled_by(effect_count, _ => @action()) }
+}
+
+fn Dealer.condition(edit self) -> Condition {
+  adjective = pick(edit @rng, @game.adjectives)
+  kind = pick(edit @rng, adjective.describes)
+  if @known_target(kind) is some(subject) {
+    return :state(record.State { subject, adjective: adjective.name, is_negated: @rng.chance(0.5) })
+  }
+
+  relation = pick(edit @rng, @game.relations)
+  noun = pick(edit @rng, relation.objects)
+  bounds: List<record.Bound> = [:at_least(@amount()), :at_most(@amount()), :no]
+  bound = pick(edit @rng, bounds)
+  :count(record.Tally {
+    relation: relation.name,
+    bound,
+    is_other: @rng.chance(0.2),
+    adjectives: @adjectives(noun),
+    noun,
+  })
+}
+
+fn Dealer.action(edit self) -> Action {
+  verb = pick(edit @rng, @game.verbs)
+  var action = Action { verb: verb.name }
+  if not verb.objects.is_empty() { action.object = @any_target(verb.objects) }
+  for preposition in verb.prepositions {
+    if preposition.is_optional and @rng.chance(0.5) { continue }
+    target = @any_target(preposition.objects)
+    action.complements.push(record.Complement { preposition: preposition.name, target })
+  }
+
+  action
+}
+
+fn Dealer.any_target(edit self, kinds: [Text]) -> Target {
+  quantities: List<record.Quantity> = [
+    record.just_one,
+    :exactly(@amount()),
+    :up_to(@amount()),
+    :each,
+  ]
+  quantity = pick(edit @rng, quantities)
+  @target(kinds, quantity)
+}
+
+fn Dealer.target(edit self, kinds: [Text], quantity: record.Quantity) -> Target {
+  kind = pick(edit @rng, kinds)
+  if @known_target(kind) is some(known) and (known is not :earlier(_) or @rng.chance(0.5)) {
+    return known
+  }
+
+  @nouns.push(kind)
+  :chosen(record.Selection {
+    id: @nouns.size,
+    quantity,
+    is_other: @rng.chance(0.2),
+    adjectives: @adjectives(kind),
+    noun: kind,
+  })
+}
+
+// Returns a target of this kind that needs no new selection.
+fn Dealer.known_target(edit self, kind: Str) -> Target? {
+  if kind == "this" { return :this }
+  if @game.places.any(place => place.name == kind) { return :place(Named { name: kind }) }
+
+  ids = List.filled_by(@nouns.size, index => index + 1).filter(id => @nouns[id - 1] == kind)
+  :earlier(record.Reference { id: try @rng.choice(ids) })
+}
+
+fn Dealer.amount(edit self) -> Amount {
+  Amount { count: pick(edit @rng, [1, 2, 10, 11, Int.max_value()]) }
+}
+
+fn Dealer.adjectives(edit self, noun: Str) -> List<Text> {
+  names = @game.adjectives
+    .filter(adjective => adjective.describes.has(noun))
+    .map(adjective => adjective.name)
+  names.filter(_ => @rng.chance(0.25))
+}

@@ -1,0 +1,97 @@
+// `write` refuses wording that doesn't read back. These tests show that it never has to refuse a
+// valid record.
+
+import json
+import random
+import ./parser { parse }
+import ./random_cards { pick, random_card }
+import ./samples { skirmish }
+import ./terms { Terms }
+import ./tokens
+import ./vocabulary { Vocabulary }
+import ./writer { Style, write }
+
+test "both wordings of any record read back as that record" (seed: u32) {
+  game = skirmish()
+  for round in 0..10 {
+    card = random_card(game.terms, Int(seed) * 10 + round)
+    full = write(game, card, :full)
+    compact = write(game, card, :compact)
+    expect parse(game, full) == card and parse(game, compact) == card
+    expect compact.char_count() <= full.char_count()
+    expect not tokens.keys(full).any(word => word is "it" | "them" | "they")
+  }
+}
+
+test "any text that parses can be written in both wordings" (seed: u32) {
+  game = skirmish()
+  var rng = random.new(seed)
+  style = pick(edit rng, Style.all)
+  var words = tokens.keys(write(game, random_card(game.terms, seed), style))
+  spare =
+    words + tokens.keys("it them the that this then and to if unless you may when at : , . ; no")
+  for _ in 0..100 {
+    var changed = copy words
+    at = rng.below(changed.size + 1)
+    changed.remove_range(at, min(at + rng.below(4), changed.size))
+    if rng.chance(0.7) { changed.insert(at, pick(edit rng, spare)) }
+
+    card = parse(game, changed.join(" ")) catch _ { continue }
+    expect parse(game, write(game, card, :full)) == card
+    expect parse(game, write(game, card, :compact)) == card
+    words = changed
+  }
+}
+
+// With so few words, a game's terms often overlap.
+fn phrase(edit rng: random.Rng) -> Text {
+  pool = ["ox", "Elk", "run", "up", "at", "on", "of", "war", "gem", "sky", "ice", "time", "more"]
+  size = rng.between(1, 3)
+  List.filled_by(size, _ => pick(edit rng, pool)).join(" ")
+}
+
+fn crowded_terms(seed: Int) -> Terms {
+  var rng = random.new(seed)
+  names = List.filled_by(18, _ => phrase(edit rng))
+  nouns: List<Text> = [names[0], names[1]]
+  all = nouns + ["this", names[2]]
+  prepositions = [names[3], names[4], "to"].map(name => terms.Preposition {
+    name,
+    objects: all,
+    is_optional: true,
+  })
+
+  Terms {
+    nouns: [
+      terms.Noun { name: names[0], plural: names[5], can_be_this: true },
+      terms.Noun { name: names[1] },
+    ],
+    places: [terms.Place { name: names[2] }],
+    adjectives: names[6..8].map(name => terms.Adjective { name, describes: all }),
+    verbs: [
+      terms.Verb { name: names[8], objects: all, prepositions },
+      terms.Verb { name: names[9], prepositions },
+    ],
+    relations: names[10..12].map(name => terms.Relation { name, objects: nouns }),
+    events: [
+      terms.Event { name: names[12], label: names[13], subjects: all },
+      terms.Event { name: names[14], subjects: all },
+    ],
+    phases: [terms.Phase { name: names[15], label: names[16] }, terms.Phase { name: names[17] }],
+  }
+}
+
+test "records read back in any vocabulary that is accepted" {
+  set_time_limit(120s)
+  var accepted = 0
+  for seed in 0..1200 {
+    game = Vocabulary.from_json(json.encode(crowded_terms(seed))) catch _ { continue }
+    accepted += 1
+    for round in 0..10 {
+      card = random_card(game.terms, seed * 10 + round)
+      for style in Style.all { expect parse(game, write(game, card, style)) == card }
+    }
+  }
+
+  expect 200 < accepted < 1000
+}
