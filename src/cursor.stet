@@ -1,9 +1,8 @@
 // A position in one line of a card's text, and the errors that point into that line.
 
-import json { Json }
 import ./tokens { Span, Token }
 
-pub data Unreadable is Json { span: Span, message: Text }
+pub data Unreadable { span: Span, message: Text }
 
 pub type Cursor {
   pub readonly text: Str,  // This is the whole card's text, which spans refer to.

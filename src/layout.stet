@@ -19,7 +19,7 @@ pub data Layout is Json {
 }
 
 // Describes the compact wording, which was the last to be tried.
-pub data DoesNotFit is Json { message: Text, text: Text, lines_needed: Int, widest_line: Int }
+pub data DoesNotFit { message: Text, text: Text, lines_needed: Int, widest_line: Int }
 
 pub fn fit(vocabulary: Vocabulary, card: Card, box: TextBox) -> Layout {
   full = Layout(:full, write(vocabulary, card, :full), box.columns)

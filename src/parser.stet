@@ -2,7 +2,6 @@
 
 part parser_conditions, parser_references, parser_sentences, parser_targets
 
-import json { Json }
 import ./cursor { Cursor }
 import ./numbers
 import ./pronouns { Context, Mention, NounPhrase, Pronoun, Slot }

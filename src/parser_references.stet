@@ -2,7 +2,7 @@
 
 part of parser
 
-pub data Ambiguous is Json { span: Span, message: Text, readings: List<Reading> }
+pub data Ambiguous { span: Span, message: Text, readings: List<Reading> }
 
 pub data Reading {
   target: Span,  // This is where the thing that the pronoun would mean first appears.

@@ -1,11 +1,10 @@
 // Splits text into words and punctuation, and hides differences that carry no meaning, such as
 // case, curly apostrophes and contractions.
 
-import json { Json }
 import unicode
 
 // A part of the caller's text, in bytes from its start. `end` is exclusive.
-pub data Span is Json { start: Size, end: Size }
+pub data Span { start: Size, end: Size }
 
 // `key` is the normalized spelling, which is all that the grammar and the vocabulary compare.
 pub data Token { key: Text, span: Span }

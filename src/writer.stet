@@ -3,7 +3,6 @@
 
 part writer_targets
 
-import json { Json }
 import unicode
 import ./cursor
 import ./numbers
@@ -19,7 +18,7 @@ pub table Style | may: Str   | between_costs: Str | after_costs: Str | between_e
 }
 
 // Only a record that the parser didn't make, or made with another vocabulary, can be invalid.
-pub data InvalidRecord is Json { message: Text }
+pub data InvalidRecord { message: Text }
 
 // Writes each ability on a line of its own.
 pub fn write(vocabulary: Vocabulary, card: Card, style: Style) -> Text {

@@ -1,0 +1,31 @@
+import ./src/random_cards { random_card }
+import ./src/samples { skirmish, skirmish_json }
+
+test "text goes to JSON and back to wording" {
+  game = load(skirmish_json)
+  card = parse(
+    game,
+    "Enter: Unless you have 3+ coins, may tap this & pay 1 gold -> move 2 foes; heal them",
+  )
+  expect write(game, card, :compact)
+    == "Enter: If you have 2 or less gold, may exhaust this & pay 1 gold → move 2 foes; heal them."
+  expect fit(game, parse(game, "tap this"), TextBox { columns: 8, lines: 2 })
+    == `{"style":"full","text":"Exhaust this.","paragraphs":[["Exhaust","this."]]}`
+}
+
+test "any record survives JSON" (seed: u32) {
+  card = random_card(skirmish().terms, seed)
+  expect decode_card(json.encode(card)) == card
+}
+
+test "a refusal names its type" {
+  expect parse(skirmish(), "Fly") fails Refusal {
+    problem: `{"type":"unreadable","span":{"start":0,"end":3},"message":"expected a verb, but found \"Fly\""}`,
+  }
+}
+
+test "a misspelled field in a record isn't skipped" {
+  card = `{"abilities":[{"clauses":[{"costs":[{"verb":"pass"}],"effects":[{"verb":"pass"}]}]}]}`
+  expect write(skirmish(), card, :full) == "Pass to pass."
+  expect write(skirmish(), card.replace("costs", "cost"), :full) fails Refusal { .. }
+}
