@@ -8,6 +8,7 @@ import ./src/cursor { Unreadable }
 import ./src/layout { DoesNotFit, TextBox }
 import ./src/parser { Ambiguous }
 import ./src/record { Card }
+import ./src/tokens { Span }
 import ./src/vocabulary { InvalidVocabulary, Vocabulary }
 import ./src/writer { InvalidRecord, Style }
 
@@ -24,12 +25,13 @@ type Problem =
 Problem is Json { tag = :member("type") }
 
 // Loads a game's vocabulary from JSON. No call changes it, so any number of threads may share it.
-export fn load(source: Str) -> Vocabulary fails Refusal {
+export fn load(source: [u8]) -> Vocabulary fails Refusal {
   Vocabulary.from_json(source) catch e { fail refusal(:invalid_vocabulary(e)) }
 }
 
 // Reads a card's text, which has one ability on each line, and returns its record as JSON.
-export fn parse(game: Vocabulary, text: Str) -> Text fails Refusal {
+export fn parse(game: Vocabulary, source: [u8]) -> Text fails Refusal {
+  text = source.utf8() else fail refusal(:unreadable(encoding_error(source)))
   card = parser.parse(game, text) catch e {
     fail refusal(match e {
       Unreadable(unreadable) => :unreadable(unreadable)
@@ -41,13 +43,13 @@ export fn parse(game: Vocabulary, text: Str) -> Text fails Refusal {
 }
 
 // Returns a record's house wording.
-export fn write(game: Vocabulary, card_json: Str, style: Style) -> Text fails Refusal {
+export fn write(game: Vocabulary, card_json: [u8], style: Style) -> Text fails Refusal {
   card = decode_card(card_json)
   writer.write(game, card, style) catch e { fail refusal(:invalid_record(e)) }
 }
 
 // Returns the fullest wording that fits a text box, and its lines, as JSON.
-export fn fit(game: Vocabulary, card_json: Str, box: TextBox) -> Text fails Refusal {
+export fn fit(game: Vocabulary, card_json: [u8], box: TextBox) -> Text fails Refusal {
   card = decode_card(card_json)
   fitted = layout.fit(game, card, box) catch e {
     fail refusal(match e {
@@ -59,8 +61,14 @@ export fn fit(game: Vocabulary, card_json: Str, box: TextBox) -> Text fails Refu
   json.encode(fitted)
 }
 
+fn encoding_error(source: [u8]) -> Unreadable {
+  var start = 0
+  while source.decode_char(start) is some((_, size)) { start += size }
+  Unreadable { span: Span { start, end: start + 1 }, message: "the text isn't valid UTF-8" }
+}
+
 // This is strict, as skipping a misspelled field could drop a cost or a condition.
-fn decode_card(source: Str) -> Card {
+fn decode_card(source: [u8]) -> Card {
   json.decode_strict<Card>(source) catch e {
     fail refusal(:invalid_record(InvalidRecord { message: "{e}" }))
   }

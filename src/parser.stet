@@ -45,7 +45,7 @@ fn Parser.action(edit self) -> Action {
   for preposition in verb.prepositions {
     if @eat_preposition(preposition) {
       word = "{verb.name} … {preposition.name}"
-      target = @target(Slot { word, accepts: preposition.objects, taken })
+      target = @target(Slot { word, accepts: preposition.objects, taken: copy taken })
       taken.push(target.referent())
       action.complements.push(record.Complement { preposition: preposition.name, target })
     } else if not preposition.is_optional {

@@ -19,7 +19,7 @@ data Phrase { keys: List<Text>, spelling: Spelling }
 // A term that was found, and how many tokens it covers.
 pub data Match { class: WordClass, index: Size, size: Size }
 
-pub fn Vocabulary.from_json(source: Str) -> Vocabulary {
+pub fn Vocabulary.from_json(source: [u8]) -> Vocabulary {
   game = json.decode_strict<Terms>(source) catch e { fail invalid("{e}") }
   var phrases = game.spellings().map(spelling => Phrase.new(spelling))
   phrases.sort_by_int(phrase => -phrase.keys.size)

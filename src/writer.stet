@@ -125,7 +125,7 @@ fn Writer.action(edit self, action: Action) -> Text {
   for complement in action.complements {
     preposition = verb.prepositions.first_where(each => each.name == complement.preposition)
       else fail unknown("preposition", "{verb.name} … {complement.preposition}")
-    slot = Slot { word: preposition.name, accepts: preposition.objects, taken }
+    slot = Slot { word: preposition.name, accepts: preposition.objects, taken: copy taken }
     text += " {preposition.name} {@target(complement.target, slot)}"
     taken.push(complement.target.referent())
   }

@@ -1,0 +1,152 @@
+package cardrules
+
+import (
+	"encoding/json"
+	"errors"
+	"fmt"
+	"os"
+	"reflect"
+	"runtime"
+	"strings"
+	"sync"
+	"testing"
+)
+
+const medic = "When this enters, discard a card to move an ally, then heal it"
+
+func must[T any](value T, err error) T {
+	if err != nil {
+		panic(err)
+	}
+	return value
+}
+
+func skirmish() *Vocabulary { return must(Load(must(os.ReadFile("../../examples/skirmish.json")))) }
+
+func expect[T any](t *testing.T, got, want T) {
+	t.Helper()
+	if !reflect.DeepEqual(got, want) {
+		t.Errorf("got %+v, want %+v", got, want)
+	}
+}
+
+func expectError[E error](t *testing.T, err error) E {
+	t.Helper()
+	var typed E
+	if !errors.As(err, &typed) {
+		t.Fatalf("got the error %v, want a %T", err, typed)
+	}
+	return typed
+}
+
+func TestParseGivesNestedRecords(t *testing.T) {
+	one := Amount{Type: "exactly", Count: 1}
+	want := Card{Abilities: []Ability{{
+		Trigger: &Trigger{Type: "event", Name: "enters", Subject: &Target{Type: "this"}},
+		Clauses: []Clause{{
+			Costs: []Action{
+				{Verb: "discard", Object: &Target{Type: "chosen", ID: 1, Quantity: one, Things: Things{Noun: "card"}}},
+			},
+			Effects: []Action{
+				{Verb: "move", Object: &Target{Type: "chosen", ID: 2, Quantity: one, Things: Things{Noun: "ally"}}},
+				{Verb: "heal", Object: &Target{Type: "earlier", ID: 2}},
+			},
+		}},
+	}}}
+
+	// JSON doesn't tell a nil list from an empty one.
+	got := must(skirmish().Parse(medic))
+	expect(t, string(must(json.Marshal(got))), string(must(json.Marshal(want))))
+}
+
+// Between them, these use every field of the record, so one that Go lost would change the wording.
+func TestBothWordingsReadBack(t *testing.T) {
+	game := skirmish()
+	for _, full := range []string{
+		"",
+		"At the start of your turn, if you control no other wounded allies, you may pay 2 gold to pass.",
+		"When another ally enters, if that ally is not wounded, return that ally to your hand.\nHeal each unit.",
+		"If you have 9223372036854775807 or less gold, deal 1 damage to up to two adjacent enemies.",
+	} {
+		card := must(game.Parse(full))
+		expect(t, must(game.Write(card, Full)), full)
+		expect(t, must(game.Parse(must(game.Write(card, Compact)))), card)
+	}
+}
+
+func TestAmbiguousPronounHasBothReadings(t *testing.T) {
+	_, err := skirmish().Parse("Swap an ally with a foe, then heal it")
+	ambiguous := expectError[*AmbiguousError](t, err)
+	expect(t, ambiguous.Span, Span{35, 37})
+	expect(t, ambiguous.Readings, []Reading{
+		{Span{5, 12}, "that ally", "Swap an ally with a foe, then heal that ally"},
+		{Span{18, 23}, "that enemy", "Swap an ally with a foe, then heal that enemy"},
+	})
+}
+
+func TestUnreadableTextIsPointedAt(t *testing.T) {
+	text := "Pay 1 gold → juggle"
+	_, err := skirmish().Parse(text)
+	span := expectError[*UnreadableError](t, err).Span
+	expect(t, text[span.Start:span.End], "juggle")
+}
+
+func TestFitShortensAndThenRefuses(t *testing.T) {
+	game := skirmish()
+	card := must(game.Parse(medic))
+	compact := "Enter: Discard 1 card → move 1 ally; heal it."
+	expect(t, must(game.Fit(card, TextBox{Columns: 24, Lines: 4})).Style, Full)
+	expect(t, must(game.Fit(card, TextBox{Columns: 24, Lines: 2})),
+		Layout{Compact, compact, [][]string{{"Enter: Discard 1 card →", "move 1 ally; heal it."}}})
+
+	_, err := game.Fit(card, TextBox{Columns: 24, Lines: 1})
+	expect(t, *expectError[*FitError](t, err),
+		FitError{"even the compact wording needs 2 lines, and the box has 1", compact, 2, 23})
+}
+
+func TestBadArgumentsLeaveTheVocabularyUsable(t *testing.T) {
+	_, err := Load(nil)
+	expectError[*VocabularyError](t, err)
+	_, err = new(Vocabulary).Parse("Pass")
+	expect(t, fmt.Sprint(err), "cardrules: a Vocabulary has to come from Load")
+
+	game := skirmish()
+	_, err = game.Write(Card{Abilities: []Ability{{}}}, Full)
+	expectError[*RecordError](t, err)
+	_, err = game.Write(Card{}, "terse")
+	expect(t, fmt.Sprint(err), `cardrules: unknown style "terse"`)
+	_, err = game.Parse("Draw a \xff")
+	expect(t, *expectError[*UnreadableError](t, err), UnreadableError{"the text isn't valid UTF-8", Span{7, 8}})
+	expect(t, must(game.Write(must(game.Parse("pass")), Full)), "Pass.")
+}
+
+func TestGoroutinesShareAVocabulary(t *testing.T) {
+	game := skirmish()
+	var group sync.WaitGroup
+	for worker := range 8 {
+		group.Add(1)
+		go func() {
+			defer group.Done()
+			for round := range 200 {
+				text := fmt.Sprintf("Pay %d gold to deal %d damage to an enemy.", worker+1, round+1)
+				expect(t, must(game.Write(must(game.Parse(text)), Full)), text)
+
+				// Other vocabularies are loaded and freed in the meantime.
+				if round%50 == 0 {
+					must(skirmish().Parse(text))
+					runtime.GC()
+				}
+			}
+		}()
+	}
+	group.Wait()
+}
+
+func TestTextFarLargerThanACard(t *testing.T) {
+	game := skirmish()
+	for _, separator := range []string{"\n", " "} {
+		card := must(game.Parse(strings.Repeat("Pay 1 gold to move an ally, then heal the first ally."+separator, 1000)))
+		layout := must(game.Fit(card, TextBox{Columns: 40, Lines: 2000}))
+		expect(t, must(game.Parse(layout.Text)), card)
+	}
+}

@@ -1,0 +1,3 @@
+module cardrules
+
+go 1.24
