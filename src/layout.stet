@@ -2,6 +2,7 @@
 
 import json { Json }
 import unicode
+import ./parser
 import ./record { Card }
 import ./vocabulary { Vocabulary }
 import ./writer { Style, write }
@@ -22,6 +23,26 @@ pub data Layout is Json {
 pub data DoesNotFit { message: Text, text: Text, lines_needed: Int, widest_line: Int }
 
 pub fn fit(vocabulary: Vocabulary, card: Card, box: TextBox) -> Layout {
+  // What's printed is all of a wording that means the whole card, and it stays inside the box.
+  claim if succeeds { parser.parse(vocabulary, result.text) == card }
+  claim if succeeds { is_wrapping_of(result.paragraphs, result.text) }
+  claim if succeeds { result.paragraphs.sum(lines => lines.size) <= box.lines }
+  claim if succeeds {
+    every lines in result.paragraphs {
+      every line in lines { unicode.display_width(line) <= box.columns }
+    }
+  }
+
+  // Wording is only shortened, or refused, if it has to be.
+  claim if succeeds {
+    (result.style is :full) == Layout(:full, write(vocabulary, card, :full), box.columns).fits(box)
+  }
+
+  claim if fails DoesNotFit(_) {
+    not Layout(:full, write(vocabulary, card, :full), box.columns).fits(box)
+      and not Layout(:compact, write(vocabulary, card, :compact), box.columns).fits(box)
+  }
+
   full = Layout(:full, write(vocabulary, card, :full), box.columns)
   if full.fits(box) { return full }
 
@@ -31,23 +52,45 @@ pub fn fit(vocabulary: Vocabulary, card: Card, box: TextBox) -> Layout {
   fail compact.refusal(box)
 }
 
+spec fn is_wrapping_of(paragraphs: [Paragraph], text: Str) -> Bool {
+  paragraphs.map(lines => lines.join(" ")).join("\n") == text
+}
+
 fn Layout.new(style: Style, text: Str, columns: Int) -> Layout {
-  abilities: List<Str> = if text.is_empty() { [] } else { text.split('\n').list() }
-  Layout { style, text, paragraphs: abilities.map(ability => wrap(ability, columns)) }
+  claim result.style == style and result.text == text and is_wrapping_of(result.paragraphs, text)
+
+  if text.is_empty() { return Layout { style, text, paragraphs: [] } }
+
+  abilities = text.split('\n').list()
+  paragraphs = abilities.map(ability => wrap(ability, columns))
+  prove abilities.join("\n") == text
+  prove every at in 0..abilities.size { paragraphs[at].join(" ") == abilities[at] }
+  prove paragraphs.map(lines => lines.join(" ")) == abilities
+  Layout { style, text, paragraphs }
 }
 
 // Fills each line with as many words as fit. A word that's too wide has a line to itself.
 fn wrap(ability: Str, columns: Int) -> Paragraph {
-  var lines = List<Text>()
-  for word in ability.split(' ') {
-    if edit lines.last() is some(line) and unicode.display_width("{line} {word}") <= columns {
-      line += " {word}"
+  claim result.join(" ") == ability
+
+  words = ability.split(' ').list()
+  prove words.join(" ") == ability
+  var lines = List<Text>(), line: Text = words[0]
+  for at in 1..words.size {
+    invariant (lines + [line]).join(" ") == words[..at].join(" ")
+
+    longer = "{line} {words[at]}"
+    prove words[..at + 1].join(" ") == words[..at].join(" ") + " " + words[at]
+    if unicode.display_width(longer) <= columns {
+      prove (lines + [longer]).join(" ") == (lines + [line]).join(" ") + " " + words[at]
+      line = longer
     } else {
-      lines.push(word)
+      lines.push(line)
+      line = words[at]
     }
   }
 
-  lines
+  lines + [line]
 }
 
 fn Layout.fits(self, box: TextBox) -> Bool {

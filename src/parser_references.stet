@@ -41,6 +41,11 @@ fn Parser.description(edit self, number: pronouns.Number?) -> Pronoun {
 
 // Finds the one thing that the words at `span` can mean.
 fn Parser.settle(self, reference: BackReference, span: Span, slot: Slot) -> Mention {
+  // Unless the words give a position, the parser never goes on while another target fits them.
+  claim if succeeds and reference.ordinal is none {
+    every other in @context.mentions { other == result or not other.fits(reference.pronoun, slot) }
+  }
+
   if reference.ordinal is some(ordinal) {
     return @context.candidates(reference.pronoun, slot).get(ordinal - 1) else fail @dangling(span)
   }

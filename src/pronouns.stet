@@ -79,11 +79,12 @@ fn Counted.fits(self, pronoun: Pronoun, slot: Slot) -> Bool {
 }
 
 pub type Context {
-  // Each target is here once, in the order that they first appear.
+  // These are in the order that they first appear.
   pub readonly mentions: List<Mention> = [],
   counted: List<Counted> = [],
   is_triggered_by_this: Bool = false,
 }
+  claim every mention in @mentions { @mentions.count(other => other == mention) == 1 }
 
 pub fn Context.new() -> Context { Context {} }
 
@@ -108,6 +109,33 @@ pub fn Context.add_tally(edit self, tally: record.Tally, noun: Noun) {
 pub type Meaning = nothing | one(Mention) | several(List<Mention>) | not_a_target
 
 pub fn Context.resolve(self, pronoun: Pronoun, slot: Slot) -> Meaning {
+  // A pronoun is never guessed. Whenever two targets fit it, both are reported.
+  claim every one in @mentions {
+    every other in @mentions {
+      if one != other and one.fits(pronoun, slot) and other.fits(pronoun, slot) {
+        result is :several(readings) and readings.has(one) and readings.has(other)
+      }
+    }
+  }
+
+  // No meaning is made up.
+  claim if result is :several(readings) {
+    readings.size >= 2
+      and every reading in readings { @mentions.has(reading) and reading.fits(pronoun, slot) }
+  }
+
+  claim if result is :one(meant) {
+    meant.fits(pronoun, slot)
+      and (@mentions.has(meant) or (@is_triggered_by_this and meant == this_mention))
+      and every other in @mentions { other == meant or not other.fits(pronoun, slot) }
+  }
+
+  // A clear pronoun is never refused.
+  spec fitting = @mentions.count(mention => mention.fits(pronoun, slot))
+  claim if fitting == 1 and not @counted.any(counted => counted.fits(pronoun, slot)) {
+    result is :one(_)
+  }
+
   candidates = @candidates(pronoun, slot)
   if candidates.size > 1 { return :several(candidates) }
   if @counted.any(counted => counted.fits(pronoun, slot)) { return :not_a_target }
