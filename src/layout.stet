@@ -65,7 +65,6 @@ fn Layout.new(style: Style, text: Str, columns: Int) -> Layout {
   paragraphs = abilities.map(ability => wrap(ability, columns))
   prove abilities.join("\n") == text
   prove every at in 0..abilities.size { paragraphs[at].join(" ") == abilities[at] }
-  prove paragraphs.map(lines => lines.join(" ")) == abilities
   Layout { style, text, paragraphs }
 }
 
@@ -80,9 +79,7 @@ fn wrap(ability: Str, columns: Int) -> Paragraph {
     invariant (lines + [line]).join(" ") == words[..at].join(" ")
 
     longer = "{line} {words[at]}"
-    prove words[..at + 1].join(" ") == words[..at].join(" ") + " " + words[at]
     if unicode.display_width(longer) <= columns {
-      prove (lines + [longer]).join(" ") == (lines + [line]).join(" ") + " " + words[at]
       line = longer
     } else {
       lines.push(line)
