@@ -121,6 +121,8 @@ test "a cost or a choice covers only its own sentence" {
 test "a cost whose reach is in doubt is refused" {
   expect refusal("You may pass, then pay 1 gold to draw a card")
     .starts_with(`"pay 1 gold to draw a card" needs a sentence of its own`)
+  expect refusal("Pay 1 gold, then discard a card: Pass")
+    .starts_with(`"discard a card: Pass" may or may not have more costs before it`)
   expect refusal("Exhaust this: Draw a card. Gain 1 gold.")
     .starts_with(`"Gain 1 gold" may or may not be paid for by the cost before the colon`)
 }

@@ -144,6 +144,13 @@ fn Parser.sentence(edit self, edit clauses: List<Clause>) {
     _ = @input.eat(",")
     start = @input.position
     next = @clause()
+    if @input.keys_from(start).has(":") {
+      fail @input.reject(
+        start,
+        "may or may not have more costs before it, so join costs with \"and\"",
+      )
+    }
+
     if next.is_plain() {
       clause.effects.extend(next.effects)
     } else if clause.is_plain() {
