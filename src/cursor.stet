@@ -28,6 +28,8 @@ pub fn Cursor.sees(self, phrase: Str) -> Bool {
   tokens.begin_with(@upcoming(), phrase.split(' ').map(key => "{key}"))
 }
 
+pub fn Cursor.sees_any(self, phrases: [Str]) -> Bool { phrases.any(phrase => @sees(phrase)) }
+
 pub fn Cursor.eat(edit self, phrase: Str) -> Bool {
   if not @sees(phrase) { return false }
   @skip(phrase.split(' ').count())

@@ -229,3 +229,16 @@ test "an at inside a term doesn't begin a trigger" {
     """)
   expect parse(game, "Look at the night market").abilities[0].trigger is none
 }
+
+test "a verb without prepositions can have several objects" {
+  expect ability("Exhaust this and 2 items to choose an ally, an enemy, and a unit")
+    == ability("Exhaust this and exhaust 2 items to choose an ally; choose an enemy; choose a unit")
+  expect outline("Search your deck and discards") == ["[] search search"]
+  expect refusal("Deal 2 damage to an ally and an enemy") == `expected a verb, but found "an"`
+}
+
+test "a comma may set off a condition or a trigger" {
+  ending = each("if this is wounded", "when this enters", "at the end of the round")
+  expect ability("Draw a card, {ending}") == ability("Draw a card {ending}")
+  expect conditions("If this is wounded, and you have 2 gold").size == 2
+}

@@ -11,7 +11,7 @@ fn Parser.conditions(edit self) -> List<Condition> {
   var conditions = List<Condition>()
   loop {
     conditions.push(@condition(is_negated: false))
-    if not @input.eat_any(["and if", ", if", "and"]) { return conditions }
+    if not @input.eat_any([", and if", "and if", ", if", ", and", "and"]) { return conditions }
   }
 }
 

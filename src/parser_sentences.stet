@@ -4,6 +4,9 @@ part of parser
 
 const then_phrases: [Str] = [", and then", "and then", ", then", "; then", "then", ";"]
 
+const condition_words: [Str] = ["if", "unless"]
+const trigger_words: [Str] = ["when", "whenever", "at"]
+
 const unclear_reach =
   "could cover all of this sentence or just its end, so put it before what it covers"
 
@@ -39,9 +42,7 @@ fn Parser.next_sentence(edit self) -> Bool {
   has_period = @input.eat(".")
   if @input.is_at_end() { return false }
   if not has_period { fail @input.expected("the end of the sentence") }
-  if ["when", "whenever", "at"].any(word => @input.sees(word)) {
-    fail @input.expected("a new line before another ability")
-  }
+  if @input.sees_any(trigger_words) { fail @input.expected("a new line before another ability") }
 
   _ = @input.eat_any(["then ,", "then"])
   true
@@ -135,7 +136,7 @@ fn Parser.sentence(edit self, edit clauses: List<Clause>) {
   var clause = @clause()
   is_one_action =
     clause.conditions.is_empty() and clause.costs.is_empty() and clause.effects.size == 1
-  if is_one_action and @sees_condition() {
+  if is_one_action and @input.sees_any(condition_words) {
     clause.conditions = @conditions()
     return add_clause(edit clauses, clause)
   }
@@ -163,7 +164,7 @@ fn Parser.sentence(edit self, edit clauses: List<Clause>) {
     }
   }
 
-  if @sees_condition() {
+  if @input.sees_any(condition_words) {
     start = @input.position
     @input.skip(1)
     fail @input.reject(start, unclear_reach)
@@ -171,8 +172,6 @@ fn Parser.sentence(edit self, edit clauses: List<Clause>) {
 
   add_clause(edit clauses, clause)
 }
-
-fn Parser.sees_condition(self) -> Bool { @input.sees("if") or @input.sees("unless") }
 
 // Joins plain clauses, so that "Draw a card. Pass." has the record of "Draw a card, then pass."
 fn add_clause(edit clauses: List<Clause>, take clause: Clause) {
@@ -198,12 +197,31 @@ fn Parser.clause(edit self) -> Clause {
 
 // Reads a list such as "pay 1 gold, discard a card and exhaust this".
 fn Parser.actions(edit self) -> List<Action> {
-  var actions = List<Action>()
-  loop {
-    actions.push(@action())
-    if then_phrases.any(phrase => @input.sees(phrase))
-        or not @input.eat_any([", and", "and", ","]) {
-      return actions
-    }
+  var actions: List<Action> = [@action()]
+  while @eat_list_separator() {
+    next = @further_object(actions[actions.size - 1].verb) else @action()
+    actions.push(next)
   }
+
+  actions
+}
+
+// Returns whether a list of actions goes on.
+fn Parser.eat_list_separator(edit self) -> Bool {
+  if @input.sees_any(then_phrases) { return false }
+  if @input.eat_any([", and", "and"]) { return true }
+
+  // A comma may also set off a condition or a trigger at the end of the sentence.
+  @input.eat(",") and not @input.sees_any(condition_words) and not @input.sees_any(trigger_words)
+}
+
+// Reads the end of "choose an ally and an enemy" as "choose an enemy". That's only for a verb with
+// no prepositions, since "deal 2 damage to an ally and an enemy" may or may not split the damage.
+fn Parser.further_object(edit self, verb_name: Str) -> Action? {
+  verb = @vocabulary.terms.verb(verb_name) else panic("the verb was just read")
+  if verb.objects.is_empty() or not verb.prepositions.is_empty() or not @sees_target() {
+    return none
+  }
+
+  Action { verb: verb.name, object: @target(Slot { word: verb.name, accepts: verb.objects }) }
 }

@@ -2,6 +2,18 @@
 
 part of parser
 
+const determiners: [Str] = [
+  "a", "all", "an", "another", "each", "every", "it", "target", "that", "the", "them", "these",
+  "this", "those", "up to",
+]
+
+fn Parser.sees_target(self) -> Bool {
+  next = @input.upcoming().first() else return false
+  @input.sees_any(determiners)
+    or numbers.is_number(next.key)
+    or @vocabulary.longest_match(@input.upcoming(), [:verb, :place])?.class == :place
+}
+
 fn Parser.target(edit self, slot: Slot) -> Target {
   start = @input.position
   (target, mention) = if @back_reference() is some(reference) {

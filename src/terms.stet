@@ -94,6 +94,8 @@ pub data Spelling { text: Text, class: WordClass, index: Size }
 
 pub fn Terms.noun(self, name: Str) -> read Noun? { @nouns.first_where(noun => noun.name == name) }
 
+pub fn Terms.verb(self, name: Str) -> read Verb? { @verbs.first_where(verb => verb.name == name) }
+
 pub fn Noun.full_forms(self) -> Forms { Forms { name: @name, plural: @plural } }
 
 pub fn Noun.forms(self) -> List<Forms> { [@full_forms()] + listed(@short) + @synonyms }

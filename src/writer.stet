@@ -114,8 +114,7 @@ fn Writer.costs_and_effects(edit self, clause: Clause) -> Text {
 }
 
 fn Writer.action(edit self, action: Action) -> Text {
-  verb = @terms.verbs.first_where(verb => verb.name == action.verb)
-    else fail unknown("verb", action.verb)
+  verb = @terms.verb(action.verb) else fail unknown("verb", action.verb)
   var text = @style.choose(verb.name, verb.short), taken = List<Target>()
   if action.object is some(object) {
     text += " {@target(object, Slot { word: verb.name, accepts: verb.objects })}"
