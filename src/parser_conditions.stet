@@ -37,8 +37,7 @@ fn Parser.state(edit self, is_negated: Bool) -> record.State {
   // A pronoun is only settled now, since the adjective narrows what it can mean.
   slot = Slot { word: adjective.name, accepts: adjective.describes }
   mention = named else @settle(reference else panic("the subject has no other form"), span, slot)
-  @check_fit(span, mention.kind, slot)
-  @remember(mention, span)
+  @fill(slot, mention, span)
   record.State {
     subject: mention.target,
     adjective: adjective.name,

@@ -54,7 +54,11 @@ fn Parser.settle(self, reference: BackReference, span: Span, slot: Slot) -> Ment
     :nothing => fail @dangling(span)
     :one(mention) => mention
     :several(mentions) => fail @ambiguity(span, mentions)
-    :not_a_target => fail @input.reject_span(
+    :doubtful(:targets_together) => fail @input.reject_span(
+      span,
+      "could mean several targets together, so name each one that is meant",
+    )
+    :doubtful(:counted_thing) => fail @input.reject_span(
       span,
       "could mean what a condition counts, which isn't a target, so say which target is meant",
     )

@@ -199,7 +199,7 @@ fn Parser.clause(edit self) -> Clause {
 fn Parser.actions(edit self) -> List<Action> {
   var actions: List<Action> = [@action()]
   while @eat_list_separator() {
-    next = @further_object(actions[actions.size - 1].verb) else @action()
+    next = @further_object(actions[actions.size - 1]) else @action()
     actions.push(next)
   }
 
@@ -217,11 +217,11 @@ fn Parser.eat_list_separator(edit self) -> Bool {
 
 // Reads the end of "choose an ally and an enemy" as "choose an enemy". That's only for a verb with
 // no prepositions, since "deal 2 damage to an ally and an enemy" may or may not split the damage.
-fn Parser.further_object(edit self, verb_name: Str) -> Action? {
-  verb = @vocabulary.terms.verb(verb_name) else panic("the verb was just read")
-  if verb.objects.is_empty() or not verb.prepositions.is_empty() or not @sees_target() {
-    return none
-  }
+fn Parser.further_object(edit self, previous: Action) -> Action? {
+  object = try previous.object
+  verb = @vocabulary.terms.verb(previous.verb) else panic("the verb was just read")
+  if not verb.prepositions.is_empty() or not @sees_target() { return none }
 
-  Action { verb: verb.name, object: @target(Slot { word: verb.name, accepts: verb.objects }) }
+  slot = Slot { word: verb.name, accepts: verb.objects, taken: [object.referent()] }
+  Action { verb: verb.name, object: @target(slot) }
 }

@@ -23,15 +23,15 @@ fn Parser.target(edit self, slot: Slot) -> Target {
     @new_target()
   }
 
-  span = @input.span_from(start)
-  @check_fit(span, mention.kind, slot)
-  @remember(mention, span)
+  @fill(slot, mention, @input.span_from(start))
   target
 }
 
-fn Parser.remember(edit self, mention: Mention, span: Span) {
+// Checks that a target suits its slot, and remembers it for later pronouns.
+fn Parser.fill(edit self, slot: Slot, mention: Mention, span: Span) {
+  @check_fit(span, mention.kind, slot)
   _ = @first_spans.get_or_insert(mention.target, span)
-  @context.add(mention)
+  @context.add(mention, slot)
 }
 
 fn Parser.check_fit(self, span: Span, kind: Str, slot: Slot) {

@@ -48,7 +48,7 @@ pub data Slot {
   word: Text,  // This is the term that it belongs to.
   accepts: List<Text>,
 
-  // The action's other targets. In "swap an enemy with it", "it" can't be that enemy.
+  // The verb's other targets. In "swap an enemy with it", "it" can't be that enemy.
   taken: List<Target> = [],
 }
 
@@ -67,7 +67,11 @@ pub fn Mention.fits(self, pronoun: Pronoun, slot: Slot) -> Bool {
       and (@number is not :plural or phrase.can_be_plural)
   }
 
-  agrees(pronoun, @number, @is_person) and slot.accepts.has(@kind) and not slot.taken.has(@target)
+  agrees(pronoun, @number, @is_person) and @can_fill(slot)
+}
+
+fn Mention.can_fill(self, slot: Slot) -> Bool {
+  slot.accepts.has(@kind) and not slot.taken.has(@target)
 }
 
 // The "an ally" of "if you control an ally". It isn't a target, since you may control several, but
@@ -83,16 +87,24 @@ pub type Context {
   pub readonly mentions: List<Mention> = [],
   counted: List<Counted> = [],
   is_triggered_by_this: Bool = false,
+  pairs: List<(Target, Target)> = [],  // These targets shared a verb.
 }
   claim every mention in @mentions { @mentions.count(other => other == mention) == 1 }
 
 pub fn Context.new() -> Context { Context {} }
 
-pub fn Context.add(edit self, take mention: Mention) { @mentions.push_unique(mention) }
+pub fn Context.add(edit self, take mention: Mention, slot: Slot) {
+  for other in slot.taken { @pairs.push_unique((other, mention.target)) }
+  @mentions.push_unique(mention)
+}
 
 // The "this" of "when this enters" only says when the ability happens, so it isn't a target.
 pub fn Context.add_trigger_subject(edit self, take mention: Mention) {
-  if mention.target is :this { @is_triggered_by_this = true } else { @add(mention) }
+  if mention.target is :this {
+    @is_triggered_by_this = true
+  } else {
+    @mentions.push_unique(mention)
+  }
 }
 
 pub fn Context.add_tally(edit self, tally: record.Tally, noun: Noun) {
@@ -106,7 +118,25 @@ pub fn Context.add_tally(edit self, tally: record.Tally, noun: Noun) {
   @counted.push_unique(Counted { kind: noun.name, number, is_person: noun.is_person })
 }
 
-pub type Meaning = nothing | one(Mention) | several(List<Mention>) | not_a_target
+// Something other than a single target that a reader could take a pronoun to mean.
+pub type Doubt = counted_thing | targets_together
+
+fn Context.doubt(self, pronoun: Pronoun, slot: Slot) -> Doubt? {
+  if @counted.any(counted => counted.fits(pronoun, slot)) { return :counted_thing }
+  if pronoun is :them and @could_be_group(slot) { :targets_together } else { none }
+}
+
+// Where a slot could take several targets, "them" is only clear if it means the newest, and that
+// one wasn't named in the same breath as another.
+fn Context.could_be_group(self, slot: Slot) -> Bool {
+  members = @mentions.filter(mention => mention.can_fill(slot))
+  if members.size < 2 { return false }
+
+  newest = members[members.size - 1]
+  not newest.fits(:them, slot) or members.any(member => @pairs.has((member.target, newest.target)))
+}
+
+pub type Meaning = nothing | one(Mention) | several(List<Mention>) | doubtful(Doubt)
 
 pub fn Context.resolve(self, pronoun: Pronoun, slot: Slot) -> Meaning {
   // A pronoun is never guessed. Whenever two targets fit it, both are reported.
@@ -132,13 +162,11 @@ pub fn Context.resolve(self, pronoun: Pronoun, slot: Slot) -> Meaning {
 
   // A clear pronoun is never refused.
   spec fitting = @mentions.count(mention => mention.fits(pronoun, slot))
-  claim if fitting == 1 and not @counted.any(counted => counted.fits(pronoun, slot)) {
-    result is :one(_)
-  }
+  claim if fitting == 1 and @doubt(pronoun, slot) is none { result is :one(_) }
 
   candidates = @candidates(pronoun, slot)
   if candidates.size > 1 { return :several(candidates) }
-  if @counted.any(counted => counted.fits(pronoun, slot)) { return :not_a_target }
+  if @doubt(pronoun, slot) is some(doubt) { return :doubtful(doubt) }
   if candidates is [only] { return :one(only) }
   if @is_triggered_by_this and this_mention.fits(pronoun, slot) {
     :one(this_mention)

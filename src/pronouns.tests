@@ -26,10 +26,10 @@ test "a pronoun means the one target that its verb can take" {
 }
 
 test "a pronoun agrees with its target" {
-  expect last_target("Move two allies and move an enemy, then heal them") == earlier(1)
+  expect last_target("Move two allies and draw two cards, then heal them") == earlier(1)
   expect last_target("Move an ally and move each enemy, then heal it") == earlier(1)
   expect last_target("Choose an enemy and choose an opponent, then attack it") == earlier(1)
-  expect last_target("Choose an opponent and choose an enemy, then attack them") == earlier(1)
+  expect last_target("Choose an opponent and choose an ally, then attack them") == earlier(1)
   expect last_target("Gain 2 coins, then pay {each("it", "them", "that gold", "those coins")}")
     == earlier(1)
 }
@@ -119,4 +119,19 @@ test "a pronoun isn't given to another target when it could mean what a conditio
   expect last_target(
     "If you control {each("no allies", "an item", "3+ allies")}, move a unit, then heal it"
   ) == earlier(1)
+}
+
+test "them isn't given to one target when it could mean several together" {
+  expect refusal(
+    each(
+      "Move two allies and move an enemy, then heal them",
+      "Choose an opponent and choose an enemy, then attack them",
+      "Move two allies. Swap an enemy with a unit, then heal them",
+      "Move an ally and an enemy, then heal them",
+      "Move this and two allies, then heal them",
+      "Swap an enemy with two allies, then heal them",
+    )
+  ).starts_with(`"them" could mean several targets together`)
+  expect last_target("Exhaust this to move two allies, then heal them") == earlier(1)
+  expect last_target("Move an ally and an enemy, then heal that ally and that enemy") == earlier(2)
 }
