@@ -12,3 +12,18 @@
 4. No cost, condition or other word is dropped to make a card fit. Text that won't fit is refused.
 5. Text that's accepted for a card stays inside its box, and is compact only if the full wording won't fit.
 6. Text that isn't understood is refused, and I'm shown where. No part of it is skipped.
+
+## Other rules
+- A condition, a cost or "you may" covers the rest of its sentence, and no more. After "then", it starts a new sentence, and is refused if the sentence already has one.
+- Everything that "and" or a comma joins before "to" is a cost. Between effects, "and" means "then".
+- A cost with a colon is refused after "then" or before another sentence, since games differ on what it pays for.
+- A condition at the end of a sentence is refused after a cost or several effects, and a trigger after several effects.
+- "If you have two cards" means two or more. A condition that always holds, or never does, is refused.
+- "Target ally" is the same as "an ally". "This card" always means the card that the text is on.
+- What a condition counts isn't a target. "It" or "them" is refused if it could mean that, and "that ally" never does.
+- "Them" is refused if it could mean several targets together, as after "move an ally and two enemies".
+- "That unit" only finds a target that was called a unit. Nouns aren't kinds of each other.
+- "Draw 2 card" and "draw 0 cards" are refused as likely slips.
+- An adjective's `describes` list limits what can be said to be, say, wounded in a condition. Before a noun, any adjective is accepted.
+- Only the first problem in a card's text is reported, so a reading's text may still have a later one.
+- A record that's built by hand has to be one that parsing could return: ids count from 1, adjectives are in the vocabulary's order, and two plain clauses in a row are joined.
