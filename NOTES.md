@@ -21,7 +21,7 @@
 - "If you have two cards" means two or more. A condition that always holds, or never does, is refused.
 - "Target ally" is the same as "an ally". "This card" always means the card that the text is on.
 - What a condition counts isn't a target. "It" or "them" is refused if it could mean that, and "that ally" never does.
-- "Them" is refused if it could mean several targets together, as after "move an ally and two enemies".
+- "Them" is refused if it could mean several targets together, as after "heal an ally and ready two enemies", even across sentences. It only leaves out a target that its verb could take if no effect named that one, and the trigger, condition or cost that did came before the group.
 - "That unit" only finds a target that was called a unit. Nouns aren't kinds of each other.
 - "Draw 2 card" and "draw 0 cards" are refused as likely slips.
 - An adjective's `describes` list limits what can be said to be, say, wounded in a condition. Before a noun, any adjective is accepted.

@@ -38,6 +38,7 @@ fn Parser.state(edit self, is_negated: Bool) -> record.State {
   slot = Slot { word: adjective.name, accepts: adjective.describes }
   mention = named else @settle(reference else panic("the subject has no other form"), span, slot)
   @fill(slot, mention, span)
+  @context.add_as_lead_in(mention)
   record.State {
     subject: mention.target,
     adjective: adjective.name,

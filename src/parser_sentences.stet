@@ -187,8 +187,10 @@ fn Parser.clause(edit self) -> Clause {
   if not conditions.is_empty() { _ = @input.eat_any([", then", "then", ","]) }
 
   is_optional = @input.eat_any(["you may", "may"])
+  start = @context.position()
   var clause = Clause { conditions, is_optional, effects: @actions() }
   if @input.eat_any(["to", ":", tokens.arrow, ". if you do ,", ". if you do"]) {
+    @context.end_lead_in(start)
     clause.costs = replace(edit clause.effects, @actions())
   }
 

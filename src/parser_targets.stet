@@ -24,14 +24,14 @@ fn Parser.target(edit self, slot: Slot) -> Target {
   }
 
   @fill(slot, mention, @input.span_from(start))
+  @context.add(mention)
   target
 }
 
-// Checks that a target suits its slot, and remembers it for later pronouns.
+// Checks that a target suits its slot, and remembers where it first appears.
 fn Parser.fill(edit self, slot: Slot, mention: Mention, span: Span) {
   @check_fit(span, mention.kind, slot)
   _ = @first_spans.get_or_insert(mention.target, span)
-  @context.add(mention, slot)
 }
 
 fn Parser.check_fit(self, span: Span, kind: Str, slot: Slot) {

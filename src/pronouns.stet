@@ -82,29 +82,45 @@ fn Counted.fits(self, pronoun: Pronoun, slot: Slot) -> Bool {
   agrees(pronoun, @number, @is_person) and slot.accepts.has(@kind)
 }
 
+// One time that a target was named. A *lead-in* is a trigger, a condition or a list of costs. If
+// the target was named in one that's over, `lead_in_end` is the position of the first naming after
+// it.
+data Naming { mention: Mention, lead_in_end: Size? = none }
+
 pub type Context {
   // These are in the order that they first appear.
   pub readonly mentions: List<Mention> = [],
   counted: List<Counted> = [],
   is_triggered_by_this: Bool = false,
-  pairs: List<(Target, Target)> = [],  // These targets shared a verb.
+  namings: List<Naming> = [],
 }
   claim every mention in @mentions { @mentions.count(other => other == mention) == 1 }
 
 pub fn Context.new() -> Context { Context {} }
 
-pub fn Context.add(edit self, take mention: Mention, slot: Slot) {
-  for other in slot.taken { @pairs.push_unique((other, mention.target)) }
+pub fn Context.add(edit self, take mention: Mention) {
+  @namings.push(Naming { mention })
   @mentions.push_unique(mention)
+}
+
+// Adds a target that is all that its trigger or condition names.
+pub fn Context.add_as_lead_in(edit self, take mention: Mention) {
+  start = @position()
+  @add(mention)
+  @end_lead_in(start)
+}
+
+pub fn Context.position(self) -> Size { @namings.size }
+
+// Notes that what was named since the position `start` was a lead-in, and not an effect.
+pub fn Context.end_lead_in(edit self, start: Size) {
+  end = @position()
+  for edit naming in @namings[start..] { naming.lead_in_end = end }
 }
 
 // The "this" of "when this enters" only says when the ability happens, so it isn't a target.
 pub fn Context.add_trigger_subject(edit self, take mention: Mention) {
-  if mention.target is :this {
-    @is_triggered_by_this = true
-  } else {
-    @mentions.push_unique(mention)
-  }
+  if mention.target is :this { @is_triggered_by_this = true } else { @add_as_lead_in(mention) }
 }
 
 pub fn Context.add_tally(edit self, tally: record.Tally, noun: Noun) {
@@ -126,14 +142,18 @@ fn Context.doubt(self, pronoun: Pronoun, slot: Slot) -> Doubt? {
   if pronoun is :them and @could_be_group(slot) { :targets_together } else { none }
 }
 
-// Where a slot could take several targets, "them" is only clear if it means the newest, and that
-// one wasn't named in the same breath as another.
+// Where a slot could take several targets, "them" is only clear if one of them fits it, and the
+// others were only named in lead-ins that were over before that one appeared.
 fn Context.could_be_group(self, slot: Slot) -> Bool {
   members = @mentions.filter(mention => mention.can_fill(slot))
   if members.size < 2 { return false }
 
-  newest = members[members.size - 1]
-  not newest.fits(:them, slot) or members.any(member => @pairs.has((member.target, newest.target)))
+  first = @namings.find_where(naming => naming.mention.fits(:them, slot)) else return true
+  @namings.any(naming => {
+    naming.mention.can_fill(slot)
+      and naming.mention.target != @namings[first].mention.target
+      and not (naming.lead_in_end is some(end) and end <= first)
+  })
 }
 
 pub type Meaning = nothing | one(Mention) | several(List<Mention>) | doubtful(Doubt)

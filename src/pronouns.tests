@@ -130,8 +130,22 @@ test "them isn't given to one target when it could mean several together" {
       "Move an ally and an enemy, then heal them",
       "Move this and two allies, then heal them",
       "Swap an enemy with two allies, then heal them",
+      "Heal an ally and ready two other allies, then move them",
+      "Ready this and heal two allies, then move them",
+      "Heal an ally. You may pay 1 gold to ready two other allies. Move them",
+      "Choose an enemy and choose an opponent, then attack them",
+      "Exhaust an ally and ready two enemies to move them",
+      "When an ally enters, heal it and ready two enemies, then move them",
+      "Exhaust two allies to heal this, then move them",
+      "Move two allies. If this is wounded, heal them",
     )
   ).starts_with(`"them" could mean several targets together`)
   expect last_target("Exhaust this to move two allies, then heal them") == earlier(1)
   expect last_target("Move an ally and an enemy, then heal that ally and that enemy") == earlier(2)
+}
+
+test "them leaves out what only an earlier trigger, condition or cost named" {
+  lead_in = each("When an ally enters,", "When an ally enters, if it is wounded,", "Tap an ally to")
+  expect last_target("{lead_in} move two enemies, then heal them") == earlier(2)
+  expect last_target("When an ally enters, exhaust two enemies to heal them") == earlier(2)
 }

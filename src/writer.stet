@@ -105,7 +105,9 @@ fn Writer.clause(edit self, clause: Clause) -> Text {
 fn Writer.costs_and_effects(edit self, clause: Clause) -> Text {
   var text: Text = if clause.is_optional { @style.may } else { "" }
   if not clause.costs.is_empty() {
+    start = @context.position()
     costs = clause.costs.map(cost => @action(cost))
+    @context.end_lead_in(start)
     text += costs.join(@style.between_costs) + @style.after_costs
   }
 
@@ -144,7 +146,9 @@ fn Writer.conditions(edit self, conditions: [Condition]) -> Text {
 fn Writer.state(edit self, state: record.State) -> Text {
   adjective = @adjective(state.adjective)
   is_plural = @mention(state.subject).number is :plural
+  start = @context.position()
   subject = @target(state.subject, Slot { word: adjective.name, accepts: adjective.describes })
+  @context.end_lead_in(start)
   opening = if subject == "them" {
     "they are"
   } else if is_plural {

@@ -64,6 +64,9 @@ test "compact wording only uses a pronoun that is clear" {
     "Move 2 allies; move 3 allies; heal the first group of allies.",
     "If you control an ally, move 1 foe; heal that foe.",
     "Choose 1 opponent; attack them.",
+    "Heal 1 ally; ready 2 other allies; move those allies.",
+    "Ready this; heal 2 allies; move those allies.",
+    "If this is wounded, exhaust this → heal 2 allies; move them.",
   )
   expect wordings(text).1 == text
 }

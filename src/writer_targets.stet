@@ -11,7 +11,7 @@ fn Writer.target(edit self, target: Target, slot: Slot) -> Text {
   }
 
   text = pronoun else @name(target, @style)
-  @context.add(mention, slot)
+  @context.add(mention)
   text
 }
 
