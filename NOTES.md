@@ -22,7 +22,8 @@
 - "Target ally" is the same as "an ally". "This card" always means the card that the text is on.
 - What a condition counts isn't a target. "It" or "them" is refused if it could mean that, and "that ally" never does.
 - "Them" is refused if it could mean several targets together, as after "heal an ally and ready two enemies", even across sentences. It only leaves out a target that its verb could take if no effect named that one, and the trigger, condition or cost that did came before the group.
-- "That unit" only finds a target that was called a unit. Nouns aren't kinds of each other.
+- "That unit" finds every target that the text has called a unit, as "an enemy unit" does, and no other. Nouns aren't kinds of each other, and it never means "this unit".
+- "The wounded ally" only finds a target that was chosen as a wounded one, whatever a condition has asked since.
 - "Draw 2 card" and "draw 0 cards" are refused as likely slips.
 - An adjective's `describes` list limits what can be said to be, say, wounded in a condition. Before a noun, any adjective is accepted.
 - Only the first problem in a card's text is reported, so a reading's text may still have a later one.

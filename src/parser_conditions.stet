@@ -29,6 +29,7 @@ fn Parser.state(edit self, is_negated: Bool) -> record.State {
   }
 
   span = @input.span_from(start)
+  nouns = @nouns_since(start)
   if not @input.eat_any(["is", "are"]) { fail @input.expected("\"is\" or \"are\"") }
   has_not = @input.eat("not")
   index = @eat_term(:adjective) else fail @input.expected("an adjective")
@@ -38,7 +39,7 @@ fn Parser.state(edit self, is_negated: Bool) -> record.State {
   slot = Slot { word: adjective.name, accepts: adjective.describes }
   mention = named else @settle(reference else panic("the subject has no other form"), span, slot)
   @fill(slot, mention, span)
-  @context.add_as_lead_in(mention)
+  @context.add_as_lead_in(mention.called(nouns))
   record.State {
     subject: mention.target,
     adjective: adjective.name,

@@ -119,6 +119,7 @@ fn Parser.occurrence(edit self) -> record.Occurrence {
   start = @input.position
   (subject, mention) = @new_target()
   span = @input.span_from(start)
+  nouns = @nouns_since(start)
   if subject is :chosen(selection) and selection.quantity != record.just_one {
     fail @input.reject(start, "has to be one thing, to set off a trigger")
   }
@@ -127,7 +128,7 @@ fn Parser.occurrence(edit self) -> record.Occurrence {
   event = @vocabulary.terms.events[index]
   @check_fit(span, mention.kind, Slot { word: event.name, accepts: event.subjects })
   @first_spans[mention.target] = span
-  @context.add_trigger_subject(mention)
+  @context.add_trigger_subject(mention.called(nouns))
   record.Occurrence { name: event.name, subject }
 }
 

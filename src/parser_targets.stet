@@ -24,8 +24,12 @@ fn Parser.target(edit self, slot: Slot) -> Target {
   }
 
   @fill(slot, mention, @input.span_from(start))
-  @context.add(mention)
+  @context.add(mention.called(@nouns_since(start)))
   target
+}
+
+fn Parser.nouns_since(self, start: Size) -> List<Text> {
+  @vocabulary.nouns_in(@input.keys_from(start))
 }
 
 // Checks that a target suits its slot, and remembers where it first appears.

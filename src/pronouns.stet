@@ -14,6 +14,7 @@ pub data Mention {
   number: Number = :singular,
   adjectives: List<Text> = [],
   is_person: Bool = false,
+  other_nouns: List<Text> = [],  // An enemy that was written as "an enemy unit" has "unit" here.
 }
 
 pub const this_mention = Mention { target: :this, kind: terms.this_card }
@@ -31,6 +32,14 @@ pub fn Mention.of_selection(selection: Selection, noun: Noun) -> Mention {
     adjectives: selection.adjectives,
     is_person: noun.is_person,
   }
+}
+
+// Adds the nouns that the text calls this target by. "That unit" never means "this unit".
+pub fn Mention.called(self, nouns: [Text]) -> Mention {
+  if @target is :this { return self }
+
+  new = nouns.filter(noun => noun != @kind and not @other_nouns.has(noun))
+  Mention { ..self, other_nouns: @other_nouns + new }
 }
 
 pub type Pronoun = it | them | description(NounPhrase)
@@ -60,14 +69,15 @@ table agrees(pronoun: Pronoun, number: Number, is_person: Bool) -> Bool {
 }
 
 pub fn Mention.fits(self, pronoun: Pronoun, slot: Slot) -> Bool {
-  if pronoun is :description(phrase) {
-    return phrase.noun == @kind
-      and phrase.adjectives.all(adjective => @adjectives.has(adjective))
-      and (@number is not :singular or phrase.can_be_singular)
-      and (@number is not :plural or phrase.can_be_plural)
-  }
-
+  if pronoun is :description(phrase) { return @is_described_by(phrase) }
   agrees(pronoun, @number, @is_person) and @can_fill(slot)
+}
+
+fn Mention.is_described_by(self, phrase: NounPhrase) -> Bool {
+  (phrase.noun == @kind or @other_nouns.has(phrase.noun))
+    and phrase.adjectives.all(adjective => @adjectives.has(adjective))
+    and (@number is not :singular or phrase.can_be_singular)
+    and (@number is not :plural or phrase.can_be_plural)
 }
 
 fn Mention.can_fill(self, slot: Slot) -> Bool {
@@ -94,13 +104,19 @@ pub type Context {
   is_triggered_by_this: Bool = false,
   namings: List<Naming> = [],
 }
-  claim every mention in @mentions { @mentions.count(other => other == mention) == 1 }
+  claim every at, mention in @mentions {
+    every earlier in 0..at { @mentions[earlier].target != mention.target }
+  }
 
 pub fn Context.new() -> Context { Context {} }
 
 pub fn Context.add(edit self, take mention: Mention) {
   @namings.push(Naming { mention })
-  @mentions.push_unique(mention)
+  if @mentions.find_where(known => known.target == mention.target) is some(at) {
+    @mentions[at] = @mentions[at].called(mention.other_nouns)
+  } else {
+    @mentions.push(mention)
+  }
 }
 
 // Adds a target that is all that its trigger or condition names.
@@ -214,7 +230,13 @@ pub fn Context.clear_reference(self, mention: Mention, word: Str) -> Text {
   if mention.target is not :earlier(_) { return word }
 
   is_plural = mention.number is :plural
-  alike = @mentions.filter(other => other.kind == mention.kind and other.number == mention.number)
+  phrase = NounPhrase {
+    noun: mention.kind,
+    can_be_singular: not is_plural,
+    can_be_plural: is_plural,
+  }
+
+  alike = @mentions.filter(other => other.is_described_by(phrase))
   if alike.size == 1 {
     return if is_plural { "those {word}" } else { "that {word}" }
   }

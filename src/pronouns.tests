@@ -81,6 +81,27 @@ test "targets with the same noun are told apart by position" {
     == ["the first group of allies", "the second group of allies"]
 }
 
+test "a description finds every target that the text called by its noun" {
+  text = each(
+    "When a unit attacks, exhaust an enemy unit, then heal that unit",
+    "When a unit attacks, exhaust an enemy, ready that enemy unit, then heal the unit",
+    "When a unit attacks, exhaust an enemy. If that enemy unit is wounded, heal that unit",
+  )
+  expect phrases(text) == ["the first unit", "that enemy"]
+  expect readings(text).map(reading => last_target(reading.text)) == [earlier(1), earlier(2)]
+
+  expect phrases("When an enemy unit attacks, move a unit, then heal that unit")
+    == ["that enemy", "the second unit"]
+  expect last_target("Move two friendly units, then heal those units") == earlier(1)
+  expect last_target("Move an enemy unit and a unit, then heal the first unit") == earlier(1)
+}
+
+test "a description doesn't find a target that was only called something else" {
+  expect last_target("When a unit attacks, exhaust an enemy, then heal that unit") == earlier(1)
+  expect last_target("Move a unit and an enemy unit, then heal that enemy unit") == earlier(2)
+  expect last_target("Exhaust this unit to move a unit, then heal that unit") == earlier(1)
+}
+
 test "each reading's text means that reading" {
   count = each(2, 3, 23)
   found = readings("Move an ally. ".repeat(count) + "Heal it.")

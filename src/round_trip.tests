@@ -5,7 +5,7 @@ import json
 import random
 import ./parser { parse }
 import ./random_cards { pick, random_card }
-import ./samples { skirmish }
+import ./samples { skirmish, skirmish_json }
 import ./terms { Terms }
 import ./tokens
 import ./vocabulary { Vocabulary }
@@ -20,6 +20,34 @@ test "both wordings of any record read back as that record" (seed: u32) {
     expect parse(game, full) == card and parse(game, compact) == card
     expect compact.char_count() <= full.char_count()
     expect not tokens.keys(full).any(word => word is "it" | "them" | "they")
+  }
+}
+
+// The sample game, with house names that have other nouns in them, in one wording or the other.
+fn nested_nouns() -> Vocabulary {
+  Vocabulary.from_json(
+    skirmish_json
+      .replace(`"name": "foe", "plural": "foes"`, `"name": "foe unit", "plural": "foe units"`)
+      .replace(`"name": "VP"`, `"name": "star gold"`)
+      .replace(`"short": "discards"`, `"short": "the last card of yours"`)
+      .replace(`"item"`, `"item card"`)
+      .replace(`"items"`, `"item cards"`)
+  )
+}
+
+test "house wording tells apart the targets that it calls by one noun" {
+  game = nested_nouns()
+  card = parse(game, "When a unit attacks, exhaust an enemy, then heal that unit")
+  expect write(game, card, :full) == "When a unit attacks, exhaust an enemy, then heal that unit."
+  expect write(game, card, :compact)
+    == "When a unit attacks, exhaust 1 foe unit; heal the first unit."
+}
+
+test "records read back when house names have other nouns in them" (seed: u32) {
+  game = nested_nouns()
+  for round in 0..5 {
+    card = random_card(game.terms, Int(seed) * 5 + round)
+    for style in Style.all { expect parse(game, write(game, card, style)) == card }
   }
 }
 

@@ -51,3 +51,31 @@ pub fn Vocabulary.longest_match(self, upcoming: [Token], classes: [WordClass]) -
 
   Match { class: found.spelling.class, index: found.spelling.index, size: found.keys.size }
 }
+
+// Lists the nouns that these words call a target by. "An enemy unit" may be both an enemy and a
+// unit, and "the top card of your deck" is a card, but isn't a deck.
+pub fn Vocabulary.nouns_in(self, keys: [Text]) -> List<Text> {
+  for term_start in 0..keys.size {
+    term = keys[term_start..]
+    if @spelling_of(term, [:noun, :place]) is none { continue }
+
+    head = term[..term.find("of") else term.size]
+    var nouns = List<Text>()
+    for start in 0..head.size {
+      if @spelling_of(head[start..], [:noun]) is some(noun) {
+        nouns.push(@terms.nouns[noun.index].name)
+      }
+    }
+
+    return nouns
+  }
+
+  []
+}
+
+// Finds the term, of one of these classes, that is written with just these words.
+fn Vocabulary.spelling_of(self, keys: [Text], classes: [WordClass]) -> read Spelling? {
+  candidates = try @phrases.get(keys[0])
+  found = try candidates.first_where(each => classes.has(each.spelling.class) and each.keys == keys)
+  found.spelling
+}

@@ -74,3 +74,15 @@ test "terms may share words where no sentence could confuse them" {
     )
   ) == "accepted"
 }
+
+test "a term calls its target by each noun that it ends with, before any of" {
+  game = Vocabulary.from_json("""
+    \{"nouns": [\{"name": "card", "plural": "cards"}, \{"name": "item"}, \{"name": "deck"},
+               \{"name": "item card", "plural": "item cards"}],
+     "places": [\{"name": "the top card of your deck"}]}
+    """)
+  expect game.nouns_in(tokens.keys(each("an item card", "the first group of item cards")))
+    == ["item card", "card"]
+  expect game.nouns_in(tokens.keys("the top card of your deck")) == ["card"]
+  expect game.nouns_in(tokens.keys(each("", "it"))).is_empty()
+}

@@ -9,7 +9,8 @@ import ./numbers
 import ./parser
 import ./pronouns { Context, Mention, Slot }
 import ./record { Ability, Action, Card, Clause, Condition, Target }
-import ./terms { Noun, Terms }
+import ./terms { Noun }
+import ./tokens
 import ./vocabulary { Vocabulary }
 
 pub table Style | may: Str   | between_costs: Str | after_costs: Str | between_effects: Str {
@@ -24,7 +25,7 @@ pub data InvalidRecord { message: Text }
 pub fn write(vocabulary: Vocabulary, card: Card, style: Style) -> Text {
   claim if succeeds { parser.parse(vocabulary, result) == card }
 
-  text = card.abilities.map(ability => write_ability(vocabulary.terms, ability, style)).join("\n")
+  text = card.abilities.map(ability => write_ability(vocabulary, ability, style)).join("\n")
   read_back = parser.parse(vocabulary, text) catch e {
     reason = match e {
       cursor.Unreadable(unreadable) => unreadable.message
@@ -42,10 +43,10 @@ pub fn write(vocabulary: Vocabulary, card: Card, style: Style) -> Text {
 }
 
 // Writes one ability.
-type Writer { terms: read Terms, style: Style, context: Context = Context() }
+type Writer { vocabulary: read Vocabulary, style: Style, context: Context = Context() }
 
-fn write_ability(game: Terms, ability: Ability, style: Style) -> Text {
-  var writer = Writer { terms: game, style }, label = "", opening = ""
+fn write_ability(vocabulary: Vocabulary, ability: Ability, style: Style) -> Text {
+  var writer = Writer { vocabulary, style }, label = "", opening = ""
   if ability.trigger is some(trigger) {
     (wording, short) = writer.trigger(trigger)
     if style is :compact and short is some(word) {
@@ -67,17 +68,17 @@ fn write_ability(game: Terms, ability: Ability, style: Style) -> Text {
 fn Writer.trigger(edit self, trigger: record.Trigger) -> (Text, Text?) {
   match trigger {
     :phase(named) => {
-      phase = @terms.phases.first_where(phase => phase.name == named.name)
+      phase = @vocabulary.terms.phases.first_where(phase => phase.name == named.name)
         else fail unknown("phase", named.name)
       ("at {phase.name}", phase.label)
     }
     :event(occurrence) => {
-      event = @terms.events.first_where(event => event.name == occurrence.name)
+      event = @vocabulary.terms.events.first_where(event => event.name == occurrence.name)
         else fail unknown("event", occurrence.name)
 
       // "When 1 foe enters" could be taken to rule out two at once.
       subject = @name(occurrence.subject, :full)
-      @context.add_trigger_subject(@mention(occurrence.subject))
+      @context.add_trigger_subject(@mention(occurrence.subject).called(@nouns_in(subject)))
       ("when {subject} {event.name}", if occurrence.subject is :this { event.label } else { none })
     }
   }
@@ -116,7 +117,7 @@ fn Writer.costs_and_effects(edit self, clause: Clause) -> Text {
 }
 
 fn Writer.action(edit self, action: Action) -> Text {
-  verb = @terms.verb(action.verb) else fail unknown("verb", action.verb)
+  verb = @vocabulary.terms.verb(action.verb) else fail unknown("verb", action.verb)
   var text = @style.choose(verb.name, verb.short), taken = List<Target>()
   if action.object is some(object) {
     text += " {@target(object, Slot { word: verb.name, accepts: verb.objects })}"
@@ -161,7 +162,7 @@ fn Writer.state(edit self, state: record.State) -> Text {
 }
 
 fn Writer.tally(edit self, tally: record.Tally) -> Text {
-  relation = @terms.relations.first_where(relation => relation.name == tally.relation)
+  relation = @vocabulary.terms.relations.first_where(relation => relation.name == tally.relation)
     else fail unknown("relation", tally.relation)
   things = @things(tally.is_other, tally.adjectives, tally.noun)
   @context.add_tally(tally, things.noun)

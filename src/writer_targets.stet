@@ -11,9 +11,11 @@ fn Writer.target(edit self, target: Target, slot: Slot) -> Text {
   }
 
   text = pronoun else @name(target, @style)
-  @context.add(mention)
+  @context.add(mention.called(@nouns_in(text)))
   text
 }
+
+fn Writer.nouns_in(self, text: Str) -> List<Text> { @vocabulary.nouns_in(tokens.keys(text)) }
 
 // A pronoun has to have only this meaning. It also has to mean the latest target that it agrees
 // with, so that a player needn't work out which nouns the verb takes.
@@ -32,7 +34,7 @@ fn Writer.name(self, target: Target, style: Style) -> Text {
   match target {
     :this => terms.this_card
     :place(named) => {
-      place = @terms.places.first_where(place => place.name == named.name)
+      place = @vocabulary.terms.places.first_where(place => place.name == named.name)
         else fail unknown("place", named.name)
       style.choose(place.name, place.short)
     }
@@ -60,10 +62,12 @@ fn Writer.mention(self, target: Target) -> Mention {
   }
 }
 
-fn Writer.noun(self, name: Str) -> Noun { @terms.noun(name) else fail unknown("noun", name) }
+fn Writer.noun(self, name: Str) -> Noun {
+  @vocabulary.terms.noun(name) else fail unknown("noun", name)
+}
 
 fn Writer.adjective(self, name: Str) -> terms.Adjective {
-  @terms.adjectives.first_where(adjective => adjective.name == name)
+  @vocabulary.terms.adjectives.first_where(adjective => adjective.name == name)
     else fail unknown("adjective", name)
 }
 
