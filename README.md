@@ -61,7 +61,7 @@ Each line is one ability: an optional trigger, and then sentences. A sentence ma
 | Cost | *Pay 1 gold* and *discard a card* to … · *Pay 1 gold*: … · *Pay 1 gold* → … · *Pay 1 gold*. If you do, … |
 | Effects | *Move an ally*, then *heal it* · … and … · …; … · *Choose an ally* and *an enemy* · *Deal 2 damage to an enemy* |
 | New target | this · *your hand* · a, another, target, two, up to 2, each, all (other) *wounded allies* |
-| Earlier target | it · them · that, the *ally* · those *allies* · the *wounded ally* · the second *ally* · the first group of *allies* |
+| Earlier target | it · them · that, the *ally* · those *allies* · the *wounded ally* · the second (single) *ally* · the first group of *allies* |
 
 A condition, or a trigger that begins with "when" or "at", may also follow a single effect, as in "Destroy an enemy if it is wounded". Other constructions, such as "or", "for each" and "until", are refused.
 

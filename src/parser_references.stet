@@ -10,48 +10,53 @@ pub data Reading {
   text: Text,    // This is the whole card's text, with `phrase` in the pronoun's place.
 }
 
-// Words that refer back. `ordinal` is the 2 of "the second ally".
-data BackReference { pronoun: Pronoun, ordinal: Int? = none }
+// Words that refer back, such as "it", "that ally" or "the second ally".
+type BackReference = plain(Pronoun) | ranked(NounPhrase, pronouns.Rank)
 
 // Returns none, and consumes nothing, if the next words don't refer back.
 fn Parser.back_reference(edit self) -> BackReference? {
-  if @input.eat("it") { return BackReference { pronoun: :it } }
-  if @input.eat_any(["them", "they"]) { return BackReference { pronoun: :them } }
-  if @input.eat("that") { return BackReference { pronoun: @description(:singular) } }
-  if @input.eat_any(["those", "these"]) { return BackReference { pronoun: @description(:plural) } }
+  if @input.eat("it") { return :plain(:it) }
+  if @input.eat_any(["them", "they"]) { return :plain(:them) }
+  if @input.eat("that") { return :plain(:description(@description(:singular))) }
+  if @input.eat_any(["those", "these"]) { return :plain(:description(@description(:plural))) }
 
   // A place may begin with "the" too.
   is_place = @vocabulary.longest_match(@input.upcoming(), [:place]) is not none
   if is_place or not @input.eat("the") { return none }
 
-  ordinal = @input.eat_number(numbers.read_ordinal)
-  if ordinal is none { return BackReference { pronoun: @description(none) } }
+  ordinal =
+    @input.eat_number(numbers.read_ordinal) else return :plain(:description(@description(none)))
 
-  is_group = @input.eat("group of")
-  BackReference { pronoun: @description(if is_group { :plural } else { :singular }), ordinal }
+  if @input.eat("group of") {
+    return :ranked(@description(:plural), pronouns.Rank { ordinal })
+  }
+
+  is_single = @input.eat("single")
+  :ranked(@description(:singular), pronouns.Rank { ordinal, is_single })
 }
 
 // Reads the rest of a phrase whose first words gave it this number, if any.
-fn Parser.description(edit self, number: pronouns.Number?) -> Pronoun {
+fn Parser.description(edit self, number: pronouns.Number?) -> NounPhrase {
   var phrase = @noun_phrase()
   if number == :singular { phrase.can_be_plural = false }
   if number == :plural { phrase.can_be_singular = false }
-  :description(phrase)
+  phrase
 }
 
 // Finds the one thing that the words at `span` can mean.
 fn Parser.settle(self, reference: BackReference, span: Span, slot: Slot) -> Mention {
   // Unless the words give a position, the parser never goes on while another target fits them.
-  claim if succeeds and reference.ordinal is none {
-    every other in @context.mentions { other == result or not other.fits(reference.pronoun, slot) }
+  claim if succeeds and reference is :plain(pronoun) {
+    every other in @context.mentions { other == result or not other.fits(pronoun, slot) }
   }
 
-  if reference.ordinal is some(ordinal) {
-    return @context.candidates(reference.pronoun, slot).get(ordinal - 1) else fail @dangling(span)
+  meaning = match reference {
+    :plain(pronoun) => @context.resolve(pronoun, slot)
+    :ranked(phrase, rank) => @context.resolve_ranked(phrase, rank)
   }
 
-  match @context.resolve(reference.pronoun, slot) {
-    :nothing => fail @dangling(span)
+  match meaning {
+    :nothing => fail @input.reject_span(span, "has no earlier target that it could mean")
     :one(mention) => mention
     :several(mentions) => fail @ambiguity(span, mentions)
     :doubtful(:targets_together) => fail @input.reject_span(
@@ -62,11 +67,11 @@ fn Parser.settle(self, reference: BackReference, span: Span, slot: Slot) -> Ment
       span,
       "could mean what a condition counts, which isn't a target, so say which target is meant",
     )
+    :doubtful(:member_of_group) => fail @input.reject_span(
+      span,
+      "could mean one of an earlier group, so add \"single\" after its number to leave groups out",
+    )
   }
-}
-
-fn Parser.dangling(self, span: Span) -> cursor.Unreadable {
-  @input.reject_span(span, "has no earlier target that it could mean")
 }
 
 fn Parser.ambiguity(self, span: Span, mentions: [Mention]) -> Ambiguous {

@@ -52,6 +52,9 @@ pub data NounPhrase {
   can_be_plural: Bool,
 }
 
+// The "second" of "the second ally". With `is_single`, it's "the second single ally".
+pub data Rank { ordinal: Int, is_single: Bool = false }
+
 // A position in a sentence that takes a target.
 pub data Slot {
   word: Text,  // This is the term that it belongs to.
@@ -151,7 +154,7 @@ pub fn Context.add_tally(edit self, tally: record.Tally, noun: Noun) {
 }
 
 // Something other than a single target that a reader could take a pronoun to mean.
-pub type Doubt = counted_thing | targets_together
+pub type Doubt = counted_thing | targets_together | member_of_group
 
 fn Context.doubt(self, pronoun: Pronoun, slot: Slot) -> Doubt? {
   if @counted.any(counted => counted.fits(pronoun, slot)) { return :counted_thing }
@@ -211,7 +214,31 @@ pub fn Context.resolve(self, pronoun: Pronoun, slot: Slot) -> Meaning {
   }
 }
 
-pub fn Context.candidates(self, pronoun: Pronoun, slot: Slot) -> List<Mention> {
+// Says what a phrase such as "the second ally" means.
+pub fn Context.resolve_ranked(self, phrase: NounPhrase, rank: Rank) -> Meaning {
+  meant = @described_by(phrase).get(rank.ordinal - 1) else return :nothing
+  if not rank.is_single and @follows_group(meant, phrase) {
+    :doubtful(:member_of_group)
+  } else {
+    :one(meant)
+  }
+}
+
+// After "two allies and an ally", a reader may count the two as the first ally and the second.
+fn Context.follows_group(self, meant: Mention, phrase: NounPhrase) -> Bool {
+  if not phrase.can_be_singular { return false }
+
+  group = NounPhrase { ..phrase, can_be_singular: false, can_be_plural: true }
+  @mentions[..@mentions.find(meant) else panic("only what has been mentioned is referred to")].any(
+    other => other.number is :plural and other.is_described_by(group)
+  )
+}
+
+fn Context.described_by(self, phrase: NounPhrase) -> List<Mention> {
+  @mentions.filter(mention => mention.is_described_by(phrase))
+}
+
+fn Context.candidates(self, pronoun: Pronoun, slot: Slot) -> List<Mention> {
   @mentions.filter(mention => mention.fits(pronoun, slot))
 }
 
@@ -236,12 +263,17 @@ pub fn Context.clear_reference(self, mention: Mention, word: Str) -> Text {
     can_be_plural: is_plural,
   }
 
-  alike = @mentions.filter(other => other.is_described_by(phrase))
+  alike = @described_by(phrase)
   if alike.size == 1 {
     return if is_plural { "those {word}" } else { "that {word}" }
   }
 
   index = alike.find(mention) else panic("only what has been mentioned is referred to")
   ordinal = numbers.ordinal(index + 1)
-  if is_plural { "the {ordinal} group of {word}" } else { "the {ordinal} {word}" }
+  if is_plural { return "the {ordinal} group of {word}" }
+  if @follows_group(mention, phrase) {
+    "the {ordinal} single {word}"
+  } else {
+    "the {ordinal} {word}"
+  }
 }

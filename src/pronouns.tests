@@ -102,6 +102,23 @@ test "a description doesn't find a target that was only called something else" {
   expect last_target("Exhaust this unit to move a unit, then heal that unit") == earlier(1)
 }
 
+test "a position isn't counted past a group, unless it says single" {
+  expect refusal(
+    each(
+      "Choose two allies and an ally. Heal the first ally",
+      "Choose an ally, each ally and another ally. Heal the second ally",
+      "Choose two enemy units and a unit. Heal the first unit",
+    )
+  ).contains("could mean one of an earlier group")
+
+  start = "Choose an ally, two allies and another ally. Heal"
+  expect last_target("{start} the first {each("", "single")} ally") == earlier(1)
+  expect last_target("{start} the second single ally") == earlier(3)
+  expect phrases("{start} it") == ["the first ally", "the second single ally"]
+  expect last_target("Choose two allies and an ally. Heal that ally") == earlier(2)
+  expect last_target("Choose two enemies and an ally. Heal the first ally") == earlier(2)
+}
+
 test "each reading's text means that reading" {
   count = each(2, 3, 23)
   found = readings("Move an ally. ".repeat(count) + "Heal it.")

@@ -35,6 +35,17 @@ test "a term can't use the grammar's words" {
   expect refusal("\{\"verbs\": [\{\"name\": \"{name}\"}]}").contains("as the grammar uses")
 }
 
+test "only a noun or an adjective can't begin with single" {
+  expect refusal(
+    each(
+      `{"nouns": [{"name": "single"}]}`,
+      `{"adjectives": [{"name": "single use", "describes": []}]}`,
+    )
+  ).ends_with(`as the grammar uses "single"`)
+  expect refusal(`{"verbs": [{"name": "single out"}], "nouns": [{"name": "hit single"}]}`)
+    == "accepted"
+}
+
 test "terms that can stand in the same position can't be written the same way" {
   expect refusal(
     each(

@@ -89,6 +89,7 @@ fn check_grammar_words(phrase: Phrase) {
       "the" => (at > 0 or class is :place) and at < phrase.keys.size - 1
       "to" => class is :preposition
       "at" => at > 0 or class is not :verb
+      "single" => at > 0 or class is not (:noun | :adjective)
       else => not grammar_words.has(word) and not numbers.is_number(word)
     }
 

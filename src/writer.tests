@@ -62,6 +62,7 @@ test "compact wording only uses a pronoun that is clear" {
     "Move 1 ally; draw 1 card; heal that ally.",
     "Move 1 ally; move 1 other ally; heal the second ally.",
     "Move 2 allies; move 3 allies; heal the first group of allies.",
+    "Move 2 allies; move 1 ally; move 1 ally; heal the first single ally.",
     "If you control an ally, move 1 foe; heal that foe.",
     "Choose 1 opponent; attack them.",
     "Heal 1 ally; ready 2 other allies; move those allies.",
