@@ -59,6 +59,7 @@ fn Parser.find_trailing_event(self) -> Size? {
 fn Parser.inverted_ability(edit self, trigger_at: Size) -> Ability {
   @input.move_to(trigger_at)
   (trigger, span) = @trailing_trigger()
+  @context.put_trigger_last()
 
   @input.move_to(0)
   var clauses = List<Clause>()

@@ -103,6 +103,7 @@ data Naming { mention: Mention, lead_in_end: Size? = none }
 pub type Context {
   // These are in the order that they first appear.
   pub readonly mentions: List<Mention> = [],
+  trailing_count: Size = 0,  // This many at the end of `mentions` were read ahead of their place.
   counted: List<Counted> = [],
   is_triggered_by_this: Bool = false,
   namings: List<Naming> = [],
@@ -118,7 +119,7 @@ pub fn Context.add(edit self, take mention: Mention) {
   if @mentions.find_where(known => known.target == mention.target) is some(at) {
     @mentions[at] = @mentions[at].called(mention.other_nouns)
   } else {
-    @mentions.push(mention)
+    @mentions.insert(@mentions.size - @trailing_count, mention)
   }
 }
 
@@ -141,6 +142,10 @@ pub fn Context.end_lead_in(edit self, start: Size) {
 pub fn Context.add_trigger_subject(edit self, take mention: Mention) {
   if mention.target is :this { @is_triggered_by_this = true } else { @add_as_lead_in(mention) }
 }
+
+// Notes that the trigger is written after the rest, so that "the first ally" counts as a reader
+// does.
+pub fn Context.put_trigger_last(edit self) { @trailing_count = @mentions.size }
 
 pub fn Context.add_tally(edit self, tally: record.Tally, noun: Noun) {
   count = match tally.bound {

@@ -119,6 +119,15 @@ test "a position isn't counted past a group, unless it says single" {
   expect last_target("Choose two enemies and an ally. Heal the first ally") == earlier(2)
 }
 
+test "a trigger at the end of its sentence is counted last" {
+  expect last_target("Exhaust a wounded ally to heal the first ally when an ally enters")
+    == earlier(2)
+
+  found = readings("Exhaust a wounded ally to heal it when an ally enters")
+  expect found.map(reading => (reading.target.start, reading.phrase, last_target(reading.text)))
+    == [(8, "the first ally", earlier(2)), (39, "the second ally", earlier(1))]
+}
+
 test "each reading's text means that reading" {
   count = each(2, 3, 23)
   found = readings("Move an ally. ".repeat(count) + "Heal it.")
