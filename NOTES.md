@@ -22,7 +22,7 @@
 - "Target ally" is the same as "an ally". "This card" always means the card that the text is on.
 - What a condition counts isn't a target. "It" or "them" is refused if it could mean that, and "that ally" never does.
 - "Them" is refused if it could mean several targets together, as after "heal an ally and ready two enemies", even across sentences. It only leaves out a target that its verb could take if no effect named that one, and the trigger, condition or cost that did came before the group.
-- "That unit" finds every target that the text has called a unit, as "an enemy unit" does, and no other. Nouns aren't kinds of each other, and it never means "this unit".
+- "That unit" finds each unit, and anything else that the text has called one, such as "an enemy unit", if its verb can take that. Nouns aren't kinds of each other, and it never means "this unit".
 - Positions are counted as the text is written, so a trigger at the end of its sentence is counted last.
 - "The first ally" is refused if a group of allies comes before the one that it would mean. "The first single ally" leaves groups out, so no noun or adjective may begin with "single".
 - "The wounded ally" only finds a target that was chosen as a wounded one, whatever a condition has asked since.

@@ -72,7 +72,11 @@ table agrees(pronoun: Pronoun, number: Number, is_person: Bool) -> Bool {
 }
 
 pub fn Mention.fits(self, pronoun: Pronoun, slot: Slot) -> Bool {
-  if pronoun is :description(phrase) { return @is_described_by(phrase) }
+  if pronoun is :description(phrase) {
+    // In "attack that unit", a friendly unit is no rival to a unit that can be attacked.
+    return @is_described_by(phrase) and (phrase.noun == @kind or slot.accepts.has(@kind))
+  }
+
   agrees(pronoun, @number, @is_person) and @can_fill(slot)
 }
 

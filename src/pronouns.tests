@@ -96,6 +96,10 @@ test "a description finds every target that the text called by its noun" {
   expect last_target("Move an enemy unit and a unit, then heal the first unit") == earlier(1)
 }
 
+test "a description doesn't find a target of another kind that its verb can't take" {
+  expect last_target("Move a friendly unit and a unit, then attack that unit") == earlier(2)
+}
+
 test "a description doesn't find a target that was only called something else" {
   expect last_target("When a unit attacks, exhaust an enemy, then heal that unit") == earlier(1)
   expect last_target("Move a unit and an enemy unit, then heal that enemy unit") == earlier(2)
