@@ -1,0 +1,297 @@
+// Builds abilities from a designer's phrases, and compares what the parser makes of their last
+// pronoun with a plain model of NOTES.md. The round trip can't check this, as the parser and the
+// writer ask the same code. So the model shares none: its facts about the game are written out.
+
+import random
+import ./cursor { Unreadable }
+import ./parser { Ambiguous, parse }
+import ./random_cards { pick }
+import ./record { Card, Target }
+import ./samples { skirmish }
+import ./tokens
+import ./vocabulary { Vocabulary }
+
+type Shape = one | many | person | stuff
+
+// `nouns` has what the words call the thing, with its own noun first. `verb` can take it.
+table Thing    | words: Str             | nouns: Str   | shape: Shape | verb: Str {
+  this         | "this unit"            | "this"       | :one         | "ready"
+  ally         | "an ally"              | "ally"       | :one         | "move"
+  wounded_ally | "a wounded ally"       | "ally"       | :one         | "pick"
+  friendly     | "target friendly unit" | "ally unit"  | :one         | "tap"
+  allies       | "two other allies"     | "ally"       | :many        | "ready"
+  all_friendly | "all friendly units"   | "ally unit"  | :many        | "mend"
+  foe          | "up to one foe"        | "enemy"      | :one         | "destroy"
+  enemy_unit   | "another enemy unit"   | "enemy unit" | :one         | "exhaust"
+  enemies      | "each enemy"           | "enemy"      | :many        | "move"
+  unit         | "a unit"               | "unit"       | :one         | "move"
+  units        | "up to 3 units"        | "unit"       | :many        | "choose"
+  item         | "an item"              | "item"       | :one         | "destroy"
+  card         | "a card"               | "card"       | :one         | "draw"
+  cards        | "two cards"            | "card"       | :many        | "draw"
+  opponent     | "an opponent"          | "opponent"   | :person      | "choose"
+  coins        | "2 coins"              | "gold"       | :stuff       | "gain"
+  deck         | "your deck"            | "deck"       | :one         | "search"
+}
+
+// A position is 0 if the words give none.
+table Phrase   | words: Str                   | noun: Str | is_plural: Bool | position: Int {
+  it           | "it"                         | ""        | false           | 0
+  them         | "them"                       | ""        | true            | 0
+  that_ally    | "that ally"                  | "ally"    | false           | 0
+  wounded_ally | "the damaged ally"           | "ally"    | false           | 0
+  the_foe      | "the foe"                    | "enemy"   | false           | 0
+  that_unit    | "that unit"                  | "unit"    | false           | 0
+  those_allies | "those allies"               | "ally"    | true            | 0
+  the_units    | "the units"                  | "unit"    | true            | 0
+  these_coins  | "these coins"                | "gold"    | true            | 0
+  first_ally   | "the first ally"             | "ally"    | false           | 1
+  second_unit  | "the 2nd unit"               | "unit"    | false           | 2
+  single_ally  | "the first single ally"      | "ally"    | false           | 1
+  second_group | "the second group of allies" | "ally"    | true            | 2
+}
+
+// Where the pronoun stands, and what can stand there.
+table Use | before: Str         | after: Str          | takes: Str {
+  heal    | "heal "             | ""                  | "this ally enemy unit"
+  untap   | "untap "            | ""                  | "this ally enemy unit item"
+  attack  | "attack "           | ""                  | "enemy unit opponent"
+  discard | "discard "          | ""                  | "this card item"
+  pay     | "pay "              | ""                  | "gold"
+  shuffle | "shuffle "          | ""                  | "deck"
+  swap    | "swap a unit with " | ""                  | "this ally enemy unit"
+  ask     | "if "               | " is wounded, pass" | "this ally enemy unit"
+}
+
+// "You control an ally" could be picked up by either pronoun, since you may control several.
+table Tally | words: Str                | noun: Str | can_be_it: Bool {
+  an_ally   | "you control an ally"     | "ally"    | true
+  items     | "you control 2+ items"    | "item"    | false
+  gold      | "you have at most 3 gold" | "gold"    | true
+  no_units  | "you control no units"    | ""        | false
+}
+
+// These are in the order that they happen.
+type Part = trigger | condition | cost | effect
+
+// `at` is where the text first has it.
+data Seen { thing: Thing, target: Target, at: Int, first_part: Part, last_part: Part }
+
+type Scene {
+  text: Text = "",
+  seen: List<Seen> = [],  // These are in the text's order.
+  selection_count: Int = 0,
+  is_triggered_by_this: Bool = false,
+  tally: Tally? = none,
+}
+
+fn Scene.name(edit self, thing: Thing, part: Part) {
+  target: Target = match thing {
+    :this => :this
+    :deck => :place(record.Named { name: "your deck" })
+    else => {
+      @selection_count += 1
+      :earlier(record.Reference { id: @selection_count })
+    }
+  }
+
+  if edit @seen.first_where(seen => seen.target == target) is some(known) {
+    known.last_part = part
+  } else {
+    at = if thing is :this { @text.find_bytes("this") else @text.size } else { @text.size }
+    @seen.push(Seen { thing, target, at, first_part: part, last_part: part })
+  }
+
+  @text += thing.words
+}
+
+fn Scene.act(edit self, thing: Thing, part: Part, ending: Str) {
+  @text += "{thing.verb} "
+  @name(thing, part)
+  @text += ending
+}
+
+// Returns an ability as far as its last pronoun.
+fn random_scene(edit rng: random.Rng, use: Use) -> Scene {
+  var scene = Scene {}
+  match rng.below(3) {
+    0 => {}
+    1 => {
+      scene.text += pick(edit rng, ["Enter: ", "Whenever this unit attacks, "])
+      scene.is_triggered_by_this = true
+    }
+    else => {
+      scene.text += "When "
+      scene.name(pick(edit rng, [Thing.ally, :enemy_unit, :unit, :opponent]), :trigger)
+      scene.text += " attacks, "
+    }
+  }
+
+  if rng.chance(0.15) {
+    tally = pick(edit rng, Tally.all)
+    scene.text += "if {tally.words}, "
+    scene.tally = tally
+  } else if rng.chance(0.15) {
+    scene.text += "unless "
+    scene.name(:this, :condition)
+    scene.text += " is tapped, "
+  }
+
+  for left in reverse 0..rng.below(3) {
+    scene.act(pick(edit rng, Thing.all), :cost, if left == 0 { " to " } else { " and " })
+  }
+
+  for _ in 0..rng.below(4) {
+    scene.act(pick(edit rng, Thing.all), :effect, pick(edit rng, [" and ", ", then ", "; ", ". "]))
+  }
+
+  if use is :ask { scene.text += "pass. " }
+  if use is :swap {
+    scene.text += "swap "
+    scene.name(:unit, :effect)
+    scene.text += " with "
+  } else {
+    scene.text += use.before
+  }
+
+  scene
+}
+
+// A reading is where its target is in the text, and what the reading's own text is taken to mean.
+// That's none in "pay that ally", which has a second problem.
+type Outcome =
+  | means(Target)
+  | readings(List<(Int, Target?)>)
+  | nothing_to_mean
+  | could_be_counted
+  | could_be_together
+  | could_be_in_group
+  | wrong_kind
+
+fn Thing.kind(self) -> Str { @nouns.cut(' ').0 }
+
+fn Use.can_take(self, thing: Thing) -> Bool { @takes.words().has(thing.kind()) }
+
+fn Use.readings(self, fitting: [Seen]) -> Outcome {
+  :readings(fitting.map(seen => (seen.at, if @can_take(seen.thing) { seen.target } else { none })))
+}
+
+fn Scene.expected(self, phrase: Phrase, use: Use) -> Outcome {
+  if phrase is :it | :them { return @expected_of_pronoun(phrase, use) }
+
+  called = @seen.filter(seen => {
+    seen.thing.nouns.words().has(phrase.noun)
+      and (phrase is not :wounded_ally or seen.thing is :wounded_ally)
+  })
+
+  var fitting = called.filter(seen => (seen.thing.shape is not :one) == phrase.is_plural)
+  if phrase.position > 0 {
+    meant = fitting.get(phrase.position - 1) else return :nothing_to_mean
+    is_past_group = called.any(seen => seen.thing.shape is :many and seen.at < meant.at)
+    if phrase is :first_ally | :second_unit and is_past_group { return :could_be_in_group }
+    fitting = [meant]
+  } else {
+    fitting.retain(seen => seen.thing.kind() == phrase.noun or use.can_take(seen.thing))
+  }
+
+  match fitting {
+    [] => :nothing_to_mean
+    [only] => if use.can_take(only.thing) { :means(only.target) } else { :wrong_kind }
+    else => use.readings(fitting)
+  }
+}
+
+fn Scene.expected_of_pronoun(self, phrase: Phrase, use: Use) -> Outcome {
+  others = if use is :swap { @seen[..@seen.size - 1] } else { @seen[..] }
+  able = others.filter(seen => use.can_take(seen.thing))
+  fitting = able.filter(seen => {
+    if phrase is :it { seen.thing.shape is :one | :stuff } else { seen.thing.shape is not :one }
+  })
+
+  if fitting.size > 1 { return use.readings(fitting) }
+
+  if @tally is some(tally) and use.takes.words().has(tally.noun) {
+    if phrase is :them or tally.can_be_it { return :could_be_counted }
+  }
+
+  if phrase is :them and able.size > 1 {
+    group = fitting.first() else return :could_be_together
+    if able.any(seen => seen != group and Int(seen.last_part) >= Int(group.first_part)) {
+      return :could_be_together
+    }
+  }
+
+  if fitting is [only] { return :means(only.target) }
+  if phrase is :it and @is_triggered_by_this and use.can_take(:this) { return :means(:this) }
+  :nothing_to_mean
+}
+
+fn last_target(card: Card, use: Use) -> Target {
+  clause = card.abilities[0].clauses.last() else panic("an ability has a clause")
+  if use is :ask and clause.conditions is [:state(state)] { return state.subject }
+
+  action = clause.effects.last() else panic("a clause has an effect")
+  action.complements.last()?.target else action.object else panic("every use has a target")
+}
+
+fn Scene.actual(self, game: Vocabulary, phrase: Phrase, use: Use) -> Outcome {
+  span = tokens.Span { start: @text.size, end: @text.size + phrase.words.size }
+  card = parse(game, @text + phrase.words + use.after) catch e {
+    match e {
+      Ambiguous(ambiguous) => {
+        expect ambiguous.span == span
+        return :readings(ambiguous.readings.map(reading => {
+          expect reading.text == @text + reading.phrase + use.after
+          (Int(reading.target.start), meaning(game, reading.text, use))
+        }))
+      }
+      Unreadable(unreadable) => {
+        expect unreadable.span == span
+        return reason(unreadable.message)
+      }
+    }
+  }
+
+  :means(last_target(card, use))
+}
+
+fn meaning(game: Vocabulary, text: Str, use: Use) -> Target? {
+  card = parse(game, text) catch Unreadable(unreadable) {
+    expect reason(unreadable.message) is :wrong_kind
+    return none
+  }
+
+  last_target(card, use)
+}
+
+fn reason(message: Str) -> Outcome {
+  if message.contains("has no earlier target") { return :nothing_to_mean }
+  if message.contains("what a condition counts") { return :could_be_counted }
+  if message.contains("several targets together") { return :could_be_together }
+  if message.contains("one of an earlier group") { return :could_be_in_group }
+  expect message.contains("can't go with")
+  :wrong_kind
+}
+
+fn compare(game: Vocabulary, edit rng: random.Rng) -> Outcome {
+  use = pick(edit rng, Use.all)
+  phrase = pick(edit rng, if rng.chance(0.5) { [Phrase.it, :them][..] } else { Phrase.all[..] })
+  scene = random_scene(edit rng, use)
+  text = scene.text + phrase.words
+  expected = scene.expected(phrase, use)
+  expect (text, scene.actual(game, phrase, use)) == (text, expected)
+  expected
+}
+
+test "a pronoun means what the model says" (seed: u32) {
+  game = skirmish()
+  var rng = random.new(seed)
+  for _ in 0..40 { _ = compare(game, edit rng) }
+}
+
+test "the model's scenes reach every outcome" {
+  game = skirmish()
+  var rng = random.new(1), outcomes = Set<Text>()
+  for _ in 0..3000 { outcomes.add("{compare(game, edit rng)}".cut('(').0) }
+  expect outcomes.size == 7
+}
