@@ -132,6 +132,11 @@ test "a trigger at the end of its sentence is counted last" {
     == [(8, "the first ally", earlier(2)), (39, "the second ally", earlier(1))]
 }
 
+test "a noun that is its own plural could mean one or several" {
+  expect phrases("Gain 1 VP, gain all VP, then gain the VP")
+    == ["that victory point", "those victory points"]
+}
+
 test "each reading's text means that reading" {
   count = each(2, 3, 23)
   found = readings("Move an ally. ".repeat(count) + "Heal it.")

@@ -1,0 +1,279 @@
+// Phrases a record as a designer might, with any synonym and any of README.md's constructions. It
+// uses neither the parser nor the writer, so it says what a text means without asking them.
+
+import random
+import ./parser { parse }
+import ./random_cards { pick, random_card }
+import ./record { Ability, Action, Card, Clause, Condition, Target }
+import ./samples { skirmish }
+import ./terms { Terms }
+
+// Returns the text in pieces, each of which is a term, a mark or one of the grammar's phrases.
+pub fn phrase_card(game: Terms, card: Card, seed: Int) -> List<Text> {
+  var designer = Designer { game, rng: random.new(seed) }
+  for ability in card.abilities {
+    designer.ability(ability)
+    designer.say(["\n", "\r\n\r\n", "\u{2029}"])
+  }
+
+  designer.pieces
+}
+
+type Designer {
+  game: read Terms,
+  rng: random.Rng,
+  pieces: List<Text> = [],
+  chosen: List<Chosen> = [],  // These are the current ability's selections.
+}
+
+// The sample game's only nested noun is the "unit" of "friendly unit" and "enemy unit".
+data Chosen { noun: Text, is_group: Bool, is_called_unit: Bool }
+
+fn Designer.say(edit self, choices: [Text]) {
+  piece = pick(edit @rng, choices)
+  if not piece.is_empty() {
+    @pieces.push(if @rng.chance(0.1) { piece.upper_ascii() } else { piece })
+  }
+}
+
+fn spellings(name: Text, short: Text?, synonyms: List<Text>) -> List<Text> {
+  [name, short else name] + synonyms
+}
+
+fn Designer.ability(edit self, ability: Ability) {
+  @chosen.clear()
+  can_trail = ability.clauses is [only] and only.effects.size == 1 and only.costs.is_empty()
+  is_trailing = can_trail and match ability.trigger {
+    some(:event(event)) => event.subject is :this
+    else => @rng.chance(0.5)
+  }
+
+  if ability.trigger is some(trigger) and not is_trailing { @leading_trigger(trigger) }
+  for at, clause in ability.clauses {
+    can_join = at > 0 and ability.clauses[at - 1].is_plain() and not @looks_ahead(clause)
+    is_joined = can_join and @rng.chance(0.5)
+    if at > 0 {
+      @say(if is_joined { [", then", ";", "and then"] } else { [".", ". Then", ". Then,"] })
+    }
+
+    @clause(clause, is_joined, is_last: at == ability.clauses.size - 1)
+  }
+
+  if ability.trigger is some(trigger) and is_trailing { @trigger(trigger, ["when", "whenever"]) }
+  @say([".", ""])
+}
+
+fn Designer.leading_trigger(edit self, trigger: record.Trigger) {
+  label = match trigger {
+    :phase(phase) => @game.phases.first_where(each => each.name == phase.name)?.label
+    :event(event) if event.subject is :this =>
+      @game.events.first_where(each => each.name == event.name)?.label
+    :event(_) => none
+  }
+
+  if label is some(word) and @rng.chance(0.3) { return @say(["{word}:"]) }
+  @trigger(trigger, ["when", "whenever", "each time", "every time"])
+  @say([",", ":", ""])
+}
+
+fn Designer.trigger(edit self, trigger: record.Trigger, openings: [Text]) {
+  match trigger {
+    :phase(named) => {
+      phase = @game.phases.first_where(each => each.name == named.name) else panic("no such phase")
+      @say(["at"])
+      @say(spellings(phase.name, none, phase.synonyms))
+    }
+    :event(named) => {
+      event = @game.events.first_where(each => each.name == named.name) else panic("no such event")
+      @say(openings)
+      @target(named.subject)
+      @say(spellings(event.name, none, event.synonyms))
+    }
+  }
+}
+
+fn Designer.looks_ahead(self, clause: Clause) -> Bool {
+  clause.conditions.any(condition => {
+    condition is :state(state) and state.subject is :earlier(meant) and meant.id > @chosen.size
+  })
+}
+
+fn Designer.clause(edit self, clause: Clause, is_joined: Bool, is_last: Bool) {
+  can_trail = not is_joined and clause.costs.is_empty() and clause.effects.size == 1
+  is_trailing = @looks_ahead(clause) or (can_trail and @rng.chance(0.5))
+  if not is_trailing { @conditions(clause.conditions, [",", ", then", ""]) }
+  if clause.is_optional { @say(["you may", "may"]) }
+  if not clause.costs.is_empty() {
+    @actions(clause.costs, [])
+    @say(["to", "→", "->", ". If you do,", if is_last and not is_joined { ":" } else { "to" }])
+  }
+
+  @actions(clause.effects, [
+    ", then",
+    "and then",
+    ";",
+    if clause.is_plain() { "." } else { "then" },
+  ])
+  if is_trailing { @conditions(clause.conditions, [""]) }
+}
+
+fn Designer.conditions(edit self, conditions: [Condition], endings: [Text]) {
+  if conditions.is_empty() { return }
+
+  is_unless = conditions.size == 1 and @rng.chance(0.5)
+  for at, condition in conditions {
+    @say(if is_unless { ["unless"] } else if at == 0 { ["if"] } else { ["and", "and if", ", and"] })
+    match condition {
+      :count(tally) => @tally(tally, is_unless)
+      :state(state) => {
+        @target(state.subject)
+        @say(
+          if state.is_negated == is_unless { ["is", "are"] } else { ["is not", "isn’t", "aren't"] }
+        )
+        @adjectives([state.adjective])
+      }
+    }
+  }
+
+  @say(endings)
+}
+
+fn Designer.tally(edit self, tally: record.Tally, is_unless: Bool) {
+  relation =
+    @game.relations.first_where(each => each.name == tally.relation) else panic("no such relation")
+  @say(["you"])
+  @say(spellings(relation.name, relation.short, relation.synonyms))
+
+  // The bound divides the counts that are above `line` from the rest.
+  (line, is_above) = match tally.bound {
+    :at_least(amount) => (Int(amount.count) - 1, true)
+    :at_most(amount) => (Int(amount.count), false)
+    :no => (0, false)
+  }
+
+  low = @number(line)
+  var ways: List<Text> = ["at most {low}", "no more than {low}", "{low} or fewer", "{low} or less"]
+  if line == 0 { ways.append(["no", low]) }
+  if is_above != is_unless { ways = ["more than {low}"] }
+  if line.checked_add(1) is some(next) {
+    high = @number(next)
+    ways.append(
+      if is_above != is_unless {
+        [high, "{next}+", "{high} or more", "at least {high}", if next == 1 { "a" } else { high }]
+      } else {
+        ["fewer than {high}", "less than {high}"]
+      }
+    )
+  }
+
+  @say(ways)
+  if tally.is_other { @say(["other"]) }
+  @adjectives(tally.adjectives)
+  _ = @noun(tally.noun, is_plural: true)
+}
+
+fn Designer.actions(edit self, actions: [Action], thens: List<Text>) {
+  for at, action in actions {
+    verb = @game.verb(action.verb) else panic("no such verb")
+    can_share = at > 0 and actions[at - 1].verb == verb.name and action.object is not none
+    if can_share and verb.prepositions.is_empty() and @rng.chance(0.5) {
+      @say(["and", ","])
+    } else {
+      if at > 0 { @say(thens + ["and", ",", "&", ", and"]) }
+      @say(spellings(verb.name, verb.short, verb.synonyms))
+    }
+
+    if action.object is some(object) { @target(object) }
+    for complement in action.complements {
+      @say(verb.prepositions.filter(each => each.name == complement.preposition)[0].spellings())
+      @target(complement.target)
+    }
+  }
+}
+
+fn Designer.target(edit self, target: Target) {
+  match target {
+    :this => @say(["this", "this card", "this unit"])
+    :place(named) => {
+      place = @game.places.first_where(each => each.name == named.name) else panic("no such place")
+      @say(spellings(place.name, place.short, place.synonyms))
+    }
+    :chosen(selection) => @selection(selection)
+    :earlier(reference) => @reference(reference.id - 1)
+  }
+}
+
+fn Designer.selection(edit self, selection: record.Selection) {
+  says_all = @rng.chance(0.5)
+  (ways, is_plural): (List<Text>, Bool) = match selection.quantity {
+    :exactly(amount) if amount.count == 1 => (["a", "an", "one", "1"], false)
+    :exactly(amount) => ([@number(amount.count)], true)
+    :up_to(amount) => (["up to {@number(amount.count)}"], amount.count > 1)
+    :each => if says_all { (["all"], true) } else { (["each", "every"], false) }
+  }
+
+  if selection.quantity == record.just_one and @rng.chance(0.4) {
+    @say([if selection.is_other { "another" } else { "target" }])
+  } else {
+    @say(ways)
+    if selection.is_other { @say(["other"]) }
+    @say(["", "", "target"])
+  }
+
+  @adjectives(selection.adjectives)
+  is_called_unit = @noun(selection.noun, is_plural)
+  is_mass = @game.noun(selection.noun)?.plural is none
+  is_group = not is_mass and (is_plural or selection.quantity is :each)
+  @chosen.push(Chosen { noun: selection.noun, is_group, is_called_unit })
+}
+
+// "It" and "them" are left to pronoun_model.tests.
+fn Designer.reference(edit self, index: Int) {
+  meant = copy @chosen[index]
+  alike = @chosen.map(other => {
+    other.is_group == meant.is_group
+      and (other.noun == meant.noun or (meant.noun == "unit" and other.is_called_unit))
+  })
+
+  position = alike[..=index].count(is_alike => is_alike)
+  ordinal = ["first", "2nd", "third"].get(position - 1) else "{position}th"
+  if alike.count(is_alike => is_alike) == 1 {
+    // "VP" is its own plural, so "the VP" could be either of "1 VP" and "all VP".
+    says_number =
+      meant.noun != "victory point" or @chosen.count(each => each.noun == meant.noun) == 1
+    the: List<Text> = if says_number { ["the"] } else { [] }
+    @say(the + if meant.is_group { ["those", "these"] } else { ["that"] })
+  } else {
+    @say(["the {ordinal} {if meant.is_group { "group of" } else { "single" }}"])
+  }
+
+  if @noun(meant.noun, meant.is_group) { @chosen[index].is_called_unit = true }
+}
+
+fn Designer.adjectives(edit self, names: [Text]) {
+  var adjectives = @game.adjectives.filter(adjective => names.has(adjective.name))
+  @rng.shuffle(edit adjectives)
+  for each in adjectives { @say(spellings(each.name, each.short, each.synonyms)) }
+}
+
+// Returns whether the words call it a unit.
+fn Designer.noun(edit self, name: Str, is_plural: Bool) -> Bool {
+  noun = @game.noun(name) else panic("no such noun")
+  forms = pick(edit @rng, noun.forms())
+  @say([if is_plural { forms.plural else forms.name } else { forms.name }])
+  forms.name.ends_with("unit")
+}
+
+fn Designer.number(edit self, number: Int) -> Text {
+  words: List<Text> = ["zero", "one", "two", "three"]
+  if @rng.chance(0.5) and words.get(number) is some(word) { word } else { "{number}" }
+}
+
+test "every trigger, condition, cost and target reaches the record, in any phrasing" (seed: u32) {
+  game = skirmish()
+  for round in Int(seed) * 10..Int(seed) * 10 + 10 {
+    card = random_card(game.terms, round)
+    text = phrase_card(game.terms, card, round).join(" ")
+    expect (text, parse(game, text)) == (text, card)
+  }
+}
