@@ -216,6 +216,10 @@ test "a trigger can follow a single effect" {
     == `expected the end of the ability, but found "Pass"`
 }
 
+test "words before a trigger are refused first" {
+  expect refusal("Flying when this enters, draw a card") == `expected a verb, but found "Flying"`
+}
+
 test "an ability has one trigger" {
   expect refusal("{each("", "Dawn: ")}Pass. When this enters, pass.")
     == `expected a new line before another ability, but found "When"`

@@ -21,6 +21,7 @@ fn Parser.ability(edit self) -> Ability {
   @sentence(edit clauses)
   if trigger is none and @input.sees("at") {
     (phase, span) = @trailing_trigger()
+    @end_ability()
     @check_reach(span, clauses)
     return Ability { trigger: phase, clauses }
   }
@@ -59,12 +60,16 @@ fn Parser.find_trailing_event(self) -> Size? {
 fn Parser.inverted_ability(edit self, trigger_at: Size) -> Ability {
   @input.move_to(trigger_at)
   (trigger, span) = @trailing_trigger()
+  trigger_end = @input.position
   @context.put_trigger_last()
 
   @input.move_to(0)
   var clauses = List<Clause>()
   @sentence(edit clauses)
   if @input.position != trigger_at { fail @input.expected("the end of the sentence") }
+
+  @input.move_to(trigger_end)
+  @end_ability()
   @check_reach(span, clauses)
   Ability { trigger, clauses }
 }
@@ -72,10 +77,12 @@ fn Parser.inverted_ability(edit self, trigger_at: Size) -> Ability {
 fn Parser.trailing_trigger(edit self) -> (record.Trigger, Span) {
   start = @input.position
   trigger = @trigger() else panic("the caller saw a trigger's first word")
-  span = @input.span_from(start)
+  (trigger, @input.span_from(start))
+}
+
+fn Parser.end_ability(edit self) {
   _ = @input.eat(".")
   if not @input.is_at_end() { fail @input.expected("the end of the ability") }
-  (trigger, span)
 }
 
 // After several effects, a trigger might only be meant to delay the last.
