@@ -72,6 +72,15 @@ fn can_fit(text: Str, box: TextBox) -> Bool {
   lines <= box.lines
 }
 
+test "a box with no column or line to spare is enough" (seed: u32) {
+  game = skirmish()
+  card = random_card(game.terms, seed)
+  full = fit(game, card, TextBox { columns: 25 + Int(seed) % 30, lines: 999 })
+  lines = full.paragraphs.flat_map(each => each)
+  columns = lines.map(line => line.char_count()).max() else 0
+  expect fit(game, card, TextBox { columns, lines: lines.size }) == full
+}
+
 test "a card gets the fullest wording that any line breaks would allow" {
   game = skirmish()
   var outcomes = Set<Text>()
