@@ -47,7 +47,32 @@ fn Parser.description(edit self, number: pronouns.Number?) -> NounPhrase {
 fn Parser.settle(self, reference: BackReference, span: Span, slot: Slot) -> Mention {
   // Unless the words give a position, the parser never goes on while another target fits them.
   claim if succeeds and reference is :plain(pronoun) {
-    every other in @context.mentions { other == result or not other.fits(pronoun, slot) }
+    result.fits(pronoun, slot)
+      and every other in @context.mentions { other == result or not other.fits(pronoun, slot) }
+  }
+
+  // This says how each call ends, by how many targets fit.
+  claim if reference is :plain(pronoun) {
+    fitting = @context.mentions.filter(mention => mention.fits(pronoun, slot))
+    if fitting.size >= 2 {
+      fails Ambiguous(report) and report.span == span and @has_readings(report, fitting)
+    } else if @context.doubt(pronoun, slot) is not none {
+      fails cursor.Unreadable(refusal) and refusal.span == span
+    } else if fitting.size == 1 {
+      succeeds and result == fitting[0]
+    } else if @context.is_triggered_by_this and pronouns.this_mention.fits(pronoun, slot) {
+      succeeds and result.target is :this
+    } else {
+      fails cursor.Unreadable(refusal) and refusal.span == span
+    }
+  }
+
+  claim if reference is :ranked(phrase, rank) {
+    if @context.resolve_ranked(phrase, rank) is :one(meant) {
+      succeeds and result == meant
+    } else {
+      fails cursor.Unreadable(refusal) and refusal.span == span
+    }
   }
 
   meaning = match reference {
@@ -74,7 +99,16 @@ fn Parser.settle(self, reference: BackReference, span: Span, slot: Slot) -> Ment
   }
 }
 
+// There's one reading for each of these targets, and it points at that target.
+spec fn Parser.has_readings(self, report: Ambiguous, mentions: [Mention]) -> Bool {
+  report.readings.size == mentions.size and every at, mention in mentions {
+    @first_spans.get(mention.target) == report.readings[at].target
+  }
+}
+
 fn Parser.ambiguity(self, span: Span, mentions: [Mention]) -> Ambiguous {
+  claim result.span == span and @has_readings(result, mentions)
+
   readings = mentions.map(mention => @reading(span, mention))
   choices = readings.map(reading => "{@input.quote(reading.target)} (write \"{reading.phrase}\")")
   Ambiguous { span, message: "{@input.quote(span)} could mean {choices.join(" or ")}", readings }

@@ -72,6 +72,16 @@ table agrees(pronoun: Pronoun, number: Number, is_person: Bool) -> Bool {
 }
 
 pub fn Mention.fits(self, pronoun: Pronoun, slot: Slot) -> Bool {
+  // "It" is one thing, "them" is anything else, and a mass noun is both.
+  spec is_open = slot.accepts.has(@kind) and not slot.taken.has(@target)
+  claim if pronoun is :it {
+    result == (is_open and @number is not :plural and not @is_person)
+  }
+
+  claim if pronoun is :them {
+    result == (is_open and (@number is not :singular or @is_person))
+  }
+
   if pronoun is :description(phrase) {
     // In "attack that unit", a friendly unit is no rival to a unit that can be attacked.
     return @is_described_by(phrase) and (phrase.noun == @kind or slot.accepts.has(@kind))
@@ -109,7 +119,7 @@ pub type Context {
   pub readonly mentions: List<Mention> = [],
   trailing_count: Size = 0,  // This many at the end of `mentions` were read ahead of their place.
   counted: List<Counted> = [],
-  is_triggered_by_this: Bool = false,
+  pub readonly is_triggered_by_this: Bool = false,
   namings: List<Naming> = [],
 }
   claim every at, mention in @mentions {
@@ -165,21 +175,36 @@ pub fn Context.add_tally(edit self, tally: record.Tally, noun: Noun) {
 // Something other than a single target that a reader could take a pronoun to mean.
 pub type Doubt = counted_thing | targets_together | member_of_group
 
-fn Context.doubt(self, pronoun: Pronoun, slot: Slot) -> Doubt? {
+pub fn Context.doubt(self, pronoun: Pronoun, slot: Slot) -> Doubt? {
+  // There's only doubt where a condition has counted something, or "them" has several to cover.
+  claim if result is not none {
+    pronoun is not :description(_)
+      and (@counted.any(counted => slot.accepts.has(counted.kind))
+        or (pronoun is :them and @has_two_for(slot)))
+  }
+
   if @counted.any(counted => counted.fits(pronoun, slot)) { return :counted_thing }
   if pronoun is :them and @could_be_group(slot) { :targets_together } else { none }
+}
+
+spec fn Context.has_two_for(self, slot: Slot) -> Bool {
+  @mentions.count(mention => mention.can_fill(slot)) >= 2 or any one in @mentions {
+    any other in @namings {
+      one.can_fill(slot) and other.mention.can_fill(slot) and one.target != other.mention.target
+    }
+  }
 }
 
 // Where a slot could take several targets, "them" is only clear if one of them fits it, and the
 // others were only named in lead-ins that were over before that one appeared.
 fn Context.could_be_group(self, slot: Slot) -> Bool {
   members = @mentions.filter(mention => mention.can_fill(slot))
-  if members.size < 2 { return false }
-
-  first = @namings.find_where(naming => naming.mention.fits(:them, slot)) else return true
+  meant = members.first_where(member => member.fits(:them, slot)) else return members.size > 1
+  first = @namings.find_where(naming => naming.mention.target == meant.target)
+    else panic("every mention has been named")
   @namings.any(naming => {
     naming.mention.can_fill(slot)
-      and naming.mention.target != @namings[first].mention.target
+      and naming.mention.target != meant.target
       and not (naming.lead_in_end is some(end) and end <= first)
   })
 }
@@ -208,6 +233,20 @@ pub fn Context.resolve(self, pronoun: Pronoun, slot: Slot) -> Meaning {
       and every other in @mentions { other == meant or not other.fits(pronoun, slot) }
   }
 
+  // "Them" never drops a target of an earlier effect that its verb could take as well.
+  claim if pronoun is :them and result is :one(meant) {
+    every naming in @namings {
+      if naming.lead_in_end is none and naming.mention.can_fill(slot) {
+        naming.mention.target == meant.target
+      }
+    }
+  }
+
+  // A pronoun isn't given to a target while it could mean what a condition counts.
+  claim if result is :one(_) {
+    every counted in @counted { not counted.fits(pronoun, slot) }
+  }
+
   // A clear pronoun is never refused.
   spec fitting = @mentions.count(mention => mention.fits(pronoun, slot))
   claim if fitting == 1 and @doubt(pronoun, slot) is none { result is :one(_) }
@@ -225,6 +264,27 @@ pub fn Context.resolve(self, pronoun: Pronoun, slot: Slot) -> Meaning {
 
 // Says what a phrase such as "the second ally" means.
 pub fn Context.resolve_ranked(self, phrase: NounPhrase, rank: Rank) -> Meaning {
+  claim if result is :one(meant) {
+    @mentions.filter(mention => mention.is_described_by(phrase)).get(rank.ordinal - 1) == meant
+  }
+
+  // No group of allies comes before "the first ally".
+  claim if result is :one(meant) and phrase.can_be_singular and not rank.is_single {
+    every at, mention in @mentions {
+      if mention == meant and phrase.adjectives.is_empty() {
+        every earlier in @mentions[..at] {
+          earlier.kind != phrase.noun or earlier.number is not :plural
+        }
+      }
+    }
+  }
+
+  // "The first single ally" is never refused, if there is one.
+  claim if rank.is_single {
+    (result is :one(_))
+      == (1 <= rank.ordinal <= @mentions.count(mention => mention.is_described_by(phrase)))
+  }
+
   meant = @described_by(phrase).get(rank.ordinal - 1) else return :nothing
   if not rank.is_single and @follows_group(meant, phrase) {
     :doubtful(:member_of_group)
