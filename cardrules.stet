@@ -31,6 +31,18 @@ export fn load(source: [u8]) -> Vocabulary fails Refusal {
 
 // Reads a card's text, which has one ability on each line, and returns its record as JSON.
 export fn parse(game: Vocabulary, source: [u8]) -> Text fails Refusal {
+  claim if source.utf8() is some(text) {
+    if parser.parse(game, text) returns card { succeeds and result == json.encode(card) }
+  }
+
+  claim if source.utf8() is some(text) and parser.parse(game, text) fails Ambiguous(report) {
+    fails Refusal(told) and told == refusal(:ambiguous(report))
+  }
+
+  claim if source.utf8() is some(text) and parser.parse(game, text) fails Unreadable(report) {
+    fails Refusal(told) and told == refusal(:unreadable(report))
+  }
+
   text = source.utf8() else fail refusal(:unreadable(encoding_error(source)))
   card = parser.parse(game, text) catch e {
     fail refusal(match e {

@@ -29,3 +29,9 @@ test "a misspelled field in a record isn't skipped" {
   expect write(skirmish(), card, :full) == "Pass to pass."
   expect write(skirmish(), card.replace("costs", "cost"), :full) fails Refusal { .. }
 }
+
+test "an ambiguity reaches the caller with each reading" {
+  expect parse(skirmish(), "Tap this and a foe; heal it") fails Refusal {
+    problem: `{"type":"ambiguous","span":{"start":25,"end":27},"message":"\"it\" could mean \"this\" (write \"this\") or \"a foe\" (write \"that enemy\")","readings":[{"target":{"start":4,"end":8},"phrase":"this","text":"Tap this and a foe; heal this"},{"target":{"start":13,"end":18},"phrase":"that enemy","text":"Tap this and a foe; heal that enemy"}]}`,
+  }
+}

@@ -18,9 +18,39 @@ type Parser {
   context: Context = Context(),
   first_spans: Map<Target, Span> = Map(),  // This is where each target first appears.
 }
+  // No method hides or changes what `settle` finds wrong. Those that are left out never call it.
+  claim every method except [
+    back_reference,
+    comparison,
+    description,
+    eat_list_separator,
+    eat_preposition,
+    eat_term,
+    end_ability,
+    fill,
+    label,
+    leading_trigger,
+    named_target,
+    new_target,
+    next_sentence,
+    noun_phrase,
+    number,
+    occurrence,
+    quantity,
+    selection,
+    tally,
+    trailing_trigger,
+    trigger,
+  ] {
+    every Parser.settle failed problem { fails told and told == problem }
+  }
 
 // Each line that isn't blank is one ability.
 pub fn parse(vocabulary: Vocabulary, text: Str) -> Card {
+  // Whatever is found wrong with a pronoun is what the caller is told.
+  claim every Parser.settle failed problem { fails told and told == problem }
+  claim if fails Ambiguous(report) { report.readings.size >= 2 }
+
   var card = Card {}
   for line in tokens.lines(text) {
     var parser = Parser { vocabulary, input: Cursor(text, line) }

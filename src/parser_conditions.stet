@@ -21,6 +21,10 @@ fn Parser.condition(edit self, is_negated: Bool) -> Condition {
 
 // Reads "it is not wounded".
 fn Parser.state(edit self, is_negated: Bool) -> record.State {
+  claim if succeeds {
+    every Parser.settle returned meant { result.subject == meant.target }
+  }
+
   start = @input.position
   reference = @back_reference()
   named = if reference is none { @named_target() } else { none }

@@ -15,6 +15,10 @@ fn Parser.sees_target(self) -> Bool {
 }
 
 fn Parser.target(edit self, slot: Slot) -> Target {
+  claim if succeeds {
+    every Parser.settle returned meant { result == meant.target }
+  }
+
   start = @input.position
   (target, mention) = if @back_reference() is some(reference) {
     meant = @settle(reference, @input.span_from(start), slot)
