@@ -10,6 +10,7 @@ pub type Cursor {
   line_end: Size,
   pub readonly position: Size = 0,
 }
+  claim @line_end <= @text.size
 
 pub fn Cursor.new(text: Str, line: Span) -> Cursor {
   Cursor { text, tokens: tokens.split(text[line.start..line.end], line.start), line_end: line.end }
@@ -66,6 +67,8 @@ pub fn Cursor.quote(self, span: Span) -> Text { "\"{@text[span.start..span.end]}
 
 // An error about the next token.
 pub fn Cursor.expected(self, what: Str) -> Unreadable {
+  claim result.span.is_within(@text)
+
   next = @upcoming().first() else return Unreadable {
     span: Span { start: @line_end, end: @line_end },
     message: "expected {what}, but the ability ends there",
@@ -80,5 +83,7 @@ pub fn Cursor.reject(self, start: Size, complaint: Str) -> Unreadable {
 }
 
 pub fn Cursor.reject_span(self, span: Span, complaint: Str) -> Unreadable {
+  claim result.span == span and span.is_within(@text)
+
   Unreadable { span, message: "{@quote(span)} {complaint}" }
 }

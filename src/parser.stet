@@ -18,6 +18,13 @@ type Parser {
   context: Context = Context(),
   first_spans: Map<Target, Span> = Map(),  // This is where each target first appears.
 }
+  claim every method { @input.text == old @input.text }
+
+  // Those that are left out can't fail.
+  claim every method except [eat_list_separator, eat_preposition, eat_term, label, named_target] {
+    if fails cursor.Unreadable(refusal) { refusal.span.is_within(@input.text) }
+  }
+
   // No method hides or changes what `settle` finds wrong. Those that are left out never call it.
   claim every method except [
     back_reference,
@@ -43,6 +50,9 @@ type Parser {
     trigger,
   ] {
     every Parser.settle failed problem { fails told and told == problem }
+      and if fails Ambiguous(report) {
+        report.readings.size >= 2 and report.span.is_within(@input.text)
+      }
   }
 
 // Each line that isn't blank is one ability.
@@ -50,6 +60,10 @@ pub fn parse(vocabulary: Vocabulary, text: Str) -> Card {
   // Whatever is found wrong with a pronoun is what the caller is told.
   claim every Parser.settle failed problem { fails told and told == problem }
   claim if fails Ambiguous(report) { report.readings.size >= 2 }
+
+  // A refusal's place can always be cut out of the text.
+  claim if fails cursor.Unreadable(refusal) { refusal.span.is_within(text) }
+  claim if fails Ambiguous(report) { report.span.is_within(text) }
 
   var card = Card {}
   for line in tokens.lines(text) {

@@ -51,6 +51,8 @@ fn Parser.settle(self, reference: BackReference, span: Span, slot: Slot) -> Ment
       and every other in @context.mentions { other == result or not other.fits(pronoun, slot) }
   }
 
+  claim if fails { span.is_within(@input.text) }
+
   // This says how each call ends, by how many targets fit.
   claim if reference is :plain(pronoun) {
     fitting = @context.mentions.filter(mention => mention.fits(pronoun, slot))
@@ -107,7 +109,7 @@ spec fn Parser.has_readings(self, report: Ambiguous, mentions: [Mention]) -> Boo
 }
 
 fn Parser.ambiguity(self, span: Span, mentions: [Mention]) -> Ambiguous {
-  claim result.span == span and @has_readings(result, mentions)
+  claim result.span == span and span.is_within(@input.text) and @has_readings(result, mentions)
 
   readings = mentions.map(mention => @reading(span, mention))
   choices = readings.map(reading => "{@input.quote(reading.target)} (write \"{reading.phrase}\")")

@@ -14,6 +14,9 @@ const unclear_cost = "may or may not be paid for by the cost before the colon, s
   + "\"then\", or write the cost with \"to\""
 
 fn Parser.ability(edit self) -> Ability {
+  // No words are left over at the end of the line.
+  claim if succeeds { @input.is_at_end() }
+
   trigger = @leading_trigger()
   if trigger is none and @find_trailing_event() is some(at) { return @inverted_ability(at) }
 

@@ -6,6 +6,8 @@ import unicode
 // A part of the caller's text, in bytes from its start. `end` is exclusive.
 pub data Span { start: Size, end: Size }
 
+pub spec fn Span.is_within(self, text: Str) -> Bool { @start <= @end <= text.size }
+
 // `key` is the normalized spelling, which is all that the grammar and the vocabulary compare.
 pub data Token { key: Text, span: Span }
 
