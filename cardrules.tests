@@ -35,3 +35,25 @@ test "an ambiguity reaches the caller with each reading" {
     problem: `{"type":"ambiguous","span":{"start":25,"end":27},"message":"\"it\" could mean \"this\" (write \"this\") or \"a foe\" (write \"that enemy\")","readings":[{"target":{"start":4,"end":8},"phrase":"this","text":"Tap this and a foe; heal this"},{"target":{"start":13,"end":18},"phrase":"that enemy","text":"Tap this and a foe; heal that enemy"}]}`,
   }
 }
+
+test "a stored record is refused whole if one of its terms has left the vocabulary" {
+  game = skirmish()
+  card = parse(
+    game,
+    "Dawn: If you control an item, pass.\nEnter: Return a wounded ally from discards to hand.",
+  )
+  name = each(
+    "the start of your turn",
+    "control",
+    "item",
+    "pass",
+    "enters",
+    "wounded",
+    "from",
+    "your hand",
+  )
+  stale = card.replace("\"{name}\"", `"gone"`)
+  problem = write(game, stale, each(Style.all)) catch e { e.problem }
+  expect problem.starts_with(`{"type":"invalid_record","message":"the vocabulary has no `)
+  expect fit(game, stale, TextBox { columns: 99, lines: 9 }) fails Refusal { problem }
+}

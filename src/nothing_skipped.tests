@@ -159,3 +159,24 @@ test "damaged text gets each verdict" {
 test "any text at all is refused at a place in it, or has all its words in the record" (text: Str) {
   _ = check_text(skirmish(), each("", "Pass.\nHeal ") + text)
 }
+
+fn refused_at(game: Vocabulary, text: Str) -> Span? {
+  _ = parse(game, text) catch e {
+    return match e {
+      Unreadable(problem) => problem.span
+      Ambiguous(problem) => problem.span
+    }
+  }
+
+  none
+}
+
+test "a line that's cut short is refused at the same place among other lines" (seed: u32) {
+  game = skirmish()
+  pieces = random_pieces(game.terms, seed)
+  for count in 0..pieces.size {
+    text = pieces[..count].join(" ")
+    moved = refused_at(game, text).map(span => Span { start: span.start + 6, end: span.end + 6 })
+    expect refused_at(game, "Pass.\n{text}\nPass.") == moved
+  }
+}
