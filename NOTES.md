@@ -2,6 +2,8 @@
 
 ## Open questions about the spec
 - **Is the "this" of a trigger an earlier target?** If it were, the spec's own "When this enters, discard a card to move an ally, then heal it" would be ambiguous. So a pronoun means a trigger's "this" only when nothing else fits. Anywhere else, "this" counts like any other target.
+- **May "them" leave out the target of a trigger, a condition or a cost?** For now it may, so in "exhaust this to move two allies, then heal them" it means the two allies.
+- **Can "those allies" mean several targets together?** For now it can't, since a record has no way to say that. After "heal an ally and ready two other allies" it means the two, where "them" is refused.
 - **How is the room on a card measured?** For now it's a number of lines and of fixed-width columns. A proportional font needs a cautious number of columns.
 - **May one card mix full and compact wording?** For now it may not, since the spec asks for consistent wording.
 
@@ -28,5 +30,5 @@
 - "The wounded ally" only finds a target that was chosen as a wounded one, whatever a condition has asked since.
 - "Draw 2 card" and "draw 0 cards" are refused as likely slips.
 - An adjective's `describes` list limits what can be said to be, say, wounded in a condition. Before a noun, any adjective is accepted.
-- Only the first problem in a card's text is reported, so a reading's text may still have a later one.
+- Only the first problem in a card's text is reported, so a reading's text may still have a later one. An event at the end of its sentence is read first.
 - A record that's built by hand has to be one that parsing could return: ids count from 1, adjectives are in the vocabulary's order, and two plain clauses in a row are joined.

@@ -65,14 +65,32 @@ Each line is one ability: an optional trigger, and then sentences. A sentence ma
 
 A condition, or a trigger that begins with "when" or "at", may also follow a single effect, as in "Destroy an enemy if it is wounded". Other constructions, such as "or", "for each" and "until", are refused.
 
-A pronoun *fits* an earlier target in the same ability if they agree in number and its verb can take that target. Full wording never uses "it" or "them". Compact wording does where that's clear.
+A pronoun *fits* an earlier target in the same ability if they agree in number and its verb can take that target. "That unit" fits what the text has called a unit, as in "an enemy unit". Full wording never uses "it" or "them". Compact wording does where that's clear.
 
 ## What's proved, and what isn't
-Proved:
-- If two of the targets that the parser has noted fit a pronoun, both are found and neither is picked. If just one fits, it's picked, unless the pronoun could also mean a group or something that a condition counts. Noting the targets, judging which fit, and wording the readings are only tested.
+The proofs are about calls that return, so they don't rule out a panic, which Go gets as an error.
+
+**Pronouns, proved.** These start from the targets, costs and conditions that the parser has noted.
+- "It" fits just one thing that isn't a person, and "them" anything else, with a mass noun fitting both. Either only fits what its verb can take.
+- If two or more targets fit a pronoun or a phrase such as "that ally", the text is refused as ambiguous, with one reading for each that points at it.
+- If just one fits, it's picked. If none does, a trigger's "this" is picked where that fits, and otherwise the text is refused.
+- The exception is a doubtful "it" or "them", which is refused. It's never accepted if it fits what a condition counts, and "them" never leaves out an earlier effect's target that its verb could take. Doubt only arises where the verb could take what a condition counts, or two targets for "them".
+- "The second ally" can only mean the second target that fits its words, and "the first ally" never skips a group of allies.
+- Such a refusal reaches the exported `parse` unchanged, which returns it as JSON.
+
+Only tested: noting the targets, which ones a phrase such as "that unit" fits, the rest of the rule for "them", each reading's words, and putting the chosen target in the record. The test compares the parser with [a separate model](src/pronoun_model.tests) on generated abilities in the sample game.
+
+**Fitting, proved.**
 - The lines of a fitted card are its whole wording, with nothing dropped or reordered, and they stay inside the box.
-- Compact wording is only used if the wrapped full wording fails the size check, and a card is only refused as too large if both do. That no other line breaks would have fitted is only tested.
+- A line only ends where the next word wouldn't fit on it, and is only too wide if it's a single word. Compact wording is only used if the full wording leaves the box when it's wrapped like that, and a card is only refused as too large if both do.
+- That refusal has the whole compact wording, and the number of lines that it needs.
 
-Checked on every call: wording is parsed again before it's returned, and is refused unless it gives the same record, with every cost and condition. That valid records always pass this check is only tested, on generated records and vocabularies.
+Only tested: that no other line breaks would have fitted, and how wide a character is.
 
-Only tested: that a record means what the English does, the refusal of text and vocabularies, the JSON, and all the Go code.
+**Skipping nothing.** It's proved that an ability is only accepted once the parser has come to the end of its line. That the words on the way reach the record is only tested. [Generated records](src/phrasings.tests) are put in designers' phrasings and have to come back exactly, and [damaged text](src/nothing_skipped.tests) has to be refused or keep each of its verbs, costs, conditions and triggers.
+
+**Checked on every call,** with a proof that no answer gets around the check:
+- Wording is parsed again before it's returned, and is refused unless it gives the same record, with every cost and condition. That valid records always pass is only tested, on generated records and vocabularies.
+- The place that the parser gives for a refusal lies within the text. That it's the right place is only tested.
+
+**Also only tested:** the refusal of vocabularies and of invalid UTF-8, the JSON itself, and all the Go code.
