@@ -74,7 +74,7 @@ The proofs are about calls that return, so they don't rule out a panic, which Go
 - "It" fits just one thing that isn't a person, and "them" anything else, with a mass noun fitting both. Either only fits what its verb can take.
 - If two or more targets fit a pronoun or a phrase such as "that ally", the text is refused as ambiguous, with one reading for each that points at it.
 - If just one fits, it's picked. If none does, a trigger's "this" is picked where that fits, and otherwise the text is refused.
-- The exception is a doubtful "it" or "them", which is refused. It's never accepted if it fits what a condition counts, and "them" never leaves out an earlier effect's target that its verb could take. Doubt only arises where the verb could take what a condition counts, or two targets for "them".
+- The exception is a doubtful "it" or "them", which is refused. Neither is accepted if it fits what a condition counts, and "them" never leaves out an earlier effect's target that its verb could take. Doubt only arises where the verb could take what a condition counts, or two targets for "them".
 - "The second ally" can only mean the second target that fits its words, and "the first ally" never skips a group of allies.
 - Such a refusal reaches the exported `parse` unchanged, which returns it as JSON.
 
@@ -93,4 +93,4 @@ Only tested: that no other line breaks would have fitted, and how wide a charact
 - Wording is parsed again before it's returned, and is refused unless it gives the same record, with every cost and condition. That valid records always pass is only tested, on generated records and vocabularies.
 - The place that the parser gives for a refusal lies within the text. That it's the right place is only tested.
 
-**Also only tested:** the refusal of vocabularies and of invalid UTF-8, the JSON itself, and all the Go code.
+**Also only tested:** the refusal of vocabularies and of invalid UTF-8, the JSON itself, how the exported `write` and `fit` pass on their answers, and all the Go code.
