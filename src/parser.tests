@@ -216,6 +216,15 @@ test "a trigger can follow a single effect" {
     == `expected the end of the ability, but found "Pass"`
 }
 
+test "a trigger at the end doesn't take in a cost that a mark has closed" {
+  text = each(
+    "Exhaust this: Draw a card at the end of the round",
+    "Pay 1 gold. If you do, draw a card at the start of your turn",
+    "Exhaust this → draw a card when an ally enters",
+  )
+  expect refusal(text).contains("could cover all of this sentence or just its end")
+}
+
 test "words before a trigger are refused first" {
   expect refusal("Flying when this enters, draw a card") == `expected a verb, but found "Flying"`
 }
