@@ -2,6 +2,7 @@
 // uses neither the parser nor the writer, so it says what a text means without asking them.
 
 import random
+import ./cursor { Unreadable }
 import ./parser { parse }
 import ./random_cards { pick, random_card }
 import ./record { Ability, Action, Card, Clause, Condition, Target }
@@ -275,5 +276,28 @@ test "every trigger, condition, cost and target reaches the record, in any phras
     card = random_card(game.terms, round)
     text = phrase_card(game.terms, card, round).join(" ")
     expect (text, parse(game, text)) == (text, card)
+  }
+}
+
+// House wording puts the trigger first, where it covers everything. That only keeps the meaning if
+// the text was one unbroken sentence with one effect.
+test "a trigger at the end is only accepted if it has to cover all of the text" (seed: u32) {
+  game = skirmish()
+  for round in Int(seed) * 100..Int(seed) * 100 + 100 {
+    ability = random_card(game.terms, round).abilities[0]
+    if ability.trigger is not none { continue }
+
+    pieces = phrase_card(game.terms, Card { abilities: [ability] }, round)
+    sentences = pieces[..pieces.size - 1].join(" ")
+    body = sentences.trim_suffix(".")
+    is_unbroken = not [".", ":", "→", "->"].any(mark => body.contains(mark))
+    for trigger in ["at the end of the round", "when this enters"] {
+      text = "{body} {trigger}"
+      if is_unbroken and ability.clauses.sum(clause => clause.effects.size) == 1 {
+        expect (text, parse(game, text)) == (text, parse(game, "{trigger}, {body}"))
+      } else {
+        expect parse(game, text) fails Unreadable { .. }
+      }
+    }
   }
 }
