@@ -23,9 +23,10 @@ fn Parser.ability(edit self) -> Ability {
   var clauses = List<Clause>(), start = @input.position
   @sentence(edit clauses)
   if trigger is none and @input.sees("at") {
+    words = @input.keys_from(start)
     (phase, span) = @trailing_trigger()
     @end_ability()
-    @check_reach(span, clauses)
+    @check_reach(span, words, clauses)
     return Ability { trigger: phase, clauses }
   }
 
@@ -71,9 +72,10 @@ fn Parser.inverted_ability(edit self, trigger_at: Size) -> Ability {
   @sentence(edit clauses)
   if @input.position != trigger_at { fail @input.expected("the end of the sentence") }
 
+  words = @input.keys_from(0)
   @input.move_to(trigger_end)
   @end_ability()
-  @check_reach(span, clauses)
+  @check_reach(span, words, clauses)
   Ability { trigger, clauses }
 }
 
@@ -88,9 +90,11 @@ fn Parser.end_ability(edit self) {
   if not @input.is_at_end() { fail @input.expected("the end of the ability") }
 }
 
-// After several effects, a trigger might only be meant to delay the last.
-fn Parser.check_reach(self, trigger: Span, clauses: [Clause]) {
-  if clauses.sum(clause => clause.effects.size) > 1 {
+// A trigger that follows these words might only be meant to delay their last effect, if they have
+// several, or if a mark has closed their costs.
+fn Parser.check_reach(self, trigger: Span, words: [Text], clauses: [Clause]) {
+  is_cost_closed = words.any(word => word is ":" | "." or word == tokens.arrow)
+  if is_cost_closed or clauses.sum(clause => clause.effects.size) > 1 {
     fail @input.reject_span(trigger, unclear_reach)
   }
 }
