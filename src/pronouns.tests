@@ -205,3 +205,13 @@ test "them leaves out what only an earlier trigger, condition or cost named" {
   expect last_target("{lead_in} move two enemies, then heal them") == earlier(2)
   expect last_target("When an ally enters, exhaust two enemies to heal them") == earlier(2)
 }
+
+test "a pronoun isn't given to another target when it could mean each one in turn" {
+  text = each(
+    "When this enters, destroy each enemy if it is wounded",
+    "Enter: Deal 1 damage to each enemy. If it is wounded, destroy it.",
+    "Choose an ally. Heal every enemy if it is wounded",
+    "When an ally enters, heal each ally if that ally is wounded",
+  )
+  expect refusal(text).contains("could mean each one in turn")
+}
