@@ -21,6 +21,7 @@ table Thing    | words: Str             | nouns: Str   | shape: Shape | verb: St
   friendly     | "target friendly unit" | "ally unit"  | :one         | "tap"
   allies       | "two other allies"     | "ally"       | :many        | "ready"
   all_friendly | "all friendly units"   | "ally unit"  | :many        | "mend"
+  each_ally    | "every friendly unit"  | "ally unit"  | :many        | "heal"
   foe          | "up to one foe"        | "enemy"      | :one         | "destroy"
   enemy_unit   | "another enemy unit"   | "enemy unit" | :one         | "exhaust"
   enemies      | "each enemy"           | "enemy"      | :many        | "move"
@@ -164,11 +165,15 @@ type Outcome =
   | readings(List<(Int, Target?)>)
   | nothing_to_mean
   | could_be_counted
+  | could_be_each
   | could_be_together
   | could_be_in_group
   | wrong_kind
 
 fn Thing.kind(self) -> Str { @nouns.cut(' ').0 }
+
+// "Each enemy" is many things, but its grammar is singular.
+fn Thing.goes_one_by_one(self) -> Bool { @words.cut(' ').0 is "each" | "every" }
 
 fn Use.can_take(self, thing: Thing) -> Bool { @takes.words().has(thing.kind()) }
 
@@ -191,14 +196,16 @@ fn Scene.expected(self, phrase: Phrase, use: Use) -> Outcome {
     if phrase is :first_ally | :second_unit and is_past_group { return :could_be_in_group }
     fitting = [meant]
   } else {
-    fitting.retain(seen => seen.thing.kind() == phrase.noun or use.can_take(seen.thing))
+    rivals = called.filter(seen => seen.thing.kind() == phrase.noun or use.can_take(seen.thing))
+    fitting.retain(seen => rivals.has(seen))
+    if fitting.size > 1 { return use.readings(fitting) }
+    if not phrase.is_plural and rivals.any(seen => seen.thing.goes_one_by_one()) {
+      return :could_be_each
+    }
   }
 
-  match fitting {
-    [] => :nothing_to_mean
-    [only] => if use.can_take(only.thing) { :means(only.target) } else { :wrong_kind }
-    else => use.readings(fitting)
-  }
+  [only] = fitting else return :nothing_to_mean
+  if use.can_take(only.thing) { :means(only.target) } else { :wrong_kind }
 }
 
 fn Scene.expected_of_pronoun(self, phrase: Phrase, use: Use) -> Outcome {
@@ -214,6 +221,7 @@ fn Scene.expected_of_pronoun(self, phrase: Phrase, use: Use) -> Outcome {
     if phrase is :them or tally.can_be_it { return :could_be_counted }
   }
 
+  if phrase is :it and able.any(seen => seen.thing.goes_one_by_one()) { return :could_be_each }
   if phrase is :them and able.size > 1 {
     group = fitting.first() else return :could_be_together
     if able.any(seen => seen != group and Int(seen.last_part) >= Int(group.first_part)) {
@@ -267,6 +275,7 @@ fn meaning(game: Vocabulary, text: Str, use: Use) -> Target? {
 fn reason(message: Str) -> Outcome {
   if message.contains("has no earlier target") { return :nothing_to_mean }
   if message.contains("what a condition counts") { return :could_be_counted }
+  if message.contains("each one in turn") { return :could_be_each }
   if message.contains("several targets together") { return :could_be_together }
   if message.contains("one of an earlier group") { return :could_be_in_group }
   expect message.contains("can't go with")
@@ -293,5 +302,5 @@ test "the model's scenes reach every outcome" {
   game = skirmish()
   var rng = random.new(1), outcomes = Set<Text>()
   for _ in 0..3000 { outcomes.add("{compare(game, edit rng)}".cut('(').0) }
-  expect outcomes.size == 7
+  expect outcomes.size == 8
 }
