@@ -23,6 +23,7 @@
 - "If you have two cards" means two or more. A condition that always holds, or never does, is refused.
 - "Target ally" is the same as "an ally". "This card" always means the card that the text is on.
 - What a condition counts isn't a target. "It" or "them" is refused if it could mean that, and "that ally" never does.
+- "It" or "that enemy" is refused if it could mean each one of an earlier "each enemy" or "every enemy", even across sentences. After "all enemies" it can't mean that.
 - "Them" is refused if it could mean several targets together, as after "heal an ally and ready two enemies", even across sentences. It only leaves out a target that its verb could take if no effect named that one, and the trigger, condition or cost that did came before the group.
 - "That unit" finds each unit, and anything else that the text has called one, such as "an enemy unit", if its verb can take that. Nouns aren't kinds of each other, and it never means "this unit".
 - Positions are counted as the text is written, so a trigger at the end of its sentence is counted last.

@@ -52,9 +52,10 @@ fn Parser.check_fit(self, span: Span, kind: Str, slot: Slot) {
 fn Parser.new_target(edit self) -> (Target, Mention) {
   if @named_target() is some(mention) { return (mention.target, mention) }
 
+  says_each = @input.sees_any(["each", "every"])
   selection = @selection()
   noun = @vocabulary.terms.noun(selection.noun) else panic("the noun was just read")
-  (:chosen(selection), Mention.of_selection(selection, noun))
+  (:chosen(selection), Mention.of_selection(selection, noun, says_each))
 }
 
 // Reads "this" or a place.

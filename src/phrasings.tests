@@ -28,7 +28,11 @@ type Designer {
 }
 
 // The sample game's only nested noun is the "unit" of "friendly unit" and "enemy unit".
-data Chosen { noun: Text, is_group: Bool, is_called_unit: Bool }
+data Chosen { noun: Text, is_group: Bool, says_each: Bool, is_called_unit: Bool }
+
+fn Chosen.is_called(self, noun: Str) -> Bool {
+  @noun == noun or (noun == "unit" and @is_called_unit)
+}
 
 fn Designer.say(edit self, choices: [Text]) {
   piece = pick(edit @rng, choices)
@@ -225,20 +229,19 @@ fn Designer.selection(edit self, selection: record.Selection) {
   is_called_unit = @noun(selection.noun, is_plural)
   is_mass = @game.noun(selection.noun)?.plural is none
   is_group = not is_mass and (is_plural or selection.quantity is :each)
-  @chosen.push(Chosen { noun: selection.noun, is_group, is_called_unit })
+  says_each = is_group and not is_plural
+  @chosen.push(Chosen { noun: selection.noun, is_group, says_each, is_called_unit })
 }
 
 // "It" and "them" are left to pronoun_model.tests.
 fn Designer.reference(edit self, index: Int) {
   meant = copy @chosen[index]
-  alike = @chosen.map(other => {
-    other.is_group == meant.is_group
-      and (other.noun == meant.noun or (meant.noun == "unit" and other.is_called_unit))
-  })
-
+  alike = @chosen.map(other => other.is_group == meant.is_group and other.is_called(meant.noun))
+  has_rival =
+    not meant.is_group and @chosen.any(other => other.says_each and other.is_called(meant.noun))
   position = alike[..=index].count(is_alike => is_alike)
   ordinal = ["first", "2nd", "third"].get(position - 1) else "{position}th"
-  if alike.count(is_alike => is_alike) == 1 {
+  if alike.count(is_alike => is_alike) == 1 and not has_rival {
     // "VP" is its own plural, so "the VP" could be either of "1 VP" and "all VP".
     says_number =
       meant.noun != "victory point" or @chosen.count(each => each.noun == meant.noun) == 1

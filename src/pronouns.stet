@@ -14,6 +14,7 @@ pub data Mention {
   number: Number = :singular,
   adjectives: List<Text> = [],
   is_person: Bool = false,
+  says_each: Bool = false,       // It was written as "each enemy", and not as "all enemies".
   other_nouns: List<Text> = [],  // An enemy that was written as "an enemy unit" has "unit" here.
 }
 
@@ -23,7 +24,7 @@ pub fn Mention.of_place(place: record.Named) -> Mention {
   Mention { target: :place(place), kind: place.name }
 }
 
-pub fn Mention.of_selection(selection: Selection, noun: Noun) -> Mention {
+pub fn Mention.of_selection(selection: Selection, noun: Noun, says_each: Bool) -> Mention {
   counted: Number = if selection.quantity.is_plural() { :plural } else { :singular }
   Mention {
     target: :earlier(record.Reference { id: selection.id }),
@@ -31,6 +32,7 @@ pub fn Mention.of_selection(selection: Selection, noun: Noun) -> Mention {
     number: if noun.plural is none { :either } else { counted },
     adjectives: selection.adjectives,
     is_person: noun.is_person,
+    says_each,
   }
 }
 
@@ -88,6 +90,13 @@ pub fn Mention.fits(self, pronoun: Pronoun, slot: Slot) -> Bool {
   }
 
   agrees(pronoun, @number, @is_person) and @can_fill(slot)
+}
+
+// In "destroy each enemy if it is wounded", "it" is each enemy in turn, which a record can't say.
+fn Mention.fits_in_turn(self, pronoun: Pronoun, slot: Slot) -> Bool {
+  @says_each
+    and not @fits(pronoun, slot)
+    and Mention { ..self, number: :singular }.fits(pronoun, slot)
 }
 
 fn Mention.is_described_by(self, phrase: NounPhrase) -> Bool {
@@ -173,17 +182,26 @@ pub fn Context.add_tally(edit self, tally: record.Tally, noun: Noun) {
 }
 
 // Something other than a single target that a reader could take a pronoun to mean.
-pub type Doubt = counted_thing | targets_together | member_of_group
+pub type Doubt = counted_thing | each_in_turn | targets_together | member_of_group
 
 pub fn Context.doubt(self, pronoun: Pronoun, slot: Slot) -> Doubt? {
-  // There's only doubt where a condition has counted something, or "them" has several to cover.
-  claim if result is not none {
-    pronoun is not :description(_)
-      and (@counted.any(counted => slot.accepts.has(counted.kind))
-        or (pronoun is :them and @has_two_for(slot)))
+  // Each doubt only arises where the ability has something to cause it.
+  claim if result is some(doubt) {
+    match doubt {
+      :counted_thing =>
+        pronoun is not :description(_) and @counted.any(counted => slot.accepts.has(counted.kind))
+      :each_in_turn => @mentions.any(mention => {
+        mention.says_each
+          and mention.number is :plural
+          and (pronoun is :description(_) or mention.can_fill(slot))
+      })
+      :targets_together => pronoun is :them and @has_two_for(slot)
+      :member_of_group => false
+    }
   }
 
   if @counted.any(counted => counted.fits(pronoun, slot)) { return :counted_thing }
+  if @mentions.any(mention => mention.fits_in_turn(pronoun, slot)) { return :each_in_turn }
   if pronoun is :them and @could_be_group(slot) { :targets_together } else { none }
 }
 
@@ -245,6 +263,16 @@ pub fn Context.resolve(self, pronoun: Pronoun, slot: Slot) -> Meaning {
   // A pronoun isn't given to a target while it could mean what a condition counts.
   claim if result is :one(_) {
     every counted in @counted { not counted.fits(pronoun, slot) }
+  }
+
+  // "It" is never accepted while its verb could take each one of an earlier "each enemy".
+  claim if pronoun is :it and result is :one(_) {
+    every mention in @mentions {
+      not (mention.says_each
+        and mention.number is :plural
+        and not mention.is_person
+        and mention.can_fill(slot))
+    }
   }
 
   // A clear pronoun is never refused.
@@ -332,12 +360,14 @@ pub fn Context.clear_reference(self, mention: Mention, word: Str) -> Text {
     can_be_plural: is_plural,
   }
 
-  alike = @described_by(phrase)
-  if alike.size == 1 {
+  // The phrase has to be clear whatever its verb takes.
+  anywhere = Slot { word, accepts: @mentions.map(each => each.kind) }
+  if @resolve(:description(phrase), anywhere) == :one(mention) {
     return if is_plural { "those {word}" } else { "that {word}" }
   }
 
-  index = alike.find(mention) else panic("only what has been mentioned is referred to")
+  index =
+    @described_by(phrase).find(mention) else panic("only what has been mentioned is referred to")
   ordinal = numbers.ordinal(index + 1)
   if is_plural { return "the {ordinal} group of {word}" }
   if @follows_group(mention, phrase) {

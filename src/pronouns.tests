@@ -27,7 +27,7 @@ test "a pronoun means the one target that its verb can take" {
 
 test "a pronoun agrees with its target" {
   expect last_target("Move two allies and draw two cards, then heal them") == earlier(1)
-  expect last_target("Move an ally and move each enemy, then heal it") == earlier(1)
+  expect last_target("Move an ally and move all enemies, then heal it") == earlier(1)
   expect last_target("Choose an enemy and choose an opponent, then attack it") == earlier(1)
   expect last_target("Choose an opponent and choose an ally, then attack them") == earlier(1)
   expect last_target("Gain 2 coins, then pay {each("it", "them", "that gold", "those coins")}")

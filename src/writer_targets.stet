@@ -56,7 +56,8 @@ fn Writer.mention(self, target: Target) -> Mention {
   match target {
     :this => pronouns.this_mention
     :place(place) => Mention.of_place(place)
-    :chosen(selection) => Mention.of_selection(selection, @noun(selection.noun))
+    :chosen(selection) =>
+      Mention.of_selection(selection, @noun(selection.noun), says_each: selection.quantity is :each)
     :earlier(reference) => @context.find(target)
       else fail InvalidRecord { message: "no earlier target has the id {reference.id}" }
   }
