@@ -215,3 +215,12 @@ test "a pronoun isn't given to another target when it could mean each one in tur
   )
   expect refusal(text).contains("could mean each one in turn")
 }
+
+test "those allies isn't given to one group when it could take in other allies" {
+  text = each(
+    "Choose an ally and two other allies. Heal those allies",
+    "Move two allies and another ally, then heal the allies",
+    "Choose two units and an enemy unit. Heal these units",
+  )
+  expect refusal(text).contains("could mean several targets together")
+}
