@@ -181,6 +181,18 @@ fn Use.readings(self, fitting: [Seen]) -> Outcome {
   :readings(fitting.map(seen => (seen.at, if @can_take(seen.thing) { seen.target } else { none })))
 }
 
+// A plural may cover all of `able`, unless the rest belong to an earlier part than the one that
+// fits.
+fn could_go_together(able: [Seen], fitting: [Seen]) -> Bool {
+  group = fitting.first() else return able.size > 1
+  able.any(seen => seen != group and Int(seen.last_part) >= Int(group.first_part))
+}
+
+// Leaves out the verb's own object, in "swap a unit with them".
+fn Scene.others(self, use: Use) -> [Seen] {
+  if use is :swap { @seen[..@seen.size - 1] } else { @seen[..] }
+}
+
 fn Scene.expected(self, phrase: Phrase, use: Use) -> Outcome {
   if phrase is :it | :them { return @expected_of_pronoun(phrase, use) }
 
@@ -202,6 +214,9 @@ fn Scene.expected(self, phrase: Phrase, use: Use) -> Outcome {
     if not phrase.is_plural and rivals.any(seen => seen.thing.goes_one_by_one()) {
       return :could_be_each
     }
+
+    able = rivals.filter(seen => @others(use).has(seen))
+    if phrase.is_plural and could_go_together(able, fitting) { return :could_be_together }
   }
 
   [only] = fitting else return :nothing_to_mean
@@ -209,8 +224,7 @@ fn Scene.expected(self, phrase: Phrase, use: Use) -> Outcome {
 }
 
 fn Scene.expected_of_pronoun(self, phrase: Phrase, use: Use) -> Outcome {
-  others = if use is :swap { @seen[..@seen.size - 1] } else { @seen[..] }
-  able = others.filter(seen => use.can_take(seen.thing))
+  able = @others(use).filter(seen => use.can_take(seen.thing))
   fitting = able.filter(seen => {
     if phrase is :it { seen.thing.shape is :one | :stuff } else { seen.thing.shape is not :one }
   })
@@ -222,12 +236,7 @@ fn Scene.expected_of_pronoun(self, phrase: Phrase, use: Use) -> Outcome {
   }
 
   if phrase is :it and able.any(seen => seen.thing.goes_one_by_one()) { return :could_be_each }
-  if phrase is :them and able.size > 1 {
-    group = fitting.first() else return :could_be_together
-    if able.any(seen => seen != group and Int(seen.last_part) >= Int(group.first_part)) {
-      return :could_be_together
-    }
-  }
+  if phrase is :them and could_go_together(able, fitting) { return :could_be_together }
 
   if fitting is [only] { return :means(only.target) }
   if phrase is :it and @is_triggered_by_this and use.can_take(:this) { return :means(:this) }
