@@ -2,8 +2,7 @@
 
 ## Open questions about the spec
 - **Is the "this" of a trigger an earlier target?** If it were, the spec's own "When this enters, discard a card to move an ally, then heal it" would be ambiguous. So a pronoun means a trigger's "this" only when nothing else fits. Anywhere else, "this" counts like any other target.
-- **May "them" leave out the target of a trigger, a condition or a cost?** For now it may, so in "exhaust this to move two allies, then heal them" it means the two allies.
-- **Can "those allies" mean several targets together?** For now it can't, since a record has no way to say that. After "heal an ally and ready two other allies" it means the two, where "them" is refused.
+- **May "them" or "those allies" leave out the target of a trigger, a condition or a cost?** For now it may, so in "exhaust this to move two allies, then heal them" it means the two allies.
 - **How is the room on a card measured?** For now it's a number of lines and of fixed-width columns. A proportional font needs a cautious number of columns.
 - **May one card mix full and compact wording?** For now it may not, since the spec asks for consistent wording.
 
@@ -24,7 +23,7 @@
 - "Target ally" is the same as "an ally". "This card" always means the card that the text is on.
 - What a condition counts isn't a target. "It" or "them" is refused if it could mean that, and "that ally" never does.
 - "It" or "that enemy" is refused if it could mean each one of an earlier "each enemy" or "every enemy", even across sentences. After "all enemies" it can't mean that.
-- "Them" is refused if it could mean several targets together, as after "heal an ally and ready two enemies", even across sentences. It only leaves out a target that its verb could take if no effect named that one, and the trigger, condition or cost that did came before the group.
+- "Them" or "those allies" is refused if it could mean several targets together, as after "heal an ally and ready two other allies", even across sentences. "The first group of allies" means just the two. A plural only leaves out a target that it could cover if no effect named that one, and the trigger, condition or cost that did came before the group.
 - "That unit" finds each unit, and anything else that the text has called one, such as "an enemy unit", if its verb can take that. Nouns aren't kinds of each other, and it never means "this unit".
 - Positions are counted as the text is written, so a trigger at the end of its sentence is counted last.
 - "The first ally" is refused if a group of allies comes before the one that it would mean. "The first single ally" leaves groups out, so no noun or adjective may begin with "single".

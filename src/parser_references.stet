@@ -88,7 +88,8 @@ fn Parser.settle(self, reference: BackReference, span: Span, slot: Slot) -> Ment
     :several(mentions) => fail @ambiguity(span, mentions)
     :doubtful(:targets_together) => fail @input.reject_span(
       span,
-      "could mean several targets together, so name each one that is meant",
+      "could mean several targets together, so name each one that is meant, with \"the first group of\" "
+        + "for a group",
     )
     :doubtful(:counted_thing) => fail @input.reject_span(
       span,

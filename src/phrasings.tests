@@ -237,8 +237,11 @@ fn Designer.selection(edit self, selection: record.Selection) {
 fn Designer.reference(edit self, index: Int) {
   meant = copy @chosen[index]
   alike = @chosen.map(other => other.is_group == meant.is_group and other.is_called(meant.noun))
-  has_rival =
-    not meant.is_group and @chosen.any(other => other.says_each and other.is_called(meant.noun))
+  has_rival = @chosen.any(other => {
+    other.is_called(meant.noun)
+      and if meant.is_group { not other.is_group } else { other.says_each }
+  })
+
   position = alike[..=index].count(is_alike => is_alike)
   ordinal = ["first", "2nd", "third"].get(position - 1) else "{position}th"
   if alike.count(is_alike => is_alike) == 1 and not has_rival {

@@ -99,6 +99,23 @@ fn Mention.fits_in_turn(self, pronoun: Pronoun, slot: Slot) -> Bool {
     and Mention { ..self, number: :singular }.fits(pronoun, slot)
 }
 
+// Whether a plural could mean this target together with others.
+fn Mention.can_join(self, pronoun: Pronoun, slot: Slot) -> Bool {
+  claim if pronoun is :description(phrase)
+      and phrase.noun == @kind
+      and phrase.adjectives.is_empty() {
+    result == (phrase.can_be_plural and not slot.taken.has(@target))
+  }
+
+  match pronoun {
+    :it => false
+    :them => @can_fill(slot)
+    :description(phrase) => phrase.can_be_plural
+      and not slot.taken.has(@target)
+      and Mention { ..self, number: :plural }.fits(pronoun, slot)
+  }
+}
+
 fn Mention.is_described_by(self, phrase: NounPhrase) -> Bool {
   (phrase.noun == @kind or @other_nouns.has(phrase.noun))
     and phrase.adjectives.all(adjective => @adjectives.has(adjective))
@@ -195,33 +212,35 @@ pub fn Context.doubt(self, pronoun: Pronoun, slot: Slot) -> Doubt? {
           and mention.number is :plural
           and (pronoun is :description(_) or mention.can_fill(slot))
       })
-      :targets_together => pronoun is :them and @has_two_for(slot)
+      :targets_together => @has_two_for(pronoun, slot)
       :member_of_group => false
     }
   }
 
   if @counted.any(counted => counted.fits(pronoun, slot)) { return :counted_thing }
   if @mentions.any(mention => mention.fits_in_turn(pronoun, slot)) { return :each_in_turn }
-  if pronoun is :them and @could_be_group(slot) { :targets_together } else { none }
+  if @could_be_group(pronoun, slot) { :targets_together } else { none }
 }
 
-spec fn Context.has_two_for(self, slot: Slot) -> Bool {
-  @mentions.count(mention => mention.can_fill(slot)) >= 2 or any one in @mentions {
+spec fn Context.has_two_for(self, pronoun: Pronoun, slot: Slot) -> Bool {
+  @mentions.count(mention => mention.can_join(pronoun, slot)) >= 2 or any one in @mentions {
     any other in @namings {
-      one.can_fill(slot) and other.mention.can_fill(slot) and one.target != other.mention.target
+      one.fits(pronoun, slot)
+        and other.mention.can_join(pronoun, slot)
+        and one.target != other.mention.target
     }
   }
 }
 
-// Where a slot could take several targets, "them" is only clear if one of them fits it, and the
+// Where a plural could cover several targets, it's only clear if one of them fits it, and the
 // others were only named in lead-ins that were over before that one appeared.
-fn Context.could_be_group(self, slot: Slot) -> Bool {
-  members = @mentions.filter(mention => mention.can_fill(slot))
-  meant = members.first_where(member => member.fits(:them, slot)) else return members.size > 1
+fn Context.could_be_group(self, pronoun: Pronoun, slot: Slot) -> Bool {
+  meant = @mentions.first_where(mention => mention.fits(pronoun, slot))
+    else return @mentions.count(mention => mention.can_join(pronoun, slot)) > 1
   first = @namings.find_where(naming => naming.mention.target == meant.target)
     else panic("every mention has been named")
   @namings.any(naming => {
-    naming.mention.can_fill(slot)
+    naming.mention.can_join(pronoun, slot)
       and naming.mention.target != meant.target
       and not (naming.lead_in_end is some(end) and end <= first)
   })
@@ -256,6 +275,20 @@ pub fn Context.resolve(self, pronoun: Pronoun, slot: Slot) -> Meaning {
     every naming in @namings {
       if naming.lead_in_end is none and naming.mention.can_fill(slot) {
         naming.mention.target == meant.target
+      }
+    }
+  }
+
+  // Nor does "those allies" drop an earlier effect's ally, unless its verb has that one already.
+  claim if pronoun is :description(phrase)
+      and phrase.can_be_plural
+      and result is :one(meant)
+      and meant != this_mention {
+    every naming in @namings {
+      if naming.lead_in_end is none
+          and naming.mention.kind == phrase.noun
+          and phrase.adjectives.is_empty() {
+        naming.mention.target == meant.target or slot.taken.has(naming.mention.target)
       }
     }
   }

@@ -50,8 +50,10 @@ test "a description picks by noun, number, adjective or position" {
   expect last_target("{start} {each("the first ally", "the 1st ally", "that damaged ally")}")
     == earlier(1)
   expect last_target("{start} the second ally") == earlier(2)
-  expect last_target("{start} {each("those allies", "the allies", "the first group of allies")}")
-    == earlier(3)
+  expect last_target("{start} the first group of allies") == earlier(3)
+  expect last_target(
+    "Tap an ally to move an enemy and two allies, then heal {each("those", "the")} allies"
+  ) == earlier(3)
   expect last_target("{start} {each("that foe", "the enemy")}") == earlier(4)
 }
 
@@ -134,7 +136,7 @@ test "a trigger at the end of its sentence is counted last" {
 
 test "a noun that is its own plural could mean one or several" {
   expect phrases("Gain 1 VP, gain all VP, then gain the VP")
-    == ["that victory point", "those victory points"]
+    == ["that victory point", "the first group of victory points"]
 }
 
 test "each reading's text means that reading" {

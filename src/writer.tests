@@ -67,7 +67,7 @@ test "compact wording only uses a pronoun that is clear" {
     "Choose 1 opponent; attack them.",
     "Choose 1 ally; move each foe; heal that ally.",
     "Choose 1 ally; move each ally; heal the first ally.",
-    "Heal 1 ally; ready 2 other allies; move those allies.",
+    "Heal 1 ally; ready 2 other allies; move the first group of allies.",
     "Ready this; heal 2 allies; move those allies.",
     "If this is wounded, exhaust this → heal 2 allies; move them.",
   )
