@@ -226,3 +226,8 @@ test "those allies isn't given to one group when it could take in other allies" 
   )
   expect refusal(text).contains("could mean several targets together")
 }
+
+test "the wounded ally could be one that a condition found wounded" {
+  text = "Choose a wounded ally and an ally. If the second ally is wounded, heal the wounded ally"
+  expect phrases(text) == ["the first ally", "the second ally"]
+}
