@@ -313,3 +313,34 @@ test "the model's scenes reach every outcome" {
   for _ in 0..3000 { outcomes.add("{compare(game, edit rng)}".cut('(').0) }
   expect outcomes.size == 8
 }
+
+// The ways that an ability can say something about one of its allies.
+table Remark | words: Str                        | says_wounded: Bool {
+  nothing    | ""                                | false
+  wounded    | "If WHO is wounded, pass. "       | true
+  trailing   | "Pass if WHO is damaged. "        | true
+  not_unhurt | "Pass unless WHO isn't wounded. " | true
+  unhurt     | "If WHO is not wounded, pass. "   | false
+  unless     | "Unless WHO is wounded, pass. "   | false
+  tapped     | "If WHO is tapped, pass. "        | false
+}
+
+test "an adjective finds every target that the text has said it of" (allies: [(Bool, Remark); 3]) {
+  var choices = "", remarks = "", wounded = List<Target>()
+  for at, (is_chosen_wounded, remark) in allies {
+    choices += if is_chosen_wounded { "Choose a wounded ally. " } else { "Choose an ally. " }
+    remarks += remark.words.replace("WHO", "the {["first", "second", "third"][at]} ally")
+    if is_chosen_wounded or remark.says_wounded {
+      wounded.push(:earlier(record.Reference { id: at + 1 }))
+    }
+  }
+
+  scene = Scene { text: "{choices}{remarks}Heal " }
+  meanings: List<Target?> = match scene.actual(skirmish(), :wounded_ally, :heal) {
+    :means(target) => [target]
+    :readings(readings) => readings.map(reading => reading.1)
+    else => []
+  }
+
+  expect meanings.size == wounded.size and wounded.all(target => meanings.has(target))
+}
