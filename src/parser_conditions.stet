@@ -44,11 +44,14 @@ fn Parser.state(edit self, is_negated: Bool) -> record.State {
   mention = named else @settle(reference else panic("the subject has no other form"), span, slot)
   @fill(slot, mention, span)
   @context.add_as_lead_in(mention.called(nouns))
-  record.State {
+  state = record.State {
     subject: mention.target,
     adjective: adjective.name,
     is_negated: has_not != is_negated,
   }
+
+  if not state.is_negated { @context.add_adjective(state.subject, state.adjective) }
+  state
 }
 
 // Reads "control two or more allies".

@@ -170,6 +170,13 @@ pub fn Context.add_as_lead_in(edit self, take mention: Mention) {
   @end_lead_in(start)
 }
 
+// After "if that ally is wounded", it can be called "the wounded ally".
+pub fn Context.add_adjective(edit self, target: Target, adjective: Str) {
+  at = @mentions.find_where(known => known.target == target)
+    else panic("a condition's subject has been added")
+  @mentions[at].adjectives.push_unique(adjective)
+}
+
 pub fn Context.position(self) -> Size { @namings.size }
 
 // Notes that what was named since the position `start` was a lead-in, and not an effect.
