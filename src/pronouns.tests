@@ -38,6 +38,12 @@ test "a pronoun isn't another target of its own action" {
   expect last_target("Move an ally, then swap an enemy with it") == earlier(1)
 }
 
+test "a pronoun isn't a later target of its own verb, or an earlier one in its list" {
+  expect refusal("When this attacks, choose an enemy, then swap it with that enemy")
+    .starts_with(`"it" would be the same as another target of its verb`)
+  expect last_target("Enter: Heal an ally, two enemies and it") == :this
+}
+
 test "a trigger's this is only meant when no target fits" {
   expect last_target(each("When this enters, draw a card, then heal it", "Enter: Heal it")) == :this
   expect phrases("When this enters, exhaust this to move an ally, then ready it")
