@@ -344,3 +344,35 @@ test "an adjective finds every target that the text has said it of" (allies: [(B
 
   expect meanings.size == wounded.size and wounded.all(target => meanings.has(target))
 }
+
+// Returns the targets of the last `count` places that the ability has for one.
+fn last_targets(card: Card, count: Int) -> List<Target> {
+  actions = card.abilities[0].clauses.flat_map(clause => clause.costs + clause.effects)
+  targets = actions.flat_map(action => {
+    object: List<Target> = if action.object is some(target) { [target] } else { [] }
+    object + action.complements.map(complement => complement.target)
+  })
+
+  targets.last_items(count).map(target => target.referent())
+}
+
+test "it or them is never another target of its verb, wherever it stands among them" (seed: u32) {
+  game = skirmish()
+  others: List<Text> = [
+    "this", "an ally", "two enemies", "that ally", "that enemy", "the first unit", "those allies",
+  ]
+  var rng = random.new(seed)
+  for _ in 0..100 {
+    is_swap = rng.chance(0.5)
+    var words =
+      List.filled_by(if is_swap { 2 } else { rng.between(2, 4) }, _ => pick(edit rng, others))
+    at = rng.below(words.size)
+    words[at] = pick(edit rng, ["it", "them"])
+
+    ending = if is_swap { "swap {words.join(" with ")}" } else { "heal {words.join(" and ")}" }
+    text = random_scene(edit rng, :heal).text.trim_suffix("heal ") + ending
+    card = parse(game, text) catch _ { continue }
+    targets = last_targets(card, words.size)
+    expect (text, targets.count(target => target == targets[at])) == (text, 1)
+  }
+}
