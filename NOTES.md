@@ -22,6 +22,7 @@
 - "If you have two cards" means two or more. A condition that always holds, or never does, is refused.
 - "Target ally" is the same as "an ally". "This card" always means the card that the text is on.
 - What a condition counts isn't a target. "It" or "them" is refused if it could mean that, and "that ally" never does.
+- "It" or "them" is never another target of the same verb. One that comes before it is ruled out, as in "swap an enemy with it". If it would mean one that comes after, as in "swap it with that enemy", it's refused.
 - "It" or "that enemy" is refused if it could mean each one of an earlier "each enemy" or "every enemy", even across sentences. After "all enemies" it can't mean that.
 - "Them" or "those allies" is refused if it could mean several targets together, as after "heal an ally and ready two other allies", even across sentences. "The first group of allies" means just the two. A plural only leaves out a target that it could cover if no effect named that one, and the trigger, condition or cost that did came before the group.
 - "That unit" finds each unit, and anything else that the text has called one, such as "an enemy unit", if its verb can take that. Nouns aren't kinds of each other, and it never means "this unit".

@@ -74,23 +74,23 @@ pub fn parse(vocabulary: Vocabulary, text: Str) -> Card {
   card
 }
 
-fn Parser.action(edit self) -> Action {
+// One of a verb's targets. `pronoun` is the place of the "it" or "them" that stood for it, if any.
+data Argument { target: Target, pronoun: Span? }
+
+// Leaves the verb's targets in `arguments`.
+fn Parser.action(edit self, edit arguments: List<Argument>) -> Action {
   _ = @input.eat("you")
   index = @eat_term(:verb) else fail @input.expected("a verb")
   verb = @vocabulary.terms.verbs[index]
   var action = Action { verb: verb.name }
-  var taken = List<Target>()
+  arguments.clear()
   if not verb.objects.is_empty() {
-    object = @target(Slot { word: verb.name, accepts: verb.objects })
-    taken.push(object.referent())
-    action.object = object
+    action.object = @argument(verb.name, verb.objects, edit arguments)
   }
 
   for preposition in verb.prepositions {
     if @eat_preposition(preposition) {
-      word = "{verb.name} … {preposition.name}"
-      target = @target(Slot { word, accepts: preposition.objects, taken: copy taken })
-      taken.push(target.referent())
+      target = @argument("{verb.name} … {preposition.name}", preposition.objects, edit arguments)
       action.complements.push(record.Complement { preposition: preposition.name, target })
     } else if not preposition.is_optional {
       fail @input.expected("\"{preposition.name}\" and a target")
@@ -98,6 +98,28 @@ fn Parser.action(edit self) -> Action {
   }
 
   action
+}
+
+// Reads a verb's next target. "It" or "them" is never one of the others, before or after it.
+fn Parser.argument(
+  edit self,
+  word: Str,
+  accepts: List<Text>,
+  edit earlier: List<Argument>,
+) -> Target {
+  start = @input.position
+  is_pronoun = @input.sees_any(["it", "them", "they"])
+  target = @target(Slot { word, accepts, taken: earlier.map(other => other.target) })
+  if earlier.first_where(other => other.target == target)?.pronoun is some(span) {
+    fail @input.reject_span(
+      span,
+      "would be the same as another target of its verb, so say which target is meant",
+    )
+  }
+
+  pronoun: Span? = if is_pronoun { @input.span_from(start) } else { none }
+  earlier.push(Argument { target: target.referent(), pronoun })
+  target
 }
 
 fn Parser.eat_preposition(edit self, preposition: Preposition) -> Bool {

@@ -215,9 +215,10 @@ fn Parser.clause(edit self) -> Clause {
 
 // Reads a list such as "pay 1 gold, discard a card and exhaust this".
 fn Parser.actions(edit self) -> List<Action> {
-  var actions: List<Action> = [@action()]
+  var arguments = List<Argument>()
+  var actions: List<Action> = [@action(edit arguments)]
   while @eat_list_separator() {
-    next = @further_object(actions[actions.size - 1]) else @action()
+    next = @further_object(actions[actions.size - 1], edit arguments) else @action(edit arguments)
     actions.push(next)
   }
 
@@ -235,11 +236,11 @@ fn Parser.eat_list_separator(edit self) -> Bool {
 
 // Reads the end of "choose an ally and an enemy" as "choose an enemy". That's only for a verb with
 // no prepositions, since "deal 2 damage to an ally and an enemy" may or may not split the damage.
-fn Parser.further_object(edit self, previous: Action) -> Action? {
-  object = try previous.object
+fn Parser.further_object(edit self, previous: Action, edit arguments: List<Argument>) -> Action? {
+  if previous.object is none { return none }
+
   verb = @vocabulary.terms.verb(previous.verb) else panic("the verb was just read")
   if not verb.prepositions.is_empty() or not @sees_target() { return none }
 
-  slot = Slot { word: verb.name, accepts: verb.objects, taken: [object.referent()] }
-  Action { verb: verb.name, object: @target(slot) }
+  Action { verb: verb.name, object: @argument(verb.name, verb.objects, edit arguments) }
 }

@@ -120,19 +120,31 @@ fn Writer.action(edit self, action: Action) -> Text {
   verb = @vocabulary.terms.verb(action.verb) else fail unknown("verb", action.verb)
   var text = @style.choose(verb.name, verb.short), taken = List<Target>()
   if action.object is some(object) {
-    text += " {@target(object, Slot { word: verb.name, accepts: verb.objects })}"
+    slot = Slot {
+      word: verb.name,
+      accepts: verb.objects,
+      taken: repeats(object, action.complements),
+    }
+
+    text += " {@target(object, slot)}"
     taken.push(object.referent())
   }
 
-  for complement in action.complements {
+  for at, complement in action.complements {
     preposition = verb.prepositions.first_where(each => each.name == complement.preposition)
       else fail unknown("preposition", "{verb.name} … {complement.preposition}")
-    slot = Slot { word: preposition.name, accepts: preposition.objects, taken: copy taken }
+    later = repeats(complement.target, action.complements[at + 1..])
+    slot = Slot { word: preposition.name, accepts: preposition.objects, taken: copy taken + later }
     text += " {preposition.name} {@target(complement.target, slot)}"
     taken.push(complement.target.referent())
   }
 
   text
+}
+
+// A target that its verb names again can't be "it", so it counts as taken already.
+fn repeats(target: Target, later: [record.Complement]) -> List<Target> {
+  later.map(complement => complement.target).filter(other => other == target)
 }
 
 fn Writer.conditions(edit self, conditions: [Condition]) -> Text {

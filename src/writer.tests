@@ -65,6 +65,8 @@ test "compact wording only uses a pronoun that is clear" {
     "Move 2 allies; move 1 ally; move 1 ally; heal the first single ally.",
     "If you control an ally, move 1 foe; heal that foe.",
     "Choose 1 opponent; attack them.",
+    "Choose 1 foe; swap it with this.",
+    "Choose 1 foe; swap that foe with that foe.",
     "Choose 1 ally; move each foe; heal that ally.",
     "Choose 1 ally; move each ally; heal the first ally.",
     "Heal 1 ally; ready 2 other allies; move the first group of allies.",
