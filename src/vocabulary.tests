@@ -1,3 +1,4 @@
+import ./parser
 import ./samples { skirmish }
 
 fn refusal(source: Str) -> Text {
@@ -96,4 +97,15 @@ test "a term calls its target by each noun that it ends with, before any of" {
     == ["item card", "card"]
   expect game.nouns_in(tokens.keys("the top card of your deck")) == ["card"]
   expect game.nouns_in(tokens.keys(each("", "it"))).is_empty()
+}
+
+test "a card in play is called a card" {
+  game = Vocabulary.from_json("""
+    \{"nouns": [\{"name": "card"}, \{"name": "card in play"}],
+     "verbs": [\{"name": "reveal", "objects": ["card", "card in play"]}]}
+    """)
+  expect parser.parse(
+    game,
+    "Reveal a card in play and a card, then reveal that card",
+  ) fails parser.Ambiguous { .. }
 }
