@@ -109,3 +109,16 @@ test "a card in play is called a card" {
     "Reveal a card in play and a card, then reveal that card",
   ) fails parser.Ambiguous { .. }
 }
+
+test "a term is called by its own noun, and not by one in the phrase that follows that" {
+  head = each("card", "top card", "face down card", "in play card")
+  link = each("of", "in", "on", "at", "from", "with", "under", "behind", "on top of", "in front of")
+  name = "{head} {link} your deck"
+  nouns = [terms.Noun { name: "card" }, terms.Noun { name: "deck" }]
+  (written, terms_with_it) = each(
+    ("a {name}", Terms { nouns: nouns + [terms.Noun { name }] }),
+    ("the {name}", Terms { nouns, places: [terms.Place { name: "the {name}" }] }),
+  )
+  game = Vocabulary.from_json(json.encode(terms_with_it))
+  expect game.nouns_in(tokens.keys(written)) == ["card"]
+}
