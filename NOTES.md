@@ -25,7 +25,7 @@
 - "It" or "them" is never another target of the same verb. One that comes before it is ruled out, as in "swap an enemy with it". If it would mean one that comes after, as in "swap it with that enemy", it's refused.
 - "It" or "that enemy" is refused if it could mean each one of an earlier "each enemy" or "every enemy", even across sentences. After "all enemies" it can't mean that.
 - "Them" or "those allies" is refused if it could mean several targets together, as after "heal an ally and ready two other allies", even across sentences. "The first group of allies" means just the two. A plural only leaves out a target that it could cover if no effect named that one, and the trigger, condition or cost that did came before the group.
-- "That unit" finds each unit, and anything else that the text has called one, such as "an enemy unit", if its verb can take that. Nouns aren't kinds of each other, and it never means "this unit".
+- "That unit" finds each unit, and anything else that the text has called one, such as "an enemy unit" or "a unit in reserve", if its verb can take that. Nouns aren't kinds of each other, and it never means "this unit".
 - Positions are counted as the text is written, so a trigger at the end of its sentence is counted last.
 - "The first ally" is refused if a group of allies comes before the one that it would mean. "The first single ally" leaves groups out, so no noun or adjective may begin with "single".
 - "The wounded ally" finds a target that was chosen as a wounded one, or that a condition has needed to be wounded. Verbs don't give adjectives, so "exhaust an ally" doesn't make it "the exhausted ally".

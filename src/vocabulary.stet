@@ -59,7 +59,7 @@ pub fn Vocabulary.nouns_in(self, keys: [Text]) -> List<Text> {
     term = keys[term_start..]
     if @spelling_of(term, [:noun, :place]) is none { continue }
 
-    head = term[..term.find("of") else term.size]
+    head = head_of(term)
     var nouns = List<Text>()
     for start in 0..head.size {
       if @spelling_of(head[start..], [:noun]) is some(noun) {
@@ -71,6 +71,20 @@ pub fn Vocabulary.nouns_in(self, keys: [Text]) -> List<Text> {
   }
 
   []
+}
+
+const linking_words = Set.of(tokens.keys("""
+  above among at behind below beneath beside between by for from in inside near of on outside under
+  with within without
+  """))
+
+// Returns a term's words up to its own noun, which is "card" in "card in play" and "in play card".
+fn head_of(term: [Text]) -> [Text] {
+  for at in 1..term.size {
+    if linking_words.has(term[at]) and term[at - 1] is not ("the" | "your") { return term[..at] }
+  }
+
+  term
 }
 
 // Finds the term, of one of these classes, that is written with just these words.

@@ -87,7 +87,7 @@ test "terms may share words where no sentence could confuse them" {
   ) == "accepted"
 }
 
-test "a term calls its target by each noun that it ends with, before any of" {
+test "a term calls its target by each noun that it ends with, before any preposition" {
   game = Vocabulary.from_json("""
     \{"nouns": [\{"name": "card", "plural": "cards"}, \{"name": "item"}, \{"name": "deck"},
                \{"name": "item card", "plural": "item cards"}],
