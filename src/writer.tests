@@ -1,4 +1,4 @@
-import ./samples { skirmish }
+import ./samples { skirmish, skirmish_json }
 
 fn wordings(text: Str) -> (Text, Text) {
   game = skirmish()
@@ -74,6 +74,17 @@ test "compact wording only uses a pronoun that is clear" {
     "If this is wounded, exhaust this → heal 2 allies; move them.",
   )
   expect wordings(text).1 == text
+}
+
+test "three coins aren't called that coin" {
+  game = Vocabulary.from_json(
+    skirmish_json.replace(
+      `"synonyms": [{"name": "coin", "plural": "coins"}]`,
+      `"short": {"name": "coin", "plural": "coins"}`,
+    )
+  )
+  card = parser.parse(game, "Gain 3 gold, draw a card, then pay that gold")
+  expect write(game, card, :compact) == "Gain 3 coins; draw 1 card; pay that gold."
 }
 
 // Returns why a card whose only clauses are these can't be written.
