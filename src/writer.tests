@@ -1,3 +1,4 @@
+import json
 import ./samples { skirmish, skirmish_json }
 
 fn wordings(text: Str) -> (Text, Text) {
@@ -85,6 +86,22 @@ test "three coins aren't called that coin" {
   )
   card = parser.parse(game, "Gain 3 gold, draw a card, then pay that gold")
   expect write(game, card, :compact) == "Gain 3 coins; draw 1 card; pay that gold."
+}
+
+test "several things are never referred to by a word for one, whatever forms their noun has" {
+  noun = terms.Noun {
+    name: "gem",
+    plural: each(none, "gems"),
+    short: each(none, terms.Forms { name: "jwl" }, terms.Forms { name: "jwl", plural: "jwls" }),
+  }
+
+  verbs = [terms.Verb { name: "gain", objects: ["gem"] }]
+  game = Vocabulary.from_json(json.encode(terms.Terms { nouns: [noun], verbs }))
+  things = "{each("3", "up to 2", "all")} {noun.plural else noun.name}"
+  reference = "the first group of {noun.plural else noun.name}"
+  card = parser.parse(game, "Gain {things} and {things}, then gain {reference}")
+  last_word = tokens.keys(write(game, card, each(Style.all)).trim_suffix(".")).last()
+  expect not noun.forms().any(form => form.plural is not none and form.name == last_word)
 }
 
 // Returns why a card whose only clauses are these can't be written.
