@@ -44,10 +44,17 @@ fn Writer.name(self, target: Target, style: Style) -> Text {
     }
     :earlier(_) => {
       mention = @mention(target)
-      @context.clear_reference(
-        mention,
-        noun_word(@noun(mention.kind), mention.number is :plural, style),
-      )
+      noun = @noun(mention.kind)
+
+      // "That gold" is any amount, but "that coin" would be read as just one.
+      is_short_counted = noun.plural is none and noun.short?.plural is not none
+      word = if is_short_counted {
+        noun.name
+      } else {
+        noun_word(noun, mention.number is :plural, style)
+      }
+
+      @context.clear_reference(mention, word)
     }
   }
 }
