@@ -76,6 +76,11 @@ test "a term can't look like two others in a row" {
     == `after "this", the noun "attacks" could be mistaken for "attacks"`
 }
 
+test "a label can't be written like a cost" {
+  expect refusal(`{"verbs": [{"name": "rest"}], "phases": [{"name": "night", "label": "Rest"}]}`)
+    == `before a colon, the label "Rest" could be mistaken for a cost`
+}
+
 test "terms may share words where no sentence could confuse them" {
   expect refusal(
     each(
