@@ -123,3 +123,18 @@ test "records read back in any vocabulary that is accepted" {
 
   expect 200 < accepted < 1000
 }
+
+test "a cost is still a cost before a colon, in any vocabulary that is accepted" (seed: u32) {
+  for round in Int(seed) * 10..Int(seed) * 10 + 10 {
+    var game_terms = crowded_terms(round)
+    (with_object, alone) = (game_terms.verbs[0].name, game_terms.verbs[1].name)
+    costs: List<Text> = [alone, "{with_object} this", "{with_object} {game_terms.places[0].name}"]
+
+    // A third of the games have a label that's written like one of these.
+    if round % 3 == 0 { game_terms.phases[0].label = costs[round / 3 % 3] }
+    game = Vocabulary.from_json(json.encode(game_terms)) catch _ { continue }
+    for cost in costs {
+      expect parse(game, "{cost}: {alone}") == parse(game, "{cost} → {alone}")
+    }
+  }
+}
