@@ -4,6 +4,7 @@ part vocabulary_checks
 
 import json
 import ./numbers
+import ./parser
 import ./terms { Spelling, Terms, WordClass }
 import ./tokens { Token }
 

@@ -1,4 +1,3 @@
-import ./parser
 import ./samples { skirmish }
 
 fn refusal(source: Str) -> Text {

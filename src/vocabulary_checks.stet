@@ -45,6 +45,17 @@ fn Vocabulary.check(self) {
       for longer in similar { @check_overlap(shorter, longer) }
     }
   }
+
+  // This is last, as it runs the parser, which relies on the others.
+  for spelling in @terms.spellings() {
+    if spelling.class is :event_label | :phase_label { @check_label(spelling.text) }
+  }
+}
+
+// "Rest: Draw a card" has a cost if "rest" is a verb that stands alone.
+fn Vocabulary.check_label(self, label: Str) {
+  _ = parser.parse(self, label) catch _ { return }
+  fail invalid("before a colon, the label \"{label}\" could be mistaken for a cost")
 }
 
 fn check_names(game: Terms) {
