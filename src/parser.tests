@@ -255,3 +255,15 @@ test "a comma may set off a condition or a trigger" {
   expect ability("Draw a card, {ending}") == ability("Draw a card {ending}")
   expect conditions("If this is wounded, and you have 2 gold").size == 2
 }
+
+test "a trigger needs its comma if it could end in two places" {
+  game = Vocabulary.from_json("""
+    \{"verbs": [\{"name": "pass"}],
+     "events": [\{"name": "attacks", "subjects": ["this"]},
+                \{"name": "attacks you", "subjects": ["this"]}]}
+    """)
+  expect parse(game, "When this attacks you may pass") fails cursor.Unreadable {
+    message: `"attacks you" may or may not be all part of the trigger, so put a comma where that ends`,
+    ..,
+  }
+}
