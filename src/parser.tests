@@ -1,3 +1,4 @@
+import json
 import ./samples { refusal, skirmish }
 
 fn ability(text: Str) -> Ability { parse(skirmish(), text).abilities[0] }
@@ -265,5 +266,30 @@ test "a trigger needs its comma if it could end in two places" {
   expect parse(game, "When this attacks you may pass") fails cursor.Unreadable {
     message: `"attacks you" may or may not be all part of the trigger, so put a comma where that ends`,
     ..,
+  }
+}
+
+test "text without its trigger's comma is accepted if just one place for that comma reads well" {
+  tail = each("you", "you may", "may", "if this is hurt", "pass to", "alone", "by night")
+  names: List<Text> = ["dusk", "dusk {tail}"]
+  game = Vocabulary.from_json(json.encode(terms.Terms {
+    adjectives: [terms.Adjective { name: "hurt", describes: ["this"] }],
+    verbs: [Verb { name: "pass" }],
+    events: names.map(name => terms.Event { name, subjects: ["this"] }),
+    phases: names.map(name => terms.Phase { name }),
+  }))
+
+  words = "{each("when this", "at")} {names[1]} pass".words().list()
+  var readings = List<Card>()
+  for at in 1..words.size {
+    readings.push(parse(game, "{words[..at].join(" ")}, {words[at..].join(" ")}") catch _ {
+      continue
+    })
+  }
+
+  if readings is [only] {
+    expect parse(game, words.join(" ")) == only
+  } else {
+    expect parse(game, words.join(" ")) fails cursor.Unreadable { .. }
   }
 }
