@@ -18,6 +18,7 @@
 - A condition, a cost or "you may" covers the rest of its sentence, and no more. After "then", it starts a new sentence, and is refused if the sentence already has one.
 - Everything that "and" or a comma joins before "to" is a cost. Between effects, "and" means "then".
 - A cost with a colon is refused after "then" or before another sentence, since games differ on what it pays for.
+- The comma after a trigger may be left out, unless the trigger could then end in two places, as it could in a game with the events "attacks" and "attacks you".
 - A vocabulary is refused if a label could also be read as a cost, as "Rest:" could beside a verb "rest" that takes no target.
 - A condition at the end of a sentence is refused after a cost or several effects. A trigger there is refused after several effects, or after a cost that ends with a colon, an arrow or "If you do".
 - "If you have two cards" means two or more. A condition that always holds, or never does, is refused.

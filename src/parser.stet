@@ -48,6 +48,7 @@ type Parser {
     tally,
     trailing_trigger,
     trigger,
+    trigger_term,
   ] {
     every Parser.settle failed problem { fails told and told == problem }
       and if fails Ambiguous(report) {

@@ -126,7 +126,7 @@ fn Parser.trigger(edit self) -> record.Trigger? {
 
   if not @input.eat("at") { return none }
 
-  index = @eat_term(:phase) else fail @input.expected("a phase")
+  index = @trigger_term(:phase, "a phase")
   :phase(Named { name: @vocabulary.terms.phases[index].name })
 }
 
@@ -139,12 +139,39 @@ fn Parser.occurrence(edit self) -> record.Occurrence {
     fail @input.reject(start, "has to be one thing, to set off a trigger")
   }
 
-  index = @eat_term(:event) else fail @input.expected("an event")
+  index = @trigger_term(:event, "an event")
   event = @vocabulary.terms.events[index]
   @check_fit(span, mention.kind, Slot { word: event.name, accepts: event.subjects })
   @first_spans[mention.target] = span
   @context.add_trigger_subject(mention.called(nouns))
   record.Occurrence { name: event.name, subject }
+}
+
+// Reads the event or phase that ends a trigger, and returns its index.
+fn Parser.trigger_term(edit self, class: WordClass, what: Str) -> Size {
+  start = @input.position
+  could_end_sooner = @could_end_sooner(class)
+  index = @eat_term(class) else fail @input.expected(what)
+  if could_end_sooner and not @input.is_at_end() and not @input.sees_any([",", ":", "."]) {
+    fail @input.reject(
+      start,
+      "may or may not be all part of the trigger, so put a comma where that ends",
+    )
+  }
+
+  index
+}
+
+// In "when this attacks you may pass", the event could be "attacks you" or just "attacks".
+fn Parser.could_end_sooner(self, class: WordClass) -> Bool {
+  upcoming = @input.upcoming()
+  longest = @vocabulary.longest_match(upcoming, [class]) else return false
+  any size in 1..longest.size {
+    @vocabulary.longest_match(upcoming[..size], [class]) is some(shorter)
+      and shorter.size == size
+      and shorter.index != longest.index
+      and (upcoming[size].key is "you" | "may" | "if" | "unless" or @sees_verb(after: size))
+  }
 }
 
 // A sentence is one or more clauses with "then" between them.
