@@ -1,6 +1,7 @@
 package main
 
 import (
+	"errors"
 	"os"
 	"path/filepath"
 	"strings"
@@ -57,4 +58,16 @@ func TestBadInput(t *testing.T) {
 
 	path := saved(t, `{"verbs": [{"name": "pass"}, {"name": "pass"}]}`)
 	expectRun(t, []string{path, cards}, 2, "", "cardproof: "+path+": invalid vocabulary: \"pass\" has two meanings\n")
+}
+
+type fullDisk struct{}
+
+func (fullDisk) Write([]byte) (int, error) { return 0, errors.New("no space left") }
+
+func TestLostOutputIsReported(t *testing.T) {
+	var stderr strings.Builder
+	status := run([]string{vocabulary, saved(t, `[{"name": "Bear", "text": ""}]`)}, fullDisk{}, &stderr)
+	if status != 2 || stderr.String() != "cardproof: no space left\n" {
+		t.Errorf("exited with %d\nstderr:\n%s", status, &stderr)
+	}
 }
