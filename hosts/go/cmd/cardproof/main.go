@@ -3,6 +3,7 @@
 package main
 
 import (
+	"bufio"
 	"encoding/json"
 	"errors"
 	"fmt"
@@ -32,15 +33,20 @@ func run(args []string, stdout, stderr io.Writer) int {
 		return 2
 	}
 
+	out := bufio.NewWriter(stdout) // This keeps its first error for Flush.
 	status := 0
 	for _, entry := range entries {
 		layout, err := entry.layOut(game)
 		if err != nil {
-			printRefusal(stdout, entry.Name, err)
+			printRefusal(out, entry.Name, err)
 			status = 1
 		} else {
-			printLayout(stdout, entry.Name, layout)
+			printLayout(out, entry.Name, layout)
 		}
+	}
+	if err := out.Flush(); err != nil {
+		fmt.Fprintln(stderr, "cardproof:", err)
+		return 2
 	}
 	return status
 }
