@@ -150,3 +150,13 @@ func TestTextFarLargerThanACard(t *testing.T) {
 		expect(t, must(game.Parse(layout.Text)), card)
 	}
 }
+
+// Each reading has a copy of the text, so this one's 2,500 readings would take about 600 MB.
+func TestARunawayCallIsStopped(t *testing.T) {
+	game := skirmish()
+	_, err := game.Parse(strings.Repeat("Move an ally. ", 2500) + "Heal it.")
+	if got := fmt.Sprint(err); got != "cardrules: the call needs more memory than the MemoryLimit of 268435456 bytes" {
+		t.Errorf("got the error %.80s", got)
+	}
+	expect(t, must(game.Write(must(game.Parse("pass")), Full)), "Pass.")
+}
