@@ -48,6 +48,8 @@ func printCard(vocabularyJSON []byte, text string) error {
 
 `game.Write(card, cardrules.Full)` gives one wording without fitting it. A `Card` is [nested structs](hosts/go/record.go) that you can store as JSON.
 
+A call that needs more than `game.MemoryLimit`, which starts at 256 MiB, fails with an error. There's no limit on time, which grows with the square of one line's length, so cap the size of text that you don't trust.
+
 ## The vocabulary
 A game lists its nouns, places, adjectives, verbs, relations, events and phases in JSON. Start from [examples/skirmish.json](examples/skirmish.json), and see [src/terms.stet](src/terms.stet) for each field. A term has a house `name`, and may have `synonyms`, and a `short` form or `label` for compact wording. Each verb lists what it can take, which is how "heal it" is known not to mean a card. Terms that could be confused, such as the noun "friendly unit" beside the adjective "friendly" and the noun "unit", are refused on loading.
 

@@ -53,7 +53,17 @@ type Layout struct {
 
 // Vocabulary is one game's terms. Any number of goroutines may use it at once, and it's freed when
 // it's garbage collected.
-type Vocabulary struct{ handle *C.cardrules_Vocabulary }
+type Vocabulary struct {
+	// MemoryLimit is how many bytes the library may use in one call, or 0 for no limit. Load sets it
+	// to DefaultMemoryLimit. Only change it before other goroutines have the Vocabulary.
+	MemoryLimit uint
+
+	handle *C.cardrules_Vocabulary
+}
+
+// DefaultMemoryLimit is far more than a card needs. It stops text that isn't a card from taking all
+// of the program's memory, as each reading of a pronoun has a copy of the text.
+const DefaultMemoryLimit = 256 << 20
 
 // Load reads a vocabulary from JSON. It fails with a *VocabularyError.
 func Load(source []byte) (*Vocabulary, error) {
@@ -74,7 +84,7 @@ func Load(source []byte) (*Vocabulary, error) {
 	handle := new(C.cardrules_Vocabulary)
 	*handle = *(*C.cardrules_Vocabulary)(payload)
 	runtime.AddCleanup(handle, freeHeap, heap)
-	return &Vocabulary{handle}, nil
+	return &Vocabulary{MemoryLimit: DefaultMemoryLimit, handle: handle}, nil
 }
 
 // Parse reads a card's text, which has one ability on each line. It reports the first problem, as
@@ -122,9 +132,14 @@ func (v *Vocabulary) call(export func(*nativeHeap, *textResult) status) (string,
 	defer runtime.KeepAlive(v.handle)
 	heap := newHeap()
 	defer freeHeap(heap)
+	heap.limit = C.size_t(v.MemoryLimit)
 
 	var result textResult
-	if err := attempt(func() status { return export(heap, &result) }); err != nil {
+	err := attempt(func() status { return export(heap, &result) })
+	if err == errNoMemory && v.MemoryLimit != 0 {
+		return "", fmt.Errorf("cardrules: the call needs more memory than the MemoryLimit of %d bytes", v.MemoryLimit)
+	}
+	if err != nil {
 		return "", err
 	}
 	payload := unsafe.Pointer(&result.anon0)
@@ -134,14 +149,20 @@ func (v *Vocabulary) call(export func(*nativeHeap, *textResult) status) (string,
 	return copyText(*(*C.cardrules_Text)(payload)), nil
 }
 
+var errNoMemory = errors.New("cardrules: out of memory")
+
 // attempt stays on one thread, since that's where the library keeps the reason that a call stopped.
 func attempt(export func() status) error {
 	runtime.LockOSThread()
 	defer runtime.UnlockOSThread()
-	if export() != C.cardrules_RETURNED {
+	switch export() {
+	case C.cardrules_RETURNED:
+		return nil
+	case C.cardrules_OUT_OF_MEMORY:
+		return errNoMemory
+	default:
 		return errors.New("cardrules: " + C.GoString(C.cardrules_stopped()))
 	}
-	return nil
 }
 
 // newHeap uses C's memory, because the library keeps pointers to a heap.

@@ -142,6 +142,18 @@ func TestGoroutinesShareAVocabulary(t *testing.T) {
 	group.Wait()
 }
 
+func TestMemoryLimitCanBeChanged(t *testing.T) {
+	game := skirmish()
+	text := strings.Repeat("Move an ally. ", 300) + "Heal it."
+	game.MemoryLimit = 1 << 20
+	_, err := game.Parse(text)
+	expect(t, fmt.Sprint(err), "cardrules: the call needs more memory than the MemoryLimit of 1048576 bytes")
+
+	game.MemoryLimit = 0
+	_, err = game.Parse(text)
+	expect(t, len(expectError[*AmbiguousError](t, err).Readings), 300)
+}
+
 func TestTextFarLargerThanACard(t *testing.T) {
 	game := skirmish()
 	for _, separator := range []string{"\n", " "} {
