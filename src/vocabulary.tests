@@ -126,3 +126,10 @@ test "a term is called by its own noun, and not by one in the phrase that follow
   game = Vocabulary.from_json(json.encode(terms_with_it))
   expect game.nouns_in(tokens.keys(written)) == ["card"]
 }
+
+test "a term is also called by a shorter one that has the same phrase after its noun" {
+  short = each("unit in reserve", "bag of gold", "add on")
+  names: List<Text> = ["enemy {short}", short]
+  game = Vocabulary.from_json(json.encode(Terms { nouns: names.map(name => terms.Noun { name }) }))
+  expect game.nouns_in(tokens.keys("an enemy {short}")) == names
+}
