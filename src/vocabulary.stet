@@ -63,8 +63,10 @@ pub fn Vocabulary.nouns_in(self, keys: [Text]) -> List<Text> {
     head = head_of(term)
     var nouns = List<Text>()
     for start in 0..head.size {
-      if @spelling_of(head[start..], [:noun]) is some(noun) {
-        nouns.push(@terms.nouns[noun.index].name)
+      for end in [head.size, term.size] {
+        if @spelling_of(term[start..end], [:noun]) is some(noun) {
+          nouns.push_unique(@terms.nouns[noun.index].name)
+        }
       }
     }
 

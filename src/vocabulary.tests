@@ -119,12 +119,12 @@ test "a term is called by its own noun, and not by one in the phrase that follow
   link = each("of", "in", "on", "at", "from", "with", "under", "behind", "on top of", "in front of")
   name = "{head} {link} your deck"
   nouns = [terms.Noun { name: "card" }, terms.Noun { name: "deck" }]
-  (written, terms_with_it) = each(
-    ("a {name}", Terms { nouns: nouns + [terms.Noun { name }] }),
-    ("the {name}", Terms { nouns, places: [terms.Place { name: "the {name}" }] }),
+  (written, terms_with_it, called): (Text, Terms, List<Text>) = each(
+    ("a {name}", Terms { nouns: nouns + [terms.Noun { name }] }, ["card", name]),
+    ("the {name}", Terms { nouns, places: [terms.Place { name: "the {name}" }] }, ["card"]),
   )
   game = Vocabulary.from_json(json.encode(terms_with_it))
-  expect game.nouns_in(tokens.keys(written)) == ["card"]
+  expect game.nouns_in(tokens.keys(written)).sorted() == called.sorted()
 }
 
 test "a term is also called by a shorter one that has the same phrase after its noun" {
