@@ -237,3 +237,12 @@ test "the wounded ally could be one that a condition found wounded" {
   text = "Choose a wounded ally and an ally. If the second ally is wounded, heal the wounded ally"
   expect phrases(text) == ["the first ally", "the second ally"]
 }
+
+test "a plural could take in a target that only got its noun or adjective later" {
+  text = each(
+    "Tap an ally. If it is wounded, move two wounded allies, then heal the wounded allies",
+    "Tap two wounded allies and an ally. If that ally is wounded, heal the wounded allies",
+    "Tap an enemy. If that enemy unit is wounded, move two units, then heal those units",
+  )
+  expect refusal(text).contains("could mean several targets together")
+}
