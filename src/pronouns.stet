@@ -157,7 +157,7 @@ pub fn Context.new() -> Context { Context {} }
 pub fn Context.add(edit self, take mention: Mention) {
   @namings.push(Naming { mention })
   if @mentions.find_where(known => known.target == mention.target) is some(at) {
-    @mentions[at] = @mentions[at].called(mention.other_nouns)
+    @revise(at, @mentions[at].called(mention.other_nouns))
   } else {
     @mentions.insert(@mentions.size - @trailing_count, mention)
   }
@@ -174,7 +174,21 @@ pub fn Context.add_as_lead_in(edit self, take mention: Mention) {
 pub fn Context.add_adjective(edit self, target: Target, adjective: Str) {
   at = @mentions.find_where(known => known.target == target)
     else panic("a condition's subject has been added")
-  @mentions[at].adjectives.push_unique(adjective)
+  var revised = copy @mentions[at]
+  revised.adjectives.push_unique(adjective)
+  @revise(at, revised)
+}
+
+// What the text says of a target holds for each time that it was named.
+fn Context.revise(edit self, at: Size, take mention: Mention) {
+  require at < @mentions.size and mention.target == @mentions[at].target
+
+  if mention == @mentions[at] { return }
+  for edit naming in @namings {
+    if naming.mention.target == mention.target { naming.mention = copy mention }
+  }
+
+  @mentions[at] = mention
 }
 
 pub fn Context.position(self) -> Size { @namings.size }
