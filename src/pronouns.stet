@@ -101,6 +101,14 @@ fn Mention.fits_in_turn(self, pronoun: Pronoun, slot: Slot) -> Bool {
 
 // Whether a plural could mean this target together with others.
 fn Mention.can_join(self, pronoun: Pronoun, slot: Slot) -> Bool {
+  claim if result {
+    match pronoun {
+      :it => false
+      :them => slot.accepts.has(@kind)
+      :description(phrase) => phrase.can_be_plural and @has_noun(phrase.noun)
+    }
+  }
+
   claim if pronoun is :description(phrase)
       and phrase.noun == @kind
       and phrase.adjectives.is_empty() {
@@ -115,6 +123,8 @@ fn Mention.can_join(self, pronoun: Pronoun, slot: Slot) -> Bool {
       and Mention { ..self, number: :plural }.fits(pronoun, slot)
   }
 }
+
+spec fn Mention.has_noun(self, noun: Text) -> Bool { noun == @kind or @other_nouns.has(noun) }
 
 fn Mention.is_described_by(self, phrase: NounPhrase) -> Bool {
   (phrase.noun == @kind or @other_nouns.has(phrase.noun))
@@ -231,7 +241,11 @@ pub fn Context.doubt(self, pronoun: Pronoun, slot: Slot) -> Doubt? {
       :each_in_turn => @mentions.any(mention => {
         mention.says_each
           and mention.number is :plural
-          and (pronoun is :description(_) or mention.can_fill(slot))
+          and if pronoun is :description(phrase) {
+            phrase.can_be_singular and mention.has_noun(phrase.noun)
+          } else {
+            mention.can_fill(slot)
+          }
       })
       :targets_together => @has_two_for(pronoun, slot)
       :member_of_group => false
@@ -319,13 +333,19 @@ pub fn Context.resolve(self, pronoun: Pronoun, slot: Slot) -> Meaning {
     every counted in @counted { not counted.fits(pronoun, slot) }
   }
 
-  // "It" is never accepted while its verb could take each one of an earlier "each enemy".
-  claim if pronoun is :it and result is :one(_) {
+  // Neither "it" nor "that enemy" is accepted while it could be each one of "each enemy".
+  claim if result is :one(_) {
     every mention in @mentions {
-      not (mention.says_each
-        and mention.number is :plural
-        and not mention.is_person
-        and mention.can_fill(slot))
+      if mention.says_each and mention.number is :plural {
+        match pronoun {
+          :it => mention.is_person or not mention.can_fill(slot)
+          :them => true
+          :description(phrase) => phrase.noun != mention.kind
+            or phrase.can_be_plural
+            or not phrase.can_be_singular
+            or not phrase.adjectives.is_empty()
+        }
+      }
     }
   }
 
