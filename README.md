@@ -67,7 +67,7 @@ Each line is one ability: an optional trigger, and then sentences. A sentence ma
 
 A condition, or a trigger that begins with "when" or "at", may also follow a single effect, as in "Destroy an enemy if it is wounded". Other constructions, such as "or", "for each" and "until", are refused.
 
-A pronoun *fits* an earlier target in the same ability if they agree in number and its verb can take that target. "That unit" fits what the text has called a unit, as in "an enemy unit". Full wording never uses "it" or "them". Compact wording does where that's clear.
+A pronoun *fits* an earlier target in the same ability if they agree in number and its verb can take that target. For "it" and "them", that rules out a target that the verb has already. "That unit" fits what the text has called a unit, as in "an enemy unit". Full wording never uses "it" or "them". Compact wording does where that's clear.
 
 ## What's proved, and what isn't
 The proofs are about calls that return, so they don't rule out a panic, which Go gets as an error.
@@ -76,11 +76,15 @@ The proofs are about calls that return, so they don't rule out a panic, which Go
 - "It" fits just one thing that isn't a person, and "them" anything else, with a mass noun fitting both. Either only fits what its verb can take.
 - If two or more targets fit a pronoun or a phrase such as "that ally", the text is refused as ambiguous, with one reading for each that points at it.
 - If just one fits, it's picked. If none does, a trigger's "this" is picked where that fits, and otherwise the text is refused.
-- The exception is a doubtful "it" or "them", which is refused. Neither is accepted if it fits what a condition counts, and "them" never leaves out an earlier effect's target that its verb could take. Doubt only arises where the verb could take what a condition counts, or two targets for "them".
+- The exception is a doubtful pronoun, which is refused:
+  - "It" or "them" isn't accepted if it fits what a condition counts.
+  - "It" or "that enemy" isn't accepted if it could be each one of an earlier "each enemy".
+  - "Them" never leaves out an earlier effect's target that its verb could take, and "those allies" never leaves out an earlier effect's ally, apart from one that the verb has already.
+- Doubt only arises where the verb could take what a condition counts, or where the pronoun could cover an earlier "each" or two targets, going by its verb or its noun.
 - "The second ally" can only mean the second target that fits its words, and "the first ally" never skips a group of allies.
 - Such a refusal reaches the exported `parse` unchanged, which returns it as JSON.
 
-Only tested: noting the targets, which ones a phrase such as "that unit" fits, the rest of the rule for "them", each reading's words, and putting the chosen target in the record. The test compares the parser with [a separate model](src/pronoun_model.tests) on generated abilities in the sample game.
+Only tested: noting the targets, which ones a phrase such as "that unit" fits, the rest of the rules for plurals and for "each", each reading's words, and putting the chosen target in the record. That step still refuses a target that the verb can't take, and an "it" or "them" that turns out to be the verb's later target. The test compares the parser with [a separate model](src/pronoun_model.tests) on generated abilities in the sample game.
 
 **Fitting, proved.**
 - The lines of a fitted card are its whole wording, with nothing dropped or reordered, and they stay inside the box.
@@ -95,4 +99,6 @@ Only tested: that no other line breaks would have fitted, and how wide a charact
 - Wording is parsed again before it's returned, and is refused unless it gives the same record, with every cost and condition. That valid records always pass is only tested, on generated records and vocabularies.
 - The place that the parser gives for a refusal lies within the text. That it's the right place is only tested.
 
-**Also only tested:** the refusal of vocabularies and of invalid UTF-8, the JSON itself, how the exported `write` and `fit` pass on their answers, and all the Go code.
+The round trip can't show that a designer's text was understood, since it starts from the record.
+
+**Also only tested:** what a trigger, condition or cost covers, the refusal of vocabularies and of invalid UTF-8, the JSON itself, how the exported `write` and `fit` pass on their answers, and all the Go code.
