@@ -128,6 +128,23 @@ test "a cost whose reach is in doubt is refused" {
     .starts_with(`"Gain 1 gold" may or may not be paid for by the cost before the colon`)
 }
 
+test "a cost with a colon isn't taken into the ability before it" {
+  swallowed = "When this enters, draw a card. Exhaust this: Gain 1 gold."
+  expect parse(skirmish(), swallowed) fails cursor.Unreadable {
+    span: Span { start: 31, end: 56 },
+    ..,
+  }
+
+  expect refusal("{each("Draw a card", "Exhaust this: Pass")}. Pay 1 gold: Heal an ally.")
+    == `"Pay 1 gold: Heal an ally" may or may not be an ability of its own, so put it on a new line, `
+      + `or write its cost with "to"`
+
+  expect parse(skirmish(), "When this enters, draw a card.\nExhaust this: Gain 1 gold.").abilities
+    == [ability("When this enters, draw a card"), ability("Exhaust this to gain 1 gold")]
+  expect parse(skirmish(), "When this enters, exhaust this: Gain 1 gold.").abilities
+    == [ability("When this enters, exhaust this to gain 1 gold")]
+}
+
 test "nothing is skipped" {
   expect refusal("Draw a card twice") == `expected the end of the sentence, but found "twice"`
   expect refusal("Draw a card, then") == "expected a verb, but the ability ends there"
