@@ -8,6 +8,7 @@ import ./random_cards { pick, random_card }
 import ./record { Ability, Action, Card, Clause, Condition, Target }
 import ./samples { skirmish }
 import ./terms { Terms }
+import ./tokens { Span }
 
 // Returns the text in pieces, each of which is a term, a mark or one of the grammar's phrases.
 pub fn phrase_card(game: Terms, card: Card, seed: Int) -> List<Text> {
@@ -45,6 +46,9 @@ fn spellings(name: Text, short: Text?, synonyms: List<Text>) -> List<Text> {
   [name, short else name] + synonyms
 }
 
+const cost_ends: List<Text> = ["to", "→", "->", ". If you do,"]
+const sentence_breaks: List<Text> = [".", ". Then", ". Then,"]
+
 fn Designer.ability(edit self, ability: Ability) {
   @chosen.clear()
   can_trail = ability.clauses is [only] and only.effects.size == 1 and only.costs.is_empty()
@@ -58,10 +62,14 @@ fn Designer.ability(edit self, ability: Ability) {
     can_join = at > 0 and ability.clauses[at - 1].is_plain() and not @looks_ahead(clause)
     is_joined = can_join and @rng.chance(0.5)
     if at > 0 {
-      @say(if is_joined { [", then", ";", "and then"] } else { [".", ". Then", ". Then,"] })
+      @say(if is_joined { [", then", ";", "and then"] } else { sentence_breaks })
     }
 
-    @clause(clause, is_joined, is_last: at == ability.clauses.size - 1)
+    @clause(
+      clause,
+      is_joined,
+      if ability.clauses.size == 1 { cost_ends + [":"] } else { cost_ends },
+    )
   }
 
   if ability.trigger is some(trigger) and is_trailing { @trigger(trigger, ["when", "whenever"]) }
@@ -103,14 +111,14 @@ fn Designer.looks_ahead(self, clause: Clause) -> Bool {
   })
 }
 
-fn Designer.clause(edit self, clause: Clause, is_joined: Bool, is_last: Bool) {
+fn Designer.clause(edit self, clause: Clause, is_joined: Bool, after_costs: [Text]) {
   can_trail = not is_joined and clause.costs.is_empty() and clause.effects.size == 1
   is_trailing = @looks_ahead(clause) or (can_trail and @rng.chance(0.5))
   if not is_trailing { @conditions(clause.conditions, [",", ", then", ""]) }
   if clause.is_optional { @say(["you may", "may"]) }
   if not clause.costs.is_empty() {
     @actions(clause.costs, [])
-    @say(["to", "→", "->", ". If you do,", if is_last and not is_joined { ":" } else { "to" }])
+    @say(after_costs)
   }
 
   @actions(clause.effects, [
@@ -282,6 +290,33 @@ test "every trigger, condition, cost and target reaches the record, in any phras
     card = random_card(game.terms, round)
     text = phrase_card(game.terms, card, round).join(" ")
     expect (text, parse(game, text)) == (text, card)
+  }
+}
+
+// Returns an ability's text with a colon after the costs of one clause, and that sentence's place.
+fn phrase_with_colon(game: Terms, ability: Ability, colon_at: Int, seed: Int) -> (Text, Span) {
+  var designer = Designer { game, rng: random.new(seed) }, span = Span { start: 0, end: 0 }
+  if ability.trigger is some(trigger) { designer.leading_trigger(trigger) }
+  for at, clause in ability.clauses {
+    if at > 0 { designer.say(sentence_breaks) }
+    start = designer.pieces.sum(piece => piece.size + 1)
+    designer.clause(clause, false, if at == colon_at { [":"] } else { cost_ends })
+    if at == colon_at { span = Span { start, end: designer.pieces.join(" ").size } }
+  }
+
+  (designer.pieces.join(" "), span)
+}
+
+// A player takes a colon to begin an ability, which no earlier sentence or its trigger is part of.
+test "a cost with a colon is refused in every sentence but the first of its line" (seed: u32) {
+  game = skirmish()
+  for round in Int(seed) * 10..Int(seed) * 10 + 10 {
+    ability = random_card(game.terms, round).abilities[0]
+    for at, clause in ability.clauses {
+      if at == 0 or clause.costs.is_empty() { continue }
+      (text, span) = phrase_with_colon(game.terms, ability, at, round)
+      expect parse(game, text) fails Unreadable { span, .. }
+    }
   }
 }
 
