@@ -13,6 +13,9 @@ const unclear_reach =
 const unclear_cost = "may or may not be paid for by the cost before the colon, so join it on with "
   + "\"then\", or write the cost with \"to\""
 
+const unclear_ability =
+  "may or may not be an ability of its own, so put it on a new line, or write its cost with \"to\""
+
 fn Parser.ability(edit self) -> Ability {
   // No words are left over at the end of the line.
   claim if succeeds { @input.is_at_end() }
@@ -35,7 +38,8 @@ fn Parser.ability(edit self) -> Ability {
     start = @input.position
     @sentence(edit clauses)
 
-    // In many games, a cost before a colon pays for the whole paragraph.
+    // In many games, a cost before a colon begins an ability, and pays for the whole paragraph.
+    if @input.keys_from(start).has(":") { fail @input.reject(start, unclear_ability) }
     if is_after_colon { fail @input.reject(start, unclear_cost) }
   }
 
