@@ -51,6 +51,20 @@ test "a trigger's this is only meant when no target fits" {
   expect last_target("Move this, exhaust this, then heal it") == :this
 }
 
+test "it doesn't fall back to a trigger's this past a group or a person" {
+  expect refusal("When this enters, choose two enemies, then deal 1 damage to it")
+    == `"it" may be a slip, so write "those enemies" if "two enemies" is meant, or else "this"`
+  expect refusal("When this enters, choose an opponent, then deal 1 damage to it")
+    == `"it" may be a slip, so write "that opponent" if "an opponent" is meant, or else "this"`
+  expect refusal("When this attacks, exhaust two enemies. If it is wounded, draw a card")
+    .starts_with(`"it" may be a slip`)
+}
+
+test "it falls back to a trigger's this past what its verb can't take, or has already" {
+  expect last_target("When this attacks, choose an opponent, then heal it") == :this
+  expect last_target("When this enters, swap {each("an enemy", "two enemies")} with it") == :this
+}
+
 test "a description picks by noun, number, adjective or position" {
   start = "Move a wounded ally, move an ally, move two allies, move an enemy, then heal"
   expect last_target("{start} {each("the first ally", "the 1st ally", "that damaged ally")}")
