@@ -60,6 +60,7 @@ table Use | before: Str         | after: Str          | takes: Str {
   discard | "discard "          | ""                  | "this card item"
   pay     | "pay "              | ""                  | "gold"
   shuffle | "shuffle "          | ""                  | "deck"
+  deal    | "deal 1 damage to " | ""                  | "this ally enemy unit opponent"
   swap    | "swap a unit with " | ""                  | "this ally enemy unit"
   ask     | "if "               | " is wounded, pass" | "this ally enemy unit"
 }
@@ -168,6 +169,7 @@ type Outcome =
   | could_be_each
   | could_be_together
   | could_be_in_group
+  | could_be_slip
   | wrong_kind
 
 fn Thing.kind(self) -> Str { @nouns.cut(' ').0 }
@@ -239,8 +241,11 @@ fn Scene.expected_of_pronoun(self, phrase: Phrase, use: Use) -> Outcome {
   if phrase is :them and could_go_together(able, fitting) { return :could_be_together }
 
   if fitting is [only] { return :means(only.target) }
-  if phrase is :it and @is_triggered_by_this and use.can_take(:this) { return :means(:this) }
-  :nothing_to_mean
+  if phrase is :them or not @is_triggered_by_this or not use.can_take(:this) {
+    return :nothing_to_mean
+  }
+
+  if able.any(seen => seen.thing.shape is :many | :person) { :could_be_slip } else { :means(:this) }
 }
 
 fn last_target(card: Card, use: Use) -> Target {
@@ -287,6 +292,7 @@ fn reason(message: Str) -> Outcome {
   if message.contains("each one in turn") { return :could_be_each }
   if message.contains("several targets together") { return :could_be_together }
   if message.contains("one of an earlier group") { return :could_be_in_group }
+  if message.contains("may be a slip") { return :could_be_slip }
   expect message.contains("can't go with")
   :wrong_kind
 }
@@ -311,7 +317,7 @@ test "the model's scenes reach every outcome" {
   game = skirmish()
   var rng = random.new(1), outcomes = Set<Text>()
   for _ in 0..3000 { outcomes.add("{compare(game, edit rng)}".cut('(').0) }
-  expect outcomes.size == 8
+  expect outcomes.size == 9
 }
 
 // The ways that an ability can say something about one of its allies.

@@ -305,6 +305,14 @@ pub fn Context.resolve(self, pronoun: Pronoun, slot: Slot) -> Meaning {
       and every other in @mentions { other == meant or not other.fits(pronoun, slot) }
   }
 
+  // An effect never lands on a card that only the trigger named, while an earlier target could have
+  // taken it.
+  claim if result is :one(meant) and not @mentions.has(meant) {
+    every mention in @mentions {
+      not slot.accepts.has(mention.kind) or slot.taken.has(mention.target)
+    }
+  }
+
   // "Them" never drops a target of an earlier effect that its verb could take as well.
   claim if pronoun is :them and result is :one(meant) {
     every naming in @namings {
