@@ -1,7 +1,6 @@
 # Notes
 
 ## Open questions about the spec
-- **Is the "this" of a trigger an earlier target?** If it were, the spec's own "When this enters, discard a card to move an ally, then heal it" would be ambiguous. So a pronoun means a trigger's "this" only when nothing else fits. Anywhere else, "this" counts like any other target. That can hide a slip: in "When this enters, choose an opponent, then deal 1 damage to it", a person can't be "it", so this card takes the damage.
 - **May "them" or "those allies" leave out the target of a trigger, a condition or a cost?** For now it may, so in "exhaust this to move two allies, then heal them" it means the two allies. It could be refused instead.
 - **Can "that ally" mean what a condition counts?** For now it can't, so in "When an ally enters, if you control a wounded ally, heal that ally" it means the one that entered. It could be refused, as "it" is, but house wording would then need a new name for that one, such as "the entering ally".
 - **Can a trigger at the end only delay the effect?** For now "Pay 1 gold to draw a card at the end of the round" is paid at the end of the round, and a condition before it is tested then. It could be refused, as it is after a colon.
@@ -26,6 +25,8 @@
 - A condition at the end of a sentence is refused after a cost or several effects. A trigger there is refused after several effects, or after a cost that ends with a colon, an arrow or "If you do".
 - "If you have two cards" means two or more. A condition that always holds, or never does, is refused.
 - "Target ally" is the same as "an ally". "This card" always means the card that the text is on.
+- A pronoun means a trigger's "this" only when nothing else fits. Anywhere else, "this" counts like any other target, as it does once an earlier "it" has meant it.
+- "It" is refused if it would fall back to a trigger's "this" past a group or a person that its verb could take, or its adjective describe. A target that comes before it in the same verb doesn't count, as in "swap two enemies with it".
 - What a condition counts isn't a target. "It" or "them" is refused if it could mean that, and "that ally" never does.
 - "It" or "them" is never another target of the same verb. One that comes before it is ruled out, as in "swap an enemy with it". If it would mean one that comes after, as in "swap it with that enemy", it's refused.
 - "It" or "that enemy" is refused if it could mean each one of an earlier "each enemy" or "every enemy", even across sentences. After "all enemies" it can't mean that.

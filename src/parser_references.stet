@@ -103,7 +103,15 @@ fn Parser.settle(self, reference: BackReference, span: Span, slot: Slot) -> Ment
       span,
       "could mean one of an earlier group, so add \"single\" after its number to leave groups out",
     )
+    :doubtful(:slip_for(passed)) =>
+      fail @input.reject_span(span, "may be a slip, so {@advice(span, passed)}, or else \"this\"")
   }
+}
+
+// Says what to write in a pronoun's place, to mean this target.
+fn Parser.advice(self, pronoun: Span, mention: Mention) -> Text {
+  reading = @reading(pronoun, mention)
+  "write \"{reading.phrase}\" if {@input.quote(reading.target)} is meant"
 }
 
 // There's one reading for each of these targets, and it points at that target.

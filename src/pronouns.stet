@@ -229,8 +229,13 @@ pub fn Context.add_tally(edit self, tally: record.Tally, noun: Noun) {
   @counted.push_unique(Counted { kind: noun.name, number, is_person: noun.is_person })
 }
 
-// Something other than a single target that a reader could take a pronoun to mean.
-pub type Doubt = counted_thing | each_in_turn | targets_together | member_of_group
+// Something other than the one target that fits a pronoun, which a reader could take it to mean.
+pub type Doubt =
+  | counted_thing
+  | each_in_turn
+  | targets_together
+  | member_of_group
+  | slip_for(Mention)
 
 pub fn Context.doubt(self, pronoun: Pronoun, slot: Slot) -> Doubt? {
   // Each doubt only arises where the ability has something to cause it.
@@ -249,12 +254,28 @@ pub fn Context.doubt(self, pronoun: Pronoun, slot: Slot) -> Doubt? {
       })
       :targets_together => @has_two_for(pronoun, slot)
       :member_of_group => false
+      :slip_for(passed) => pronoun is :it
+        and @is_triggered_by_this
+        and this_mention.can_fill(slot)
+        and @mentions.has(passed)
+        and passed.can_fill(slot)
+        and (passed.number is :plural or passed.is_person)
+        and not @mentions.any(mention => mention.fits(pronoun, slot))
     }
   }
 
   if @counted.any(counted => counted.fits(pronoun, slot)) { return :counted_thing }
   if @mentions.any(mention => mention.fits_in_turn(pronoun, slot)) { return :each_in_turn }
-  if @could_be_group(pronoun, slot) { :targets_together } else { none }
+  if @could_be_group(pronoun, slot) { return :targets_together }
+  if pronoun is :it and @passed_over(slot) is some(passed) { :slip_for(passed) } else { none }
+}
+
+// In "when this enters, choose two enemies, then heal it", "it" only reaches the trigger's "this"
+// by passing over the enemies.
+fn Context.passed_over(self, slot: Slot) -> Mention? {
+  if not @is_triggered_by_this or not this_mention.fits(:it, slot) { return none }
+  if @mentions.any(mention => mention.fits(:it, slot)) { return none }
+  @mentions.last_where(mention => mention.can_fill(slot))
 }
 
 spec fn Context.has_two_for(self, pronoun: Pronoun, slot: Slot) -> Bool {
@@ -307,7 +328,7 @@ pub fn Context.resolve(self, pronoun: Pronoun, slot: Slot) -> Meaning {
 
   // An effect never lands on a card that only the trigger named, while an earlier target could have
   // taken it.
-  claim if result is :one(meant) and not @mentions.has(meant) {
+  claim if pronoun is :it and result is :one(meant) and not @mentions.has(meant) {
     every mention in @mentions {
       not slot.accepts.has(mention.kind) or slot.taken.has(mention.target)
     }
