@@ -243,6 +243,16 @@ test "a trigger at the end doesn't take in a cost that a mark has closed" {
   expect refusal(text).contains("could cover all of this sentence or just its end")
 }
 
+test "a trigger at the end doesn't put off a cost or a condition" {
+  sentence = each(
+    "Pay 1 gold to draw a card",
+    "If you control an ally, draw a card",
+    "Draw a card unless this is wounded",
+  )
+  trigger = each("at the end of the round", "when this enters")
+  expect refusal("{sentence} {trigger}").starts_with("\"{trigger}\" could cover all")
+}
+
 test "words before a trigger are refused first" {
   expect refusal("Flying when this enters, draw a card") == `expected a verb, but found "Flying"`
 }

@@ -42,6 +42,11 @@ test "each ability has a line, and only this card's own triggers have labels" {
   expect wordings("") == ("", "")
 }
 
+test "a trigger at the end of a choice goes first" {
+  expect wordings("You may draw a card when this enters").0
+    == "When this enters, you may draw a card."
+}
+
 test "an article suits the word after it" {
   expect wordings("move 1 unit; move 1 adj unit; move 1 wounded ally; pay all coins").0
     == "Move a unit, then move an adjacent unit, then move a wounded ally, then pay all gold."
