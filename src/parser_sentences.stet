@@ -20,6 +20,12 @@ fn Parser.ability(edit self) -> Ability {
   // No words are left over at the end of the line.
   claim if succeeds { @input.is_at_end() }
 
+  // A trigger that's written last never puts off a cost, a condition or an earlier effect.
+  claim if succeeds and Parser.trailing_trigger called {
+    result.clauses.sum(clause => clause.effects.size) <= 1
+      and every clause in result.clauses { clause.costs.is_empty() and clause.conditions.is_empty() }
+  }
+
   trigger = @leading_trigger()
   if trigger is none and @find_trailing_event() is some(at) { return @inverted_ability(at) }
 

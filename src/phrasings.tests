@@ -49,10 +49,14 @@ fn spellings(name: Text, short: Text?, synonyms: List<Text>) -> List<Text> {
 const cost_ends: List<Text> = ["to", "→", "->", ". If you do,"]
 const sentence_breaks: List<Text> = [".", ". Then", ". Then,"]
 
+// Whether all that an ability has is one effect, with or without "you may".
+fn is_lone_effect(ability: Ability) -> Bool {
+  ability.clauses is [Clause { conditions: [], costs: [], effects: [_], .. }]
+}
+
 fn Designer.ability(edit self, ability: Ability) {
   @chosen.clear()
-  can_trail = ability.clauses is [only] and only.effects.size == 1 and only.costs.is_empty()
-  is_trailing = can_trail and match ability.trigger {
+  is_trailing = is_lone_effect(ability) and match ability.trigger {
     some(:event(event)) => event.subject is :this
     else => @rng.chance(0.5)
   }
@@ -321,7 +325,7 @@ test "a cost with a colon is refused in every sentence but the first of its line
 }
 
 // House wording puts the trigger first, where it covers everything. That only keeps the meaning if
-// the text was one unbroken sentence with one effect.
+// the text had nothing that could happen sooner.
 test "a trigger at the end is only accepted if it has to cover all of the text" (seed: u32) {
   game = skirmish()
   for round in Int(seed) * 100..Int(seed) * 100 + 100 {
@@ -331,11 +335,13 @@ test "a trigger at the end is only accepted if it has to cover all of the text" 
     pieces = phrase_card(game.terms, Card { abilities: [ability] }, round)
     sentences = pieces[..pieces.size - 1].join(" ")
     body = sentences.trim_suffix(".")
-    is_unbroken = not [".", ":", "→", "->"].any(mark => body.contains(mark))
     for trigger in ["at the end of the round", "when this enters"] {
       text = "{body} {trigger}"
-      if is_unbroken and ability.clauses.sum(clause => clause.effects.size) == 1 {
+      span = Span { start: body.size + 1, end: text.size }
+      if is_lone_effect(ability) {
         expect (text, parse(game, text)) == (text, parse(game, "{trigger}, {body}"))
+      } else if not body.contains(".") {
+        expect parse(game, text) fails Unreadable { span, .. }
       } else {
         expect parse(game, text) fails Unreadable { .. }
       }
