@@ -3,7 +3,6 @@
 ## Open questions about the spec
 - **May "them" or "those allies" leave out the target of a trigger, a condition or a cost?** For now it may, so in "exhaust this to move two allies, then heal them" it means the two allies. It could be refused instead.
 - **Can "that ally" mean what a condition counts?** For now it can't, so in "When an ally enters, if you control a wounded ally, heal that ally" it means the one that entered. It could be refused, as "it" is, but house wording would then need a new name for that one, such as "the entering ally".
-- **Can a trigger at the end only delay the effect?** For now "Pay 1 gold to draw a card at the end of the round" is paid at the end of the round, and a condition before it is tested then. It could be refused, as it is after a colon.
 - **Does a condition on a group ask about all of it, or any?** The record doesn't say, so "unless they are wounded" is the same as "if they are not wounded".
 - **How is the room on a card measured?** For now it's a number of lines and of fixed-width columns. A proportional font needs a cautious number of columns.
 - **May one card mix full and compact wording?** For now it may not, since the spec asks for consistent wording.
@@ -22,7 +21,7 @@
 - A cost with a colon is refused in any sentence but the first of its line, with or without a trigger, since it may be meant as a new ability. It's also refused after a "then" in its own sentence, or before another sentence, since games differ on what it pays for.
 - The comma after a trigger may be left out, unless the trigger could then end in two places, as it could in a game with the events "attacks" and "attacks you".
 - A vocabulary is refused if a label could also be read as a cost, as "Rest:" could beside a verb "rest" that takes no target.
-- A condition at the end of a sentence is refused after a cost or several effects. A trigger there is refused after several effects, or after a cost that ends with a colon, an arrow or "If you do".
+- A condition at the end of a sentence is refused after a cost or several effects. A trigger there is refused after several effects, or any cost or condition, since it may only be meant to delay the last effect. "You may" alone is fine.
 - "If you have two cards" means two or more. A condition that always holds, or never does, is refused.
 - "Target ally" is the same as "an ally". "This card" always means the card that the text is on.
 - A pronoun means a trigger's "this" only when nothing else fits. Anywhere else, "this" counts like any other target, as it does once an earlier "it" has meant it.

@@ -225,8 +225,10 @@ test "a condition that tests nothing is refused" {
 }
 
 test "a trigger can follow a single effect" {
-  expect ability("Pay 1 gold to heal it when an ally enters.")
-    == ability("When an ally enters, pay 1 gold to heal it.")
+  expect ability("You may heal it when an ally enters.")
+    == ability("When an ally enters, you may heal it.")
+  expect refusal("Pay 1 gold to heal it when an ally enters.")
+    .starts_with(`"when an ally enters" could cover all`)
   expect ability("Draw a card at the start of your turn") == ability("Dawn: Draw a card.")
   expect refusal("Pass, then draw a card when this enters")
     .starts_with(`"when this enters" could cover all`)

@@ -22,8 +22,9 @@ fn Parser.ability(edit self) -> Ability {
 
   // A trigger that's written last never puts off a cost, a condition or an earlier effect.
   claim if succeeds and Parser.trailing_trigger called {
-    result.clauses.sum(clause => clause.effects.size) <= 1
-      and every clause in result.clauses { clause.costs.is_empty() and clause.conditions.is_empty() }
+    result.clauses.sum(clause => clause.effects.size) <= 1 and every clause in result.clauses {
+      clause.costs.is_empty() and clause.conditions.is_empty()
+    }
   }
 
   trigger = @leading_trigger()
@@ -32,10 +33,9 @@ fn Parser.ability(edit self) -> Ability {
   var clauses = List<Clause>(), start = @input.position
   @sentence(edit clauses)
   if trigger is none and @input.sees("at") {
-    words = @input.keys_from(start)
     (phase, span) = @trailing_trigger()
     @end_ability()
-    @check_reach(span, words, clauses)
+    @check_reach(span, clauses)
     return Ability { trigger: phase, clauses }
   }
 
@@ -82,10 +82,9 @@ fn Parser.inverted_ability(edit self, trigger_at: Size) -> Ability {
   @sentence(edit clauses)
   if @input.position != trigger_at { fail @input.expected("the end of the sentence") }
 
-  words = @input.keys_from(0)
   @input.move_to(trigger_end)
   @end_ability()
-  @check_reach(span, words, clauses)
+  @check_reach(span, clauses)
   Ability { trigger, clauses }
 }
 
@@ -100,11 +99,12 @@ fn Parser.end_ability(edit self) {
   if not @input.is_at_end() { fail @input.expected("the end of the ability") }
 }
 
-// A trigger that follows these words might only be meant to delay their last effect, if they have
-// several, or if a mark has closed their costs.
-fn Parser.check_reach(self, trigger: Span, words: [Text], clauses: [Clause]) {
-  is_cost_closed = words.any(word => word is ":" | "." or word == tokens.arrow)
-  if is_cost_closed or clauses.sum(clause => clause.effects.size) > 1 {
+// A trigger that follows these clauses might only be meant to delay their last effect, and not a
+// cost, a condition or another effect.
+fn Parser.check_reach(self, trigger: Span, clauses: [Clause]) {
+  has_lead_in =
+    clauses.any(clause => not clause.costs.is_empty() or not clause.conditions.is_empty())
+  if has_lead_in or clauses.sum(clause => clause.effects.size) > 1 {
     fail @input.reject_span(trigger, unclear_reach)
   }
 }

@@ -146,12 +146,11 @@ test "a position isn't counted past a group, unless it says single" {
 }
 
 test "a trigger at the end of its sentence is counted last" {
-  expect last_target("Exhaust a wounded ally to heal the first ally when an ally enters")
-    == earlier(2)
+  expect last_target("Swap a wounded ally with the first ally when an ally enters") == earlier(2)
 
-  found = readings("Exhaust a wounded ally to heal it when an ally enters")
+  found = readings("Swap a wounded ally with that ally when an ally enters")
   expect found.map(reading => (reading.target.start, reading.phrase, last_target(reading.text)))
-    == [(8, "the first ally", earlier(2)), (39, "the second ally", earlier(1))]
+    == [(5, "the first ally", earlier(2)), (40, "the second ally", earlier(1))]
 }
 
 test "a noun that is its own plural could mean one or several" {
