@@ -57,3 +57,14 @@ test "a stored record is refused whole if one of its terms has left the vocabula
   expect problem.starts_with(`{"type":"invalid_record","message":"the vocabulary has no `)
   expect fit(game, stale, TextBox { columns: 99, lines: 9 }) fails Refusal { problem }
 }
+
+test "a stored record with a count between a target and its use is still written" {
+  game = skirmish()
+  stored = `{"abilities":[{"trigger":{"type":"event","name":"enters","subject":{"type":"chosen",`
+    + `"id":1,"quantity":{"type":"exactly","count":1},"is_other":false,"adjectives":[],"noun":"ally"}},`
+    + `"clauses":[{"conditions":[{"type":"count","relation":"control","bound":{"type":"at_least",`
+    + `"count":1},"is_other":false,"adjectives":["wounded"],"noun":"ally"}],"is_optional":false,`
+    + `"costs":[],"effects":[{"verb":"heal","object":{"type":"earlier","id":1},"complements":[]}]}]}]}`
+  expect parse(game, "When an ally enters, heal that ally if you control a wounded ally") == stored
+  expect parse(game, write(game, stored, each(Style.all))) == stored
+}

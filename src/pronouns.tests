@@ -198,6 +198,36 @@ test "a pronoun isn't given to another target when it could mean what a conditio
   ) == earlier(1)
 }
 
+test "a phrase without a position doesn't reach back past a count of its noun" {
+  expect refusal("When an ally enters, if you control a wounded ally, heal that ally")
+    == `"that ally" could mean what a condition counts, which isn't a target, so write "the first ally" `
+      + `if "an ally" is meant`
+  expect refusal(
+    each(
+      "Choose two allies. If you control three or more allies, heal those allies",
+      "Choose two allies. If you control an ally, heal those allies",
+      "Choose an ally. Pass if you control an ally. Heal the ally",
+      "Choose a wounded ally. If you control an exhausted ally, heal the wounded ally",
+      "Choose an ally. If you control an ally, heal the first ally, then move that ally",
+      "When an ally enters, if you control an ally and that ally is wounded, pass",
+      "When a unit attacks, if you control a friendly unit, heal that unit",
+      "Gain 2 gold. If you have 5 gold, pay that gold",
+      "Gain 1 VP. If you have 5 VP, gain the VP",
+    )
+  ).contains("could mean what a condition counts")
+}
+
+test "what a condition counts takes no position" {
+  start = "If you control an ally, choose an ally. If you control an ally, heal"
+  expect last_target("{start} the first ally") == earlier(1)
+  expect refusal("{start} the second ally").ends_with("has no earlier target that it could mean")
+}
+
+test "a count doesn't come after the target of a trigger that is written last" {
+  expect refusal("If you control an ally, heal that ally when an ally enters")
+    .starts_with(`"when an ally enters" could cover all`)
+}
+
 test "them isn't given to one target when it could mean several together" {
   expect refusal(
     each(

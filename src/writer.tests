@@ -62,6 +62,27 @@ test "a condition about its own sentence's target stays at the end" {
     )
 }
 
+test "a target is named by position after a count that could be taken for it" {
+  expect wordings("When an ally enters, heal that ally if you control a wounded ally")
+    == (
+      "When an ally enters, if you control a wounded ally, heal the first ally.",
+      "When an ally enters, if you control a wounded ally, heal the first ally.",
+    )
+
+  group = "Choose two allies. If you control three or more allies, heal the first group of allies."
+  expect wordings(group).0 == group
+}
+
+test "a target keeps its plain name if no count could be taken for it" {
+  text = each(
+    "When an ally enters, if you control three or more allies, heal that ally.",
+    "When an ally enters, if you control no other allies, heal that ally.",
+    "When an ally enters, if you control an item, heal that ally.",
+    "If you control an ally, move an ally, then heal that ally.",
+  )
+  expect wordings(text).0 == text
+}
+
 test "compact wording only uses a pronoun that is clear" {
   text = each(
     "Swap 1 ally with 1 foe; heal that foe.",
