@@ -29,7 +29,13 @@ type Designer {
 }
 
 // The sample game's only nested noun is the "unit" of "friendly unit" and "enemy unit".
-data Chosen { noun: Text, is_group: Bool, says_each: Bool, is_called_unit: Bool }
+data Chosen {
+  noun: Text,
+  is_group: Bool,
+  says_each: Bool,
+  is_called_unit: Bool,
+  counts: List<Int> = [],  // Later conditions count this many of its noun. Any mass is 1.
+}
 
 fn Chosen.is_called(self, noun: Str) -> Bool {
   @noun == noun or (noun == "unit" and @is_called_unit)
@@ -186,7 +192,16 @@ fn Designer.tally(edit self, tally: record.Tally, is_unless: Bool) {
   @say(ways)
   if tally.is_other { @say(["other"]) }
   @adjectives(tally.adjectives)
-  _ = @noun(tally.noun, is_plural: true)
+  is_called_unit = @noun(tally.noun, is_plural: true)
+
+  if tally.bound is :at_least(amount) | :at_most(amount) {
+    count = if @game.noun(tally.noun)?.plural is none { 1 } else { amount.count }
+    for edit chosen in @chosen {
+      if chosen.noun == tally.noun or (chosen.noun == "unit" and is_called_unit) {
+        chosen.counts.push(count)
+      }
+    }
+  }
 }
 
 fn Designer.actions(edit self, actions: [Action], thens: List<Text>) {
@@ -256,10 +271,11 @@ fn Designer.reference(edit self, index: Int) {
 
   position = alike[..=index].count(is_alike => is_alike)
   ordinal = ["first", "2nd", "third"].get(position - 1) else "{position}th"
-  if alike.count(is_alike => is_alike) == 1 and not has_rival {
+  is_counted = meant.counts.any(count => meant.is_group or count == 1)
+  if alike.count(is_alike => is_alike) == 1 and not has_rival and not is_counted {
     // "VP" is its own plural, so "the VP" could be either of "1 VP" and "all VP".
-    says_number =
-      meant.noun != "victory point" or @chosen.count(each => each.noun == meant.noun) == 1
+    says_number = meant.noun != "victory point"
+      or (@chosen.count(each => each.noun == meant.noun) == 1 and meant.counts.is_empty())
     the: List<Text> = if says_number { ["the"] } else { [] }
     @say(the + if meant.is_group { ["those", "these"] } else { ["that"] })
   } else {

@@ -66,12 +66,19 @@ table Use | before: Str         | after: Str          | takes: Str {
 }
 
 // "You control an ally" could be picked up by either pronoun, since you may control several.
-table Tally | words: Str                | noun: Str | can_be_it: Bool {
-  an_ally   | "you control an ally"     | "ally"    | true
-  items     | "you control 2+ items"    | "item"    | false
-  gold      | "you have at most 3 gold" | "gold"    | true
-  no_units  | "you control no units"    | ""        | false
+table Tally | words: Str                                 | nouns: Str  | can_be_it: Bool {
+  an_ally   | "you control an ally"                      | "ally"      | true
+  allies    | "you control three or more wounded allies" | "ally"      | false
+  friendly  | "you control at most one friendly unit"    | "ally unit" | true
+  units     | "you control two units"                    | "unit"      | false
+  items     | "you control 2+ items"                     | "item"      | false
+  gold      | "you have at most 3 gold"                  | "gold"      | true
+  no_units  | "you control no units"                     | ""          | false
 }
+
+fn Tally.kind(self) -> Str { @nouns.cut(' ').0 }
+
+fn Tally.agrees(self, phrase: Phrase) -> Bool { phrase.is_plural or @can_be_it }
 
 // These are in the order that they happen.
 type Part = trigger | condition | cost | effect
@@ -84,7 +91,7 @@ type Scene {
   seen: List<Seen> = [],  // These are in the text's order.
   selection_count: Int = 0,
   is_triggered_by_this: Bool = false,
-  tally: Tally? = none,
+  tallies: List<(Int, Tally)> = [],  // Each has where the text has it.
 }
 
 fn Scene.name(edit self, thing: Thing, part: Part) {
@@ -113,6 +120,11 @@ fn Scene.act(edit self, thing: Thing, part: Part, ending: Str) {
   @text += ending
 }
 
+fn Scene.count(edit self, tally: Tally, ending: Str) {
+  @tallies.push((@text.size, tally))
+  @text += "if {tally.words}{ending}"
+}
+
 // Returns an ability as far as its last pronoun.
 fn random_scene(edit rng: random.Rng, use: Use) -> Scene {
   var scene = Scene {}
@@ -130,9 +142,7 @@ fn random_scene(edit rng: random.Rng, use: Use) -> Scene {
   }
 
   if rng.chance(0.15) {
-    tally = pick(edit rng, Tally.all)
-    scene.text += "if {tally.words}, "
-    scene.tally = tally
+    scene.count(pick(edit rng, Tally.all), ", ")
   } else if rng.chance(0.15) {
     scene.text += "unless "
     scene.name(:this, :condition)
@@ -145,6 +155,11 @@ fn random_scene(edit rng: random.Rng, use: Use) -> Scene {
 
   for _ in 0..rng.below(4) {
     scene.act(pick(edit rng, Thing.all), :effect, pick(edit rng, [" and ", ", then ", "; ", ". "]))
+    if rng.chance(0.15) {
+      is_trailing = rng.chance(0.5)
+      scene.text += if is_trailing { "pass. Pass " } else { "pass. " }
+      scene.count(pick(edit rng, Tally.all), if is_trailing { ". " } else { ", " })
+    }
   }
 
   if use is :ask { scene.text += "pass. " }
@@ -166,6 +181,7 @@ type Outcome =
   | readings(List<(Int, Target?)>)
   | nothing_to_mean
   | could_be_counted
+  | could_be_counted_since
   | could_be_each
   | could_be_together
   | could_be_in_group
@@ -219,10 +235,20 @@ fn Scene.expected(self, phrase: Phrase, use: Use) -> Outcome {
 
     able = rivals.filter(seen => @others(use).has(seen))
     if phrase.is_plural and could_go_together(able, fitting) { return :could_be_together }
+    if fitting is [only] and @has_count_since(only, phrase, use) { return :could_be_counted_since }
   }
 
   [only] = fitting else return :nothing_to_mean
   if use.can_take(only.thing) { :means(only.target) } else { :wrong_kind }
+}
+
+fn Scene.has_count_since(self, seen: Seen, phrase: Phrase, use: Use) -> Bool {
+  @tallies.any(((at, tally)) => {
+    at > seen.at
+      and tally.agrees(phrase)
+      and tally.nouns.words().has(phrase.noun)
+      and (tally.kind() == phrase.noun or use.takes.words().has(tally.kind()))
+  })
 }
 
 fn Scene.expected_of_pronoun(self, phrase: Phrase, use: Use) -> Outcome {
@@ -233,8 +259,8 @@ fn Scene.expected_of_pronoun(self, phrase: Phrase, use: Use) -> Outcome {
 
   if fitting.size > 1 { return use.readings(fitting) }
 
-  if @tally is some(tally) and use.takes.words().has(tally.noun) {
-    if phrase is :them or tally.can_be_it { return :could_be_counted }
+  if @tallies.any(((_, tally)) => use.takes.words().has(tally.kind()) and tally.agrees(phrase)) {
+    return :could_be_counted
   }
 
   if phrase is :it and able.any(seen => seen.thing.goes_one_by_one()) { return :could_be_each }
@@ -288,6 +314,7 @@ fn meaning(game: Vocabulary, text: Str, use: Use) -> Target? {
 
 fn reason(message: Str) -> Outcome {
   if message.contains("has no earlier target") { return :nothing_to_mean }
+  if message.contains("isn't a target, so write") { return :could_be_counted_since }
   if message.contains("what a condition counts") { return :could_be_counted }
   if message.contains("each one in turn") { return :could_be_each }
   if message.contains("several targets together") { return :could_be_together }
@@ -300,10 +327,13 @@ fn reason(message: Str) -> Outcome {
 fn compare(game: Vocabulary, edit rng: random.Rng) -> Outcome {
   use = pick(edit rng, Use.all)
   phrase = pick(edit rng, if rng.chance(0.5) { [Phrase.it, :them][..] } else { Phrase.all[..] })
-  scene = random_scene(edit rng, use)
-  text = scene.text + phrase.words
-  expected = scene.expected(phrase, use)
-  expect (text, scene.actual(game, phrase, use)) == (text, expected)
+  random_scene(edit rng, use).check(game, phrase, use)
+}
+
+fn Scene.check(self, game: Vocabulary, phrase: Phrase, use: Use) -> Outcome {
+  text = @text + phrase.words
+  expected = @expected(phrase, use)
+  expect (text, @actual(game, phrase, use)) == (text, expected)
   expected
 }
 
@@ -317,7 +347,20 @@ test "the model's scenes reach every outcome" {
   game = skirmish()
   var rng = random.new(1), outcomes = Set<Text>()
   for _ in 0..3000 { outcomes.add("{compare(game, edit rng)}".cut('(').0) }
-  expect outcomes.size == 9
+  expect outcomes.size == 10
+}
+
+// The model's scenes seldom have just the target and the count that a phrase needs.
+test "every phrase after every count means what the model says" {
+  game = skirmish()
+  for thing in Thing.all {
+    for tally in Tally.all {
+      var scene = Scene {}
+      scene.act(thing, :effect, ". ")
+      scene.count(tally, ", heal ")
+      for phrase in Phrase.all { _ = scene.check(game, phrase, :heal) }
+    }
+  }
 }
 
 // The ways that an ability can say something about one of its allies.
