@@ -1,8 +1,8 @@
 # Notes
 
 ## Open questions about the spec
+- **Does "if you control a friendly unit" count units?** For now it does, as "that unit" would find a target that was called so. So "When a unit attacks, if you control a friendly unit, heal that unit" is refused. It could be accepted, as it is with "an ally".
 - **May "them" or "those allies" leave out the target of a trigger, a condition or a cost?** For now it may, so in "exhaust this to move two allies, then heal them" it means the two allies. It could be refused instead.
-- **Can "that ally" mean what a condition counts?** For now it can't, so in "When an ally enters, if you control a wounded ally, heal that ally" it means the one that entered. It could be refused, as "it" is, but house wording would then need a new name for that one, such as "the entering ally".
 - **Does a condition on a group ask about all of it, or any?** The record doesn't say, so "unless they are wounded" is the same as "if they are not wounded".
 - **How is the room on a card measured?** For now it's a number of lines and of fixed-width columns. A proportional font needs a cautious number of columns.
 - **May one card mix full and compact wording?** For now it may not, since the spec asks for consistent wording.
@@ -26,7 +26,9 @@
 - "Target ally" is the same as "an ally". "This card" always means the card that the text is on.
 - A pronoun means a trigger's "this" only when nothing else fits. Anywhere else, "this" counts like any other target, as it does once an earlier "it" has meant it.
 - "It" is refused if it would fall back to a trigger's "this" past a group or a person that its verb could take, or its adjective describe. A target that comes before it in the same verb doesn't count, as in "swap two enemies with it".
-- What a condition counts isn't a target. "It" or "them" is refused if it could mean that, and "that ally" never does.
+- What a condition counts isn't a target, and takes no position. "It" or "them" is refused if it could mean that.
+- A phrase without a position, such as "that ally", "the wounded ally" or "those allies", is refused if a count of its noun agrees with it, and stands between it and the words that chose its target. Adjectives make no difference. House wording then says "the first ally" or "the first group of allies".
+- A count of one, or of a mass noun, agrees with a singular or a plural, a larger count only with a plural, and a count of none with neither. "Unless you control an ally" is a count of none.
 - "It" or "them" is never another target of the same verb. One that comes before it is ruled out, as in "swap an enemy with it". If it would mean one that comes after, as in "swap it with that enemy", it's refused.
 - "It" or "that enemy" is refused if it could mean each one of an earlier "each enemy" or "every enemy", even across sentences. After "all enemies" it can't mean that.
 - "Them" or "those allies" is refused if it could mean several targets together, as after "heal an ally and ready two other allies", even across sentences. "The first group of allies" means just the two. A plural only leaves out a target that it could cover if no effect named that one, and the trigger, condition or cost that did came before the group.

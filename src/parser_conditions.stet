@@ -80,10 +80,8 @@ fn Parser.tally(edit self, is_negated: Bool) -> record.Tally {
     noun: phrase.noun,
   }
 
-  @context.add_tally(
-    tally,
-    @vocabulary.terms.noun(phrase.noun) else panic("the noun was just read"),
-  )
+  noun = @vocabulary.terms.noun(phrase.noun) else panic("the noun was just read")
+  @context.add_tally(tally, noun, @nouns_since(start))
   tally
 }
 

@@ -95,6 +95,10 @@ fn Parser.settle(self, reference: BackReference, span: Span, slot: Slot) -> Ment
       span,
       "could mean what a condition counts, which isn't a target, so say which target is meant",
     )
+    :doubtful(:counted_since(meant)) => fail @input.reject_span(
+      span,
+      "could mean what a condition counts, which isn't a target, so {@advice(span, meant)}",
+    )
     :doubtful(:each_in_turn) => fail @input.reject_span(
       span,
       "could mean each one in turn, so use a plural for all of them, or name the target that is meant",

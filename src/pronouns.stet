@@ -139,10 +139,16 @@ fn Mention.can_fill(self, slot: Slot) -> Bool {
 
 // The "an ally" of "if you control an ally". It isn't a target, since you may control several, but
 // a reader could still take a pronoun to mean it.
-data Counted { kind: Text, number: Number, is_person: Bool }
+data Counted { kind: Text, other_nouns: List<Text>, number: Number, is_person: Bool }
 
 fn Counted.fits(self, pronoun: Pronoun, slot: Slot) -> Bool {
   agrees(pronoun, @number, @is_person) and slot.accepts.has(@kind)
+}
+
+// A phrase finds it by its nouns as it would a target, whatever adjectives either of them has.
+fn Counted.is_described_by(self, phrase: NounPhrase, slot: Slot) -> Bool {
+  (phrase.noun == @kind or (@other_nouns.has(phrase.noun) and slot.accepts.has(@kind)))
+    and (@number is :either or phrase.can_be_plural)
 }
 
 // One time that a target was named. A *lead-in* is a trigger, a condition or a list of costs. If
@@ -154,7 +160,7 @@ pub type Context {
   // These are in the order that they first appear.
   pub readonly mentions: List<Mention> = [],
   trailing_count: Size = 0,  // This many at the end of `mentions` were read ahead of their place.
-  counted: List<Counted> = [],
+  counted: Map<Counted, Size> = Map(),  // This many of `mentions` stand before its latest count.
   pub readonly is_triggered_by_this: Bool = false,
   namings: List<Naming> = [],
 }
@@ -218,7 +224,8 @@ pub fn Context.add_trigger_subject(edit self, take mention: Mention) {
 // does.
 pub fn Context.put_trigger_last(edit self) { @trailing_count = @mentions.size }
 
-pub fn Context.add_tally(edit self, tally: record.Tally, noun: Noun) {
+// `nouns` has what the text calls the things that are counted.
+pub fn Context.add_tally(edit self, tally: record.Tally, noun: Noun, nouns: [Text]) {
   count = match tally.bound {
     :at_least(amount) | :at_most(amount) => amount.count
     :no => return
@@ -226,7 +233,9 @@ pub fn Context.add_tally(edit self, tally: record.Tally, noun: Noun) {
 
   // "An ally" and "one or more allies" have the same record, so either pronoun could mean that.
   number: Number = if count == 1 or noun.plural is none { :either } else { :plural }
-  @counted.push_unique(Counted { kind: noun.name, number, is_person: noun.is_person })
+  other_nouns = nouns.filter(other => other != noun.name)
+  counted = Counted { kind: noun.name, other_nouns, number, is_person: noun.is_person }
+  @counted[counted] = @mentions.size - @trailing_count
 }
 
 // Something other than the one target that fits a pronoun, which a reader could take it to mean.
@@ -236,13 +245,14 @@ pub type Doubt =
   | targets_together
   | member_of_group
   | slip_for(Mention)
+  | counted_since(Mention)
 
 pub fn Context.doubt(self, pronoun: Pronoun, slot: Slot) -> Doubt? {
   // Each doubt only arises where the ability has something to cause it.
   claim if result is some(doubt) {
     match doubt {
-      :counted_thing =>
-        pronoun is not :description(_) and @counted.any(counted => slot.accepts.has(counted.kind))
+      :counted_thing => pronoun is not :description(_)
+        and @counted.any((counted, _) => slot.accepts.has(counted.kind))
       :each_in_turn => @mentions.any(mention => {
         mention.says_each
           and mention.number is :plural
@@ -261,13 +271,35 @@ pub fn Context.doubt(self, pronoun: Pronoun, slot: Slot) -> Doubt? {
         and passed.can_fill(slot)
         and (passed.number is :plural or passed.is_person)
         and not @mentions.any(mention => mention.fits(pronoun, slot))
+      :counted_since(meant) => pronoun is :description(phrase) and any at, mention in @mentions {
+        mention == meant
+          and meant.fits(pronoun, slot)
+          and any counted, mentions_before in @counted {
+            at < mentions_before
+              and (counted.kind == phrase.noun or counted.other_nouns.has(phrase.noun))
+              and (counted.number is :either or phrase.can_be_plural)
+          }
+      }
     }
   }
 
-  if @counted.any(counted => counted.fits(pronoun, slot)) { return :counted_thing }
+  if @counted.any((counted, _) => counted.fits(pronoun, slot)) { return :counted_thing }
   if @mentions.any(mention => mention.fits_in_turn(pronoun, slot)) { return :each_in_turn }
   if @could_be_group(pronoun, slot) { return :targets_together }
-  if pronoun is :it and @passed_over(slot) is some(passed) { :slip_for(passed) } else { none }
+  if pronoun is :it and @passed_over(slot) is some(passed) { return :slip_for(passed) }
+  if @hidden_by_count(pronoun, slot) is some(meant) { :counted_since(meant) } else { none }
+}
+
+// In "when an ally enters, if you control a wounded ally, heal that ally", the count stands between
+// the phrase and its target.
+fn Context.hidden_by_count(self, pronoun: Pronoun, slot: Slot) -> Mention? {
+  :description(phrase) = pronoun else return none
+  at = try @mentions.find_where(mention => mention.fits(pronoun, slot))
+  is_hidden = @counted.any((counted, mentions_before) => {
+    at < mentions_before and counted.is_described_by(phrase, slot)
+  })
+
+  if is_hidden { @mentions[at] } else { none }
 }
 
 // In "when this enters, choose two enemies, then heal it", "it" only reaches the trigger's "this"
@@ -359,7 +391,16 @@ pub fn Context.resolve(self, pronoun: Pronoun, slot: Slot) -> Meaning {
 
   // A pronoun isn't given to a target while it could mean what a condition counts.
   claim if result is :one(_) {
-    every counted in @counted { not counted.fits(pronoun, slot) }
+    every counted, _ in @counted { not counted.fits(pronoun, slot) }
+  }
+
+  // Nor does "that ally" reach back past a count of allies that agrees with it.
+  claim if pronoun is :description(phrase) and result is :one(meant) {
+    every counted, mentions_before in @counted {
+      if counted.kind == phrase.noun and (counted.number is :either or phrase.can_be_plural) {
+        every at, mention in @mentions { mention != meant or at >= mentions_before }
+      }
+    }
   }
 
   // Neither "it" nor "that enemy" is accepted while it could be each one of "each enemy".
@@ -464,7 +505,8 @@ pub fn Context.clear_reference(self, mention: Mention, word: Str) -> Text {
   }
 
   // The phrase has to be clear whatever its verb takes.
-  anywhere = Slot { word, accepts: @mentions.map(each => each.kind) }
+  kinds = @mentions.map(each => each.kind) + @counted.map((counted, _) => counted.kind)
+  anywhere = Slot { word, accepts: kinds }
   if @resolve(:description(phrase), anywhere) == :one(mention) {
     return if is_plural { "those {word}" } else { "that {word}" }
   }

@@ -43,6 +43,13 @@ test "house wording tells apart the targets that it calls by one noun" {
     == "When a unit attacks, exhaust 1 foe unit; heal the first unit."
 }
 
+test "house wording tells a target from a count that it calls by the same noun" {
+  game = nested_nouns()
+  card = parse(game, "Draw a card. If you control an item card, discard the first card")
+  expect write(game, card, :full)
+    == "Draw a card. If you control an item card, discard the first card."
+}
+
 test "records read back when house names have other nouns in them" (seed: u32) {
   game = nested_nouns()
   for round in 0..5 {

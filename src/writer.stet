@@ -177,8 +177,9 @@ fn Writer.tally(edit self, tally: record.Tally) -> Text {
   relation = @vocabulary.terms.relations.first_where(relation => relation.name == tally.relation)
     else fail unknown("relation", tally.relation)
   things = @things(tally.is_other, tally.adjectives, tally.noun)
-  @context.add_tally(tally, things.noun)
-  "you {@style.choose(relation.name, relation.short)} {things.bounded(tally.bound, @style)}"
+  counted = things.bounded(tally.bound, @style)
+  @context.add_tally(tally, things.noun, @nouns_in(counted))
+  "you {@style.choose(relation.name, relation.short)} {counted}"
 }
 
 fn Style.choose(self, name: Str, short: Text?) -> Text {
