@@ -202,6 +202,22 @@ test "a condition can ask about a target's state" {
   expect conditions("If this is wounded") == conditions("Unless this isn't wounded")
 }
 
+test "unless isn't put before a condition on a group" {
+  expect refusal("Choose two allies. Destroy them unless they are wounded")
+    == `"they are wounded" is about a group, so after "unless" it could mean all of them or any. `
+      + `Use "if", with or without "not", which asks about every one`
+}
+
+test "a group can follow if, and one thing or a count can follow unless" {
+  on_group = ability("Choose two allies. Destroy them if they are not wounded")
+  on_one = ability("Choose an ally. Destroy it unless it is wounded")
+  subject: Target = :earlier(record.Reference { id: 1 })
+  expect each(on_group, on_one).clauses[1].conditions
+    == [:state(record.State { subject, adjective: "wounded", is_negated: true })]
+  expect ability("Draw a card unless you control two allies").clauses[0].conditions
+    == [allies(:at_most(Amount { count: 1 }))]
+}
+
 test "a condition can follow a single action, and covers only its own sentence" {
   expect ability("You may draw a card if you have 3 gold. Pass.")
     == ability("If you have 3 gold, then you may draw a card. Pass.")
