@@ -25,6 +25,12 @@ fn Parser.state(edit self, is_negated: Bool) -> record.State {
     every Parser.settle returned meant { result.subject == meant.target }
   }
 
+  // A record only says that every one of a group is so, or that none is. The opposite of either is
+  // something else, so it's never taken.
+  claim if succeeds and is_negated {
+    every Parser.settle returned meant { meant.number is not :plural }
+  }
+
   start = @input.position
   reference = @back_reference()
   named = if reference is none { @named_target() } else { none }

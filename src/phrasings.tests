@@ -140,10 +140,14 @@ fn Designer.clause(edit self, clause: Clause, is_joined: Bool, after_costs: [Tex
   if is_trailing { @conditions(clause.conditions, [""]) }
 }
 
+fn Designer.asks_about_group(self, condition: Condition) -> Bool {
+  condition is :state(state) and state.subject is :earlier(meant) and @chosen[meant.id - 1].is_group
+}
+
 fn Designer.conditions(edit self, conditions: [Condition], endings: [Text]) {
   if conditions.is_empty() { return }
 
-  is_unless = conditions.size == 1 and @rng.chance(0.5)
+  is_unless = conditions is [only] and not @asks_about_group(only) and @rng.chance(0.5)
   for at, condition in conditions {
     @say(if is_unless { ["unless"] } else if at == 0 { ["if"] } else { ["and", "and if", ", and"] })
     match condition {

@@ -7,7 +7,7 @@ import ./cursor { Unreadable }
 import ./parser { Ambiguous, parse }
 import ./random_cards { pick }
 import ./record { Card, Target }
-import ./samples { skirmish }
+import ./samples { skirmish, skirmish_json }
 import ./tokens
 import ./vocabulary { Vocabulary }
 
@@ -423,5 +423,42 @@ test "it or them is never another target of its verb, wherever it stands among t
     card = parse(game, text) catch _ { continue }
     targets = last_targets(card, words.size)
     expect (text, targets.count(target => target == targets[at])) == (text, 1)
+  }
+}
+
+// "Unless they are wounded" holds if just one of them is unhurt, but "if they are not wounded"
+// needs all of them to be. For anything but a group, the two are the same.
+test "unless is the opposite of if, and is refused for a group" {
+  anything = Thing.all.map(thing => thing.kind()).filter(kind => kind != "deck") + ["your deck"]
+  describes = anything.map(kind => "\"{kind}\"").join(", ")
+  game = Vocabulary.from_json(
+    skirmish_json.replace(
+      `"adjectives": [`,
+      `"adjectives": [{"name": "cursed", "describes": [` + describes + "]},",
+    )
+  )
+
+  (state, opposite) = each(("cursed", "not cursed"), ("not cursed", "cursed"))
+  (before, after) = each((". Pass ", ""), (". ", ", pass"), (" ", ""))
+  for thing in Thing.all {
+    var is_tried = false
+    for phrase in Phrase.all {
+      start = "{thing.verb} {thing.words}{before}"
+      subject = "{phrase.words} {if phrase.is_plural { "are" } else { "is" }}"
+      with_if = parse(game, "{start}if {subject} {opposite}{after}") catch _ { continue }
+      is_tried = true
+
+      opening = "{start}unless "
+      condition = "{subject} {state}"
+      text = opening + condition + after
+      if thing.shape is :many {
+        span = tokens.Span { start: opening.size, end: opening.size + condition.size }
+        expect parse(game, text) fails Unreadable { span, .. }
+      } else {
+        expect (text, parse(game, text)) == (text, with_if)
+      }
+    }
+
+    expect is_tried
   }
 }
