@@ -2,8 +2,8 @@
 
 ## Open questions about the spec
 - **Does "if you control a friendly unit" count units?** For now it does, as "that unit" would find a target that was called so. So "When a unit attacks, if you control a friendly unit, heal that unit" is refused. It could be accepted, as it is with "an ally".
+- **Is an amount of a mass noun a group?** For now "3 gold" is one thing, even if it's written as "3 coins", so "unless they are cursed" is accepted of it. It could be refused, as it is of "two allies".
 - **May "them" or "those allies" leave out the target of a trigger, a condition or a cost?** For now it may, so in "exhaust this to move two allies, then heal them" it means the two allies. It could be refused instead.
-- **Does a condition on a group ask about all of it, or any?** The record doesn't say, so "unless they are wounded" is the same as "if they are not wounded".
 - **How is the room on a card measured?** For now it's a number of lines and of fixed-width columns. A proportional font needs a cautious number of columns.
 - **May one card mix full and compact wording?** For now it may not, since the spec asks for consistent wording.
 

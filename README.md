@@ -67,6 +67,8 @@ Each line is one ability: an optional trigger, and then sentences. A sentence ma
 
 A condition, or a trigger that begins with "when" or "at", may also follow a single effect, as in "Destroy an enemy if it is wounded". Other constructions, such as "or", "for each" and "until", are refused.
 
+A condition on a group's state asks about every one of them. "If they are wounded" needs all of them to be, and "if they are not wounded" needs none to be. "Unless they are wounded" could be taken either way, so it's refused.
+
 A pronoun *fits* an earlier target in the same ability if they agree in number and its verb can take that target. For "it" and "them", that rules out a target that the verb has already. "That unit" fits what the text has called a unit, as in "an enemy unit". Full wording never uses "it" or "them". Compact wording does where that's clear.
 
 ## What's proved, and what isn't

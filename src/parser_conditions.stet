@@ -49,6 +49,14 @@ fn Parser.state(edit self, is_negated: Bool) -> record.State {
   slot = Slot { word: adjective.name, accepts: adjective.describes }
   mention = named else @settle(reference else panic("the subject has no other form"), span, slot)
   @fill(slot, mention, span)
+  if is_negated and mention.number is :plural {
+    fail @input.reject(
+      start,
+      "is about a group, so after \"unless\" it could mean all of them or any. Use \"if\", with or "
+        + "without \"not\", which asks about every one",
+    )
+  }
+
   @context.add_as_lead_in(mention.called(nouns))
   state = record.State {
     subject: mention.target,

@@ -45,7 +45,8 @@ pub type Bound = at_least(Amount) | at_most(Amount) | no
 
 pub Bound is Json { tag = :member("type") }
 
-// "That ally is not wounded." The subject is never a new selection.
+// "That ally is not wounded." The subject is never a new selection. If it's a group, this has to
+// hold for every one of them, so "those allies are not wounded" means that none is.
 pub data State { subject: Target, adjective: Text, is_negated: Bool = false }
 
 pub data Action { verb: Text, object: Target? = none, complements: List<Complement> = [] }

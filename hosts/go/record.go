@@ -38,7 +38,8 @@ type Condition struct {
 	Bound    Amount `json:"bound,omitzero"` // "at_least", "at_most" or "no"
 	Things
 
-	// A state has these.
+	// A state has these. It has to hold for every one of a group, so with IsNegated, none of them
+	// has the adjective.
 	Subject   *Target `json:"subject,omitempty"`
 	Adjective string  `json:"adjective,omitempty"`
 	IsNegated bool    `json:"is_negated,omitempty"`
