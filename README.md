@@ -54,7 +54,7 @@ A call that needs more than `game.MemoryLimit`, which starts at 256 MiB, fails w
 A game lists its nouns, places, adjectives, verbs, relations, events and phases in JSON. Start from [examples/skirmish.json](examples/skirmish.json), and see [src/terms.stet](src/terms.stet) for each field. A term has a house `name`, and may have `synonyms`, and a `short` form or `label` for compact wording. Each verb lists what it can take, which is how "heal it" is known not to mean a card. Terms that could be confused, such as the noun "friendly unit" beside the adjective "friendly" and the noun "unit", are refused on loading.
 
 ## The English that it reads
-Each line is one ability: an optional trigger, and then sentences. A sentence may have conditions, "you may" and costs, in that order, and then has its effects.
+Each line is one ability: an optional trigger, and then sentences. A sentence may have conditions, "you may" and costs, in that order, and then has its effects. A cost can only end with a colon if its line has just that one sentence.
 
 | Part | Phrasings |
 |-|-|
@@ -65,11 +65,11 @@ Each line is one ability: an optional trigger, and then sentences. A sentence ma
 | New target | this · *your hand* · a, another, target, two, up to 2, each, all (other) *wounded allies* |
 | Earlier target | it · them · that, the *ally* · those *allies* · the *wounded ally* · the second (single) *ally* · the first group of *allies* |
 
-A condition, or a trigger that begins with "when" or "at", may also follow a single effect, as in "Destroy an enemy if it is wounded". Other constructions, such as "or", "for each" and "until", are refused.
+A condition, or a trigger that begins with "when" or "at", may also follow a single effect that has no other condition and no cost, as in "Destroy an enemy if it is wounded". Other constructions, such as "or", "for each" and "until", are refused.
 
 A condition on a group's state asks about every one of them. "If they are wounded" needs all of them to be, and "if they are not wounded" needs none to be. "Unless they are wounded" could be taken either way, so it's refused.
 
-A pronoun *fits* an earlier target in the same ability if they agree in number and its verb can take that target. For "it" and "them", that rules out a target that the verb has already. "That unit" fits what the text has called a unit, as in "an enemy unit". Full wording never uses "it" or "them". Compact wording does where that's clear.
+A pronoun *fits* an earlier target in the same ability if they agree in number and its verb can take that target. For "it" and "them", that rules out a target that the verb has already. "That unit" fits what the text has called a unit, as in "an enemy unit". Full wording never uses "it" or "them". Compact wording does where that's clear. Where a player could take "that ally" for what a condition counts, both give a position, as in "When an ally enters, if you control a wounded ally, heal the first ally."
 
 ## What's proved, and what isn't
 The proofs are about calls that return, so they don't rule out a panic, which Go gets as an error.
@@ -80,13 +80,21 @@ The proofs are about calls that return, so they don't rule out a panic, which Go
 - If just one fits, it's picked. If none does, a trigger's "this" is picked where that fits, and otherwise the text is refused.
 - The exception is a doubtful pronoun, which is refused:
   - "It" or "them" isn't accepted if it fits what a condition counts.
+  - "That ally" or "those allies" isn't accepted if a count of allies that agrees with it in number comes after its target.
+  - "It" doesn't fall back to a trigger's "this" if its verb or adjective could take an earlier target, apart from one that the verb has already.
   - "It" or "that enemy" isn't accepted if it could be each one of an earlier "each enemy".
   - "Them" never leaves out an earlier effect's target that its verb could take, and "those allies" never leaves out an earlier effect's ally, apart from one that the verb has already.
-- Doubt only arises where the verb could take what a condition counts, or where the pronoun could cover an earlier "each" or two targets, going by its verb or its noun.
+- Doubt only arises where the verb could take what a condition counts, where a count that agrees with a phrase in noun and number comes after its target, where "it" would fall back past a group or a person, or where the pronoun could cover an earlier "each" or two targets, going by its verb or its noun.
 - "The second ally" can only mean the second target that fits its words, and "the first ally" never skips a group of allies.
 - Such a refusal reaches the exported `parse` unchanged, which returns it as JSON.
 
-Only tested: noting the targets, which ones a phrase such as "that unit" fits, the rest of the rules for plurals and for "each", each reading's words, and putting the chosen target in the record. That step still refuses a target that the verb can't take, and an "it" or "them" that turns out to be the verb's later target. The test compares the parser with [a separate model](src/pronoun_model.tests) on generated abilities in the sample game.
+Only tested: noting the targets, and each count's number and place among them, which targets and counts a phrase such as "that unit" fits, the rest of the rules for plurals and for "each", each reading's words, and putting the chosen target in the record. That step still refuses a target that the verb can't take, and an "it" or "them" that turns out to be the verb's later target. The test compares the parser with [a separate model](src/pronoun_model.tests) on generated abilities in the sample game.
+
+**Triggers and conditions, proved.**
+- An ability whose trigger was read from the end of its sentence has no cost, no condition and no more than one effect.
+- A condition on a group's state is never turned into its opposite, as "unless" would have it.
+
+Only tested: telling which words are such a trigger, which condition follows "unless" and which targets are groups, that other triggers and conditions are accepted, and that a cost with a colon is refused in a later sentence.
 
 **Fitting, proved.**
 - The lines of a fitted card are its whole wording, with nothing dropped or reordered, and they stay inside the box.
@@ -98,7 +106,7 @@ Only tested: that no other line breaks would have fitted, and how wide a charact
 **Skipping nothing.** It's proved that an ability is only accepted once the parser has come to the end of its line. That the words on the way reach the record is only tested. [Generated records](src/phrasings.tests) are put in designers' phrasings and have to come back exactly, and [damaged text](src/nothing_skipped.tests) has to be refused or keep each of its verbs, costs, conditions and triggers.
 
 **Checked on every call,** with a proof that no answer gets around the check:
-- Wording is parsed again before it's returned, and is refused unless it gives the same record, with every cost and condition. That valid records always pass is only tested, on generated records and vocabularies.
+- Wording is parsed again before it's returned, and is refused unless it gives the same record, with every cost and condition. So house wording is never text that the parser refuses. That valid records always pass is only tested, on generated records and vocabularies.
 - The place that the parser gives for a refusal lies within the text. That it's the right place is only tested.
 
 The round trip can't show that a designer's text was understood, since it starts from the record.
