@@ -1,15 +1,15 @@
 # Notes
 
 ## Open questions about the spec
-- **Does "if you control a friendly unit" count units?** For now it does, as "that unit" would find a target that was called so. So "When a unit attacks, if you control a friendly unit, heal that unit" is refused. It could be accepted, as it is with "an ally".
-- **Is an amount of a mass noun a group?** For now "3 gold" is one thing, even if it's written as "3 coins", so "unless they are cursed" is accepted of it. It could be refused, as it is of "two allies".
-- **Should "it" be refused as a slip once "this" is a target too?** For now only the fallback to a trigger is, so in "When this enters, heal it, choose two enemies, then deal 1 damage to it" this card takes the damage. It does after "exhaust this" as well.
+- **Is "Pass, then you may draw a card or gain 1 gold" a mix of "or" and "then"?** For now it isn't, as a condition, a cost or "you may" after "then" starts a new sentence. So it's read as "Pass. You may draw a card or gain 1 gold." It could be refused, as it is without "you may".
+- **May "Otherwise" answer a cost that has a colon?** For now "Exhaust this: Draw a card. Otherwise, pass" is refused, like any other sentence after such a cost. It's accepted with "to".
+- **May an option after "Choose one:" be only a target?** For now it may, if the option before it is one effect. After several it's refused, since it might repeat all of them or just the last.
 
 ## Rules that must always hold
-1. A pronoun is never guessed. If it could mean two earlier targets, I'm shown every reading.
-2. A pronoun that can mean only one earlier target is taken to mean that one.
-3. Full and compact wording both read back as the record that they were written from, including a record that an earlier version stored.
-4. No cost, condition or other word is dropped to make a card fit. Text that won't fit is refused.
+1. A pronoun is never guessed. If it could mean two earlier targets, and either is in reach, I'm shown every reading.
+2. A pronoun that can mean only one earlier target is taken to mean that one, if it's in reach.
+3. Full and compact wording both read back as the record that they were written from, with every option and "otherwise" in its place. That includes a record that an earlier version stored.
+4. No cost, condition, option or other word is dropped to make a card fit. Text that won't fit is refused.
 5. Text that's accepted for a card stays inside its box, and is compact only if the full wording won't fit.
 6. Text that isn't understood is refused, and I'm shown where. No part of it is skipped.
 7. These are always refused, with their place and how to reword them, and house wording never prints them. The other rules give the details.
@@ -18,21 +18,33 @@
    - A trigger at the end of a sentence that has a cost or a condition.
    - "That ally", or another phrase without a position, that reaches back past a count of allies.
    - "Unless" with a condition on a group's state.
+8. No accepted card, and no house wording, points at a target from outside the branch that chose it. A branch is an option, an "otherwise" sentence, or the costs and effects of the sentence that it answers.
 
 ## Other rules
 - A condition, a cost or "you may" covers the rest of its sentence, and no more. After "then", it starts a new sentence, and is refused if the sentence already has one.
 - Everything that "and" or a comma joins before "to" is a cost. Between effects, "and" means "then".
+- A choice has two or more options, in their written order, and is all the effects of its sentence. The trigger, conditions, "you may" and costs before it cover all of it. An option has none of those, and no choice of its own.
+- "Or" is refused beside "and" or "then" among a sentence's effects, unless they're inside an option after "Choose one:". It's also refused between costs, conditions, triggers, bare verbs or numbers. A condition or a trigger is refused after a choice.
+- A list of options may have a comma before any "or". Once it has had an "or", a comma alone is refused, as "A or B, C or D" may be two choices. "Either" only goes before the first verb.
+- After "Choose one:", semicolons separate the options, with "or" before at least the last. That colon isn't a cost's, so it may be in any sentence.
+- An option that is only a target repeats the option before it, with that as its last target. What it repeats is chosen afresh, and takes no position, as it isn't written. "It" there is never one of the targets that it repeats.
+- House wording spells out every option. It says "A or B" or "A, B, or C" if each is one effect, and else "choose one: A; B; or C", with ", then" inside an option in both styles.
+- A sentence that begins with "Otherwise" happens just when the one before it doesn't, and has only effects or a choice. The one before needs conditions, or else "you may" or a cost, and is refused with neither or both. The comma may be left out.
+- "If you don't," and "If you do not," mean "Otherwise" after "you may" or a cost, and house wording says "If you don't," there. They need their comma, and are refused after conditions.
+- A target that a branch chooses is out of reach outside it, unless its sentence's own condition asks about it. "This" and places aren't chosen, so they're always in reach.
+- A target out of reach still fits pronouns and phrases, and keeps its position. If everything that one fits is out of reach, it's refused as unreadable, and doesn't fall back to a trigger's "this".
+- A game's own terms come first. A verb that begins with "either" or "otherwise" is read as that verb, and a label "Choose one" as that label.
 - A cost with a colon is refused in any sentence but the first of its line, with or without a trigger, since it may be meant as a new ability. It's also refused after a "then" in its own sentence, or before another sentence, since games differ on what it pays for.
 - The comma after a trigger may be left out, unless the trigger could then end in two places, as it could in a game with the events "attacks" and "attacks you".
 - A vocabulary is refused if a label could also be read as a cost, as "Rest:" could beside a verb "rest" that takes no target.
 - A condition at the end of a sentence is refused after a cost or several effects. A trigger there is refused after several effects, or any cost or condition, since it may only be meant to delay the last effect. "You may" alone is fine.
 - "If you have two cards" means two or more. A condition that always holds, or never does, is refused.
-- "Unless" is refused with any condition on a group's state, even one with "not". It's accepted for one thing, one person or a count.
+- "Unless" is refused with any condition on a group's state, even one with "not". It's accepted for one thing, one person or a count. An amount of a mass noun is one thing, even if it's written as "3 coins".
 - "Target ally" is the same as "an ally". "This card" always means the card that the text is on.
 - A pronoun means a trigger's "this" only when nothing else fits. Anywhere else, "this" counts like any other target, as it does once an earlier "it" has meant it.
-- "It" is refused if it would fall back to a trigger's "this" past a group or a person that its verb could take, or its adjective describe. A target that comes before it in the same verb doesn't count, as in "swap two enemies with it".
+- "It" is refused if it would fall back to a trigger's "this" past a group or a person that its verb could take, or its adjective describe. A target that comes before it in the same verb doesn't count, as in "swap two enemies with it". Once "this" is a target too, "it" isn't falling back, and means this card.
 - What a condition counts isn't a target, and takes no position. "It" or "them" is refused if it could mean that.
-- A phrase without a position, such as "that ally", "the wounded ally" or "those allies", is refused if a count of its noun agrees with it, and stands between it and the words that chose its target. Adjectives make no difference. House wording then says "the first ally" or "the first group of allies".
+- A phrase without a position, such as "that ally", "the wounded ally" or "those allies", is refused if a count of its noun agrees with it, and stands between it and the words that chose its target. Adjectives make no difference, and "a friendly unit" counts units as well as allies. House wording then says "the first ally" or "the first group of allies".
 - A count of one, or of a mass noun, agrees with a singular or a plural, a larger count only with a plural, and a count of none with neither. "Unless you control an ally" is a count of none.
 - "It" or "them" is never another target of the same verb. One that comes before it is ruled out, as in "swap an enemy with it". If it would mean one that comes after, as in "swap it with that enemy", it's refused.
 - "It" or "that enemy" is refused if it could mean each one of an earlier "each enemy" or "every enemy", even across sentences. After "all enemies" it can't mean that.
