@@ -24,12 +24,15 @@ pub fn Cursor.skip(edit self, count: Size) { @position += count }
 
 pub fn Cursor.move_to(edit self, position: Size) { @position = position }
 
-// `phrase` is one key, or several with spaces between them.
-pub fn Cursor.sees(self, phrase: Str) -> Bool {
-  tokens.begin_with(@upcoming(), phrase.split(' ').map(key => "{key}"))
+// `phrase` is one key, or several with spaces between them. It's looked for `after` that many
+// tokens.
+pub fn Cursor.sees(self, phrase: Str, after: Size = 0) -> Bool {
+  tokens.begin_with(@upcoming()[after..], phrase.split(' ').map(key => "{key}"))
 }
 
-pub fn Cursor.sees_any(self, phrases: [Str]) -> Bool { phrases.any(phrase => @sees(phrase)) }
+pub fn Cursor.sees_any(self, phrases: [Str], after: Size = 0) -> Bool {
+  phrases.any(phrase => @sees(phrase, after))
+}
 
 pub fn Cursor.eat(edit self, phrase: Str) -> Bool {
   if not @sees(phrase) { return false }
@@ -80,6 +83,16 @@ pub fn Cursor.expected(self, what: Str) -> Unreadable {
 // An error about the tokens since `start`. They're quoted, and `complaint` ends the sentence.
 pub fn Cursor.reject(self, start: Size, complaint: Str) -> Unreadable {
   @reject_span(@span_from(start), complaint)
+}
+
+// Fails with an error about the first of these phrases that comes next, if any does.
+pub fn Cursor.refuse_any(self, phrases: [Str], complaint: Str) {
+  phrase = phrases.first_where(phrase => @sees(phrase)) else return
+  words = @upcoming()[..phrase.split(' ').count()]
+  fail @reject_span(
+    Span { start: words[0].span.start, end: words[words.size - 1].span.end },
+    complaint,
+  )
 }
 
 pub fn Cursor.reject_span(self, span: Span, complaint: Str) -> Unreadable {

@@ -1,11 +1,14 @@
 // Reads a card's text into records, by recursive descent. README.md describes the grammar.
 
-part parser_conditions, parser_references, parser_sentences, parser_targets
+part parser_choices, parser_conditions, parser_references, parser_sentences, parser_targets
 
 import ./cursor { Cursor }
 import ./numbers
 import ./pronouns { Context, Mention, NounPhrase, Pronoun, Slot }
-import ./record { Ability, Action, Amount, Bound, Card, Clause, Condition, Count, Named, Target }
+import ./record {
+  Ability, Action, Amount, Bound, Card, Choice, Clause, Condition, Count, Named, Option, Outcome,
+  Target,
+}
 import ./terms { Preposition, Verb, WordClass }
 import ./tokens { Span }
 import ./vocabulary { Vocabulary }
@@ -28,6 +31,7 @@ type Parser {
   // No method hides or changes what `settle` finds wrong. Those that are left out never call it.
   claim every method except [
     back_reference,
+    check_after_choice,
     comparison,
     description,
     eat_list_separator,
@@ -81,7 +85,7 @@ data Argument { target: Target, pronoun: Span? }
 // Leaves the verb's targets in `arguments`.
 fn Parser.action(edit self, edit arguments: List<Argument>) -> Action {
   _ = @input.eat("you")
-  index = @eat_term(:verb) else fail @input.expected("a verb")
+  index = @eat_term(:verb) else fail @missing_verb()
   verb = @vocabulary.terms.verbs[index]
   var action = Action { verb: verb.name }
   arguments.clear()
@@ -124,12 +128,13 @@ fn Parser.argument(
 }
 
 fn Parser.eat_preposition(edit self, preposition: Preposition) -> Bool {
-  // Before a verb, "to" ends a cost.
+  // Before a verb or a choice, "to" ends a cost.
   if @input.sees("to") and @sees_verb(after: 1) { return false }
 
   found = @vocabulary.longest_match(@input.upcoming(), [:preposition]) else return false
   keys = @input.upcoming()[..found.size].map(token => token.key)
   if not preposition.spellings().any(text => tokens.keys(text) == keys) { return false }
+  if keys == ["to"] and @sees_choice(after: 1) { return false }
   @input.skip(found.size)
   true
 }

@@ -1,8 +1,10 @@
-// Reads an ability's trigger and sentences, and settles what each condition, cost or choice covers.
+// Reads an ability's trigger and sentences, and settles what each condition, cost or "you may"
+// covers.
 
 part of parser
 
 const then_phrases: [Str] = [", and then", "and then", ", then", "; then", "then", ";"]
+const cost_ends: [Str] = ["to", ":", tokens.arrow, ". if you do ,", ". if you do"]
 
 const condition_words: [Str] = ["if", "unless"]
 const trigger_words: [Str] = ["when", "whenever", "at"]
@@ -205,6 +207,10 @@ fn Parser.sentence(edit self, edit clauses: List<Clause>) {
       )
     }
 
+    if next.choice is not none and not next.has_lead_in() {
+      fail @input.reject(start, unclear_options)
+    }
+
     if next.is_plain() {
       clause.effects.extend(next.effects)
     } else if clause.is_plain() {
@@ -241,19 +247,24 @@ fn Parser.clause(edit self) -> Clause {
 
   is_optional = @input.eat_any(["you may", "may"])
   start = @context.position()
-  var clause = Clause { conditions, is_optional, effects: @actions() }
-  if @input.eat_any(["to", ":", tokens.arrow, ". if you do ,", ". if you do"]) {
+  var costs = List<Action>(), outcome = @outcome()
+  if @input.eat_any(cost_ends) {
     @context.end_lead_in(start)
-    clause.costs = replace(edit clause.effects, @actions())
+    costs = replace(edit outcome, @outcome()).effects
   }
 
-  clause
+  Clause {
+    conditions,
+    is_optional,
+    costs,
+    effects: take outcome.effects,
+    choice: take outcome.choice,
+  }
 }
 
-// Reads a list such as "pay 1 gold, discard a card and exhaust this".
-fn Parser.actions(edit self) -> List<Action> {
-  var arguments = List<Argument>()
-  var actions: List<Action> = [@action(edit arguments)]
+// Reads the rest of a list such as "pay 1 gold, discard a card and exhaust this".
+fn Parser.actions(edit self, take first: Action, edit arguments: List<Argument>) -> List<Action> {
+  var actions: List<Action> = [first]
   while @eat_list_separator() {
     next = @further_object(actions[actions.size - 1], edit arguments) else @action(edit arguments)
     actions.push(next)
@@ -264,7 +275,7 @@ fn Parser.actions(edit self) -> List<Action> {
 
 // Returns whether a list of actions goes on.
 fn Parser.eat_list_separator(edit self) -> Bool {
-  if @input.sees_any(then_phrases) { return false }
+  if @input.sees_any(then_phrases) or @input.sees(", or") { return false }
   if @input.eat_any([", and", "and"]) { return true }
 
   // A comma may also set off a condition or a trigger at the end of the sentence.

@@ -7,11 +7,11 @@ const determiners: [Str] = [
   "this", "those", "up to",
 ]
 
-fn Parser.sees_target(self) -> Bool {
-  next = @input.upcoming().first() else return false
-  @input.sees_any(determiners)
+fn Parser.sees_target(self, after: Size = 0) -> Bool {
+  next = @input.upcoming().get(after) else return false
+  @input.sees_any(determiners, after)
     or numbers.is_number(next.key)
-    or @vocabulary.longest_match(@input.upcoming(), [:verb, :place])?.class == :place
+    or @vocabulary.longest_match(@input.upcoming()[after..], [:verb, :place])?.class == :place
 }
 
 fn Parser.target(edit self, slot: Slot) -> Target {

@@ -20,13 +20,25 @@ pub data Clause {
   conditions: List<Condition> = [],
   is_optional: Bool = false,
   costs: List<Action> = [],
-  effects: List<Action>,
+  effects: List<Action> = [],
+  choice: Choice? = none,  // A sentence that has this has no other effects.
+}
+
+// What a sentence does, which is either its effects or a choice.
+pub data Outcome { effects: List<Action> = [], choice: Choice? = none }
+
+// The player takes one of two or more options, which are in their written order.
+pub data Choice { options: List<Option> }
+
+pub data Option { effects: List<Action> }
+
+// Whether it has a condition, "you may" or a cost.
+pub fn Clause.has_lead_in(self) -> Bool {
+  not @conditions.is_empty() or @is_optional or not @costs.is_empty()
 }
 
 // Whether the effects simply happen.
-pub fn Clause.is_plain(self) -> Bool {
-  @conditions.is_empty() and not @is_optional and @costs.is_empty()
-}
+pub fn Clause.is_plain(self) -> Bool { not @has_lead_in() and @choice is none }
 
 pub type Condition = count(Tally) | state(State)
 

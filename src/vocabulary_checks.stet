@@ -54,7 +54,13 @@ fn Vocabulary.check(self) {
 
 // "Rest: Draw a card" has a cost if "rest" is a verb that stands alone.
 fn Vocabulary.check_label(self, label: Str) {
-  _ = parser.parse(self, label) catch _ { return }
+  card = parser.parse(self, label) catch _ { return }
+
+  // A choice is never a cost, so "Rest or pass:" can only be a label.
+  if card.abilities.any(ability => ability.clauses.any(clause => clause.choice is not none)) {
+    return
+  }
+
   fail invalid("before a colon, the label \"{label}\" could be mistaken for a cost")
 }
 

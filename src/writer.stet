@@ -112,8 +112,27 @@ fn Writer.costs_and_effects(edit self, clause: Clause) -> Text {
     text += costs.join(@style.between_costs) + @style.after_costs
   }
 
-  effects = clause.effects.map(effect => @action(effect))
-  text + effects.join(@style.between_effects)
+  text + @outcome(clause.effects, clause.choice)
+}
+
+fn Writer.outcome(edit self, effects: [Action], choice: record.Choice?) -> Text {
+  if choice is some(offered) { @choice(offered) } else { @effects(effects, @style.between_effects) }
+}
+
+fn Writer.effects(edit self, effects: [Action], separator: Str) -> Text {
+  effects.map(effect => @action(effect)).join(separator)
+}
+
+fn Writer.choice(edit self, choice: record.Choice) -> Text {
+  var options = choice.options.map(option => @effects(option.effects, ", then "))
+  if options.size < 2 {
+    fail InvalidRecord { message: "a choice needs two or more options" }
+  }
+
+  if options.size == 2 { return options.join(" or ") }
+
+  options[options.size - 1].insert(0, "or ")
+  options.join(", ")
 }
 
 fn Writer.action(edit self, action: Action) -> Text {

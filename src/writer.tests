@@ -1,11 +1,5 @@
 import json
-import ./samples { skirmish, skirmish_json }
-
-fn wordings(text: Str) -> (Text, Text) {
-  game = skirmish()
-  card = parser.parse(game, text)
-  (write(game, card, :full), write(game, card, :compact))
-}
+import ./samples { skirmish, skirmish_json, wordings }
 
 test "the spec's example" {
   expect wordings("When this enters, discard a card to move an ally, then heal it")

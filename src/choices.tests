@@ -1,0 +1,150 @@
+import ./layout { DoesNotFit, TextBox, fit }
+import ./parser { parse }
+import ./record { Ability, Action, Card, Choice, Clause, Option }
+import ./samples { refusal, refused_words, skirmish, skirmish_json, wordings }
+import ./vocabulary { Vocabulary }
+import ./writer { InvalidRecord, Style, write }
+
+fn clauses(text: Str) -> List<Clause> { parse(skirmish(), text).abilities[0].clauses }
+
+// Lists the verbs of each option in the last sentence.
+fn options(text: Str) -> List<Text> {
+  choice = clauses(text).last()?.choice else return []
+  choice.options.map(option => option.effects.map(effect => effect.verb).join(" "))
+}
+
+test "phrasings of one choice have one record" {
+  text = each(
+    "Whenever this comes into play, either draw one card or get 2 coins",
+    "Enter: Draw 1 card, or you gain 2 gold.",
+  )
+  expect parse(skirmish(), text)
+    == parse(skirmish(), "When this enters, draw a card or gain 2 gold")
+  expect options(text) == ["draw", "gain"] and clauses(text)[0].effects.is_empty()
+  expect wordings(text).0 == "When this enters, draw a card or gain 2 gold."
+}
+
+test "a choice is fitted whole, or refused" {
+  game = skirmish()
+  card = parse(game, "When this enters, draw a card or gain 2 gold")
+  expect fit(game, card, TextBox { columns: 36, lines: 1 }).paragraphs
+    == [["Enter: Draw 1 card or gain 2 gold."]]
+  expect fit(game, card, TextBox { columns: 20, lines: 1 }) fails DoesNotFit { lines_needed: 2, .. }
+}
+
+test "three options keep their order, however they are listed" {
+  (first, second) = each((" or", " or"), (",", ", or"), (",", " or"), (", or", ", or"))
+  expect wordings("{each("", "Either ")}pass{first} deal 1 dmg to up to 2 foes{second} draw a card")
+    == (
+      "Pass, deal 1 damage to up to two enemies, or draw a card.",
+      "Pass, deal 1 dmg to up to 2 foes, or draw 1 card.",
+    )
+}
+
+test "what comes before a choice covers all of it, and the next sentence is apart" {
+  text = "Pass. If you have 2 or more gold, you may pay 1 gold, pass to draw a card or pass. Pass"
+  expect options(text).is_empty() and clauses(text).size == 3
+  expect wordings(text).0
+    == "Pass. If you have 2 or more gold, you may pay 1 gold and pass to draw a card or pass. Pass."
+  expect wordings("Pass. Then draw a card or pass. Pass").0 == "Pass. Draw a card or pass. Pass."
+  expect wordings("Pass, then you may draw a card or pass").0
+    == "Pass. You may draw a card or pass."
+}
+
+test "commas only list options if an or ends their own list" {
+  ending =
+    each(" to draw", " to either draw", ": Draw", ". If you do, draw", ". Draw", "; may draw")
+  text = "Exhaust an ally, heal it{ending} a card or pass"
+  expect options(text) == ["draw", "pass"]
+}
+
+test "or isn't mixed with and or then" {
+  (text, words) = each(
+    ("Draw a card and gain 1 gold or heal an ally", "or"),
+    ("Draw a card, pass and gain 1 gold, or heal an ally", ", or"),
+    ("Draw a card; or pass", "; or"),
+    ("Draw a card or gain 1 gold, then pass", ", then"),
+    ("Draw a card or gain 1 gold, then you may pass", ", then"),
+    ("Draw a card or gain 1 gold and pass", "and"),
+    ("Draw a card or gain 1 gold, pass or heal this", ","),
+    ("Draw a card, then gain 1 gold or pass", "gain 1 gold or pass"),
+    ("You may draw a card; either gain 1 gold or pass", "either gain 1 gold or pass"),
+  )
+  expect refused_words(text) == words
+  expect refusal(text).ends_with(`a sentence of its own, or write "choose one: A; B; or C"`)
+}
+
+test "a choice isn't a cost, and an option has none" {
+  text = "Pay 2 gold or discard a card{each(" to", ":", " →", ". If you do,")} ready this"
+  expect refusal(text)
+    == `"Pay 2 gold or discard a card" would be a choice of costs, or give an option a cost, so write `
+      + "an ability for each cost, or put one cost before the whole choice"
+}
+
+test "a condition or a trigger isn't written after a choice" {
+  ending = each(
+    "if you control an ally",
+    "unless this is wounded",
+    "at the end of the round",
+    "when this enters",
+  )
+  text = "{each("", "Dawn: ", "Pass. ")}Draw a card or gain 1 gold{each("", ",")} {ending}"
+  expect refusal(text).ends_with("so put it before what it covers")
+  expect refused_words(text).contains(ending.cut(' ').0)
+}
+
+test "an option has no condition, trigger, you may or choice of its own" {
+  expect refusal("Pass or {each("you may", "if this is wounded,", "at the end of the round")} pass")
+    .ends_with("can't be part of an option, so put it before the whole choice")
+  expect refusal("Pass {each("or", "and")} either draw a card or gain 1 gold")
+    .starts_with(`"either" begins a choice, which has to be all the effects of its sentence`)
+}
+
+test "or is only between whole effects" {
+  expect refused_words(
+    each(
+      "Heal or ready an ally",
+      "Gain 1 or 2 gold",
+      "Return an ally or an item to your hand",
+      "If this is wounded or you control an ally, pass",
+      "Pass if this is wounded or you control an ally",
+      "When this enters or attacks, pass",
+      "Pass when this enters or when this attacks",
+    )
+  ) == "or"
+  expect refusal("Either draw a card")
+    == `expected "or" and another option, but the ability ends there`
+}
+
+test "a game's own terms may have the words of a choice" {
+  game = Vocabulary.from_json("""
+    \{"places": [\{"name": "either pile"}, \{"name": "the row"}],
+     "verbs": [\{"name": "pass"}, \{"name": "end"}, \{"name": "either way"}, \{"name": "go",
+       "prepositions": [\{"name": "to", "objects": ["either pile"], "is_optional": true},
+         \{"name": "to either end of", "objects": ["the row"], "is_optional": true}]}],
+     "phases": [\{"name": "dusk or dawn", "label": "Pass or end"}]}
+    """)
+  text = each(
+    "Either way.",
+    "Either way or pass.",
+    "Pass, go to either pile, or end.",
+    "Pass, go to either end of the row, or end.",
+    "Pass or end: Pass or end.",
+  )
+  expect write(game, parse(game, text), :compact) == text
+  expect parse(game, "Go to either pass or end") == parse(game, "Go → pass or end")
+  expect parse(game, "Pass{each("", ",")} at dusk or dawn") == parse(game, "Pass or end: Pass")
+}
+
+test "a choice that no text could mean is refused" {
+  pass = Action { verb: "pass" }
+  one = Option { effects: [pass] }
+  clause = each(
+    Clause { choice: Choice { options: [] } },
+    Clause { choice: Choice { options: [one] } },
+    Clause { choice: Choice { options: [one, Option { effects: [] }] } },
+    Clause { effects: [pass], choice: Choice { options: [one, one] } },
+  )
+  card = Card { abilities: [Ability { clauses: [clause] }] }
+  expect write(skirmish(), card, each(Style.all)) fails InvalidRecord { .. }
+}

@@ -1,0 +1,113 @@
+// Reads a sentence's effects, which may be a choice between several options.
+
+part of parser
+
+const or_phrases: [Str] = ["or", ", or"]
+const lead_in_words: [Str] = ["if", "unless", "you may", "may", "when", "whenever", "at"]
+
+// Any of these ends a list that has only commas so far.
+const list_ends = Set.of(tokens.keys("and then if unless when whenever . ; : →"))
+
+const unclear_options =
+  "leaves the options unclear, as \"or\" is mixed with \"and\" or \"then\". Put "
+    + "what always happens in a sentence of its own, or write \"choose one: A; B; or C\""
+
+const choice_of_costs = "would be a choice of costs, or give an option a cost, so write an ability "
+  + "for each cost, or put one cost before the whole choice"
+
+// Reads a list of actions, which may turn out to be costs, or else a choice.
+fn Parser.outcome(edit self) -> Outcome {
+  start = @input.position
+  has_either = @sees_keyword("either", after: 0) and @input.eat("either")
+  var arguments = List<Argument>()
+  first = @action(edit arguments)
+  if has_either or @sees_more_options() {
+    choice = @listed_choice(first, edit arguments)
+    @check_after_choice(start)
+    return Outcome { choice }
+  }
+
+  effects = @actions(first, edit arguments)
+  @input.refuse_any(["or", ", or", "; or"], unclear_options)
+  Outcome { effects }
+}
+
+// A game's verb or place may begin with this word too, and then it isn't the grammar's.
+fn Parser.sees_keyword(self, word: Str, after: Size) -> Bool {
+  @input.sees(word, after)
+    and @vocabulary.longest_match(@input.upcoming()[after..], [:verb, :place]) is none
+}
+
+fn Parser.sees_choice(self, after: Size) -> Bool {
+  @sees_keyword("either", after) and @sees_verb(after + 1)
+}
+
+// Whether the action that was just read is an option. After a comma, only the list's end can tell.
+fn Parser.sees_more_options(self) -> Bool {
+  if @input.sees("or") { return true }
+
+  // A comma may also set off a trigger, whose name may have an "or" in it.
+  if not @input.sees(",") or @input.sees_any(trigger_words, after: 1) { return false }
+
+  upcoming = @input.upcoming()
+  var at = 1, is_after_to = false
+  while upcoming.get(at) is some(token) {
+    if token.key == "or" { return true }
+
+    // If a verb follows "to" sooner than a target does, the list was of costs.
+    if list_ends.has(token.key) or (is_after_to and @sees_verb(after: at)) { return false }
+
+    size = @vocabulary.longest_match(upcoming[at..], [:preposition])?.size else 1
+    is_after_to = (token.key == "to" and size == 1) or (is_after_to and not @sees_target(after: at))
+    at += size
+  }
+
+  false
+}
+
+// Reads the rest of "A or B", "A or B or C" or "A, B, or C".
+fn Parser.listed_choice(edit self, take first: Action, edit arguments: List<Argument>) -> Choice {
+  var options: List<Option> = [Option { effects: [first] }], has_or = false
+  loop {
+    if @input.eat_any(or_phrases) {
+      has_or = true
+    } else if has_or {
+      return Choice { options }
+    } else if not @input.eat(",") {
+      fail @input.expected("\"or\" and another option")
+    }
+
+    options.push(Option { effects: [@option_start(edit arguments)] })
+  }
+}
+
+// Reads the first effect of an option.
+fn Parser.option_start(edit self, edit arguments: List<Argument>) -> Action {
+  @input.refuse_any(lead_in_words, "can't be part of an option, so put it before the whole choice")
+  @action(edit arguments)
+}
+
+// A choice is all that's left of its sentence. This one began at the position `start`.
+fn Parser.check_after_choice(edit self, start: Size) {
+  if @input.sees_any(cost_ends) { fail @input.reject(start, choice_of_costs) }
+
+  @input.refuse_any(["if", "unless", ", if", ", unless"], unclear_reach)
+  if @input.sees(",") and @input.sees_any(trigger_words, after: 1) { @input.skip(1) }
+  if @input.sees_any(trigger_words) {
+    (_, span) = @trailing_trigger()
+    fail @input.reject_span(span, unclear_reach)
+  }
+
+  @input.refuse_any(then_phrases, unclear_options)
+  @input.refuse_any([", and", "and", ","], unclear_options)
+}
+
+// Says why there's no verb where an action should begin.
+fn Parser.missing_verb(self) -> cursor.Unreadable {
+  if not @sees_choice(after: 0) { return @input.expected("a verb") }
+  @input.reject_span(
+    @input.upcoming()[0].span,
+    "begins a choice, which has to be all the effects of its sentence, so give it a sentence of its "
+      + "own, or list all the options in one choice",
+  )
+}
