@@ -148,3 +148,10 @@ test "a choice that no text could mean is refused" {
   card = Card { abilities: [Ability { clauses: [clause] }] }
   expect write(skirmish(), card, each(Style.all)) fails InvalidRecord { .. }
 }
+
+test "a record that uses another option's target is refused" {
+  var card = parse(skirmish(), "Heal an ally or ready this")
+  edit choice = card.abilities[0].clauses[0].choice else panic("it's a choice")
+  choice.options[1].effects[0].object = :earlier(record.Reference { id: 1 })
+  expect write(skirmish(), card, each(Style.all)) fails InvalidRecord { .. }
+}

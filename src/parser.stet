@@ -24,7 +24,14 @@ type Parser {
   claim every method { @input.text == old @input.text }
 
   // Those that are left out can't fail.
-  claim every method except [eat_list_separator, eat_preposition, eat_term, label, named_target] {
+  claim every method except [
+    eat_list_separator,
+    eat_preposition,
+    eat_term,
+    end_option,
+    label,
+    named_target,
+  ] {
     if fails cursor.Unreadable(refusal) { refusal.span.is_within(@input.text) }
   }
 
@@ -38,6 +45,7 @@ type Parser {
     eat_preposition,
     eat_term,
     end_ability,
+    end_option,
     fill,
     label,
     leading_trigger,

@@ -67,7 +67,7 @@ fn Parser.sees_more_options(self) -> Bool {
 
 // Reads the rest of "A or B", "A or B or C" or "A, B, or C".
 fn Parser.listed_choice(edit self, take first: Action, edit arguments: List<Argument>) -> Choice {
-  var options: List<Option> = [Option { effects: [first] }], has_or = false
+  var options: List<Option> = [@end_option([first])], has_or = false
   loop {
     if @input.eat_any(or_phrases) {
       has_or = true
@@ -77,8 +77,14 @@ fn Parser.listed_choice(edit self, take first: Action, edit arguments: List<Argu
       fail @input.expected("\"or\" and another option")
     }
 
-    options.push(Option { effects: [@option_start(edit arguments)] })
+    effect = @option_start(edit arguments)
+    options.push(@end_option([effect]))
   }
+}
+
+fn Parser.end_option(edit self, take effects: List<Action>) -> Option {
+  @context.end_branch(effects)
+  Option { effects }
 }
 
 // Reads the first effect of an option.

@@ -51,12 +51,15 @@ fn Parser.settle(self, reference: BackReference, span: Span, slot: Slot) -> Ment
       and every other in @context.mentions { other == result or not other.fits(pronoun, slot) }
   }
 
+  claim if succeeds { @context.can_reach(result.target) }
   claim if fails { span.is_within(@input.text) }
 
   // This says how each call ends, by how many targets fit.
   claim if reference is :plain(pronoun) {
     fitting = @context.mentions.filter(mention => mention.fits(pronoun, slot))
-    if fitting.size >= 2 {
+    if @context.only_fits_out_of_reach(pronoun, slot) {
+      fails cursor.Unreadable(refusal) and refusal.span == span
+    } else if fitting.size >= 2 {
       fails Ambiguous(report) and report.span == span and @has_readings(report, fitting)
     } else if @context.doubt(pronoun, slot) is not none {
       fails cursor.Unreadable(refusal) and refusal.span == span
@@ -86,6 +89,11 @@ fn Parser.settle(self, reference: BackReference, span: Span, slot: Slot) -> Ment
     :nothing => fail @input.reject_span(span, "has no earlier target that it could mean")
     :one(mention) => mention
     :several(mentions) => fail @ambiguity(span, mentions)
+    :out_of_reach => fail @input.reject_span(
+      span,
+      "could only mean a target from another branch, which may never be taken, so choose that target "
+        + "in an earlier sentence",
+    )
     :doubtful(:targets_together) => fail @input.reject_span(
       span,
       "could mean several targets together, so name each one that is meant, with \"the first group of\" "

@@ -2,7 +2,7 @@
 // The parser and the writer both ask here, which is why they agree.
 
 import ./numbers
-import ./record { Selection, Target }
+import ./record { Action, Selection, Target }
 import ./terms { Noun }
 
 // A mass noun, such as "gold", can be either "it" or "them", since it may be written as "2 coins".
@@ -163,6 +163,7 @@ pub type Context {
   counted: Map<Counted, Size> = Map(),  // This many of `mentions` stand before its latest count.
   pub readonly is_triggered_by_this: Bool = false,
   namings: List<Naming> = [],
+  out_of_reach: Set<Int> = Set(),  // These are the ids that were chosen in a branch that's over.
 }
   claim every at, mention in @mentions {
     every earlier in 0..at { @mentions[earlier].target != mention.target }
@@ -213,6 +214,20 @@ pub fn Context.position(self) -> Size { @namings.size }
 pub fn Context.end_lead_in(edit self, start: Size) {
   end = @position()
   for edit naming in @namings[start..] { naming.lead_in_end = end }
+}
+
+// Notes the end of a branch that has these actions. It may never be taken, so what they choose is
+// out of reach from here on.
+pub fn Context.end_branch(edit self, actions: [Action]) {
+  for action in actions {
+    for target in action.targets() {
+      if target is :chosen(selection) { @out_of_reach.add(selection.id) }
+    }
+  }
+}
+
+pub fn Context.can_reach(self, target: Target) -> Bool {
+  not (target is :earlier(reference) and @out_of_reach.has(reference.id))
 }
 
 // The "this" of "when this enters" only says when the ability happens, so it isn't a target.
@@ -334,13 +349,17 @@ fn Context.could_be_group(self, pronoun: Pronoun, slot: Slot) -> Bool {
   })
 }
 
-pub type Meaning = nothing | one(Mention) | several(List<Mention>) | doubtful(Doubt)
+pub type Meaning = nothing | one(Mention) | several(List<Mention>) | doubtful(Doubt) | out_of_reach
 
 pub fn Context.resolve(self, pronoun: Pronoun, slot: Slot) -> Meaning {
-  // A pronoun is never guessed. Whenever two targets fit it, both are reported.
+  // A pronoun is never guessed. Whenever two targets fit it, and either is in reach, both are
+  // reported.
   claim every one in @mentions {
     every other in @mentions {
-      if one != other and one.fits(pronoun, slot) and other.fits(pronoun, slot) {
+      if one != other
+          and one.fits(pronoun, slot)
+          and other.fits(pronoun, slot)
+          and @can_reach(one.target) {
         result is :several(readings) and readings.has(one) and readings.has(other)
       }
     }
@@ -421,9 +440,21 @@ pub fn Context.resolve(self, pronoun: Pronoun, slot: Slot) -> Meaning {
 
   // A clear pronoun is never refused.
   spec fitting = @mentions.count(mention => mention.fits(pronoun, slot))
-  claim if fitting == 1 and @doubt(pronoun, slot) is none { result is :one(_) }
+  claim if fitting == 1
+      and @doubt(pronoun, slot) is none
+      and not @only_fits_out_of_reach(pronoun, slot) {
+    result is :one(_)
+  }
+
+  // A pronoun never means a target that may not have been chosen, or falls back past one.
+  claim if result is :one(meant) { @can_reach(meant.target) }
+  claim (result is :out_of_reach) == @only_fits_out_of_reach(pronoun, slot)
 
   candidates = @candidates(pronoun, slot)
+  if not candidates.is_empty() and not candidates.any(mention => @can_reach(mention.target)) {
+    return :out_of_reach
+  }
+
   if candidates.size > 1 { return :several(candidates) }
   if @doubt(pronoun, slot) is some(doubt) { return :doubtful(doubt) }
   if candidates is [only] { return :one(only) }
@@ -431,6 +462,12 @@ pub fn Context.resolve(self, pronoun: Pronoun, slot: Slot) -> Meaning {
     :one(this_mention)
   } else {
     :nothing
+  }
+}
+
+pub spec fn Context.only_fits_out_of_reach(self, pronoun: Pronoun, slot: Slot) -> Bool {
+  @mentions.any(mention => mention.fits(pronoun, slot)) and every mention in @mentions {
+    not mention.fits(pronoun, slot) or not @can_reach(mention.target)
   }
 }
 
@@ -451,13 +488,18 @@ pub fn Context.resolve_ranked(self, phrase: NounPhrase, rank: Rank) -> Meaning {
     }
   }
 
-  // "The first single ally" is never refused, if there is one.
+  claim if result is :one(meant) { @can_reach(meant.target) }
+
+  // "The first single ally" is never refused, if there is one and it's in reach.
   claim if rank.is_single {
     (result is :one(_))
-      == (1 <= rank.ordinal <= @mentions.count(mention => mention.is_described_by(phrase)))
+      == (@mentions.filter(mention => mention.is_described_by(phrase)).get(rank.ordinal - 1)
+          is some(meant)
+        and @can_reach(meant.target))
   }
 
   meant = @described_by(phrase).get(rank.ordinal - 1) else return :nothing
+  if not @can_reach(meant.target) { return :out_of_reach }
   if not rank.is_single and @follows_group(meant, phrase) {
     :doubtful(:member_of_group)
   } else {
@@ -504,10 +546,11 @@ pub fn Context.clear_reference(self, mention: Mention, word: Str) -> Text {
     can_be_plural: is_plural,
   }
 
-  // The phrase has to be clear whatever its verb takes.
+  // The phrase has to be clear whatever its verb takes. A reading may name a target out of reach.
   kinds = @mentions.map(each => each.kind) + @counted.map((counted, _) => counted.kind)
   anywhere = Slot { word, accepts: kinds }
-  if @resolve(:description(phrase), anywhere) == :one(mention) {
+  pronoun: Pronoun = :description(phrase)
+  if @candidates(pronoun, anywhere) == [mention] and @doubt(pronoun, anywhere) is none {
     return if is_plural { "those {word}" } else { "that {word}" }
   }
 

@@ -1,5 +1,6 @@
+import ./cursor
 import ./parser { Ambiguous, Reading, parse }
-import ./samples { refusal, skirmish }
+import ./samples { refusal, refused_words, skirmish, wordings }
 import ./tokens { Span }
 
 fn last_target(text: Str) -> Target? {
@@ -288,4 +289,44 @@ test "a plural could take in a target that only got its noun or adjective later"
     "Tap an enemy. If that enemy unit is wounded, move two units, then heal those units",
   )
   expect refusal(text).contains("could mean several targets together")
+}
+
+// Returns whether the text is refused at its last words, because what they fit is out of reach.
+fn is_out_of_reach(start: Str, words: Str) -> Bool {
+  _ = parse(skirmish(), "{start} {words}") catch cursor.Unreadable(e) {
+    return e.span == Span { start: start.size + 1, end: start.size + 1 + words.size }
+      and e.message.ends_with("so choose that target in an earlier sentence")
+  }
+
+  false
+}
+
+test "a target that an option chooses is out of reach everywhere else" {
+  (start, words) = each(
+    ("When this enters, destroy an enemy or heal", "it"),
+    ("Heal an ally or draw a card. Ready", "that ally"),
+    ("Heal an ally or ready an ally. Move", "it"),
+    ("Heal an ally or draw a card. Move an ally, then ready", "the first ally"),
+    ("Pass or heal two allies. If you control an ally, ready", "them"),
+  )
+  expect is_out_of_reach(start, words)
+  expect refused_words("Heal an ally, ready it, or pass") == "it"
+  expect refused_words("Heal an ally or pass. If that ally is wounded, pass") == "that ally"
+}
+
+test "a target from before a choice stays in reach, as this and places do" {
+  expect wordings("Choose an ally. Heal it or move it. Ready it").0
+    == "Choose an ally. Heal that ally or move that ally. Ready that ally."
+  expect wordings("Exhaust an ally to heal it or move it").0
+    == "Exhaust an ally to heal that ally or move that ally."
+  expect last_target("You may exhaust an ally. Heal it") == earlier(1)
+  expect last_target("Heal this or draw a card. Ready it") == :this
+  expect last_target("Search your deck or pass. Shuffle it") is :place(_)
+}
+
+test "a target out of reach still fits a pronoun, and keeps its position" {
+  expect phrases("Choose an ally. Move an enemy or heal it") == ["that ally", "that enemy"]
+
+  text = "Heal an ally or draw a card. Move an ally, then ready the second ally."
+  expect last_target(text) == earlier(3) and wordings(text).0 == text
 }

@@ -63,6 +63,12 @@ pub data State { subject: Target, adjective: Text, is_negated: Bool = false }
 
 pub data Action { verb: Text, object: Target? = none, complements: List<Complement> = [] }
 
+// These are in the order that they're written.
+pub fn Action.targets(self) -> List<Target> {
+  object: List<Target> = if @object is some(target) { [target] } else { [] }
+  object + @complements.map(complement => complement.target)
+}
+
 // The "to an enemy" of "deal 2 damage to an enemy".
 pub data Complement { preposition: Text, target: Target }
 

@@ -42,7 +42,8 @@ pub fn write(vocabulary: Vocabulary, card: Card, style: Style) -> Text {
   text
 }
 
-// Writes one ability.
+// Writes one ability. It doesn't note where branches end, since a target out of reach makes no
+// difference to what the others are called, and a use of one is refused when it's read back.
 type Writer { vocabulary: read Vocabulary, style: Style, context: Context = Context() }
 
 fn write_ability(vocabulary: Vocabulary, ability: Ability, style: Style) -> Text {
