@@ -1,3 +1,4 @@
+import ./cursor
 import ./layout { DoesNotFit, TextBox, fit }
 import ./parser { parse }
 import ./record { Ability, Action, Card, Choice, Clause, Option }
@@ -154,4 +155,58 @@ test "a record that uses another option's target is refused" {
   edit choice = card.abilities[0].clauses[0].choice else panic("it's a choice")
   choice.options[1].effects[0].object = :earlier(record.Reference { id: 1 })
   expect write(skirmish(), card, each(Style.all)) fails InvalidRecord { .. }
+}
+
+test "an option that is only a target repeats the one before it" {
+  (text, full) = each(
+    (
+      "Discard a card to gain 2 gold or 1 VP",
+      "Discard a card to gain 2 gold or gain a victory point.",
+    ),
+    (
+      "Deal 2 damage to an enemy, an opponent or this",
+      "Deal 2 damage to an enemy, deal 2 damage to an opponent, or deal 2 damage to this.",
+    ),
+    (
+      "Choose an item. Pass or return it from discards to hand or deck",
+      "Choose an item. Pass, return that item from the discard pile to your hand, or return that "
+        + "item from the discard pile to your deck.",
+    ),
+  )
+  expect wordings(text).0 == full
+  expect refusal("Pass or an ally") == `expected a verb, but found "an"`
+  expect refusal("Draw a card or 2 gold") == `"2 gold" can't go with "draw", which takes: card`
+}
+
+test "what an option repeats takes no position until it is spelled out" {
+  expect wordings("Swap an ally with this or an enemy. Move an ally, then heal the second ally").0
+    == "Swap an ally with this or swap an ally with an enemy. Move an ally, then heal the third ally."
+}
+
+test "it is never a target that its option repeats" {
+  expect wordings("Choose an ally. Swap an enemy with two units or it").0
+    == "Choose an ally. Swap an enemy with two units or swap an enemy with that ally."
+  expect refusal("Choose an ally. Swap it with this or that ally")
+    .starts_with(`"it" would be the same as another target of its verb`)
+  expect refusal("When this enters, heal an ally or it").ends_with("in an earlier sentence")
+}
+
+test "an option that is only a target refers to its own copy of what it repeats" {
+  game = Vocabulary.from_json(
+    skirmish_json.replace(`"the discard pile"], "is_optional"`, `"ally"], "is_optional"`)
+  )
+  expect parse(game, "Return an ally from that ally to hand or deck") == parse(
+    game,
+    "Return an ally from that ally to hand or return an ally from the second ally to deck",
+  )
+}
+
+test "words that could end every option aren't given to just the last" {
+  game = Vocabulary.from_json(
+    skirmish_json.replace(`"your hand", "your deck"]`, `"your hand"], "is_optional": true`)
+  )
+  expect parse(game, "Return an ally or an item to hand") fails cursor.Unreadable {
+    message: `"to" can't follow an option that is only a target, so give each option its verb`,
+    ..,
+  }
 }

@@ -25,6 +25,7 @@ type Parser {
 
   // Those that are left out can't fail.
   claim every method except [
+    chosen_afresh,
     eat_list_separator,
     eat_preposition,
     eat_term,
@@ -39,6 +40,7 @@ type Parser {
   claim every method except [
     back_reference,
     check_after_choice,
+    chosen_afresh,
     comparison,
     description,
     eat_list_separator,
@@ -103,7 +105,7 @@ fn Parser.action(edit self, edit arguments: List<Argument>) -> Action {
 
   for preposition in verb.prepositions {
     if @eat_preposition(preposition) {
-      target = @argument("{verb.name} … {preposition.name}", preposition.objects, edit arguments)
+      target = @complement(verb, preposition, edit arguments)
       action.complements.push(record.Complement { preposition: preposition.name, target })
     } else if not preposition.is_optional {
       fail @input.expected("\"{preposition.name}\" and a target")
@@ -111,6 +113,16 @@ fn Parser.action(edit self, edit arguments: List<Argument>) -> Action {
   }
 
   action
+}
+
+// Reads the target that follows a preposition.
+fn Parser.complement(
+  edit self,
+  verb: Verb,
+  preposition: Preposition,
+  edit arguments: List<Argument>,
+) -> Target {
+  @argument("{verb.name} … {preposition.name}", preposition.objects, edit arguments)
 }
 
 // Reads a verb's next target. "It" or "them" is never one of the others, before or after it.

@@ -77,7 +77,7 @@ fn Parser.listed_choice(edit self, take first: Action, edit arguments: List<Argu
       fail @input.expected("\"or\" and another option")
     }
 
-    effect = @option_start(edit arguments)
+    effect = @option_start(options[options.size - 1], edit arguments)
     options.push(@end_option([effect]))
   }
 }
@@ -87,10 +87,61 @@ fn Parser.end_option(edit self, take effects: List<Action>) -> Option {
   Option { effects }
 }
 
-// Reads the first effect of an option.
-fn Parser.option_start(edit self, edit arguments: List<Argument>) -> Action {
+// Reads the first effect of the option after `previous`. `arguments` has the last verb's targets.
+fn Parser.option_start(edit self, previous: Option, edit arguments: List<Argument>) -> Action {
   @input.refuse_any(lead_in_words, "can't be part of an option, so put it before the whole choice")
-  @action(edit arguments)
+  if arguments.is_empty() or not @sees_target() { return @action(edit arguments) }
+  @repeated_action(previous.effects[0], edit arguments)
+}
+
+// Reads the end of "deal 2 damage to an enemy or an ally" as "deal 2 damage to an ally".
+fn Parser.repeated_action(edit self, previous: Action, edit arguments: List<Argument>) -> Action {
+  verb = @vocabulary.terms.verb(previous.verb) else panic("the verb was just read")
+  _ = arguments.pop()
+  var action = @chosen_afresh(previous)
+  if edit action.complements.last() is some(last) {
+    preposition = verb.prepositions.first_where(each => each.name == last.preposition)
+      else panic("the preposition was just read")
+    last.target = @complement(verb, preposition, edit arguments)
+  } else {
+    action.object = @argument(verb.name, verb.objects, edit arguments)
+  }
+
+  // In "move an ally or an enemy to your hand", both options may be meant to end the same way.
+  start = @input.position
+  for preposition in verb.prepositions {
+    if @eat_preposition(preposition) {
+      fail @input.reject(
+        start,
+        "can't follow an option that is only a target, so give each option its verb",
+      )
+    }
+  }
+
+  action
+}
+
+// Copies the action that was just read, with new ids for what it chooses before its last target.
+// The text doesn't have those targets, so no pronoun or position finds them.
+fn Parser.chosen_afresh(edit self, previous: Action) -> Action {
+  targets = previous.targets()
+  shift = targets.count(target => target is :chosen(_))
+  first_id = @selection_count - shift + 1
+  @selection_count += targets[..targets.size - 1].count(target => target is :chosen(_))
+
+  var action = copy previous
+  if edit action.object is some(object) { renumber(edit object, first_id, shift) }
+  for edit complement in action.complements { renumber(edit complement.target, first_id, shift) }
+  action
+}
+
+// Adds `shift` to the target's id, if that's `first_id` or later.
+fn renumber(edit target: Target, first_id: Int, shift: Int) {
+  match edit target {
+    :chosen(selection) => selection.id += shift
+    :earlier(reference) => if reference.id >= first_id { reference.id += shift }
+    :this | :place(_) => {}
+  }
 }
 
 // A choice is all that's left of its sentence. This one began at the position `start`.
