@@ -17,7 +17,9 @@ fn options(text: Str) -> List<Text> {
 test "phrasings of one choice have one record" {
   text = each(
     "Whenever this comes into play, either draw one card or get 2 coins",
+    "When this enters, choose one: Draw a card; or gain 2 gold",
     "Enter: Draw 1 card, or you gain 2 gold.",
+    "Enter: You either draw a card or gain 2 gold.",
   )
   expect parse(skirmish(), text)
     == parse(skirmish(), "When this enters, draw a card or gain 2 gold")
@@ -133,7 +135,8 @@ test "a game's own terms may have the words of a choice" {
     "Pass or end: Pass or end.",
   )
   expect write(game, parse(game, text), :compact) == text
-  expect parse(game, "Go to either pass or end") == parse(game, "Go → pass or end")
+  expect parse(game, "Go to {each("either pass", "choose one: pass;")} or end")
+    == parse(game, "Go → pass or end")
   expect parse(game, "Pass{each("", ",")} at dusk or dawn") == parse(game, "Pass or end: Pass")
 }
 
@@ -209,4 +212,48 @@ test "words that could end every option aren't given to just the last" {
     message: `"to" can't follow an option that is only a target, so give each option its verb`,
     ..,
   }
+}
+
+test "an option after choose one may have several effects" {
+  expect wordings("Pass. Choose one: Draw two cards; gain 1 gold; or heal an ally and ready it")
+    == (
+      "Pass. Choose one: draw two cards; gain 1 gold; or heal an ally, then ready that ally.",
+      "Pass. Choose one: draw 2 cards; gain 1 gold; or heal 1 ally, then ready it.",
+    )
+  expect options("Choose one: Pass, draw a card, and then pass; or heal this and an ally; or pass")
+    == ["pass draw pass", "heal heal", "pass"]
+  expect options("Choose one: Heal an ally; or an enemy") == ["heal", "heal"]
+}
+
+test "the colon of choose one isn't a cost's" {
+  menu = "choose one: pass, then pass; or draw a card"
+  text = each("Pay 1 gold to {menu}. Pass.", "Pass. You may {menu}. If this is wounded, {menu}.")
+  expect wordings(text).0 == text
+  expect clauses("Pass, then you may {menu}") == clauses("Pass. You may {menu}")
+  expect clauses("Exhaust this: {menu}") == clauses("Exhaust this to {menu}")
+  expect refusal("Pass. Exhaust this: {menu}").contains("may or may not be an ability of its own")
+  expect refusal("Exhaust this: {menu}. Pass").contains("may or may not be paid for")
+  expect wordings("Choose one ally: Heal it").0 == "Choose an ally to heal that ally."
+}
+
+test "choose one is refused, with advice, unless its options are plain and clearly apart" {
+  (text, words, advice) = each(
+    ("Choose one: Draw a card", "Draw a card", `with "; or" before the last`),
+    ("Choose one: Draw a card; pass", "pass", `with "; or" before the last`),
+    ("Choose one: Draw a card; or gain 1 gold; pass", "pass", `with "; or" before the last`),
+    ("Choose one: Draw a card or pass; or heal this", "or", "a semicolon before each option"),
+    ("Choose one: Draw a card, or pass", ", or", "a semicolon before each option"),
+    ("Choose one: Draw a card; or pass; then heal this", "; then", "start a new sentence"),
+    ("Choose one: You may draw a card; or pass", "You may", "before the whole choice"),
+    ("Choose one: Pass; or pass, then if this is wounded, pass", "if", "before the whole choice"),
+    ("Choose one: Pass; or draw a card if this is wounded", "if", "before what it covers"),
+    ("Choose one: Pass; or draw a card when this enters", "when this enters", "what it covers"),
+    ("Choose one: Pay 1 gold: Pass; or pass", "Choose one: Pay 1 gold", "before the whole choice"),
+    ("Choose one: Pass; or choose one: pass; or pass", "choose one:", "in one choice"),
+    ("Choose one: Pass and heal an ally; or an enemy", "an", "give it its verb"),
+    ("Choose one: Heal an ally and ready it; or move it", "it", "in an earlier sentence"),
+    ("Pass and choose one: pass; or pass", "choose one:", "in one choice"),
+    ("Pass, then choose one: pass; or pass", "choose one: pass; or pass", `B; or C"`),
+  )
+  expect refused_words(text) == words and refusal(text).ends_with(advice)
 }

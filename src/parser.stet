@@ -95,7 +95,8 @@ data Argument { target: Target, pronoun: Span? }
 // Leaves the verb's targets in `arguments`.
 fn Parser.action(edit self, edit arguments: List<Argument>) -> Action {
   _ = @input.eat("you")
-  index = @eat_term(:verb) else fail @missing_verb()
+  if @sees_choice(after: 0) { @input.refuse_any([choose_one, "either"], misplaced_choice) }
+  index = @eat_term(:verb) else fail @input.expected("a verb")
   verb = @vocabulary.terms.verbs[index]
   var action = Action { verb: verb.name }
   arguments.clear()

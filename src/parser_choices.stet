@@ -2,6 +2,7 @@
 
 part of parser
 
+const choose_one = "choose one :"
 const or_phrases: [Str] = ["or", ", or"]
 const lead_in_words: [Str] = ["if", "unless", "you may", "may", "when", "whenever", "at"]
 
@@ -12,12 +13,23 @@ const unclear_options =
   "leaves the options unclear, as \"or\" is mixed with \"and\" or \"then\". Put "
     + "what always happens in a sentence of its own, or write \"choose one: A; B; or C\""
 
+const unclear_step =
+  "could go on with an option or follow the whole choice, so write \", then\" inside "
+    + "an option, or else start a new sentence"
+
+const misplaced_choice =
+  "begins a choice, which has to be all the effects of its sentence, so give it "
+    + "a sentence of its own, or list all the options in one choice"
+
 const choice_of_costs = "would be a choice of costs, or give an option a cost, so write an ability "
   + "for each cost, or put one cost before the whole choice"
 
 // Reads a list of actions, which may turn out to be costs, or else a choice.
 fn Parser.outcome(edit self) -> Outcome {
   start = @input.position
+  if @input.sees("you") and @sees_choice(after: 1) { @input.skip(1) }
+  if @input.eat(choose_one) { return Outcome { choice: @menu(start) } }
+
   has_either = @sees_keyword("either", after: 0) and @input.eat("either")
   var arguments = List<Argument>()
   first = @action(edit arguments)
@@ -39,7 +51,7 @@ fn Parser.sees_keyword(self, word: Str, after: Size) -> Bool {
 }
 
 fn Parser.sees_choice(self, after: Size) -> Bool {
-  @sees_keyword("either", after) and @sees_verb(after + 1)
+  @input.sees(choose_one, after) or (@sees_keyword("either", after) and @sees_verb(after + 1))
 }
 
 // Whether the action that was just read is an option. After a comma, only the list's end can tell.
@@ -77,7 +89,7 @@ fn Parser.listed_choice(edit self, take first: Action, edit arguments: List<Argu
       fail @input.expected("\"or\" and another option")
     }
 
-    effect = @option_start(options[options.size - 1], edit arguments)
+    effect = @target_option(options, edit arguments) else @option_action(edit arguments)
     options.push(@end_option([effect]))
   }
 }
@@ -87,11 +99,65 @@ fn Parser.end_option(edit self, take effects: List<Action>) -> Option {
   Option { effects }
 }
 
-// Reads the first effect of the option after `previous`. `arguments` has the last verb's targets.
-fn Parser.option_start(edit self, previous: Option, edit arguments: List<Argument>) -> Action {
+// Reads the rest of "choose one: A; B; or C", which began at the position `start`.
+fn Parser.menu(edit self, start: Size) -> Choice {
+  var options = List<Option>(), arguments = List<Argument>(), has_or = false
+  loop {
+    option_start = @input.position
+    effects = @option_effects(options, edit arguments)
+    options.push(@end_option(effects))
+    @input.refuse_any(or_phrases, "is inside an option, so put a semicolon before each option")
+    @input.refuse_any(["; then", "; and"], unclear_step)
+    if @input.eat(";") {
+      has_or = @input.eat("or")
+      continue
+    }
+
+    @check_after_choice(start)
+    if has_or { return Choice { options } }
+    if not @input.is_at_end() and not @input.sees(".") {
+      fail @input.expected("\"; or\" and another option")
+    }
+
+    fail @input.reject(
+      option_start,
+      "ends a choice, so give that two or more options, with \"; or\" before the last",
+    )
+  }
+}
+
+// Reads the option of a menu that follows `earlier`.
+fn Parser.option_effects(
+  edit self,
+  earlier: [Option],
+  edit arguments: List<Argument>,
+) -> List<Action> {
+  if @target_option(earlier, edit arguments) is some(effect) { return [effect] }
+
+  var effects = List<Action>()
+  loop {
+    first = @option_action(edit arguments)
+    effects.append(@actions(first, edit arguments))
+    if @input.sees(";") or not @input.eat_any(then_phrases) { return effects }
+    _ = @input.eat(",")
+  }
+}
+
+fn Parser.option_action(edit self, edit arguments: List<Argument>) -> Action {
   @input.refuse_any(lead_in_words, "can't be part of an option, so put it before the whole choice")
-  if arguments.is_empty() or not @sees_target() { return @action(edit arguments) }
-  @repeated_action(previous.effects[0], edit arguments)
+  @action(edit arguments)
+}
+
+// Reads an option that is only a target, if one comes next. `arguments` has the targets of the last
+// verb in `earlier`.
+fn Parser.target_option(edit self, earlier: [Option], edit arguments: List<Argument>) -> Action? {
+  if arguments.is_empty() or not @sees_target() { return none }
+
+  [previous] = earlier[earlier.size - 1].effects[..] else fail @input.reject_span(
+    @input.upcoming()[0].span,
+    "begins an option that could repeat several effects or just the last, so give it its verb",
+  )
+  @repeated_action(previous, edit arguments)
 }
 
 // Reads the end of "deal 2 damage to an enemy or an ally" as "deal 2 damage to an ally".
@@ -157,14 +223,4 @@ fn Parser.check_after_choice(edit self, start: Size) {
 
   @input.refuse_any(then_phrases, unclear_options)
   @input.refuse_any([", and", "and", ","], unclear_options)
-}
-
-// Says why there's no verb where an action should begin.
-fn Parser.missing_verb(self) -> cursor.Unreadable {
-  if not @sees_choice(after: 0) { return @input.expected("a verb") }
-  @input.reject_span(
-    @input.upcoming()[0].span,
-    "begins a choice, which has to be all the effects of its sentence, so give it a sentence of its "
-      + "own, or list all the options in one choice",
-  )
 }

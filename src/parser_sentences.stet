@@ -42,16 +42,23 @@ fn Parser.ability(edit self) -> Ability {
   }
 
   while @next_sentence() {
-    is_after_colon = @input.keys_from(start).has(":")
+    is_after_colon = @has_cost_colon(start)
     start = @input.position
     @sentence(edit clauses)
 
     // In many games, a cost before a colon begins an ability, and pays for the whole paragraph.
-    if @input.keys_from(start).has(":") { fail @input.reject(start, unclear_ability) }
+    if @has_cost_colon(start) { fail @input.reject(start, unclear_ability) }
     if is_after_colon { fail @input.reject(start, unclear_cost) }
   }
 
   Ability { trigger, clauses }
+}
+
+// Whether a cost has ended with a colon since the position `start`. No cost ends with "one", so
+// that colon is from "choose one:".
+fn Parser.has_cost_colon(self, start: Size) -> Bool {
+  keys = @input.keys_from(start)
+  any at in 1..keys.size { keys[at] == ":" and keys[at - 1] != "one" }
 }
 
 // Consumes the end of a sentence, and returns whether another follows.
@@ -200,7 +207,7 @@ fn Parser.sentence(edit self, edit clauses: List<Clause>) {
     _ = @input.eat(",")
     start = @input.position
     next = @clause()
-    if @input.keys_from(start).has(":") {
+    if @has_cost_colon(start) {
       fail @input.reject(
         start,
         "may or may not have more costs before it, so join costs with \"and\"",

@@ -130,10 +130,12 @@ fn Writer.choice(edit self, choice: record.Choice) -> Text {
     fail InvalidRecord { message: "a choice needs two or more options" }
   }
 
-  if options.size == 2 { return options.join(" or ") }
-
   options[options.size - 1].insert(0, "or ")
-  options.join(", ")
+  if choice.options.any(option => option.effects.size > 1) {
+    "choose one: {options.join("; ")}"
+  } else {
+    options.join(if options.size == 2 { " " } else { ", " })
+  }
 }
 
 fn Writer.action(edit self, action: Action) -> Text {
