@@ -52,7 +52,7 @@
 - "That unit" finds each unit, and anything else that the text has called one, such as "an enemy unit" or "a unit in reserve", if its verb can take that. Nouns aren't kinds of each other, and it never means "this unit".
 - Positions are counted as the text is written, so a trigger at the end of its sentence is counted last.
 - "The first ally" is refused if a group of allies comes before the one that it would mean. "The first single ally" leaves groups out, so no noun or adjective may begin with "single".
-- "The wounded ally" finds a target that was chosen as a wounded one, or that a condition has needed to be wounded. Verbs don't give adjectives, so "exhaust an ally" doesn't make it "the exhausted ally".
+- "The wounded ally" finds a target that was chosen as a wounded one, or that a condition has needed to be wounded, as the "otherwise" after "unless it is wounded" does. Verbs don't give adjectives, so "exhaust an ally" doesn't make it "the exhausted ally".
 - If "gold" is "coin" for short, compact wording still says "that gold", since "that coin" would be just one.
 - "Draw 2 card" and "draw 0 cards" are refused as likely slips.
 - An adjective's `describes` list limits what can be said to be, say, wounded in a condition. Before a noun, any adjective is accepted.

@@ -1,6 +1,11 @@
 // Reads a card's text into records, by recursive descent. README.md describes the grammar.
 
-part parser_choices, parser_conditions, parser_references, parser_sentences, parser_targets
+part parser_choices
+part parser_conditions
+part parser_otherwise
+part parser_references
+part parser_sentences
+part parser_targets
 
 import ./cursor { Cursor }
 import ./numbers
@@ -96,7 +101,7 @@ data Argument { target: Target, pronoun: Span? }
 fn Parser.action(edit self, edit arguments: List<Argument>) -> Action {
   _ = @input.eat("you")
   if @sees_choice(after: 0) { @input.refuse_any([choose_one, "either"], misplaced_choice) }
-  index = @eat_term(:verb) else fail @input.expected("a verb")
+  index = @eat_term(:verb) else fail @missing("a verb")
   verb = @vocabulary.terms.verbs[index]
   var action = Action { verb: verb.name }
   arguments.clear()

@@ -212,7 +212,7 @@ fn renumber(edit target: Target, first_id: Int, shift: Int) {
 
 // A choice is all that's left of its sentence. This one began at the position `start`.
 fn Parser.check_after_choice(edit self, start: Size) {
-  if @input.sees_any(cost_ends) { fail @input.reject(start, choice_of_costs) }
+  if @sees_cost_end() { fail @input.reject(start, choice_of_costs) }
 
   @input.refuse_any(["if", "unless", ", if", ", unless"], unclear_reach)
   if @input.sees(",") and @input.sees_any(trigger_words, after: 1) { @input.skip(1) }

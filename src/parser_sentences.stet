@@ -43,8 +43,15 @@ fn Parser.ability(edit self) -> Ability {
 
   while @next_sentence() {
     is_after_colon = @has_cost_colon(start)
+    is_otherwise = @sees_otherwise()
+    _ = @input.eat_any(["then ,", "then"])
     start = @input.position
-    @sentence(edit clauses)
+    if is_otherwise {
+      edit answered = clauses[clauses.size - 1]
+      answered.otherwise = @otherwise(answered)
+    } else {
+      @sentence(edit clauses)
+    }
 
     // In many games, a cost before a colon begins an ability, and pays for the whole paragraph.
     if @has_cost_colon(start) { fail @input.reject(start, unclear_ability) }
@@ -67,8 +74,6 @@ fn Parser.next_sentence(edit self) -> Bool {
   if @input.is_at_end() { return false }
   if not has_period { fail @input.expected("the end of the sentence") }
   if @input.sees_any(trigger_words) { fail @input.expected("a new line before another ability") }
-
-  _ = @input.eat_any(["then ,", "then"])
   true
 }
 
@@ -255,7 +260,7 @@ fn Parser.clause(edit self) -> Clause {
   is_optional = @input.eat_any(["you may", "may"])
   start = @context.position()
   var costs = List<Action>(), outcome = @outcome()
-  if @input.eat_any(cost_ends) {
+  if @sees_cost_end() and @input.eat_any(cost_ends) {
     @context.end_lead_in(start)
     costs = replace(edit outcome, @outcome()).effects
   }
@@ -267,6 +272,10 @@ fn Parser.clause(edit self) -> Clause {
     effects: take outcome.effects,
     choice: take outcome.choice,
   }
+}
+
+fn Parser.sees_cost_end(self) -> Bool {
+  @input.sees_any(cost_ends) and not @input.sees(". if you do not")
 }
 
 // Reads the rest of a list such as "pay 1 gold, discard a card and exhaust this".

@@ -226,6 +226,25 @@ pub fn Context.end_branch(edit self, actions: [Action]) {
   }
 }
 
+// Notes that an "otherwise" answers this clause, which makes its costs and effects a branch.
+pub fn Context.end_answered(edit self, clause: record.Clause) {
+  @end_branch(clause.costs + clause.effects)
+
+  // A target that a condition asks about is chosen either way.
+  for condition in clause.conditions {
+    if condition is :state(state) and state.subject is :earlier(reference) {
+      _ = @out_of_reach.swap_remove(reference.id)
+    }
+  }
+
+  // Where "unless that ally is wounded" has failed, it can be called "the wounded ally".
+  if clause.conditions is [:state(state)]
+      and state.is_negated
+      and @find(state.subject)?.number != :plural {
+    @add_adjective(state.subject, state.adjective)
+  }
+}
+
 pub fn Context.can_reach(self, target: Target) -> Bool {
   not (target is :earlier(reference) and @out_of_reach.has(reference.id))
 }

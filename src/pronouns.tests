@@ -314,6 +314,36 @@ test "a target that an option chooses is out of reach everywhere else" {
   expect refused_words("Heal an ally or pass. If that ally is wounded, pass") == "that ally"
 }
 
+test "a target that an otherwise or the sentence before it chooses is out of reach everywhere else" {
+  (start, words) = each(
+    ("You may exhaust an ally to draw a card. If you don't, heal", "it"),
+    ("You may exhaust an ally. If you don't, pass. Heal", "that ally"),
+    ("Enter: If you have 3 gold, move an ally. Otherwise, heal", "it"),
+    ("If you have 3 or more gold, draw a card. Otherwise, exhaust an enemy. Destroy", "that enemy"),
+    ("Swap an ally with an enemy if that enemy is wounded. Otherwise, heal", "that ally"),
+  )
+  expect is_out_of_reach(start, words)
+}
+
+test "a target stays in reach of an otherwise if it's chosen either way" {
+  expect last_target(
+    each(
+      "Destroy an enemy if it is wounded. Otherwise, exhaust it. Move it",
+      "Choose an ally, then if this is wounded, move that ally. Otherwise, pass. Heal that ally",
+      "You may exhaust an ally. You may pass. If you don't, heal it. Move it",
+    )
+  ) == earlier(1)
+}
+
+test "the wounded ally could be one that an otherwise needs to be wounded" {
+  start = "Choose a wounded ally and an ally. Unless the second ally is wounded, pass."
+  expect phrases("{start} Otherwise, heal the wounded ally")
+    == ["the first ally", "the second ally"]
+  expect refusal(
+    "Choose two allies. If they aren't wounded, pass. Otherwise, heal the wounded allies"
+  ).ends_with("has no earlier target that it could mean")
+}
+
 test "a target from before a choice stays in reach, as this and places do" {
   expect wordings("Choose an ally. Heal it or move it. Ready it").0
     == "Choose an ally. Heal that ally or move that ally. Ready that ally."

@@ -14,14 +14,18 @@ pub Trigger is Json { tag = :member("type") }
 // The event `name` happens to `subject`.
 pub data Occurrence { name: Text, subject: Target }
 
-// One sentence of house wording. The effects happen in order, if all the conditions hold and all
-// the costs are paid.
+// One sentence of house wording, and any "otherwise" that answers it. The effects happen in order,
+// if all the conditions hold and all the costs are paid.
 pub data Clause {
   conditions: List<Condition> = [],
   is_optional: Bool = false,
   costs: List<Action> = [],
   effects: List<Action> = [],
   choice: Choice? = none,  // A sentence that has this has no other effects.
+
+  // This happens just when the rest doesn't. A clause that has it has conditions, or else is
+  // optional or has costs, but not both.
+  otherwise: Outcome? = none,
 }
 
 // What a sentence does, which is either its effects or a choice.

@@ -60,6 +60,10 @@ fn write_ability(vocabulary: Vocabulary, ability: Ability, style: Style) -> Text
   var sentences = List<Text>()
   for clause in ability.clauses {
     sentences.push(capitalized("{replace(edit opening, "")}{writer.clause(clause)}."))
+    if clause.otherwise is some(outcome) {
+      answer = if clause.conditions.is_empty() { "If you don't" } else { "Otherwise" }
+      sentences.push("{answer}, {writer.outcome(outcome.effects, outcome.choice)}.")
+    }
   }
 
   capitalized(label) + sentences.join(" ")
