@@ -26,12 +26,25 @@ test "an unknown word is pointed at, wherever it is" (seed: u32) {
   }
 }
 
-// The verbs, choices and ends of costs, in order, and how many triggers and conditions there are.
-data Outline { steps: List<Text> = [], triggers: Int = 0, conditions: Int = 0 }
+// The verbs, "you may"s, "otherwise"s and ends of costs, in order, and how many triggers and
+// conditions there are. `options` has the size of each choice.
+data Outline {
+  steps: List<Text> = [],
+  triggers: Int = 0,
+  conditions: Int = 0,
+  options: List<Int> = [],
+}
 
 // A verb that's repeated counts once, since "heal this and an ally" has two actions.
 fn Outline.add_step(edit self, step: Str) {
   if @steps.last() != step { @steps.push(step) }
+}
+
+fn Outline.add_outcome(edit self, effects: [record.Action], choice: record.Choice?) {
+  for effect in effects { @add_step(effect.verb) }
+  options = choice?.options else return
+  for effect in options.flat_map(option => option.effects) { @add_step(effect.verb) }
+  @options.push(options.size)
 }
 
 fn outline_of_record(card: Card) -> Outline {
@@ -43,7 +56,11 @@ fn outline_of_record(card: Card) -> Outline {
       if clause.is_optional { outline.add_step("may") }
       for cost in clause.costs { outline.add_step(cost.verb) }
       if not clause.costs.is_empty() { outline.add_step("→") }
-      for effect in clause.effects { outline.add_step(effect.verb) }
+      outline.add_outcome(clause.effects, clause.choice)
+      if clause.otherwise is some(outcome) {
+        outline.add_step("otherwise")
+        outline.add_outcome(outcome.effects, outcome.choice)
+      }
     }
   }
 
@@ -56,29 +73,48 @@ fn verb_for(game: Terms, word: Str) -> Text? {
   )?.name
 }
 
+// Counts the options among a sentence's effects, if they're a choice.
+fn option_count(effects: [Text]) -> Int? {
+  if not effects.has("or") { return none }
+  if effects.has(":") { return 1 + effects.count(word => word == ";") }
+  1 + effects.join(" ").replace(", or", "or").words().filter(word => word is "," | "or").size
+}
+
 // Picks out the sample game's words one at a time, without any grammar.
 fn outline_of_text(game: Terms, text: Str) -> Outline {
   var outline = Outline {}
   for line in tokens.lines(text) {
     words = tokens.keys(text[line.start..line.end])
-    var has_verb = false
-    for at, word in words {
+    var has_verb = false, first_verb: Int? = none
+    for at, word in words + ["."] {
       next = words.get(at + 1) else ""
       is_label = at == 0 and next == ":" and word is "enter" | "attack" | "dawn"
-      if is_label or word is "when" | "whenever" | "time" or (word == "at" and next == "the") {
+      is_menu = words[at..].first_items(3) == tokens.keys("choose one:")
+      if word == "." and first_verb.take() is some(start) {
+        if option_count(words[start..at]) is some(count) { outline.options.push(count) }
+      } else if is_menu {
+        first_verb = first_verb else at
+      } else if word is "otherwise" | "don't" or (word == "do" and next == "not") {
+        outline.add_step("otherwise")
+      } else if is_label
+          or word is "when" | "whenever" | "time"
+          or (word == "at" and next == "the") {
         outline.triggers += 1
       } else if word is "control" | "have" | "hold"
           or (word is "is" | "are" and next != "destroyed") {
         outline.conditions += 1
+        first_verb = none
       } else if word == "may" {
         outline.add_step("may")
-      } else if word is "→" | "do" or (word == ":" and has_verb) {
+      } else if word is "→" | "do"
+          or (word == ":" and has_verb and words[at - 1] != "one")
+          or (word == "to" and (next is "you" | "either" or verb_for(game, next) is not none)) {
         outline.add_step("→")
-      } else if word == "to" and (next == "you" or verb_for(game, next) is not none) {
-        outline.add_step("→")
+        first_verb = none
       } else if verb_for(game, word) is some(verb) and next != "pile" {
         outline.add_step(verb)
         has_verb = true
+        first_verb = first_verb else at
       }
     }
   }
@@ -131,8 +167,15 @@ fn check_text(game: Vocabulary, text: Str) -> Verdict {
 fn check_damaged(game: Vocabulary, seed: Int) -> List<Verdict> {
   var rng = random.new(seed), pieces = random_pieces(game.terms, seed)
   spare = random_pieces(game.terms, seed + 1)
-    + tokens.keys("it them if unless may to : → , . then")
-    + ["; heal it", "and ready them", ", then move that unit", "if it's tapped"]
+    + tokens.keys("it them if unless may to : → , . then or either ; otherwise")
+    + [
+      "; heal it",
+      "and ready them",
+      ", then move that unit",
+      "if it's tapped",
+      "or this",
+      ". If you don't,",
+    ]
   List.filled_by(60, _ => {
     var changed = copy pieces
     at = rng.below(changed.size + 1)

@@ -57,7 +57,7 @@ const sentence_breaks: List<Text> = [".", ". Then", ". Then,"]
 
 // Whether all that an ability has is one effect, with or without "you may".
 fn is_lone_effect(ability: Ability) -> Bool {
-  ability.clauses is [Clause { conditions: [], costs: [], effects: [_], .. }]
+  ability.clauses is [Clause { conditions: [], costs: [], effects: [_], otherwise: none, .. }]
 }
 
 fn Designer.ability(edit self, ability: Ability) {
@@ -69,7 +69,11 @@ fn Designer.ability(edit self, ability: Ability) {
 
   if ability.trigger is some(trigger) and not is_trailing { @leading_trigger(trigger) }
   for at, clause in ability.clauses {
-    can_join = at > 0 and ability.clauses[at - 1].is_plain() and not @looks_ahead(clause)
+    is_bare_choice = clause.choice is not none and not clause.has_lead_in()
+    can_join = at > 0
+      and ability.clauses[at - 1].is_plain()
+      and not @looks_ahead(clause)
+      and not is_bare_choice
     is_joined = can_join and @rng.chance(0.5)
     if at > 0 {
       @say(if is_joined { [", then", ";", "and then"] } else { sentence_breaks })
@@ -78,8 +82,13 @@ fn Designer.ability(edit self, ability: Ability) {
     @clause(
       clause,
       is_joined,
-      if ability.clauses.size == 1 { cost_ends + [":"] } else { cost_ends },
+      if ability.clauses.size == 1 and clause.otherwise is none {
+        cost_ends + [":"]
+      } else {
+        cost_ends
+      },
     )
+    @otherwise(clause)
   }
 
   if ability.trigger is some(trigger) and is_trailing { @trigger(trigger, ["when", "whenever"]) }
@@ -131,6 +140,7 @@ fn Designer.clause(edit self, clause: Clause, is_joined: Bool, after_costs: [Tex
     @say(after_costs)
   }
 
+  if clause.choice is some(choice) { @choice(choice) }
   @actions(clause.effects, [
     ", then",
     "and then",
@@ -138,6 +148,73 @@ fn Designer.clause(edit self, clause: Clause, is_joined: Bool, after_costs: [Tex
     if clause.is_plain() { "." } else { "then" },
   ])
   if is_trailing { @conditions(clause.conditions, [""]) }
+}
+
+fn Designer.otherwise(edit self, clause: Clause) {
+  outcome = clause.otherwise else return
+  openings: List<Text> = [
+    "Otherwise,", "Otherwise", "If you don't,", "If you don’t,", "If you do not,",
+  ]
+  @say(["."])
+  @say(if clause.conditions.is_empty() { openings[..] } else { openings[..2] })
+  if outcome.choice is some(choice) { @choice(choice) }
+  @actions(outcome.effects, [", then", "and then", ";"])
+}
+
+fn Designer.choice(edit self, choice: record.Choice) {
+  is_menu = choice.options.any(option => option.effects.size > 1) or @rng.chance(0.2)
+  first_or = @rng.between(1, choice.options.size - 1)
+  @say(if is_menu { ["choose one:"] } else { ["either", ""] })
+  for at, option in choice.options {
+    if at == 0 {} else if is_menu {
+      @say(if at == choice.options.size - 1 { ["; or"] } else { ["; or", ";"] })
+    } else {
+      @say(if at < first_or { [","] } else { ["or", ", or"] })
+    }
+
+    if at > 0 and differ_in_last_target(choice.options[at - 1], option) and @rng.chance(0.7) {
+      @last_target(option.effects[0].targets())
+    } else {
+      @actions(option.effects, [", then", "and then", "then"])
+    }
+  }
+}
+
+// The other targets have their ids, but aren't written, so nothing calls them by a noun.
+fn Designer.last_target(edit self, targets: [Target]) {
+  for _ in 0..targets[..targets.size - 1].count(target => target is :chosen(_)) {
+    @chosen.push(Chosen { noun: "", is_group: false, says_each: false, is_called_unit: false })
+  }
+
+  @target(targets[targets.size - 1])
+}
+
+fn without_id(target: Target) -> Target {
+  if target is :chosen(selection) {
+    :chosen(record.Selection { ..selection, id: 0 })
+  } else {
+    target
+  }
+}
+
+// Whether the second option can be just a target.
+fn differ_in_last_target(first: record.Option, second: record.Option) -> Bool {
+  ([one], [other]) = (first.effects[..], second.effects[..]) else return false
+  targets = one.targets()
+
+  // No words can point at a target that's repeated without being written.
+  if other.object is some(object)
+      and object is :chosen(_)
+      and other.targets().has(object.referent()) {
+    return false
+  }
+
+  one.verb == other.verb
+    and not targets.is_empty()
+    and one.complements.map(each => each.preposition)
+      == other.complements.map(each => each.preposition)
+    and targets[..targets.size - 1].map(without_id)
+      == other.targets()[..targets.size - 1].map(without_id)
 }
 
 fn Designer.asks_about_group(self, condition: Condition) -> Bool {
@@ -326,6 +403,7 @@ fn phrase_with_colon(game: Terms, ability: Ability, colon_at: Int, seed: Int) ->
     start = designer.pieces.sum(piece => piece.size + 1)
     designer.clause(clause, false, if at == colon_at { [":"] } else { cost_ends })
     if at == colon_at { span = Span { start, end: designer.pieces.join(" ").size } }
+    designer.otherwise(clause)
   }
 
   (designer.pieces.join(" "), span)

@@ -1,7 +1,10 @@
 // Makes valid records at random, straight from a game's terms and without the parser or the writer.
 
 import random
-import ./record { Ability, Action, Amount, Card, Clause, Condition, Named, Target }
+import ./record {
+  Ability, Action, Amount, Card, Choice, Clause, Condition, Named, Option, Outcome, Target,
+}
+import ./samples { skirmish }
 import ./terms { Terms }
 
 // Each list of the game's, and each list of what a term applies to, needs at least one entry.
@@ -11,8 +14,9 @@ pub fn random_card(game: Terms, seed: Int) -> Card {
   Card { abilities: List.filled_by(count, _ => dealer.ability()) }
 }
 
-// `nouns` has the noun of each selection so far in the current ability.
-type Dealer { game: read Terms, rng: random.Rng, nouns: List<Text> }
+// `nouns` has the noun of each selection so far in the current ability, or none if it's out of
+// reach.
+type Dealer { game: read Terms, rng: random.Rng, nouns: List<Text?> }
 
 pub fn pick<T: Copy>(edit rng: random.Rng, items: [T]) -> T { items[rng.below(items.size)] }
 
@@ -20,6 +24,7 @@ fn Dealer.ability(edit self) -> Ability {
   @nouns.clear()
   var ability = Ability { trigger: @trigger(), clauses: [] }
   for _ in 0..@rng.between(1, 3) {
+    start = @nouns.size
     var clause = @clause()
 
     // Two plain clauses in a row would be one clause.
@@ -27,11 +32,52 @@ fn Dealer.ability(edit self) -> Ability {
       clause.is_optional = true
     }
 
+    if clause.conditions.is_empty() == (clause.is_optional or not clause.costs.is_empty())
+        and @rng.chance(0.4) {
+      @forget(start, clause.conditions)
+      otherwise_start = @nouns.size
+      clause.otherwise = @outcome()
+      @forget(otherwise_start, [])
+    }
+
     ability.clauses.push(clause)
   }
 
   ability
 }
+
+// Stops using the selections from the index `start` on, unless one of these conditions asks about
+// them.
+fn Dealer.forget(edit self, start: Size, conditions: [Condition]) {
+  for at in start..@nouns.size {
+    subject: Target = :earlier(record.Reference { id: at + 1 })
+    if not conditions.any(each => each is :state(state) and state.subject == subject) {
+      @nouns[at] = none
+    }
+  }
+}
+
+fn Dealer.outcome(edit self) -> Outcome {
+  if @rng.chance(0.75) { return Outcome { effects: @actions(@rng.between(1, 4)) } }
+
+  most_effects = pick(edit @rng, [1, 1, 3])
+  var options = List<Option>()
+  for _ in 0..@rng.between(2, 4) {
+    start = @nouns.size
+    effects = if options.last()?.effects is some([previous]) and @rng.chance(0.4) {
+      [@action_like(previous)]
+    } else {
+      @actions(@rng.between(1, most_effects))
+    }
+
+    options.push(Option { effects })
+    @forget(start, [])
+  }
+
+  Outcome { choice: Choice { options } }
+}
+
+fn Dealer.actions(edit self, count: Int) -> List<Action> { List.filled_by(count, _ => @action()) }
 
 fn Dealer.trigger(edit self) -> record.Trigger? {
   match @rng.below(4) {
@@ -62,10 +108,10 @@ fn Dealer.clause(edit self) -> Clause {
   }
 
   cost_count = @rng.below(3)
-  effect_count = @rng.between(1, 4)
   conditions = List.filled_by(condition_count, _ => @condition())
-  costs = List.filled_by(cost_count, _ => @action())
-  Clause { conditions, is_optional, costs, effects: List.filled_by(effect_count, _ => @action()) }
+  costs = @actions(cost_count)
+  outcome = @outcome()
+  Clause { conditions, is_optional, costs, effects: outcome.effects, choice: outcome.choice }
 }
 
 fn Dealer.condition(edit self) -> Condition {
@@ -88,10 +134,22 @@ fn Dealer.condition(edit self) -> Condition {
   })
 }
 
-fn Dealer.action(edit self) -> Action {
-  verb = pick(edit @rng, @game.verbs)
+fn Dealer.action(edit self) -> Action { @action_with(pick(edit @rng, @game.verbs), none) }
+
+// This has the same verb. If that has a preposition, it has the same words for its object too.
+fn Dealer.action_like(edit self, previous: Action) -> Action {
+  var object = if previous.complements.is_empty() { none } else { copy previous.object }
+  if edit object is some(:chosen(selection)) {
+    @nouns.push(selection.noun)
+    selection.id = @nouns.size
+  }
+
+  @action_with(copy @game.verb(previous.verb) else panic("no such verb"), object)
+}
+
+fn Dealer.action_with(edit self, verb: terms.Verb, object: Target?) -> Action {
   var action = Action { verb: verb.name }
-  if not verb.objects.is_empty() { action.object = @any_target(verb.objects) }
+  if not verb.objects.is_empty() { action.object = object else @any_target(verb.objects) }
   for preposition in verb.prepositions {
     if preposition.is_optional and @rng.chance(0.5) { continue }
     target = @any_target(preposition.objects)
@@ -146,4 +204,16 @@ fn Dealer.adjectives(edit self, noun: Str) -> List<Text> {
     .filter(adjective => adjective.describes.has(noun))
     .map(adjective => adjective.name)
   names.filter(_ => @rng.chance(0.25))
+}
+
+test "random cards have every kind of branch" {
+  game = skirmish()
+  var kinds = Set<(Bool, Bool, Bool)>()
+  for seed in 0..300 {
+    for clause in random_card(game.terms, seed).abilities[0].clauses {
+      kinds.add((clause.choice is none, clause.otherwise is none, clause.otherwise?.choice is none))
+    }
+  }
+
+  expect kinds.size == 6
 }

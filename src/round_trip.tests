@@ -63,8 +63,9 @@ test "any text that parses can be written in both wordings" (seed: u32) {
   var rng = random.new(seed)
   style = pick(edit rng, Style.all)
   var words = tokens.keys(write(game, random_card(game.terms, seed), style))
-  spare =
-    words + tokens.keys("it them the that this then and to if unless you may when at : , . ; no")
+  spare = words + tokens.keys(
+    "it them the that this then and to if unless you may when at : , . ; no or either otherwise"
+  )
   for _ in 0..100 {
     var changed = copy words
     at = rng.below(changed.size + 1)
