@@ -84,7 +84,14 @@ fn Tally.agrees(self, phrase: Phrase) -> Bool { phrase.is_plural or @can_be_it }
 type Part = trigger | condition | cost | effect
 
 // `at` is where the text first has it.
-data Seen { thing: Thing, target: Target, at: Int, first_part: Part, last_part: Part }
+data Seen {
+  thing: Thing,
+  target: Target,
+  at: Int,
+  first_part: Part,
+  last_part: Part,
+  is_in_reach: Bool = true,
+}
 
 type Scene {
   text: Text = "",
@@ -125,8 +132,64 @@ fn Scene.count(edit self, tally: Tally, ending: Str) {
   @text += "if {tally.words}{ending}"
 }
 
-// Returns an ability as far as its last pronoun.
-fn random_scene(edit rng: random.Rng, use: Use) -> Scene {
+// What the text has chosen since the offset `start` may never be chosen.
+fn Scene.end_branch(edit self, start: Int) {
+  for edit seen in @seen {
+    if seen.at >= start and seen.thing is not :this | :deck { seen.is_in_reach = false }
+  }
+}
+
+// Adds a branch that has this many effects.
+fn Scene.branch(edit self, edit rng: random.Rng, count: Int, ending: Str) {
+  start = @text.size
+  for left in reverse 0..count {
+    @act(pick(edit rng, Thing.all), :effect, if left == 0 { ending } else { " and " })
+  }
+
+  @end_branch(start)
+}
+
+// Adds a sentence as far as its last branch, and returns how many effects that may have.
+fn Scene.open_branches(edit self, edit rng: random.Rng) -> Int {
+  (opening, ending, most_effects) = pick(edit rng, [
+    ("", " or ", 1),
+    ("pass, ", ", or ", 1),
+    ("choose one: ", "; or ", 2),
+    ("you may ", ". If you don't, ", 2),
+    ("if you control no units, ", ". Otherwise, ", 2),
+  ])
+  @text += opening
+  @branch(edit rng, rng.between(1, most_effects), ending)
+  most_effects
+}
+
+// Returns an ability as far as its last pronoun, which may be inside a branch or after some.
+fn branching_scene(edit rng: random.Rng, use: Use) -> Scene {
+  var scene = Scene.triggered(edit rng)
+  if rng.chance(0.2) {
+    start = scene.text.size
+    scene.act(pick(edit rng, Thing.all), :cost, " to pass. If you do not, pass. ")
+    scene.end_branch(start)
+  }
+
+  for _ in 0..rng.below(3) {
+    if rng.chance(0.5) {
+      scene.act(pick(edit rng, Thing.all), :effect, ". ")
+    } else {
+      count = scene.open_branches(edit rng)
+      scene.branch(edit rng, count, ". ")
+    }
+  }
+
+  if use is not :ask and rng.chance(0.5) and scene.open_branches(edit rng) > 1 and rng.chance(0.5) {
+    scene.act(pick(edit rng, Thing.all), :effect, ", then ")
+  }
+
+  scene.begin_use(use)
+  scene
+}
+
+fn Scene.triggered(edit rng: random.Rng) -> Scene {
   var scene = Scene {}
   match rng.below(3) {
     0 => {}
@@ -141,6 +204,12 @@ fn random_scene(edit rng: random.Rng, use: Use) -> Scene {
     }
   }
 
+  scene
+}
+
+// Returns an ability as far as its last pronoun.
+fn random_scene(edit rng: random.Rng, use: Use) -> Scene {
+  var scene = Scene.triggered(edit rng)
   if rng.chance(0.15) {
     scene.count(pick(edit rng, Tally.all), ", ")
   } else if rng.chance(0.15) {
@@ -162,20 +231,23 @@ fn random_scene(edit rng: random.Rng, use: Use) -> Scene {
     }
   }
 
-  if use is :ask { scene.text += "pass. " }
-  if use is :swap {
-    scene.text += "swap "
-    scene.name(:unit, :effect)
-    scene.text += " with "
-  } else {
-    scene.text += use.before
-  }
-
+  scene.begin_use(use)
   scene
 }
 
+fn Scene.begin_use(edit self, use: Use) {
+  if use is :ask { @text += "pass. " }
+  if use is :swap {
+    @text += "swap "
+    @name(:unit, :effect)
+    @text += " with "
+  } else {
+    @text += use.before
+  }
+}
+
 // A reading is where its target is in the text, and what the reading's own text is taken to mean.
-// That's none in "pay that ally", which has a second problem.
+// That's none in "pay that ally", which has a second problem, and for a target out of reach.
 type Outcome =
   | means(Target)
   | readings(List<(Int, Target?)>)
@@ -186,6 +258,7 @@ type Outcome =
   | could_be_together
   | could_be_in_group
   | could_be_slip
+  | out_of_reach
   | wrong_kind
 
 fn Thing.kind(self) -> Str { @nouns.cut(' ').0 }
@@ -196,7 +269,15 @@ fn Thing.goes_one_by_one(self) -> Bool { @words.cut(' ').0 is "each" | "every" }
 fn Use.can_take(self, thing: Thing) -> Bool { @takes.words().has(thing.kind()) }
 
 fn Use.readings(self, fitting: [Seen]) -> Outcome {
-  :readings(fitting.map(seen => (seen.at, if @can_take(seen.thing) { seen.target } else { none })))
+  :readings(
+    fitting.map(
+      seen => (seen.at, if @can_take(seen.thing) and seen.is_in_reach { seen.target } else { none })
+    )
+  )
+}
+
+fn are_out_of_reach(fitting: [Seen]) -> Bool {
+  not fitting.is_empty() and fitting.all(seen => not seen.is_in_reach)
 }
 
 // A plural may cover all of `able`, unless the rest belong to an earlier part than the one that
@@ -222,12 +303,14 @@ fn Scene.expected(self, phrase: Phrase, use: Use) -> Outcome {
   var fitting = called.filter(seen => (seen.thing.shape is not :one) == phrase.is_plural)
   if phrase.position > 0 {
     meant = fitting.get(phrase.position - 1) else return :nothing_to_mean
+    if not meant.is_in_reach { return :out_of_reach }
     is_past_group = called.any(seen => seen.thing.shape is :many and seen.at < meant.at)
     if phrase is :first_ally | :second_unit and is_past_group { return :could_be_in_group }
     fitting = [meant]
   } else {
     rivals = called.filter(seen => seen.thing.kind() == phrase.noun or use.can_take(seen.thing))
     fitting.retain(seen => rivals.has(seen))
+    if are_out_of_reach(fitting) { return :out_of_reach }
     if fitting.size > 1 { return use.readings(fitting) }
     if not phrase.is_plural and rivals.any(seen => seen.thing.goes_one_by_one()) {
       return :could_be_each
@@ -257,6 +340,7 @@ fn Scene.expected_of_pronoun(self, phrase: Phrase, use: Use) -> Outcome {
     if phrase is :it { seen.thing.shape is :one | :stuff } else { seen.thing.shape is not :one }
   })
 
+  if are_out_of_reach(fitting) { return :out_of_reach }
   if fitting.size > 1 { return use.readings(fitting) }
 
   if @tallies.any(((_, tally)) => use.takes.words().has(tally.kind()) and tally.agrees(phrase)) {
@@ -278,7 +362,9 @@ fn last_target(card: Card, use: Use) -> Target {
   clause = card.abilities[0].clauses.last() else panic("an ability has a clause")
   if use is :ask and clause.conditions is [:state(state)] { return state.subject }
 
-  action = clause.effects.last() else panic("a clause has an effect")
+  last_option = clause.choice?.options.last()
+  effects = clause.otherwise?.effects else last_option?.effects else clause.effects
+  action = effects.last() else panic("a clause has an effect")
   action.complements.last()?.target else action.object else panic("every use has a target")
 }
 
@@ -305,7 +391,7 @@ fn Scene.actual(self, game: Vocabulary, phrase: Phrase, use: Use) -> Outcome {
 
 fn meaning(game: Vocabulary, text: Str, use: Use) -> Target? {
   card = parse(game, text) catch Unreadable(unreadable) {
-    expect reason(unreadable.message) is :wrong_kind
+    expect reason(unreadable.message) is :wrong_kind | :out_of_reach
     return none
   }
 
@@ -320,14 +406,16 @@ fn reason(message: Str) -> Outcome {
   if message.contains("several targets together") { return :could_be_together }
   if message.contains("one of an earlier group") { return :could_be_in_group }
   if message.contains("may be a slip") { return :could_be_slip }
+  if message.contains("from another branch") { return :out_of_reach }
   expect message.contains("can't go with")
   :wrong_kind
 }
 
-fn compare(game: Vocabulary, edit rng: random.Rng) -> Outcome {
+fn compare(game: Vocabulary, edit rng: random.Rng, has_branches: Bool = false) -> Outcome {
   use = pick(edit rng, Use.all)
   phrase = pick(edit rng, if rng.chance(0.5) { [Phrase.it, :them][..] } else { Phrase.all[..] })
-  random_scene(edit rng, use).check(game, phrase, use)
+  scene = if has_branches { branching_scene(edit rng, use) } else { random_scene(edit rng, use) }
+  scene.check(game, phrase, use)
 }
 
 fn Scene.check(self, game: Vocabulary, phrase: Phrase, use: Use) -> Outcome {
@@ -343,11 +431,23 @@ test "a pronoun means what the model says" (seed: u32) {
   for _ in 0..40 { _ = compare(game, edit rng) }
 }
 
+test "a pronoun among branches means what the model says" (seed: u32) {
+  game = skirmish()
+  var rng = random.new(seed)
+  for _ in 0..40 { _ = compare(game, edit rng, has_branches: true) }
+}
+
 test "the model's scenes reach every outcome" {
   game = skirmish()
   var rng = random.new(1), outcomes = Set<Text>()
   for _ in 0..3000 { outcomes.add("{compare(game, edit rng)}".cut('(').0) }
   expect outcomes.size == 10
+
+  for _ in 0..100 {
+    outcomes.add("{compare(game, edit rng, has_branches: true)}".cut('(').0)
+  }
+
+  expect outcomes.size == 11
 }
 
 // The model's scenes seldom have just the target and the count that a phrase needs.
