@@ -67,11 +67,32 @@ func TestBothWordingsReadBack(t *testing.T) {
 		"At the start of your turn, if you control no other wounded allies, you may pay 2 gold to pass.",
 		"When another ally enters, if that ally is not wounded, return that ally to your hand.\nHeal each unit.",
 		"If you have 9223372036854775807 or less gold, deal 1 damage to up to two adjacent enemies.",
+		"If this is wounded, draw a card or pass. Otherwise, heal an ally, then ready that ally.",
+		"You may pass. If you don't, choose one: heal an ally, then ready that ally; or draw a card.",
 	} {
 		card := must(game.Parse(full))
 		expect(t, must(game.Write(card, Full)), full)
 		expect(t, must(game.Parse(must(game.Write(card, Compact)))), card)
 	}
+}
+
+func TestBranchesCanBeBuiltByHand(t *testing.T) {
+	game := skirmish()
+	ally := Target{Type: "chosen", ID: 1, Quantity: Amount{Type: "exactly", Count: 1}, Things: Things{Noun: "ally"}}
+	clause := Clause{
+		IsOptional: true,
+		Choice: &Choice{Options: []Option{
+			{Effects: []Action{{Verb: "heal", Object: &ally}}},
+			{Effects: []Action{{Verb: "pass"}}},
+		}},
+		Otherwise: &Outcome{Effects: []Action{{Verb: "ready", Object: &Target{Type: "this"}}}},
+	}
+	card := Card{Abilities: []Ability{{Clauses: []Clause{clause}}}}
+	expect(t, must(game.Write(card, Full)), "You may heal an ally or pass. If you don't, ready this.")
+
+	clause.Otherwise.Effects[0].Object = &Target{Type: "earlier", ID: 1}
+	_, err := game.Write(card, Full)
+	expectError[*RecordError](t, err)
 }
 
 func TestAmbiguousPronounHasBothReadings(t *testing.T) {
@@ -161,6 +182,14 @@ func TestTextFarLargerThanACard(t *testing.T) {
 		layout := must(game.Fit(card, TextBox{Columns: 40, Lines: 2000}))
 		expect(t, must(game.Parse(layout.Text)), card)
 	}
+}
+
+func TestChoiceFarLargerThanACard(t *testing.T) {
+	game := skirmish()
+	card := must(game.Parse("Deal 1 damage to " + strings.Repeat("an enemy, ", 2000) + "or this"))
+	expect(t, len(card.Abilities[0].Clauses[0].Choice.Options), 2001)
+	layout := must(game.Fit(card, TextBox{Columns: 40, Lines: 2000}))
+	expect(t, must(game.Parse(layout.Text)), card)
 }
 
 // Each reading has a copy of the text, so this one's 2,500 readings would take about 600 MB.

@@ -19,13 +19,34 @@ type Trigger struct {
 	Subject *Target `json:"subject,omitempty"` // what an event happens to
 }
 
-// Clause is one sentence of house wording. Its effects happen in order, if all its conditions hold
-// and all its costs are paid.
+// Clause is one sentence of house wording, and any "otherwise" that answers it. Its effects happen
+// in order, if all its conditions hold and all its costs are paid.
 type Clause struct {
 	Conditions []Condition `json:"conditions,omitempty"`
 	IsOptional bool        `json:"is_optional,omitempty"`
 	Costs      []Action    `json:"costs,omitempty"`
-	Effects    []Action    `json:"effects"`
+	Effects    []Action    `json:"effects,omitempty"`
+	Choice     *Choice     `json:"choice,omitempty"` // in place of Effects
+
+	// Otherwise happens just when the rest doesn't. A clause that has it has Conditions, or else
+	// IsOptional or Costs, but not both.
+	Otherwise *Outcome `json:"otherwise,omitempty"`
+}
+
+// Outcome has either Effects or a Choice.
+type Outcome struct {
+	Effects []Action `json:"effects,omitempty"`
+	Choice  *Choice  `json:"choice,omitempty"`
+}
+
+// Choice has two or more options, in their written order. The player takes one.
+type Choice struct {
+	Options []Option `json:"options"`
+}
+
+// Option is one or more effects, which happen in order.
+type Option struct {
+	Effects []Action `json:"effects"`
 }
 
 // Condition is a "count", as in "you control two or more allies", or a "state", as in "that ally is
