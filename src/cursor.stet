@@ -27,7 +27,13 @@ pub fn Cursor.move_to(edit self, position: Size) { @position = position }
 // `phrase` is one key, or several with spaces between them. It's looked for `after` that many
 // tokens.
 pub fn Cursor.sees(self, phrase: Str, after: Size = 0) -> Bool {
-  tokens.begin_with(@upcoming()[after..], phrase.split(' ').map(key => "{key}"))
+  var at = @position + after
+  for key in phrase.split(' ') {
+    if not (@tokens.get(at) is some(token) and token.key == key) { return false }
+    at += 1
+  }
+
+  true
 }
 
 pub fn Cursor.sees_any(self, phrases: [Str], after: Size = 0) -> Bool {
