@@ -251,6 +251,7 @@ test "choose one is refused, with advice, unless its options are plain and clear
     ("Choose one: Pay 1 gold: Pass; or pass", "Choose one: Pay 1 gold", "before the whole choice"),
     ("Choose one: Pass; or choose one: pass; or pass", "choose one:", "in one choice"),
     ("Choose one: Pass and heal an ally; or an enemy", "an", "give it its verb"),
+    ("Choose one: Heal an ally; or an enemy and pass", "and", "give each option its verb"),
     ("Choose one: Heal an ally and ready it; or move it", "it", "in an earlier sentence"),
     ("Pass and choose one: pass; or pass", "choose one:", "in one choice"),
     ("Pass, then choose one: pass; or pass", "choose one: pass; or pass", `B; or C"`),

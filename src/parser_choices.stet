@@ -21,6 +21,9 @@ const misplaced_choice =
   "begins a choice, which has to be all the effects of its sentence, so give it "
     + "a sentence of its own, or list all the options in one choice"
 
+const after_lone_target =
+  "can't follow an option that is only a target, so give each option its verb"
+
 const choice_of_costs = "would be a choice of costs, or give an option a cost, so write an ability "
   + "for each cost, or put one cost before the whole choice"
 
@@ -132,7 +135,10 @@ fn Parser.option_effects(
   earlier: [Option],
   edit arguments: List<Argument>,
 ) -> List<Action> {
-  if @target_option(earlier, edit arguments) is some(effect) { return [effect] }
+  if @target_option(earlier, edit arguments) is some(effect) {
+    @input.refuse_any([", and", "and", ", then", "then"], after_lone_target)
+    return [effect]
+  }
 
   var effects = List<Action>()
   loop {
@@ -176,12 +182,7 @@ fn Parser.repeated_action(edit self, previous: Action, edit arguments: List<Argu
   // In "move an ally or an enemy to your hand", both options may be meant to end the same way.
   start = @input.position
   for preposition in verb.prepositions {
-    if @eat_preposition(preposition) {
-      fail @input.reject(
-        start,
-        "can't follow an option that is only a target, so give each option its verb",
-      )
-    }
+    if @eat_preposition(preposition) { fail @input.reject(start, after_lone_target) }
   }
 
   action
