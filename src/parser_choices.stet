@@ -29,6 +29,12 @@ const choice_of_costs = "would be a choice of costs, or give an option a cost, s
 
 // Reads a list of actions, which may turn out to be costs, or else a choice.
 fn Parser.outcome(edit self) -> Outcome {
+  // A choice is all of the effects, and has something to choose between. It isn't taken for a cost,
+  // which would lose it.
+  claim if succeeds and result.choice is some(choice) {
+    choice.options.size >= 2 and result.effects.is_empty() and not @sees_cost_end()
+  }
+
   start = @input.position
   if @input.sees("you") and @sees_choice(after: 1) { @input.skip(1) }
   if @input.eat(choose_one) { return Outcome { choice: @menu(start) } }
@@ -82,8 +88,12 @@ fn Parser.sees_more_options(self) -> Bool {
 
 // Reads the rest of "A or B", "A or B or C" or "A, B, or C".
 fn Parser.listed_choice(edit self, take first: Action, edit arguments: List<Argument>) -> Choice {
+  claim if succeeds { result.options.size >= 2 }
+
   var options: List<Option> = [@end_option([first])], has_or = false
   loop {
+    invariant options.size >= if has_or { 2 } else { 1 }
+
     if @input.eat_any(or_phrases) {
       has_or = true
     } else if has_or {
@@ -104,8 +114,12 @@ fn Parser.end_option(edit self, take effects: List<Action>) -> Option {
 
 // Reads the rest of "choose one: A; B; or C", which began at the position `start`.
 fn Parser.menu(edit self, start: Size) -> Choice {
+  claim if succeeds { result.options.size >= 2 and not @sees_cost_end() }
+
   var options = List<Option>(), arguments = List<Argument>(), has_or = false
   loop {
+    invariant if has_or { options.size >= 1 }
+
     option_start = @input.position
     effects = @option_effects(options, edit arguments)
     options.push(@end_option(effects))
@@ -213,15 +227,14 @@ fn renumber(edit target: Target, first_id: Int, shift: Int) {
 
 // A choice is all that's left of its sentence. This one began at the position `start`.
 fn Parser.check_after_choice(edit self, start: Size) {
-  if @sees_cost_end() { fail @input.reject(start, choice_of_costs) }
+  claim if succeeds { not @sees_cost_end() }
 
   @input.refuse_any(["if", "unless", ", if", ", unless"], unclear_reach)
   if @input.sees(",") and @input.sees_any(trigger_words, after: 1) { @input.skip(1) }
-  if @input.sees_any(trigger_words) {
-    (_, span) = @trailing_trigger()
-    fail @input.reject_span(span, unclear_reach)
-  }
+  trigger_start = @input.position
+  if @trigger() is not none { fail @input.reject(trigger_start, unclear_reach) }
 
   @input.refuse_any(then_phrases, unclear_options)
   @input.refuse_any([", and", "and", ","], unclear_options)
+  if @sees_cost_end() { fail @input.reject(start, choice_of_costs) }
 }

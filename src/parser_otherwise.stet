@@ -15,6 +15,12 @@ fn Parser.sees_otherwise(self) -> Bool {
 
 // Reads the sentence that answers this clause.
 fn Parser.otherwise(edit self, answered: Clause) -> Outcome {
+  // It's never left open what failed, and no earlier answer is replaced.
+  claim if succeeds {
+    answered.otherwise is none
+      and answered.conditions.is_empty() == (answered.is_optional or not answered.costs.is_empty())
+  }
+
   start = @input.position
   says_dont = @input.eat_any(if_you_dont)
   if not says_dont { _ = @input.eat_any(["otherwise ,", "otherwise"]) }

@@ -25,7 +25,10 @@ fn Parser.ability(edit self) -> Ability {
   // A trigger that's written last never puts off a cost, a condition or an earlier effect.
   claim if succeeds and Parser.trailing_trigger called {
     result.clauses.sum(clause => clause.effects.size) <= 1 and every clause in result.clauses {
-      clause.costs.is_empty() and clause.conditions.is_empty()
+      clause.costs.is_empty()
+        and clause.conditions.is_empty()
+        and clause.choice is none
+        and clause.otherwise is none
     }
   }
 
@@ -114,11 +117,12 @@ fn Parser.end_ability(edit self) {
 }
 
 // A trigger that follows these clauses might only be meant to delay their last effect, and not a
-// cost, a condition or another effect.
+// cost, a condition, another effect or another option.
 fn Parser.check_reach(self, trigger: Span, clauses: [Clause]) {
   has_lead_in =
     clauses.any(clause => not clause.costs.is_empty() or not clause.conditions.is_empty())
-  if has_lead_in or clauses.sum(clause => clause.effects.size) > 1 {
+  has_branch = clauses.any(clause => clause.choice is not none or clause.otherwise is not none)
+  if has_lead_in or has_branch or clauses.sum(clause => clause.effects.size) > 1 {
     fail @input.reject_span(trigger, unclear_reach)
   }
 }

@@ -169,6 +169,11 @@ pub type Context {
     every earlier in 0..at { @mentions[earlier].target != mention.target }
   }
 
+  // A target never comes back into reach.
+  claim every method {
+    every id in old @out_of_reach { @out_of_reach.has(id) }
+  }
+
 pub fn Context.new() -> Context { Context {} }
 
 pub fn Context.add(edit self, take mention: Mention) {
@@ -217,25 +222,38 @@ pub fn Context.end_lead_in(edit self, start: Size) {
 }
 
 // Notes the end of a branch that has these actions. It may never be taken, so what they choose is
-// out of reach from here on.
-pub fn Context.end_branch(edit self, actions: [Action]) {
-  for action in actions {
-    for target in action.targets() {
-      if target is :chosen(selection) { @out_of_reach.add(selection.id) }
-    }
+// out of reach from here on. But a target that one of its conditions asks about is chosen either
+// way.
+pub fn Context.end_branch(edit self, actions: [Action], conditions: [record.Condition] = []) {
+  claim every id: Int {
+    @out_of_reach.has(id)
+      == ((old @out_of_reach).has(id) or (chooses(actions, id) and not asks_about(conditions, id)))
   }
+
+  for at, action in actions {
+    invariant every id: Int {
+      @out_of_reach.has(id)
+        == ((old @out_of_reach).has(id)
+          or (chooses(actions[..at], id) and not asks_about(conditions, id)))
+    }
+
+    @out_of_reach.extend(action.chosen_ids().filter(id => not asks_about(conditions, id)))
+  }
+}
+
+spec fn chooses(actions: [Action], id: Int) -> Bool {
+  any action in actions { action.chosen_ids().has(id) }
+}
+
+fn asks_about(conditions: [record.Condition], id: Int) -> Bool {
+  conditions.any(
+    condition => condition is :state(state) and state.subject is :earlier(asked) and asked.id == id
+  )
 }
 
 // Notes that an "otherwise" answers this clause, which makes its costs and effects a branch.
 pub fn Context.end_answered(edit self, clause: record.Clause) {
-  @end_branch(clause.costs + clause.effects)
-
-  // A target that a condition asks about is chosen either way.
-  for condition in clause.conditions {
-    if condition is :state(state) and state.subject is :earlier(reference) {
-      _ = @out_of_reach.swap_remove(reference.id)
-    }
-  }
+  @end_branch(clause.costs + clause.effects, clause.conditions)
 
   // Where "unless that ally is wounded" has failed, it can be called "the wounded ally".
   if clause.conditions is [:state(state)]

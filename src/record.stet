@@ -73,6 +73,16 @@ pub fn Action.targets(self) -> List<Target> {
   object + @complements.map(complement => complement.target)
 }
 
+// The ids of its new targets.
+pub fn Action.chosen_ids(self) -> List<Int> {
+  claim if @object is some(:chosen(selection)) { result.has(selection.id) }
+  claim every complement in @complements {
+    if complement.target is :chosen(selection) { result.has(selection.id) }
+  }
+
+  @targets().filter_map(target => if target is :chosen(selection) { selection.id } else { none })
+}
+
 // The "to an enemy" of "deal 2 damage to an enemy".
 pub data Complement { preposition: Text, target: Target }
 
