@@ -27,6 +27,9 @@ type Parser {
   first_spans: Map<Target, Span> = Map(),  // This is where each target first appears.
 }
   claim every method { @input.text == old @input.text }
+  claim every method {
+    every id in old @context.out_of_reach { @context.out_of_reach.has(id) }
+  }
 
   // Those that are left out can't fail.
   claim every method except [

@@ -35,6 +35,8 @@ fn Parser.outcome(edit self) -> Outcome {
     choice.options.size >= 2 and result.effects.is_empty() and not @sees_cost_end()
   }
 
+  claim if succeeds and result.choice is some(choice) { @has_ended_all(choice.options) }
+
   start = @input.position
   if @input.sees("you") and @sees_choice(after: 1) { @input.skip(1) }
   if @input.eat(choose_one) { return Outcome { choice: @menu(start) } }
@@ -88,11 +90,12 @@ fn Parser.sees_more_options(self) -> Bool {
 
 // Reads the rest of "A or B", "A or B or C" or "A, B, or C".
 fn Parser.listed_choice(edit self, take first: Action, edit arguments: List<Argument>) -> Choice {
-  claim if succeeds { result.options.size >= 2 }
+  claim if succeeds { result.options.size >= 2 and @has_ended_all(result.options) }
 
   var options: List<Option> = [@end_option([first])], has_or = false
   loop {
     invariant options.size >= if has_or { 2 } else { 1 }
+    invariant @has_ended_all(options)
 
     if @input.eat_any(or_phrases) {
       has_or = true
@@ -107,6 +110,17 @@ fn Parser.listed_choice(edit self, take first: Action, edit arguments: List<Argu
   }
 }
 
+// All that these actions choose is out of reach.
+spec fn Parser.has_ended(self, actions: [Action]) -> Bool {
+  every action in actions {
+    every id in action.chosen_ids() { @context.out_of_reach.has(id) }
+  }
+}
+
+spec fn Parser.has_ended_all(self, options: [Option]) -> Bool {
+  every option in options { @has_ended(option.effects) }
+}
+
 fn Parser.end_option(edit self, take effects: List<Action>) -> Option {
   @context.end_branch(effects)
   Option { effects }
@@ -114,11 +128,14 @@ fn Parser.end_option(edit self, take effects: List<Action>) -> Option {
 
 // Reads the rest of "choose one: A; B; or C", which began at the position `start`.
 fn Parser.menu(edit self, start: Size) -> Choice {
-  claim if succeeds { result.options.size >= 2 and not @sees_cost_end() }
+  claim if succeeds {
+    result.options.size >= 2 and @has_ended_all(result.options) and not @sees_cost_end()
+  }
 
   var options = List<Option>(), arguments = List<Argument>(), has_or = false
   loop {
     invariant if has_or { options.size >= 1 }
+    invariant @has_ended_all(options)
 
     option_start = @input.position
     effects = @option_effects(options, edit arguments)

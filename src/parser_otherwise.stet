@@ -21,6 +21,16 @@ fn Parser.otherwise(edit self, answered: Clause) -> Outcome {
       and answered.conditions.is_empty() == (answered.is_optional or not answered.costs.is_empty())
   }
 
+  // What either branch chooses is out of reach afterward, unless a condition asks about it.
+  claim if succeeds { @has_ended(result.effects) }
+  claim if succeeds {
+    every action in answered.costs + answered.effects {
+      every id in action.chosen_ids() {
+        @context.out_of_reach.has(id) or pronouns.asks_about(answered.conditions, id)
+      }
+    }
+  }
+
   start = @input.position
   says_dont = @input.eat_any(if_you_dont)
   if not says_dont { _ = @input.eat_any(["otherwise ,", "otherwise"]) }

@@ -163,7 +163,8 @@ pub type Context {
   counted: Map<Counted, Size> = Map(),  // This many of `mentions` stand before its latest count.
   pub readonly is_triggered_by_this: Bool = false,
   namings: List<Naming> = [],
-  out_of_reach: Set<Int> = Set(),  // These are the ids that were chosen in a branch that's over.
+  // These are the ids that were chosen in a branch that's over.
+  pub readonly out_of_reach: Set<Int> = Set(),
 }
   claim every at, mention in @mentions {
     every earlier in 0..at { @mentions[earlier].target != mention.target }
@@ -241,11 +242,11 @@ pub fn Context.end_branch(edit self, actions: [Action], conditions: [record.Cond
   }
 }
 
-spec fn chooses(actions: [Action], id: Int) -> Bool {
+pub spec fn chooses(actions: [Action], id: Int) -> Bool {
   any action in actions { action.chosen_ids().has(id) }
 }
 
-fn asks_about(conditions: [record.Condition], id: Int) -> Bool {
+pub fn asks_about(conditions: [record.Condition], id: Int) -> Bool {
   conditions.any(
     condition => condition is :state(state) and state.subject is :earlier(asked) and asked.id == id
   )
