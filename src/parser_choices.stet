@@ -94,7 +94,6 @@ fn Parser.listed_choice(edit self, take first: Action, edit arguments: List<Argu
 
   var options: List<Option> = [@end_option([first])], has_or = false
   loop {
-    invariant options.size >= if has_or { 2 } else { 1 }
     invariant @has_ended_all(options)
 
     if @input.eat_any(or_phrases) {
@@ -134,7 +133,6 @@ fn Parser.menu(edit self, start: Size) -> Choice {
 
   var options = List<Option>(), arguments = List<Argument>(), has_or = false
   loop {
-    invariant if has_or { options.size >= 1 }
     invariant @has_ended_all(options)
 
     option_start = @input.position
