@@ -258,3 +258,10 @@ test "choose one is refused, with advice, unless its options are plain and clear
   )
   expect refused_words(text) == words and refusal(text).ends_with(advice)
 }
+
+test "a game's label Choose one is still that label" {
+  game = Vocabulary.from_json(skirmish_json.replace(`"Dawn"`, `"Choose one"`))
+  card = parse(game, "At the start of your turn, choose one: pass and pass; or pass")
+  expect write(game, card, :compact) == "Choose one: Choose one: pass, then pass; or pass."
+  expect parse(game, "Choose one: Pass") == parse(game, "At the start of your turn, pass")
+}
