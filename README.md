@@ -1,5 +1,5 @@
 # Card Rules Wording
-A library for Go that reads the restricted English on game cards into triggers, conditions, costs and effects, settles what each pronoun means, and writes the card back in house wording that fits its text box.
+A library for Go that reads the restricted English on game cards into triggers, conditions, costs, effects and choices, settles what each pronoun means, and writes the card back in house wording that fits its text box.
 
 | | |
 |-|-|
@@ -46,7 +46,7 @@ func printCard(vocabularyJSON []byte, text string) error {
 }
 ```
 
-`game.Write(card, cardrules.Full)` gives one wording without fitting it. A `Card` is [nested structs](hosts/go/record.go) that you can store as JSON.
+`game.Write(card, cardrules.Full)` gives one wording without fitting it. A `Card` is [nested structs](hosts/go/record.go) that you can store as JSON. A `Clause` has either `Effects` or a `Choice`, and may have an `Otherwise`, so code that walks a card has to look at all three.
 
 A call that needs more than `game.MemoryLimit`, which starts at 256 MiB, fails with an error. There's no limit on time, which grows with the square of one line's length, so cap the size of text that you don't trust.
 
@@ -54,7 +54,7 @@ A call that needs more than `game.MemoryLimit`, which starts at 256 MiB, fails w
 A game lists its nouns, places, adjectives, verbs, relations, events and phases in JSON. Start from [examples/skirmish.json](examples/skirmish.json), and see [src/terms.stet](src/terms.stet) for each field. A term has a house `name`, and may have `synonyms`, and a `short` form or `label` for compact wording. Each verb lists what it can take, which is how "heal it" is known not to mean a card. Terms that could be confused, such as the noun "friendly unit" beside the adjective "friendly" and the noun "unit", are refused on loading.
 
 ## The English that it reads
-Each line is one ability: an optional trigger, and then sentences. A sentence may have conditions, "you may" and costs, in that order, and then has its effects. A cost can only end with a colon if its line has just that one sentence.
+Each line is one ability: an optional trigger, and then sentences. A sentence may have conditions, "you may" and costs, in that order, and then has its effects or a choice. A cost can only end with a colon if its line has just that one sentence.
 
 | Part | Phrasings |
 |-|-|
@@ -62,10 +62,16 @@ Each line is one ability: an optional trigger, and then sentences. A sentence ma
 | Condition | If, unless you *control* an, no, two or more, 2+, at least two, at most two, fewer than two *allies* · If this, it, that *ally* is (not) *wounded* · If … and … |
 | Cost | *Pay 1 gold* and *discard a card* to … · *Pay 1 gold*: … · *Pay 1 gold* → … · *Pay 1 gold*. If you do, … |
 | Effects | *Move an ally*, then *heal it* · … and … · …; … · *Choose an ally* and *an enemy* · *Deal 2 damage to an enemy* |
+| Choice | (Either) *draw a card* or *pass* · …, …, or … · *Gain 2 gold* or *1 VP* · Choose one: *pass*; …; or *heal an ally and ready it* |
+| Otherwise | If …, …. Otherwise, *pass* · You may …. If you don't, if you do not, otherwise, *pass* |
 | New target | this · *your hand* · a, another, target, two, up to 2, each, all (other) *wounded allies* |
 | Earlier target | it · them · that, the *ally* · those *allies* · the *wounded ally* · the second (single) *ally* · the first group of *allies* |
 
-A condition, or a trigger that begins with "when" or "at", may also follow a single effect that has no other condition and no cost, as in "Destroy an enemy if it is wounded". Other constructions, such as "or", "for each" and "until", are refused.
+A condition, or a trigger that begins with "when" or "at", may also follow a single effect that has no other condition and no cost, as in "Destroy an enemy if it is wounded". Other constructions, such as "for each", "until", and "or" between anything but effects, are refused.
+
+A choice is all the effects of its sentence, and what comes before it covers every option. Only after "Choose one:" may an option have several effects. An "otherwise" sentence has only effects or a choice. It answers a sentence that has conditions, or else "you may" or a cost, but not both.
+
+A *branch* is an option, an "otherwise" sentence, or the costs and effects of the sentence that it answers. What a branch chooses is *out of reach* outside it, unless its sentence's own condition asks about it. So "Heal an ally or draw a card. Ready that ally" is refused, and "Choose an ally. Heal it or move it. Ready it" is accepted. A target out of reach still fits pronouns, and keeps its position.
 
 A condition on a group's state asks about every one of them. "If they are wounded" needs all of them to be, and "if they are not wounded" needs none to be. "Unless they are wounded" could be taken either way, so it's refused.
 
@@ -74,10 +80,11 @@ A pronoun *fits* an earlier target in the same ability if they agree in number a
 ## What's proved, and what isn't
 The proofs are about calls that return, so they don't rule out a panic, which Go gets as an error.
 
-**Pronouns, proved.** These start from the targets, costs and conditions that the parser has noted.
+**Pronouns, proved.** These start from the targets, costs, conditions and ends of branches that the parser has noted.
 - "It" fits just one thing that isn't a person, and "them" anything else, with a mass noun fitting both. Either only fits what its verb can take.
-- If two or more targets fit a pronoun or a phrase such as "that ally", the text is refused as ambiguous, with one reading for each that points at it.
-- If just one fits, it's picked. If none does, a trigger's "this" is picked where that fits, and otherwise the text is refused.
+- A pronoun or a phrase such as "that ally" or "the second ally" never means a target out of reach. If all that it fits is out of reach, it's refused as unreadable, and doesn't fall back to a trigger's "this".
+- If two or more targets fit a pronoun or a phrase such as "that ally", and any is in reach, the text is refused as ambiguous, with one reading for each that points at it.
+- If just one fits, and it's in reach, it's picked. If none fits, a trigger's "this" is picked where that fits, and otherwise the text is refused.
 - The exception is a doubtful pronoun, which is refused:
   - "It" or "them" isn't accepted if it fits what a condition counts.
   - "That ally" or "those allies" isn't accepted if a count of allies that agrees with it in number comes after its target.
@@ -91,10 +98,17 @@ The proofs are about calls that return, so they don't rule out a panic, which Go
 Only tested: noting the targets, and each count's number and place among them, which targets and counts a phrase such as "that unit" fits, the rest of the rules for plurals and for "each", each reading's words, and putting the chosen target in the record. That step still refuses a target that the verb can't take, and an "it" or "them" that turns out to be the verb's later target. The test compares the parser with [a separate model](src/pronoun_model.tests) on generated abilities in the sample game.
 
 **Triggers and conditions, proved.**
-- An ability whose trigger was read from the end of its sentence has no cost, no condition and no more than one effect.
+- An ability whose trigger was read from the end of its sentence has no cost, condition, choice or "otherwise", and no more than one effect.
 - A condition on a group's state is never turned into its opposite, as "unless" would have it.
 
 Only tested: telling which words are such a trigger, which condition follows "unless" and which targets are groups, that other triggers and conditions are accepted, and that a cost with a colon is refused in a later sentence.
+
+**Branches, proved.**
+- A choice that's been read has two or more options, and no effects beside it.
+- An "otherwise" is only accepted after a sentence that has conditions, or else "you may" or a cost, but not both, and that has no "otherwise" yet.
+- Once a choice has been read, all that its options chose is out of reach. Once an "otherwise" has been read, so is what its effects chose, and what the costs and effects that it answers chose, unless their condition asks about it. Nothing comes back into reach.
+
+Only tested: that each branch is ended before the next one is read, that nothing else goes out of reach, what an option that is only a target repeats, where one option ends, and the other refusals around "or" and "otherwise". [A separate check](src/reach.tests) follows each branch of finished records, to test that none points at a target from outside the branch that chose it.
 
 **Fitting, proved.**
 - The lines of a fitted card are its whole wording, with nothing dropped or reordered, and they stay inside the box.
@@ -103,10 +117,10 @@ Only tested: telling which words are such a trigger, which condition follows "un
 
 Only tested: that no other line breaks would have fitted, and how wide a character is.
 
-**Skipping nothing.** It's proved that an ability is only accepted once the parser has come to the end of its line. That the words on the way reach the record is only tested. [Generated records](src/phrasings.tests) are put in designers' phrasings and have to come back exactly, and [damaged text](src/nothing_skipped.tests) has to be refused or keep each of its verbs, costs, conditions and triggers.
+**Skipping nothing.** It's proved that an ability is only accepted once the parser has come to the end of its line. That the words on the way reach the record is only tested. [Generated records](src/phrasings.tests) are put in designers' phrasings and have to come back exactly, and [damaged text](src/nothing_skipped.tests) has to be refused or keep each of its verbs, costs, conditions, triggers, options and "otherwise" sentences.
 
 **Checked on every call,** with a proof that no answer gets around the check:
-- Wording is parsed again before it's returned, and is refused unless it gives the same record, with every cost and condition. So house wording is never text that the parser refuses. That valid records always pass is only tested, on generated records and vocabularies.
+- Wording is parsed again before it's returned, and is refused unless it gives the same record, with every cost, condition, option and "otherwise". So house wording is never text that the parser refuses. That valid records always pass is only tested, on generated records and vocabularies.
 - The place that the parser gives for a refusal lies within the text. That it's the right place is only tested.
 
 The round trip can't show that a designer's text was understood, since it starts from the record.
