@@ -1,9 +1,9 @@
 # Notes
 
 ## Open questions about the spec
-- **Is "Pass, then you may draw a card or gain 1 gold" a mix of "or" and "then"?** For now it isn't, as a condition, a cost or "you may" after "then" starts a new sentence. So it's read as "Pass. You may draw a card or gain 1 gold." It could be refused, as it is without "you may".
-- **May "Otherwise" answer a cost that has a colon?** For now "Exhaust this: Draw a card. Otherwise, pass" is refused, like any other sentence after such a cost. It's accepted with "to".
-- **May an option after "Choose one:" be only a target?** For now it may, if the option before it is one effect. After several it's refused, since it might repeat all of them or just the last.
+- **May a choice stay spelled out where its short form wouldn't read back?** For now it does, as rule 3 outranks shortening, and the text that's accepted mustn't change. That happens in two cases, and shortening either would need new grammar:
+  - A later option's last target is one that the same option has just chosen, as in "swap an ally with this or swap an ally with the second ally". The short form leaves out that ally, so no words can point at it.
+  - The second of three or more options ends in a place whose compact name begins with "at". After the comma, that would be read as a trigger.
 
 ## Rules that must always hold
 1. A pronoun is never guessed. If it could mean two earlier targets, and either is in reach, I'm shown every reading.
@@ -21,20 +21,23 @@
 8. No accepted card, and no house wording, points at a target from outside the branch that chose it. A branch is an option, an "otherwise" sentence, or the costs and effects of the sentence that it answers.
 
 ## Other rules
-- A condition, a cost or "you may" covers the rest of its sentence, and no more. After "then", it starts a new sentence, and is refused if the sentence already has one.
+- A condition, a cost or "you may" covers the rest of its sentence, and no more. After "then", it starts a new sentence, and is refused if the sentence already has one. So "Pass, then you may draw a card or gain 1 gold" is two sentences, and doesn't mix "or" with "then".
 - Everything that "and" or a comma joins before "to" is a cost. Between effects, "and" means "then".
 - A choice has two or more options, in their written order, and is all the effects of its sentence. The trigger, conditions, "you may" and costs before it cover all of it. An option has none of those, and no choice of its own.
 - "Or" is refused beside "and" or "then" among a sentence's effects, unless they're inside an option after "Choose one:". It's also refused between costs, conditions, triggers, bare verbs or numbers. A condition or a trigger is refused after a choice.
 - A list of options may have a comma before any "or". Once it has had an "or", a comma alone is refused, as "A or B, C or D" may be two choices. "Either" only goes before the first verb.
 - After "Choose one:", semicolons separate the options, with "or" before at least the last. That colon isn't a cost's, so it may be in any sentence.
-- An option that is only a target repeats the option before it, with that as its last target. What it repeats is chosen afresh, and takes no position, as it isn't written. "It" there is never one of the targets that it repeats.
-- House wording spells out every option. It says "A or B" or "A, B, or C" if each is one effect, and else "choose one: A; B; or C", with ", then" inside an option in both styles.
+- An option that is only a target repeats the option before it, with that as its last target. What it repeats is chosen afresh, and takes no position, as it isn't written. "It" there is never one of the targets that it repeats. After "Choose one:", it's refused if the option before it has several effects, since it might repeat all of them or just the last.
+- House wording shows every option, in its order. It says "A or B" or "A, B, or C" if each is one effect, and else "choose one: A; B; or C", with ", then" inside an option in both styles.
+- Full wording spells out every option. Compact wording gives each one after the first as just its last target, if every option is one effect with a target, and all are alike. Otherwise it spells them all out, and never mixes the two forms.
+- Options are alike if they have the same verb, prepositions and targets before the last. Two new targets are the same if their amount, "other", adjectives and noun are. So are two that each point back at the same one of their own option's targets.
+- What a shortened choice leaves out takes no position, so "the third ally" of full wording may be "the second ally" in compact. A shared target isn't called "it" or "them" if it's also some option's last target.
 - A sentence that begins with "Otherwise" happens just when the one before it doesn't, and has only effects or a choice. The one before needs conditions, or else "you may" or a cost, and is refused with neither or both. The comma may be left out.
 - "If you don't," and "If you do not," mean "Otherwise" after "you may" or a cost, and house wording says "If you don't," there. They need their comma, and are refused after conditions.
 - A target that a branch chooses is out of reach outside it, unless its sentence's own condition asks about it. "This" and places aren't chosen, so they're always in reach.
 - A target out of reach still fits pronouns and phrases, and keeps its position. If everything that one fits is out of reach, it's refused as unreadable, and doesn't fall back to a trigger's "this".
 - A game's own terms come first. A verb that begins with "either" or "otherwise" is read as that verb, and a label "Choose one" as that label.
-- A cost with a colon is refused in any sentence but the first of its line, with or without a trigger, since it may be meant as a new ability. It's also refused after a "then" in its own sentence, or before another sentence, since games differ on what it pays for.
+- A cost with a colon is refused in any sentence but the first of its line, with or without a trigger, since it may be meant as a new ability. It's also refused after a "then" in its own sentence, or before another sentence, even an "otherwise", since games differ on what it pays for.
 - The comma after a trigger may be left out, unless the trigger could then end in two places, as it could in a game with the events "attacks" and "attacks you".
 - A vocabulary is refused if a label could also be read as a cost, as "Rest:" could beside a verb "rest" that takes no target.
 - A condition at the end of a sentence is refused after a cost or several effects. A trigger there is refused after several effects, or any cost or condition, since it may only be meant to delay the last effect. "You may" alone is fine.
