@@ -1,6 +1,7 @@
-// Writes a record in house wording. Both styles have the same structure, and differ only in their
-// words and marks.
+// Writes a record in house wording. Both styles have the same structure. They differ in their words
+// and marks, and compact wording says a choice's shared words once.
 
+part writer_choices
 part writer_targets
 
 import unicode
@@ -129,7 +130,12 @@ fn Writer.effects(edit self, effects: [Action], separator: Str) -> Text {
 }
 
 fn Writer.choice(edit self, choice: record.Choice) -> Text {
-  var options = choice.options.map(option => @effects(option.effects, ", then "))
+  var options = if @effects_to_shorten(choice) is some(effects) {
+    @shortened(effects)
+  } else {
+    choice.options.map(option => @effects(option.effects, ", then "))
+  }
+
   if options.size < 2 {
     fail InvalidRecord { message: "a choice needs two or more options" }
   }
@@ -142,14 +148,15 @@ fn Writer.choice(edit self, choice: record.Choice) -> Text {
   }
 }
 
-fn Writer.action(edit self, action: Action) -> Text {
+// `alternatives` are the targets that later options put in place of its last one.
+fn Writer.action(edit self, action: Action, alternatives: [Target] = []) -> Text {
   verb = @vocabulary.terms.verb(action.verb) else fail unknown("verb", action.verb)
   var text = @style.choose(verb.name, verb.short), taken = List<Target>()
   if action.object is some(object) {
     slot = Slot {
       word: verb.name,
       accepts: verb.objects,
-      taken: repeats(object, action.complements),
+      taken: repeats(object, action.complements, alternatives),
     }
 
     text += " {@target(object, slot)}"
@@ -159,7 +166,7 @@ fn Writer.action(edit self, action: Action) -> Text {
   for at, complement in action.complements {
     preposition = verb.prepositions.first_where(each => each.name == complement.preposition)
       else fail unknown("preposition", "{verb.name} … {complement.preposition}")
-    later = repeats(complement.target, action.complements[at + 1..])
+    later = repeats(complement.target, action.complements[at + 1..], alternatives)
     slot = Slot { word: preposition.name, accepts: preposition.objects, taken: copy taken + later }
     text += " {preposition.name} {@target(complement.target, slot)}"
     taken.push(complement.target.referent())
@@ -168,9 +175,11 @@ fn Writer.action(edit self, action: Action) -> Text {
   text
 }
 
-// A target that its verb names again can't be "it", so it counts as taken already.
-fn repeats(target: Target, later: [record.Complement]) -> List<Target> {
-  later.map(complement => complement.target).filter(other => other == target)
+// A target that its verb names again can't be "it", so it counts as taken already. The verb's last
+// target doesn't go with its alternatives, but all the others do.
+fn repeats(target: Target, later: [record.Complement], alternatives: [Target]) -> List<Target> {
+  if later.is_empty() { return [] }
+  (later.map(complement => complement.target) + alternatives).filter(other => other == target)
 }
 
 fn Writer.conditions(edit self, conditions: [Condition]) -> Text {
