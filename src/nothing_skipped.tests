@@ -195,7 +195,7 @@ test "damaged text is refused at a place in it, or has all its words in the reco
 
 test "damaged text gets each verdict" {
   game = skirmish()
-  verdicts = List.filled_by(40, seed => check_damaged(game, seed)).flat_map(each => each)
+  verdicts = List.filled_by(120, seed => check_damaged(game, seed)).flat_map(each => each)
   for verdict in Verdict.all { expect verdicts.count(each => each == verdict) >= 5 }
 }
 

@@ -198,7 +198,7 @@ fn without_id(target: Target) -> Target {
 }
 
 // Whether the second option can be just a target.
-fn differ_in_last_target(first: record.Option, second: record.Option) -> Bool {
+pub fn differ_in_last_target(first: record.Option, second: record.Option) -> Bool {
   ([one], [other]) = (first.effects[..], second.effects[..]) else return false
   targets = one.targets()
 

@@ -61,10 +61,13 @@ fn Dealer.outcome(edit self) -> Outcome {
   if @rng.chance(0.75) { return Outcome { effects: @actions(@rng.between(1, 4)) } }
 
   most_effects = pick(edit @rng, [1, 1, 3])
+  are_alike = @rng.chance(0.3)
   var options = List<Option>()
   for _ in 0..@rng.between(2, 4) {
     start = @nouns.size
-    effects = if options.last()?.effects is some([previous]) and @rng.chance(0.4) {
+    effects = if are_alike and options.last()?.effects is some([previous]) {
+      [@with_other_last_target(previous)]
+    } else if options.last()?.effects is some([previous]) and @rng.chance(0.4) {
       [@action_like(previous)]
     } else {
       @actions(@rng.between(1, most_effects))
@@ -145,6 +148,38 @@ fn Dealer.action_like(edit self, previous: Action) -> Action {
   }
 
   @action_with(copy @game.verb(previous.verb) else panic("no such verb"), object)
+}
+
+// The targets before the last have the same words, and are chosen afresh.
+fn Dealer.with_other_last_target(edit self, previous: Action) -> Action {
+  verb = copy @game.verb(previous.verb) else panic("no such verb")
+  last = previous.complements.last() else return Action {
+    verb: verb.name,
+    object: if previous.object is none { none } else { @any_target(verb.objects) },
+  }
+
+  var action = copy previous, new_ids = Map<Int, Int>()
+  if edit action.object is some(object) { @choose_afresh(edit object, edit new_ids) }
+  shared_count = action.complements.size - 1
+  for edit complement in action.complements[..shared_count] {
+    @choose_afresh(edit complement.target, edit new_ids)
+  }
+
+  preposition = verb.prepositions.filter(each => each.name == last.preposition)[0]
+  action.complements[shared_count].target = @any_target(preposition.objects)
+  action
+}
+
+fn Dealer.choose_afresh(edit self, edit target: Target, edit new_ids: Map<Int, Int>) {
+  match edit target {
+    :chosen(selection) => {
+      @nouns.push(selection.noun)
+      new_ids[selection.id] = @nouns.size
+      selection.id = @nouns.size
+    }
+    :earlier(reference) => if new_ids.get(reference.id) is some(id) { reference.id = id }
+    :this | :place(_) => {}
+  }
 }
 
 fn Dealer.action_with(edit self, verb: terms.Verb, object: Target?) -> Action {

@@ -1,8 +1,11 @@
 import json
 import ./layout { DoesNotFit, TextBox, fit }
 import ./parser { parse }
-import ./record { Card }
+import ./phrasings { differ_in_last_target }
+import ./random_cards { random_card }
+import ./record { Action, Card, Choice }
 import ./samples { skirmish, skirmish_json, wordings }
+import ./tokens
 import ./vocabulary { Vocabulary }
 import ./writer { InvalidRecord, Style, write }
 
@@ -146,4 +149,85 @@ test "a record that uses a target which a shortened choice leaves out is refused
   id = each(1, 2, 3, Int.max_value())
   card.abilities[0].clauses[1].effects[0].object = :earlier(record.Reference { id })
   expect write(game, card, each(Style.all)) fails InvalidRecord { .. }
+}
+
+// Lists the verbs that a sentence's effects or choice should be written with.
+fn expected_verbs(effects: [Action], choice: Choice?, style: Style) -> List<Text> {
+  options = choice?.options else return effects.map(effect => effect.verb)
+  is_short = style is :compact
+    and every at in 1..options.size { differ_in_last_target(options[at - 1], options[at]) }
+
+  verbs = options.flat_map(option => option.effects.map(effect => effect.verb))
+  if is_short { [verbs[0]] } else { verbs }
+}
+
+fn card_verbs(card: Card, style: Style) -> List<Text> {
+  card.abilities.flat_map(ability => ability.clauses).flat_map(clause => {
+    verbs =
+      clause.costs.map(cost => cost.verb) + expected_verbs(clause.effects, clause.choice, style)
+    outcome = clause.otherwise else return verbs
+    verbs + expected_verbs(outcome.effects, outcome.choice, style)
+  })
+}
+
+// Picks the sample game's verbs out of a wording, apart from three phrases that only look like one.
+fn written_verbs(game: Vocabulary, wording: Str) -> List<Text> {
+  words = tokens.keys(wording).join(" ")
+  words
+    .replace("choose one :", "")
+    .replace("attack :", "")
+    .replace("discard pile", "")
+    .words()
+    .filter(word => game.terms.verb(word) is not none)
+    .map(word => Text(word))
+}
+
+test "a verb is left out just where compact wording has options that are all alike" (seed: u32) {
+  game = skirmish()
+  for round in Int(seed) * 10..Int(seed) * 10 + 10 {
+    card = random_card(game.terms, round)
+    for style in Style.all {
+      wording = write(game, card, style)
+      expect (wording, written_verbs(game, wording)) == (wording, card_verbs(card, style))
+    }
+  }
+}
+
+test "random cards often have a choice to shorten" {
+  game = skirmish()
+  cards = List.filled_by(300, seed => random_card(game.terms, seed))
+  expect cards.count(card => card_verbs(card, :compact) != card_verbs(card, :full)) >= 30
+}
+
+// Random cards seldom have several references to one target inside a choice.
+test "any mix of new and earlier targets in a choice can be written compactly" {
+  set_time_limit(120s)
+  game = skirmish()
+  targets: List<Text> = [
+    "this",
+    "an ally",
+    "two allies",
+    "each enemy",
+    "the first single ally",
+    "the second single ally",
+    "the third single ally",
+    "the first group of allies",
+  ]
+  opening =
+    each("Choose an ally.", "When this enters, exhaust two allies to", "If you control an ally,")
+  var accepted = 0
+  for shared in targets {
+    for first in targets {
+      for second in targets {
+        text = "{opening} swap {shared} with {first} or swap {shared} with {second}. "
+          + "Move an enemy, then heal the first single enemy"
+        card = parse(game, text) catch _ { continue }
+        accepted += 1
+        wording = write(game, card, :compact)
+        expect (wording, written_verbs(game, wording)) == (wording, card_verbs(card, :compact))
+      }
+    }
+  }
+
+  expect accepted >= 64
 }
