@@ -4,6 +4,20 @@ part of writer
 
 // Returns each option's effect, if all but the first can be given as just a target.
 fn Writer.effects_to_shorten(self, choice: record.Choice) -> List<Action>? {
+  // Full wording is never shortened.
+  claim if @style is :full { succeeds and result is none }
+
+  // No option is lost or moved, and none has a second effect that would go unwritten.
+  claim if succeeds and result is some(effects) {
+    effects.size == choice.options.size
+      and every at, option in choice.options { option.effects == [effects[at]] }
+  }
+
+  // No option is given another one's verb.
+  claim if succeeds and result is some(effects) {
+    every effect in effects { effect.verb == effects[0].verb }
+  }
+
   if @style is :full or choice.options.size < 2 { return none }
   if choice.options.any(option => option.effects.size != 1) { return none }
 
