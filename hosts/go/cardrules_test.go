@@ -125,6 +125,17 @@ func TestFitShortensAndThenRefuses(t *testing.T) {
 		FitError{"even the compact wording needs 2 lines, and the box has 1", compact, 2, 23})
 }
 
+func TestFitSaysSharedWordsOnce(t *testing.T) {
+	game := skirmish()
+	card := must(game.Parse("Destroy an enemy or an item."))
+	compact := "Destroy 1 foe or 1 item."
+	expect(t, must(game.Fit(card, TextBox{Columns: 28, Lines: 1})), Layout{Compact, compact, [][]string{{compact}}})
+
+	_, err := game.Fit(card, TextBox{Columns: 23, Lines: 1})
+	expect(t, *expectError[*FitError](t, err),
+		FitError{"even the compact wording needs 2 lines, and the box has 1", compact, 2, 18})
+}
+
 func TestBadArgumentsLeaveTheVocabularyUsable(t *testing.T) {
 	_, err := Load(nil)
 	expectError[*VocabularyError](t, err)
@@ -188,6 +199,7 @@ func TestChoiceFarLargerThanACard(t *testing.T) {
 	game := skirmish()
 	card := must(game.Parse("Deal 1 damage to " + strings.Repeat("an enemy, ", 2000) + "or this"))
 	expect(t, len(card.Abilities[0].Clauses[0].Choice.Options), 2001)
+	expect(t, must(game.Write(card, Compact)), "Deal 1 dmg to "+strings.Repeat("1 foe, ", 2000)+"or this.")
 	layout := must(game.Fit(card, TextBox{Columns: 40, Lines: 2000}))
 	expect(t, must(game.Parse(layout.Text)), card)
 }
