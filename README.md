@@ -71,6 +71,8 @@ A condition, or a trigger that begins with "when" or "at", may also follow a sin
 
 A choice is all the effects of its sentence, and what comes before it covers every option. Only after "Choose one:" may an option have several effects. An "otherwise" sentence has only effects or a choice. It answers a sentence that has conditions, or else "you may" or a cost, but not both.
 
+Full wording spells out each option, as in "Destroy an enemy or destroy an item." If each is one effect, and they're all alike apart from their last target, compact wording says the shared words once: "Destroy 1 foe or 1 item." [NOTES.md](NOTES.md) has the two rare cases that stay spelled out, because their short form wouldn't read back.
+
 A *branch* is an option, an "otherwise" sentence, or the costs and effects of the sentence that it answers. What a branch chooses is *out of reach* outside it, unless its sentence's own condition asks about it. So "Heal an ally or draw a card. Ready that ally" is refused, and "Choose an ally. Heal it or move it. Ready it" is accepted. A target out of reach still fits pronouns, and keeps its position.
 
 A condition on a group's state asks about every one of them. "If they are wounded" needs all of them to be, and "if they are not wounded" needs none to be. "Unless they are wounded" could be taken either way, so it's refused.
@@ -109,6 +111,10 @@ Only tested: telling which words are such a trigger, which condition follows "un
 - Once a choice has been read, all that its options chose is out of reach. Once an "otherwise" has been read, so is what its effects chose, and what the costs and effects that it answers chose, unless their condition asks about it. Nothing comes back into reach.
 
 Only tested: that each branch is ended before the next one is read, that nothing else goes out of reach, what an option that is only a target repeats, where one option ends, and the other refusals around "or" and "otherwise". [A separate check](src/reach.tests) follows each branch of finished records, to test that none points at a target from outside the branch that chose it.
+
+**Shortened choices, proved.** A choice is only picked for shortening in compact wording, and only if each option is one effect and all have the same verb. The effects that are handed on to be shortened are those of all its options, in their order.
+
+Only tested: the rest of what makes options alike, that alike options do get shortened, and the words that are written. That those still show every option, in its order, is checked on every call, as described below. [The test](src/short_choices.tests) compares the verbs in each wording with a separate model, on generated records.
 
 **Fitting, proved.**
 - The lines of a fitted card are its whole wording, with nothing dropped or reordered, and they stay inside the box.
