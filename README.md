@@ -82,43 +82,47 @@ A pronoun *fits* an earlier target in the same ability if they agree in number a
 ## What's proved, and what isn't
 The proofs are about calls that return, so they don't rule out a panic, which Go gets as an error.
 
-**Pronouns, proved.** These start from the targets, costs, conditions and ends of branches that the parser has noted.
-- "It" fits just one thing that isn't a person, and "them" anything else, with a mass noun fitting both. Either only fits what its verb can take.
+The rules for pronouns, triggers, conditions and branches share one gap. They're proved of what the parser has noted about the text, and the noting is only tested: which words are a target, a group, a pronoun, a cost, a condition, a trigger or an option, and what each verb can take. A noun inside an event's name, as in "attacks an enemy", isn't noted as a target at all.
+
+**Pronouns, proved.**
+- "It" fits a single thing that isn't a person, and "them" fits a group or a person. Both fit a mass noun, such as "gold". Neither fits what its verb can't take.
 - A pronoun or a phrase such as "that ally" or "the second ally" never means a target out of reach. If all that it fits is out of reach, it's refused as unreadable, and doesn't fall back to a trigger's "this".
-- If two or more targets fit a pronoun or a phrase such as "that ally", and any is in reach, the text is refused as ambiguous, with one reading for each that points at it.
+- If two or more targets fit a pronoun or a phrase such as "that ally", and any is in reach, the text is refused as ambiguous, with one reading for each target.
 - If just one fits, and it's in reach, it's picked. If none fits, a trigger's "this" is picked where that fits, and otherwise the text is refused.
-- The exception is a doubtful pronoun, which is refused:
+- Even then, a pronoun is refused if it's doubtful:
   - "It" or "them" isn't accepted if it fits what a condition counts.
   - "That ally" or "those allies" isn't accepted if a count of allies that agrees with it in number comes after its target.
   - "It" doesn't fall back to a trigger's "this" if its verb or adjective could take an earlier target, apart from one that the verb has already.
   - "It" or "that enemy" isn't accepted if it could be each one of an earlier "each enemy".
   - "Them" never leaves out an earlier effect's target that its verb could take, and "those allies" never leaves out an earlier effect's ally, apart from one that the verb has already.
-- Doubt only arises where the verb could take what a condition counts, where a count that agrees with a phrase in noun and number comes after its target, where "it" would fall back past a group or a person, or where the pronoun could cover an earlier "each" or two targets, going by its verb or its noun.
+- A pronoun is only doubtful if its verb or its noun suits something else in the ability: what a condition counts, an earlier "each", a second target, or a group or a person that "it" would pass over.
 - "The second ally" can only mean the second target that fits its words, and "the first ally" never skips a group of allies.
-- Such a refusal reaches the exported `parse` unchanged, which returns it as JSON.
+- The exported `parse` returns each of these refusals unchanged.
 
-Only tested: noting the targets, and each count's number and place among them, which targets and counts a phrase such as "that unit" fits, the rest of the rules for plurals and for "each", each reading's words, and putting the chosen target in the record. That step still refuses a target that the verb can't take, and an "it" or "them" that turns out to be the verb's later target. The test compares the parser with [a separate model](src/pronoun_model.tests) on generated abilities in the sample game.
+Only tested: which targets a phrase such as "that unit" fits, which counts a pronoun or a phrase fits, the rest of the rules for plurals and for "each", each reading's words, and putting the picked target in the record. A picked target is still refused if its verb can't take it, or if "it" or "them" turns out to be a later target of the same verb. The test compares the parser with [a separate model](src/pronoun_model.tests) on generated abilities in the sample game.
 
 **Triggers and conditions, proved.**
 - An ability whose trigger was read from the end of its sentence has no cost, condition, choice or "otherwise", and no more than one effect.
-- A condition on a group's state is never turned into its opposite, as "unless" would have it.
+- "Unless" is never accepted before a condition on a group's state.
 
-Only tested: telling which words are such a trigger, which condition follows "unless" and which targets are groups, that other triggers and conditions are accepted, and that a cost with a colon is refused in a later sentence.
+Only tested: that a condition is recorded the right way round, with or without "not", that other triggers and conditions are accepted, and that a cost with a colon is refused in a later sentence.
 
 **Branches, proved.**
-- A choice that's been read has two or more options, and no effects beside it.
+- A choice has two or more options.
 - An "otherwise" is only accepted after a sentence that has conditions, or else "you may" or a cost, but not both, and that has no "otherwise" yet.
-- Once a choice has been read, all that its options chose is out of reach. Once an "otherwise" has been read, so is what its effects chose, and what the costs and effects that it answers chose, unless their condition asks about it. Nothing comes back into reach.
+- After a choice, every target that its options chose is marked as out of reach.
+- After an "otherwise", so is every target that it chose. So are those of the sentence that it answers, unless that sentence's condition asks about them.
+- That mark is never removed.
 
-Only tested: that each branch is ended before the next one is read, that nothing else goes out of reach, what an option that is only a target repeats, where one option ends, and the other refusals around "or" and "otherwise". [A separate check](src/reach.tests) follows each branch of finished records, to test that none points at a target from outside the branch that chose it.
+Only tested: that a choice is all the effects of its sentence, what an option that is only a target repeats, which sentence an "otherwise" answers, and the other refusals around "or" and "otherwise". So is the rest of reach: that each branch is marked before the next is read, which targets a condition asks about, and that pronouns are kept from just the marked targets. [A separate check](src/reach.tests) follows each branch of finished records, to test that none points at a target from outside the branch that chose it.
 
-**Shortened choices, proved.** A choice is only picked for shortening in compact wording, and only if each option is one effect and all have the same verb. The effects that are handed on to be shortened are those of all its options, in their order.
+**Shortened choices, proved.** A choice is only picked for shortening if the wording is compact, each option is one effect, and all have the same verb. That the short form still shows every option, in its order, is checked on every call, as described below.
 
-Only tested: the rest of what makes options alike, that alike options do get shortened, and the words that are written. That those still show every option, in its order, is checked on every call, as described below. [The test](src/short_choices.tests) compares the verbs in each wording with a separate model, on generated records.
+Only tested: that the options also share their prepositions and their targets before the last, that alike options do get shortened, and the words that are written. [The test](src/short_choices.tests) compares the verbs in each wording with a separate model, on generated records.
 
 **Fitting, proved.**
 - The lines of a fitted card are its whole wording, with nothing dropped or reordered, and they stay inside the box.
-- A line only ends where the next word wouldn't fit on it, and is only too wide if it's a single word. Compact wording is only used if the full wording leaves the box when it's wrapped like that, and a card is only refused as too large if both do.
+- Compact wording is only used if the full wording won't fit, even with as many words as possible on each line. A card is only refused as too large if neither fits that way.
 - That refusal has the whole compact wording, and the number of lines that it needs.
 
 Only tested: that no other line breaks would have fitted, and how wide a character is.
