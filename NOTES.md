@@ -1,9 +1,7 @@
 # Notes
 
 ## Open questions about the spec
-- **May a choice stay spelled out where its short form wouldn't read back?** For now it does, as rule 3 outranks shortening, and the text that's accepted mustn't change. That happens in two cases, and shortening either would need new grammar:
-  - A later option's last target is one that the same option has just chosen, as in "swap an ally with this or swap an ally with the second ally". The short form leaves out that ally, so no words can point at it.
-  - The second of three or more options ends in a place whose compact name begins with "at". After the comma, that would be read as a trigger.
+None.
 
 ## Rules that must always hold
 1. A pronoun is never guessed. If it could mean two earlier targets, and either is in reach, I'm shown every reading.
@@ -30,6 +28,9 @@
 - An option that is only a target repeats the option before it, with that as its last target. What it repeats is chosen afresh, and takes no position, as it isn't written. "It" there is never one of the targets that it repeats. After "Choose one:", it's refused if the option before it has several effects, since it might repeat all of them or just the last.
 - House wording shows every option, in its order. It says "A or B" or "A, B, or C" if each is one effect, and else "choose one: A; B; or C", with ", then" inside an option in both styles.
 - Full wording spells out every option. Compact wording gives each one after the first as just its last target, if every option is one effect with a target, and all are alike. Otherwise it spells them all out, and never mixes the two forms.
+- A choice stays spelled out where its short form wouldn't read back. That happens in two cases:
+  - A later option's last target is one that the same option has just chosen, as in "swap an ally with this or swap an ally with the second ally". The short form leaves out that ally, so no words can point at it.
+  - The second of three or more options ends in a place whose compact name begins with "at". After the comma, that would be read as a trigger.
 - Options are alike if they have the same verb, prepositions and targets before the last. Two new targets are the same if their amount, "other", adjectives and noun are. So are two that each point back at the same one of their own option's targets.
 - What a shortened choice leaves out takes no position, so "the third ally" of full wording may be "the second ally" in compact. A shared target isn't called "it" or "them" if it's also some option's last target.
 - A sentence that begins with "Otherwise" happens just when the one before it doesn't, and has only effects or a choice. The one before needs conditions, or else "you may" or a cost, and is refused with neither or both. The comma may be left out.
