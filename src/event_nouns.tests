@@ -1,6 +1,12 @@
 // A noun in an event, such as the "enemy" of "attacks an enemy", is like what a condition counts.
 
-import ./samples { campaign, refused_words, wordings }
+import json
+import ./cursor { Unreadable }
+import ./parser { parse }
+import ./record
+import ./samples { campaign, campaign_terms, refused_words, wordings }
+import ./terms { Event }
+import ./vocabulary { Vocabulary }
 
 test "it isn't given to another target, or to this card, past what an event names" {
   text = each(
@@ -23,4 +29,58 @@ test "it passes what an event names if its verb can't take that" {
     == "When this deals damage, heal this."
   expect wordings("When this attacks an enemy, draw a card, then discard it", campaign()).1
     == "Strike: Draw 1 card; discard it."
+}
+
+// The game has the event "meets" and these words, and "control" takes every noun.
+fn game_meeting(things: Str) -> Vocabulary {
+  var game = campaign_terms()
+  game.relations[0].objects = game.nouns.map(noun => noun.name)
+  game.events.push(Event { name: "meets {things}", subjects: ["this", "ally", "opponent"] })
+  Vocabulary.from_json(json.encode(game))
+}
+
+// Returns the last sentence's effects, or none if the text is refused as unreadable.
+fn effects(game: Vocabulary, text: Str) -> List<record.Action>? {
+  card = parse(game, text) catch Unreadable(_) { return none }
+  card.abilities[0].clauses.last()?.effects
+}
+
+test "what an event names is like the same words in a count, wherever the trigger is" {
+  (things, counted) = each(
+    ("an ally", "an ally"),
+    ("the ally", "an ally"),
+    ("each other ally", "an ally"),
+    ("a big friendly unit at night", "a friendly unit"),
+    ("one or more other wounded allies", "one or more allies"),
+    ("fewer than two allies", "fewer than two allies"),
+    ("more than one ally", "more than one ally"),
+    ("allies", "two allies"),
+    ("up to 3 enemy units", "3 enemy units"),
+    ("no other allies", "no allies"),
+    ("an opponent", "an opponent"),
+    ("3 coins", "3 coins"),
+    ("no items and a unit", "no items and you control a unit"),
+    ("a foe with an ally", "a foe and you control an ally"),
+  )
+  game = game_meeting(things)
+  phrases: List<Text> = [
+    "it", "them", "that ally", "that enemy", "that unit", "those units", "that opponent",
+    "the first ally", "the second ally",
+  ]
+  for subject in ["an ally", "a friendly unit", "an opponent"] {
+    for start in ["heal", "attack", "swap an enemy with", "swap two units with"] {
+      for phrase in phrases {
+        effect = "{start} {phrase}"
+        with_count = "When {subject} attacks, if you control {counted}, {effect}"
+        expected = effects(game, with_count) catch parser.Ambiguous(_) { continue }
+        text = "When {subject} meets {things}, {effect}"
+        expect (text, effects(game, text)) == (text, expected)
+
+        // A position would be counted differently, and "other" has a rule of its own.
+        if phrase.starts_with("the ") or things.contains("other") { continue }
+        inverted = "{effect} when {subject} meets {things}"
+        expect (inverted, effects(game, inverted)) == (inverted, expected)
+      }
+    }
+  }
 }

@@ -2,12 +2,14 @@
 // pronoun with a plain model of NOTES.md. The round trip can't check this, as the parser and the
 // writer ask the same code. So the model shares none: its facts about the game are written out.
 
+import json
 import random
 import ./cursor { Unreadable }
 import ./parser { Ambiguous, parse }
 import ./random_cards { pick }
 import ./record { Card, Target }
-import ./samples { skirmish, skirmish_json }
+import ./samples { campaign_terms, skirmish, skirmish_json }
+import ./terms { Event }
 import ./tokens
 import ./vocabulary { Vocabulary }
 
@@ -66,19 +68,48 @@ table Use | before: Str         | after: Str          | takes: Str {
 }
 
 // "You control an ally" could be picked up by either pronoun, since you may control several.
-table Tally | words: Str                                 | nouns: Str  | can_be_it: Bool {
-  an_ally   | "you control an ally"                      | "ally"      | true
-  allies    | "you control three or more wounded allies" | "ally"      | false
-  friendly  | "you control at most one friendly unit"    | "ally unit" | true
-  units     | "you control two units"                    | "unit"      | false
-  items     | "you control 2+ items"                     | "item"      | false
-  gold      | "you have at most 3 gold"                  | "gold"      | true
-  no_units  | "you control no units"                     | ""          | false
+table Tally | things: Str                    | nouns: Str  | can_be_it: Bool {
+  an_ally   | "an ally"                      | "ally"      | true
+  allies    | "three or more wounded allies" | "ally"      | false
+  friendly  | "at most one friendly unit"    | "ally unit" | true
+  enemies   | "one or more foes"             | "enemy"     | true
+  units     | "two units"                    | "unit"      | false
+  items     | "2+ items"                     | "item"      | false
+  gold      | "at most 3 gold"               | "gold"      | true
+  opponent  | "an opponent"                  | "opponent"  | false
+  no_units  | "no units"                     | "unit"      | false
 }
 
 fn Tally.kind(self) -> Str { @nouns.cut(' ').0 }
 
-fn Tally.agrees(self, phrase: Phrase) -> Bool { phrase.is_plural or @can_be_it }
+fn Tally.agrees(self, phrase: Phrase) -> Bool {
+  self is not :no_units and (phrase.is_plural or @can_be_it)
+}
+
+// Each tally's words are in the name of one event, and only in the synonym of another.
+fn model_game() -> Vocabulary {
+  var game = campaign_terms()
+  game.relations[0].objects = game.nouns.map(noun => noun.name)
+  subjects = copy game.events[1].subjects
+  for at, tally in Tally.all {
+    game.events.append([
+      Event {
+        name: "meets {tally.things}",
+        label: "Meet {at}",
+        synonyms: ["finds {at}"],
+        subjects,
+      },
+      Event {
+        name: "waves {at}",
+        label: "Wave {at}",
+        synonyms: ["greets {tally.things}"],
+        subjects,
+      },
+    ])
+  }
+
+  Vocabulary.from_json(json.encode(game))
+}
 
 // These are in the order that they happen.
 type Part = trigger | condition | cost | effect
@@ -99,6 +130,7 @@ type Scene {
   selection_count: Int = 0,
   is_triggered_by_this: Bool = false,
   tallies: List<(Int, Tally)> = [],  // Each has where the text has it.
+  in_event: Tally? = none,           // This is one of `tallies` too.
 }
 
 fn Scene.name(edit self, thing: Thing, part: Part) {
@@ -129,7 +161,7 @@ fn Scene.act(edit self, thing: Thing, part: Part, ending: Str) {
 
 fn Scene.count(edit self, tally: Tally, ending: Str) {
   @tallies.push((@text.size, tally))
-  @text += "if {tally.words}{ending}"
+  @text += "if you control {tally.things}{ending}"
 }
 
 // What the text has chosen since the offset `start` may never be chosen.
@@ -194,17 +226,46 @@ fn Scene.triggered(edit rng: random.Rng) -> Scene {
   match rng.below(3) {
     0 => {}
     1 => {
-      scene.text += pick(edit rng, ["Enter: ", "Whenever this unit attacks, "])
+      is_label = rng.chance(0.5)
+      if not is_label { scene.text += "Whenever this unit " }
+      scene.event(edit rng, is_label)
       scene.is_triggered_by_this = true
     }
     else => {
       scene.text += "When "
       scene.name(pick(edit rng, [Thing.ally, :enemy_unit, :unit, :opponent]), :trigger)
-      scene.text += " attacks, "
+      scene.text += " "
+      scene.event(edit rng, is_label: false)
     }
   }
 
   scene
+}
+
+// Ends a trigger. An event names what its name does, and what the words in the text do.
+fn Scene.event(edit self, edit rng: random.Rng, is_label: Bool) {
+  tally = pick(edit rng, Tally.all)
+  at = Int(tally)
+  ways: List<(Text, Bool)> = if is_label {
+    [("Enter: ", false), ("Wave {at}: ", false), ("Meet {at}: ", true)]
+  } else {
+    [
+      ("attacks, ", false),
+      ("attacks, ", false),
+      ("waves {at}, ", false),
+      ("meets {tally.things}, ", true),
+      ("finds {at}, ", true),
+      ("greets {tally.things}, ", true),
+    ]
+  }
+
+  (words, names_it) = pick(edit rng, ways)
+  if names_it {
+    @tallies.push((@text.size, tally))
+    @in_event = tally
+  }
+
+  @text += words
 }
 
 // Returns an ability as far as its last pronoun.
@@ -355,6 +416,7 @@ fn Scene.expected_of_pronoun(self, phrase: Phrase, use: Use) -> Outcome {
     return :nothing_to_mean
   }
 
+  if @in_event is some(named) and use.takes.words().has(named.kind()) { return :could_be_slip }
   if able.any(seen => seen.thing.shape is :many | :person) { :could_be_slip } else { :means(:this) }
 }
 
@@ -401,7 +463,7 @@ fn meaning(game: Vocabulary, text: Str, use: Use) -> Target? {
 fn reason(message: Str) -> Outcome {
   if message.contains("has no earlier target") { return :nothing_to_mean }
   if message.contains("isn't a target, so write") { return :could_be_counted_since }
-  if message.contains("what a condition counts") { return :could_be_counted }
+  if message.contains("isn't a target, so say") { return :could_be_counted }
   if message.contains("each one in turn") { return :could_be_each }
   if message.contains("several targets together") { return :could_be_together }
   if message.contains("one of an earlier group") { return :could_be_in_group }
@@ -426,19 +488,19 @@ fn Scene.check(self, game: Vocabulary, phrase: Phrase, use: Use) -> Outcome {
 }
 
 test "a pronoun means what the model says" (seed: u32) {
-  game = skirmish()
+  game = model_game()
   var rng = random.new(seed)
   for _ in 0..40 { _ = compare(game, edit rng) }
 }
 
 test "a pronoun among branches means what the model says" (seed: u32) {
-  game = skirmish()
+  game = model_game()
   var rng = random.new(seed)
   for _ in 0..40 { _ = compare(game, edit rng, has_branches: true) }
 }
 
 test "the model's scenes reach every outcome" {
-  game = skirmish()
+  game = model_game()
   var rng = random.new(1), outcomes = Set<Text>()
   for _ in 0..3000 { outcomes.add("{compare(game, edit rng)}".cut('(').0) }
   expect outcomes.size == 10
@@ -452,7 +514,7 @@ test "the model's scenes reach every outcome" {
 
 // The model's scenes seldom have just the target and the count that a phrase needs.
 test "every phrase after every count means what the model says" {
-  game = skirmish()
+  game = model_game()
   for thing in Thing.all {
     for tally in Tally.all {
       var scene = Scene {}
@@ -506,7 +568,7 @@ fn last_targets(card: Card, count: Int) -> List<Target> {
 }
 
 test "it or them is never another target of its verb, wherever it stands among them" (seed: u32) {
-  game = skirmish()
+  game = model_game()
   others: List<Text> = [
     "this", "an ally", "two enemies", "that ally", "that enemy", "the first unit", "those allies",
   ]
