@@ -16,6 +16,7 @@ None.
    - A trigger at the end of a sentence that has a cost or a condition.
    - "That ally", or another phrase without a position, that reaches back past a count of allies.
    - "Unless" with a condition on a group's state.
+   - A pronoun or a phrase that could mean what the trigger's event names, and "it" that falls back to "this" past that.
 8. No accepted card, and no house wording, points at a target from outside the branch that chose it. A branch is an option, an "otherwise" sentence, or the costs and effects of the sentence that it answers.
 
 ## Other rules
@@ -50,6 +51,8 @@ None.
 - What a condition counts isn't a target, and takes no position. "It" or "them" is refused if it could mean that.
 - A phrase without a position, such as "that ally", "the wounded ally" or "those allies", is refused if a count of its noun agrees with it, and stands between it and the words that chose its target. Adjectives make no difference, and "a friendly unit" counts units as well as allies. House wording then says "the first ally" or "the first group of allies".
 - A count of one, or of a mass noun, agrees with a singular or a plural, a larger count only with a plural, and a count of none with neither. "Unless you control an ally" is a count of none.
+- A noun in an event's name, or in the synonym that was written, is like what a condition counts. The name's nouns count after a label or a synonym too. They stand after the trigger's subject and before every other target, even if the trigger is written last.
+- Such a noun has the number that its words would have in a count, as in "no enemies" or "one of your allies". If they give none, it's a count of one in the singular, and a larger count in the plural. "It" never falls back to "this" past one that its verb could take, whatever its number, and even if it's a person.
 - "It" or "them" is never another target of the same verb. One that comes before it is ruled out, as in "swap an enemy with it". If it would mean one that comes after, as in "swap it with that enemy", it's refused.
 - "It" or "that enemy" is refused if it could mean each one of an earlier "each enemy" or "every enemy", even across sentences. After "all enemies" it can't mean that.
 - "Them" or "those allies" is refused if it could mean several targets together, as after "heal an ally and ready two other allies", even across sentences. "The first group of allies" means just the two. A plural only leaves out a target that it could cover if no effect named that one, and the trigger, condition or cost that did came before the group. So in "exhaust this to move two allies, then heal them" it means the two allies.

@@ -3,10 +3,12 @@
 import json
 import ./cursor { Unreadable }
 import ./parser { parse }
+import ./random_cards { random_card }
 import ./record
-import ./samples { campaign, campaign_terms, refused_words, wordings }
+import ./samples { campaign, campaign_terms, refusal, refused_words, wordings }
 import ./terms { Event }
 import ./vocabulary { Vocabulary }
+import ./writer { Style, write }
 
 test "it isn't given to another target, or to this card, past what an event names" {
   text = each(
@@ -52,6 +54,7 @@ test "what an event names is like the same words in a count, wherever the trigge
     ("each other ally", "an ally"),
     ("a big friendly unit at night", "a friendly unit"),
     ("one or more other wounded allies", "one or more allies"),
+    ("one of your allies", "an ally"),
     ("fewer than two allies", "fewer than two allies"),
     ("more than one ally", "more than one ally"),
     ("allies", "two allies"),
@@ -82,5 +85,25 @@ test "what an event names is like the same words in a count, wherever the trigge
         expect (inverted, effects(game, inverted)) == (inverted, expected)
       }
     }
+  }
+}
+
+test "a refusal says what the event names, and how to reword the text" {
+  expect refusal("Strike: Destroy it", campaign())
+    == `"it" could mean the enemy that the event names, which isn't a target, so say which target `
+      + `is meant`
+  expect refusal("When this attacks an opponent, deal 1 damage to it", campaign())
+    .ends_with(`so choose a target, or write "this" if this card is meant`)
+  expect refusal("When an ally meets an ally, heal that ally", game_meeting("an ally"))
+    .ends_with(`so write "the first ally" if "an ally" is meant`)
+}
+
+test "any record is still written after an event that has a noun" (seed: u32) {
+  game = game_meeting(["an ally", "two friendly units", "no items", "a unit"][seed % 4])
+  var eventful = copy game.terms
+  eventful.events.retain(event => event.name.contains(" "))
+  for round in 0..10 {
+    card = random_card(eventful, Int(seed) * 10 + round)
+    for style in Style.all { expect parse(game, write(game, card, style)) == card }
   }
 }

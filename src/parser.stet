@@ -2,6 +2,7 @@
 
 part parser_choices
 part parser_conditions
+part parser_events
 part parser_otherwise
 part parser_references
 part parser_sentences
@@ -9,7 +10,7 @@ part parser_targets
 
 import ./cursor { Cursor }
 import ./numbers
-import ./pronouns { Context, Mention, NounPhrase, Pronoun, Slot }
+import ./pronouns { Context, Mention, NounCount, NounPhrase, Pronoun, Slot }
 import ./record {
   Ability, Action, Amount, Bound, Card, Choice, Clause, Condition, Count, Named, Option, Outcome,
   Target,
@@ -56,6 +57,7 @@ type Parser {
     eat_term,
     end_ability,
     end_option,
+    event_noun,
     fill,
     label,
     leading_trigger,

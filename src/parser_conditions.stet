@@ -95,7 +95,7 @@ fn Parser.tally(edit self, is_negated: Bool) -> record.Tally {
   }
 
   noun = @vocabulary.terms.noun(phrase.noun) else panic("the noun was just read")
-  @context.add_tally(tally, noun, @nouns_since(start))
+  @context.add_count(NounCount { noun, called: @nouns_since(start), bound })
   tally
 }
 

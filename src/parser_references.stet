@@ -99,14 +99,10 @@ fn Parser.settle(self, reference: BackReference, span: Span, slot: Slot) -> Ment
       "could mean several targets together, so name each one that is meant, with \"the first group of\" "
         + "for a group",
     )
-    :doubtful(:counted_thing) => fail @input.reject_span(
-      span,
-      "could mean what a condition counts, which isn't a target, so say which target is meant",
-    )
-    :doubtful(:counted_since(meant)) => fail @input.reject_span(
-      span,
-      "could mean what a condition counts, which isn't a target, so {@advice(span, meant)}",
-    )
+    :doubtful(:counted_thing(counted)) =>
+      fail @input.reject_span(span, "{could_mean(counted)}, so say which target is meant")
+    :doubtful(:counted_since(meant, counted)) =>
+      fail @input.reject_span(span, "{could_mean(counted)}, so {@advice(span, meant)}")
     :doubtful(:each_in_turn) => fail @input.reject_span(
       span,
       "could mean each one in turn, so use a plural for all of them, or name the target that is meant",
@@ -117,7 +113,22 @@ fn Parser.settle(self, reference: BackReference, span: Span, slot: Slot) -> Ment
     )
     :doubtful(:slip_for(passed)) =>
       fail @input.reject_span(span, "may be a slip, so {@advice(span, passed)}, or else \"this\"")
+    :doubtful(:slip_for_event_noun(noun)) => fail @input.reject_span(
+      span,
+      "may be a slip for the {noun} that the event names, which isn't a target, so choose a target, or "
+        + "write \"this\" if this card is meant",
+    )
   }
+}
+
+fn could_mean(counted: pronouns.Counted) -> Text {
+  what = if counted.is_in_event {
+    "the {counted.kind} that the event names"
+  } else {
+    "what a condition counts"
+  }
+
+  "could mean {what}, which isn't a target"
 }
 
 // Says what to write in a pronoun's place, to mean this target.

@@ -140,8 +140,10 @@ fn Parser.label(edit self) -> record.Trigger? {
 
   @input.skip(found.size)
   if found.class is :event_label {
+    name = @vocabulary.terms.events[found.index].name
     @context.add_trigger_subject(pronouns.this_mention)
-    :event(record.Occurrence { name: @vocabulary.terms.events[found.index].name, subject: :this })
+    @context.add_event(event_nouns(@vocabulary, name))
+    :event(record.Occurrence { name, subject: :this })
   } else {
     :phase(Named { name: @vocabulary.terms.phases[found.index].name })
   }
@@ -167,11 +169,17 @@ fn Parser.occurrence(edit self) -> record.Occurrence {
     fail @input.reject(start, "has to be one thing, to set off a trigger")
   }
 
+  event_start = @input.position
   index = @trigger_term(:event, "an event")
   event = @vocabulary.terms.events[index]
   @check_fit(span, mention.kind, Slot { word: event.name, accepts: event.subjects })
   @first_spans[mention.target] = span
   @context.add_trigger_subject(mention.called(nouns))
+
+  // A synonym may name something that the house name doesn't, or leave something out.
+  written = @input.keys_from(event_start).join(" ")
+  @context.add_event(event_nouns(@vocabulary, event.name))
+  if written != event.name { @context.add_event(event_nouns(@vocabulary, written)) }
   record.Occurrence { name: event.name, subject }
 }
 

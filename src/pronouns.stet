@@ -137,9 +137,18 @@ fn Mention.can_fill(self, slot: Slot) -> Bool {
   slot.accepts.has(@kind) and not slot.taken.has(@target)
 }
 
-// The "an ally" of "if you control an ally". It isn't a target, since you may control several, but
-// a reader could still take a pronoun to mean it.
-data Counted { kind: Text, other_nouns: List<Text>, number: Number, is_person: Bool }
+// The "an ally" of "if you control an ally", or of "when this heals an ally". It isn't a target,
+// since there may be several, but a reader could still take a pronoun to mean it.
+pub data Counted {
+  kind: Text,
+  other_nouns: List<Text>,
+  number: Number,
+  is_person: Bool,
+  is_in_event: Bool,
+}
+
+// Words that say how many there are of a noun. `called` has each noun that they call those things.
+pub data NounCount { noun: Noun, called: List<Text>, bound: record.Bound }
 
 fn Counted.fits(self, pronoun: Pronoun, slot: Slot) -> Bool {
   agrees(pronoun, @number, @is_person) and slot.accepts.has(@kind)
@@ -160,7 +169,8 @@ pub type Context {
   // These are in the order that they first appear.
   pub readonly mentions: List<Mention> = [],
   trailing_count: Size = 0,  // This many at the end of `mentions` were read ahead of their place.
-  counted: Map<Counted, Size> = Map(),  // This many of `mentions` stand before its latest count.
+  counted: Map<Counted, List<Target>> = Map(),  // These targets stand before its latest count.
+  event_nouns: List<Text> = [],
   pub readonly is_triggered_by_this: Bool = false,
   namings: List<Naming> = [],
   // These are the ids that were chosen in a branch that's over.
@@ -277,35 +287,47 @@ pub fn Context.add_trigger_subject(edit self, take mention: Mention) {
 // does.
 pub fn Context.put_trigger_last(edit self) { @trailing_count = @mentions.size }
 
-// `nouns` has what the text calls the things that are counted.
-pub fn Context.add_tally(edit self, tally: record.Tally, noun: Noun, nouns: [Text]) {
-  count = match tally.bound {
-    :at_least(amount) | :at_most(amount) => amount.count
-    :no => return
+// Notes what the trigger's event names. That comes after the trigger's subject, and before every
+// other target, even if the trigger is written last.
+pub fn Context.add_event(edit self, counts: [NounCount]) {
+  for count in counts {
+    @event_nouns.push(count.noun.name)
+    @add_count(count, is_in_event: true)
   }
+}
+
+pub fn Context.add_count(edit self, count: NounCount, is_in_event: Bool = false) {
+  (:at_least(amount) | :at_most(amount)) = count.bound else return
 
   // "An ally" and "one or more allies" have the same record, so either pronoun could mean that.
-  number: Number = if count == 1 or noun.plural is none { :either } else { :plural }
-  other_nouns = nouns.filter(other => other != noun.name)
-  counted = Counted { kind: noun.name, other_nouns, number, is_person: noun.is_person }
-  @counted[counted] = @mentions.size - @trailing_count
+  noun = count.noun
+  counted = Counted {
+    kind: noun.name,
+    other_nouns: count.called.filter(other => other != noun.name),
+    number: if amount.count == 1 or noun.plural is none { :either } else { :plural },
+    is_person: noun.is_person,
+    is_in_event,
+  }
+
+  @counted[counted] = @mentions[..@mentions.size - @trailing_count].map(mention => mention.target)
 }
 
 // Something other than the one target that fits a pronoun, which a reader could take it to mean.
 pub type Doubt =
-  | counted_thing
+  | counted_thing(Counted)
   | each_in_turn
   | targets_together
   | member_of_group
   | slip_for(Mention)
-  | counted_since(Mention)
+  | slip_for_event_noun(Text)
+  | counted_since(Mention, Counted)
 
 pub fn Context.doubt(self, pronoun: Pronoun, slot: Slot) -> Doubt? {
   // Each doubt only arises where the ability has something to cause it.
   claim if result is some(doubt) {
     match doubt {
-      :counted_thing => pronoun is not :description(_)
-        and @counted.any((counted, _) => slot.accepts.has(counted.kind))
+      :counted_thing(counted) =>
+        pronoun is not :description(_) and @counted.has(counted) and slot.accepts.has(counted.kind)
       :each_in_turn => @mentions.any(mention => {
         mention.says_each
           and mention.number is :plural
@@ -324,43 +346,55 @@ pub fn Context.doubt(self, pronoun: Pronoun, slot: Slot) -> Doubt? {
         and passed.can_fill(slot)
         and (passed.number is :plural or passed.is_person)
         and not @mentions.any(mention => mention.fits(pronoun, slot))
-      :counted_since(meant) => pronoun is :description(phrase) and any at, mention in @mentions {
-        mention == meant
-          and meant.fits(pronoun, slot)
-          and any counted, mentions_before in @counted {
-            at < mentions_before
-              and (counted.kind == phrase.noun or counted.other_nouns.has(phrase.noun))
-              and (counted.number is :either or phrase.can_be_plural)
-          }
-      }
+      :slip_for_event_noun(noun) => pronoun is :it
+        and @is_triggered_by_this
+        and this_mention.can_fill(slot)
+        and @event_nouns.has(noun)
+        and slot.accepts.has(noun)
+        and not @mentions.any(mention => mention.fits(pronoun, slot))
+      :counted_since(meant, counted) => pronoun is :description(phrase)
+        and @mentions.has(meant)
+        and meant.fits(pronoun, slot)
+        and @counted.get(counted) is some(targets_before)
+        and targets_before.has(meant.target)
+        and (counted.kind == phrase.noun or counted.other_nouns.has(phrase.noun))
+        and (counted.number is :either or phrase.can_be_plural)
     }
   }
 
-  if @counted.any((counted, _) => counted.fits(pronoun, slot)) { return :counted_thing }
+  for counted, _ in @counted {
+    if counted.fits(pronoun, slot) { return :counted_thing(counted) }
+  }
+
   if @mentions.any(mention => mention.fits_in_turn(pronoun, slot)) { return :each_in_turn }
   if @could_be_group(pronoun, slot) { return :targets_together }
-  if pronoun is :it and @passed_over(slot) is some(passed) { return :slip_for(passed) }
-  if @hidden_by_count(pronoun, slot) is some(meant) { :counted_since(meant) } else { none }
+  if pronoun is :it { @passed_over(slot) } else { @hidden_by_count(pronoun, slot) }
 }
 
 // In "when an ally enters, if you control a wounded ally, heal that ally", the count stands between
 // the phrase and its target.
-fn Context.hidden_by_count(self, pronoun: Pronoun, slot: Slot) -> Mention? {
+fn Context.hidden_by_count(self, pronoun: Pronoun, slot: Slot) -> Doubt? {
   :description(phrase) = pronoun else return none
-  at = try @mentions.find_where(mention => mention.fits(pronoun, slot))
-  is_hidden = @counted.any((counted, mentions_before) => {
-    at < mentions_before and counted.is_described_by(phrase, slot)
-  })
+  meant = try @mentions.first_where(mention => mention.fits(pronoun, slot))
+  for counted, targets_before in @counted {
+    if counted.is_described_by(phrase, slot) and targets_before.has(meant.target) {
+      return :counted_since(meant, counted)
+    }
+  }
 
-  if is_hidden { @mentions[at] } else { none }
+  none
 }
 
 // In "when this enters, choose two enemies, then heal it", "it" only reaches the trigger's "this"
-// by passing over the enemies.
-fn Context.passed_over(self, slot: Slot) -> Mention? {
+// by passing over the enemies. So it does in "when this attacks two enemies, heal it".
+fn Context.passed_over(self, slot: Slot) -> Doubt? {
   if not @is_triggered_by_this or not this_mention.fits(:it, slot) { return none }
   if @mentions.any(mention => mention.fits(:it, slot)) { return none }
-  @mentions.last_where(mention => mention.can_fill(slot))
+  if @mentions.last_where(mention => mention.can_fill(slot)) is some(passed) {
+    return :slip_for(passed)
+  }
+
+  :slip_for_event_noun(try @event_nouns.first_where(noun => slot.accepts.has(noun)))
 }
 
 spec fn Context.has_two_for(self, pronoun: Pronoun, slot: Slot) -> Bool {
@@ -423,6 +457,11 @@ pub fn Context.resolve(self, pronoun: Pronoun, slot: Slot) -> Meaning {
     }
   }
 
+  // Nor does it while something that the event names could have.
+  claim if result is :one(meant) and not @mentions.has(meant) and pronoun is :it {
+    every noun in @event_nouns { not slot.accepts.has(noun) }
+  }
+
   // "Them" never drops a target of an earlier effect that its verb could take as well.
   claim if pronoun is :them and result is :one(meant) {
     every naming in @namings {
@@ -446,16 +485,17 @@ pub fn Context.resolve(self, pronoun: Pronoun, slot: Slot) -> Meaning {
     }
   }
 
-  // A pronoun isn't given to a target while it could mean what a condition counts.
+  // A pronoun isn't given to a target while it could mean what a condition counts or an event
+  // names.
   claim if result is :one(_) {
     every counted, _ in @counted { not counted.fits(pronoun, slot) }
   }
 
   // Nor does "that ally" reach back past a count of allies that agrees with it.
   claim if pronoun is :description(phrase) and result is :one(meant) {
-    every counted, mentions_before in @counted {
+    every counted, targets_before in @counted {
       if counted.kind == phrase.noun and (counted.number is :either or phrase.can_be_plural) {
-        every at, mention in @mentions { mention != meant or at >= mentions_before }
+        not @mentions.has(meant) or not targets_before.has(meant.target)
       }
     }
   }

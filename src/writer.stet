@@ -8,7 +8,7 @@ import unicode
 import ./cursor
 import ./numbers
 import ./parser
-import ./pronouns { Context, Mention, Slot }
+import ./pronouns { Context, Mention, NounCount, Slot }
 import ./record { Ability, Action, Card, Clause, Condition, Target }
 import ./terms { Noun }
 import ./tokens
@@ -85,6 +85,7 @@ fn Writer.trigger(edit self, trigger: record.Trigger) -> (Text, Text?) {
       // "When 1 foe enters" could be taken to rule out two at once.
       subject = @name(occurrence.subject, :full)
       @context.add_trigger_subject(@mention(occurrence.subject).called(@nouns_in(subject)))
+      @context.add_event(parser.event_nouns(@vocabulary, event.name))
       ("when {subject} {event.name}", if occurrence.subject is :this { event.label } else { none })
     }
   }
@@ -213,7 +214,12 @@ fn Writer.tally(edit self, tally: record.Tally) -> Text {
     else fail unknown("relation", tally.relation)
   things = @things(tally.is_other, tally.adjectives, tally.noun)
   counted = things.bounded(tally.bound, @style)
-  @context.add_tally(tally, things.noun, @nouns_in(counted))
+  @context.add_count(NounCount {
+    noun: things.noun,
+    called: @nouns_in(counted),
+    bound: tally.bound,
+  })
+
   "you {@style.choose(relation.name, relation.short)} {counted}"
 }
 

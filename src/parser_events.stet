@@ -1,0 +1,38 @@
+// Finds the nouns in an event's words, such as the "enemy" of "attacks an enemy".
+
+part of parser
+
+// An event's words are free text, so those that don't belong to a noun are passed over.
+pub fn event_nouns(vocabulary: Vocabulary, words: Str) -> List<NounCount> {
+  var parser = Parser { vocabulary, input: Cursor(words, Span { start: 0, end: words.size }) }
+  var counts = List<NounCount>()
+  while not parser.input.is_at_end() {
+    start = parser.input.position
+    counts.push(parser.event_noun() catch _ {
+      parser.input.move_to(start + 1)
+      continue
+    })
+  }
+
+  counts
+}
+
+// Reads "two or more enemies" as a condition would. With no number, "enemy" is one thing and
+// "enemies" is several.
+fn Parser.event_noun(edit self) -> NounCount {
+  start = @input.position
+  written = @comparison() catch _ { none }
+  _ = @input.eat_any(["of your", "of the", "of their"])  // "One of your allies" is one thing.
+  _ = @input.eat("other")
+  phrase = @noun_phrase()
+  implied: Bound = :at_least(Amount { count: if phrase.can_be_singular { 1 } else { 2 } })
+  NounCount {
+    noun: @vocabulary.terms.noun(phrase.noun) else panic("the noun was just read"),
+    called: @nouns_since(start),
+    bound: if written is some((comparison, number)) {
+      bound_for(comparison, number) else implied
+    } else {
+      implied
+    },
+  }
+}
