@@ -446,3 +446,22 @@ test "a trigger at the end is only accepted if it has to cover all of the text" 
     }
   }
 }
+
+// Until the comma, a designer may still be saying what the player did or didn't do.
+test "nothing between if you do, or don't, and its comma is taken for an effect" (seed: u32) {
+  game = skirmish()
+  for round in Int(seed) * 10..Int(seed) * 10 + 10 {
+    pieces = phrase_card(game.terms, random_card(game.terms, round), round)
+    for at, piece in pieces {
+      if not piece.lower_ascii().contains("if you do") { continue }
+
+      before = "{pieces[..at].join(" ")} {piece.trim_suffix(",")}"
+      for repeated in ["", "pass,", "discard a card,", "pay 1 gold and exhaust this, then"] {
+        text = "{before} {repeated} {pieces[at + 1..].join(" ")}"
+        expect parse(game, text) fails Unreadable { span, .. }
+          and text[span.start..span.end].lower_ascii().starts_with("do")
+          and before.size - piece.size < span.start < before.size
+      }
+    }
+  }
+}
