@@ -17,6 +17,7 @@ None.
    - "That ally", or another phrase without a position, that reaches back past a count of allies.
    - "Unless" with a condition on a group's state.
    - A pronoun or a phrase that could mean what the trigger's event names, and "it" that falls back to "this" past that.
+   - "If you do" without its comma.
 8. No accepted card, and no house wording, points at a target from outside the branch that chose it. A branch is an option, an "otherwise" sentence, or the costs and effects of the sentence that it answers.
 
 ## Other rules

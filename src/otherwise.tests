@@ -67,6 +67,7 @@ test "if you do needs its comma, as what follows may only repeat the cost" {
     "You may pay 1 gold. If you do draw a card",
   )
   expect refused_words(text) == "do"
+  expect refusal(text).ends_with(`just "If you do," and its comma, and don't repeat the cost`)
   expect wordings("You may discard a card. If you do, draw two cards").0
     == "You may discard a card to draw two cards."
 }

@@ -68,12 +68,18 @@ fn why_unanswerable(answered: Clause, says_dont: Bool) -> Text? {
   }
 }
 
-// Says what's wrong where a term was expected. It may be an "otherwise" that's out of place.
+// Says what's wrong where a term was expected. It may be an "otherwise" or an "if you do" that's
+// out of place, or has no comma.
 fn Parser.missing(self, what: Str) -> cursor.Unreadable {
-  if not @input.sees_any(["otherwise", "don't", "do not"]) { return @input.expected(what) }
-  @input.reject_span(
-    @input.upcoming()[0].span,
+  complaint: Text = if @input.sees_any(["otherwise", "don't", "do not"]) {
     "can only answer the sentence before its own, so start a new sentence with just \"Otherwise,\" or "
-      + "\"If you don't,\". For a condition, write \"unless\"",
-  )
+      + "\"If you don't,\". For a condition, write \"unless\""
+  } else if @input.sees("do") {
+    "can only follow a cost, so start the next sentence with just \"If you do,\" and its comma, and "
+      + "don't repeat the cost"
+  } else {
+    return @input.expected(what)
+  }
+
+  @input.reject_span(@input.upcoming()[0].span, complaint)
 }

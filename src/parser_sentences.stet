@@ -4,7 +4,9 @@
 part of parser
 
 const then_phrases: [Str] = [", and then", "and then", ", then", "; then", "then", ";"]
-const cost_ends: [Str] = ["to", ":", tokens.arrow, ". if you do ,", ". if you do"]
+
+// Without its comma, "if you do" may go on to repeat the cost, as in "if you do discard a card".
+const cost_ends: [Str] = ["to", ":", tokens.arrow, ". if you do ,"]
 
 const condition_words: [Str] = ["if", "unless"]
 const trigger_words: [Str] = ["when", "whenever", "at"]
@@ -272,7 +274,7 @@ fn Parser.clause(edit self) -> Clause {
   is_optional = @input.eat_any(["you may", "may"])
   start = @context.position()
   var costs = List<Action>(), outcome = @outcome()
-  if @sees_cost_end() and @input.eat_any(cost_ends) {
+  if @input.eat_any(cost_ends) {
     @context.end_lead_in(start)
     costs = replace(edit outcome, @outcome()).effects
   }
@@ -286,9 +288,7 @@ fn Parser.clause(edit self) -> Clause {
   }
 }
 
-fn Parser.sees_cost_end(self) -> Bool {
-  @input.sees_any(cost_ends) and not @input.sees(". if you do not")
-}
+fn Parser.sees_cost_end(self) -> Bool { @input.sees_any(cost_ends) }
 
 // Reads the rest of a list such as "pay 1 gold, discard a card and exhaust this".
 fn Parser.actions(edit self, take first: Action, edit arguments: List<Argument>) -> List<Action> {
