@@ -1,5 +1,5 @@
 import json
-import ./samples { refusal, skirmish }
+import ./samples { refusal, refused_words, skirmish, wordings }
 
 fn ability(text: Str) -> Ability { parse(skirmish(), text).abilities[0] }
 
@@ -38,6 +38,16 @@ test "phrasings of one action have one record" {
   expect action(each("heal one other ally", "heal another target ally"))
     == action("heal another ally")
   expect action("get a coin") == action("gain 1 gold")
+}
+
+test "target is refused after each, every or all, as it may mean only the chosen ones" {
+  text = each(
+    "Choose up to two enemies. Deal 2 damage to each target enemy",
+    "Exhaust two target enemies, then destroy all target enemies",
+    "Heal every other target ally",
+  )
+  expect refused_words(text) == "target"
+  expect wordings("Exhaust two target enemies").0 == "Exhaust two enemies."
 }
 
 test "an action that the vocabulary doesn't allow is refused" {
