@@ -330,7 +330,7 @@ fn Designer.selection(edit self, selection: record.Selection) {
   } else {
     @say(ways)
     if selection.is_other { @say(["other"]) }
-    @say(["", "", "target"])
+    if selection.quantity is not :each { @say(["", "", "target"]) }
   }
 
   @adjectives(selection.adjectives)
@@ -462,6 +462,24 @@ test "nothing between if you do, or don't, and its comma is taken for an effect"
           and text[span.start..span.end].lower_ascii().starts_with("do")
           and before.size - piece.size < span.start < before.size
       }
+    }
+  }
+}
+
+// House wording leaves "target" out, which is only safe where the player picks some of the things.
+test "target makes no difference to a record, and never picks out all of something" (seed: u32) {
+  game = skirmish()
+  card = random_card(game.terms, seed)
+  pieces = phrase_card(game.terms, card, seed)
+  for at in 1..pieces.size {
+    before = pieces[..at].join(" ")
+    text = "{before} target {pieces[at..].join(" ")}"
+    quantity = before.lower_ascii().trim_suffix(" other").words().last()
+    if quantity is some("each" | "every" | "all") {
+      span = Span { start: before.size + 1, end: before.size + " target".size }
+      expect parse(game, text) fails Unreadable { span, .. }
+    } else {
+      expect (text, parse(game, text) catch _ { card }) == (text, card)
     }
   }
 }
