@@ -18,6 +18,7 @@ None.
    - "Unless" with a condition on a group's state.
    - A pronoun or a phrase that could mean what the trigger's event names, and "it" that falls back to "this" past that.
    - "If you do" without its comma.
+   - "Target" after "each", "every" or "all", with or without "other".
 8. No accepted card, and no house wording, points at a target from outside the branch that chose it. A branch is an option, an "otherwise" sentence, or the costs and effects of the sentence that it answers.
 
 ## Other rules

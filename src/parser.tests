@@ -46,7 +46,7 @@ test "target is refused after each, every or all, as it may mean only the chosen
     "Exhaust two target enemies, then destroy all target enemies",
     "Heal every other target ally",
   )
-  expect refused_words(text) == "target"
+  expect refused_words(text) == "target" and refusal(text).ends_with("or else leave the word out")
   expect wordings("Exhaust two target enemies").0 == "Exhaust two enemies."
 }
 

@@ -7,6 +7,10 @@ const determiners: [Str] = [
   "this", "those", "up to",
 ]
 
+const unclear_target =
+  "may or may not limit this to what was chosen earlier, so write \"those\" and "
+    + "the plural if just that is meant, or else leave the word out"
+
 fn Parser.sees_target(self, after: Size = 0) -> Bool {
   next = @input.upcoming().get(after) else return false
   @input.sees_any(determiners, after)
@@ -79,6 +83,7 @@ fn Parser.selection(edit self) -> record.Selection {
   is_all = @input.sees("all")
   quantity = @quantity()
   is_other = is_another or @input.eat("other")
+  if quantity is :each { @input.refuse_any(["target"], unclear_target) }
   _ = @input.eat("target")
   phrase = @noun_phrase()
 
