@@ -1,7 +1,8 @@
 import ./cursor
 import ./parser { Ambiguous, Reading, parse }
-import ./samples { refusal, refused_words, skirmish, wordings }
+import ./samples { campaign, refusal, refused_words, skirmish, top_card, wordings }
 import ./tokens { Span }
+import ./vocabulary { Vocabulary }
 
 fn last_target(text: Str) -> Target? {
   card = parse(skirmish(), text)
@@ -11,8 +12,8 @@ fn last_target(text: Str) -> Target? {
 
 fn earlier(id: Int) -> Target { :earlier(record.Reference { id }) }
 
-fn readings(text: Str) -> List<Reading> {
-  _ = parse(skirmish(), text) catch Ambiguous(e) { return e.readings }
+fn readings(text: Str, game: Vocabulary = skirmish()) -> List<Reading> {
+  _ = parse(game, text) catch Ambiguous(e) { return e.readings }
   []
 }
 
@@ -359,4 +360,21 @@ test "a target out of reach still fits a pronoun, and keeps its position" {
 
   text = "Heal an ally or draw a card. Move an ally, then ready the second ally."
   expect last_target(text) == earlier(3) and wordings(text).0 == text
+}
+
+test "nothing points back at a place that counts as a card, as that would be printed as the next card" {
+  words = each("it", "that card", "the first card")
+  expect refused_words("Discard {top_card}, then return {words} to your hand", campaign()) == words
+}
+
+test "a reading doesn't advise naming the top card again" {
+  found = readings("Discard {top_card}, then draw a card, then discard it", campaign())
+  expect found.map(reading => reading.text.count(top_card)) == [1, 1]
+}
+
+test "the top card may be named twice, and other places may be pointed back at" {
+  twice = "Discard {top_card}, then return {top_card} to your hand."
+  expect wordings(twice, campaign()).0 == twice
+  expect wordings("Search your deck, then shuffle it", campaign()).0
+    == "Search your deck, then shuffle your deck."
 }

@@ -3,13 +3,15 @@
 import json
 import ./cursor { Unreadable }
 import ./parser
-import ./terms { Event, Terms }
+import ./terms { Event, Place, Terms }
 import ./vocabulary { Vocabulary }
 import ./writer { write }
 
 pub const skirmish_json: Str = embed "../examples/skirmish.json"
 
 pub fn skirmish() -> Vocabulary { Vocabulary.from_json(skirmish_json) }
+
+pub const top_card = "the top card of your deck"
 
 // The sample game, with terms that have a noun inside them.
 pub fn campaign_terms() -> Terms {
@@ -20,6 +22,11 @@ pub fn campaign_terms() -> Terms {
     Event { name: "attacks an opponent", subjects },
     Event { name: "deals damage", subjects },
   ])
+
+  game.places.push(Place { name: top_card })
+  for edit verb in game.verbs {
+    if verb.name is "discard" | "return" { verb.objects.push(top_card) }
+  }
 
   game
 }
