@@ -16,25 +16,26 @@ import ./vocabulary { Vocabulary }
 type Shape = one | many | person | stuff
 
 // `nouns` has what the words call the thing, with its own noun first. `verb` can take it.
-table Thing    | words: Str             | nouns: Str   | shape: Shape | verb: Str {
-  this         | "this unit"            | "this"       | :one         | "ready"
-  ally         | "an ally"              | "ally"       | :one         | "move"
-  wounded_ally | "a wounded ally"       | "ally"       | :one         | "pick"
-  friendly     | "target friendly unit" | "ally unit"  | :one         | "tap"
-  allies       | "two other allies"     | "ally"       | :many        | "ready"
-  all_friendly | "all friendly units"   | "ally unit"  | :many        | "mend"
-  each_ally    | "every friendly unit"  | "ally unit"  | :many        | "heal"
-  foe          | "up to one foe"        | "enemy"      | :one         | "destroy"
-  enemy_unit   | "another enemy unit"   | "enemy unit" | :one         | "exhaust"
-  enemies      | "each enemy"           | "enemy"      | :many        | "move"
-  unit         | "a unit"               | "unit"       | :one         | "move"
-  units        | "up to 3 units"        | "unit"       | :many        | "choose"
-  item         | "an item"              | "item"       | :one         | "destroy"
-  card         | "a card"               | "card"       | :one         | "draw"
-  cards        | "two cards"            | "card"       | :many        | "draw"
-  opponent     | "an opponent"          | "opponent"   | :person      | "choose"
-  coins        | "2 coins"              | "gold"       | :stuff       | "gain"
-  deck         | "your deck"            | "deck"       | :one         | "search"
+table Thing    | words: Str                  | nouns: Str   | shape: Shape | verb: Str {
+  this         | "this unit"                 | "this"       | :one         | "ready"
+  ally         | "an ally"                   | "ally"       | :one         | "move"
+  wounded_ally | "a wounded ally"            | "ally"       | :one         | "pick"
+  friendly     | "target friendly unit"      | "ally unit"  | :one         | "tap"
+  allies       | "two other allies"          | "ally"       | :many        | "ready"
+  all_friendly | "all friendly units"        | "ally unit"  | :many        | "mend"
+  each_ally    | "every friendly unit"       | "ally unit"  | :many        | "heal"
+  foe          | "up to one foe"             | "enemy"      | :one         | "destroy"
+  enemy_unit   | "another enemy unit"        | "enemy unit" | :one         | "exhaust"
+  enemies      | "each enemy"                | "enemy"      | :many        | "move"
+  unit         | "a unit"                    | "unit"       | :one         | "move"
+  units        | "up to 3 units"             | "unit"       | :many        | "choose"
+  item         | "an item"                   | "item"       | :one         | "destroy"
+  card         | "a card"                    | "card"       | :one         | "draw"
+  cards        | "two cards"                 | "card"       | :many        | "draw"
+  opponent     | "an opponent"               | "opponent"   | :person      | "choose"
+  coins        | "2 coins"                   | "gold"       | :stuff       | "gain"
+  deck         | "your deck"                 | "deck"       | :one         | "search"
+  top_card     | "the top card of your deck" | "top card"   | :one         | "discard"
 }
 
 // A position is 0 if the words give none.
@@ -51,6 +52,9 @@ table Phrase   | words: Str                   | noun: Str | is_plural: Bool | po
   first_ally   | "the first ally"             | "ally"    | false           | 1
   second_unit  | "the 2nd unit"               | "unit"    | false           | 2
   single_ally  | "the first single ally"      | "ally"    | false           | 1
+  that_card    | "that card"                  | "card"    | false           | 0
+  first_card   | "the first card"             | "card"    | false           | 1
+  second_card  | "the second card"            | "card"    | false           | 2
   second_group | "the second group of allies" | "ally"    | true            | 2
 }
 
@@ -59,7 +63,7 @@ table Use | before: Str         | after: Str          | takes: Str {
   heal    | "heal "             | ""                  | "this ally enemy unit"
   untap   | "untap "            | ""                  | "this ally enemy unit item"
   attack  | "attack "           | ""                  | "enemy unit opponent"
-  discard | "discard "          | ""                  | "this card item"
+  discard | "discard "          | ""                  | "this card item top"
   pay     | "pay "              | ""                  | "gold"
   shuffle | "shuffle "          | ""                  | "deck"
   deal    | "deal 1 damage to " | ""                  | "this ally enemy unit opponent"
@@ -137,6 +141,7 @@ fn Scene.name(edit self, thing: Thing, part: Part) {
   target: Target = match thing {
     :this => :this
     :deck => :place(record.Named { name: "your deck" })
+    :top_card => :place(record.Named { name: thing.words })
     else => {
       @selection_count += 1
       :earlier(record.Reference { id: @selection_count })
@@ -167,7 +172,7 @@ fn Scene.count(edit self, tally: Tally, ending: Str) {
 // What the text has chosen since the offset `start` may never be chosen.
 fn Scene.end_branch(edit self, start: Int) {
   for edit seen in @seen {
-    if seen.at >= start and seen.thing is not :this | :deck { seen.is_in_reach = false }
+    if seen.at >= start and seen.thing is not :this | :deck | :top_card { seen.is_in_reach = false }
   }
 }
 
@@ -308,7 +313,8 @@ fn Scene.begin_use(edit self, use: Use) {
 }
 
 // A reading is where its target is in the text, and what the reading's own text is taken to mean.
-// That's none in "pay that ally", which has a second problem, and for a target out of reach.
+// That's none in "pay that ally", which has a second problem, for a target out of reach, and for
+// the top card.
 type Outcome =
   | means(Target)
   | readings(List<(Int, Target?)>)
@@ -319,6 +325,7 @@ type Outcome =
   | could_be_together
   | could_be_in_group
   | could_be_slip
+  | would_be_next_card
   | out_of_reach
   | wrong_kind
 
@@ -330,11 +337,10 @@ fn Thing.goes_one_by_one(self) -> Bool { @words.cut(' ').0 is "each" | "every" }
 fn Use.can_take(self, thing: Thing) -> Bool { @takes.words().has(thing.kind()) }
 
 fn Use.readings(self, fitting: [Seen]) -> Outcome {
-  :readings(
-    fitting.map(
-      seen => (seen.at, if @can_take(seen.thing) and seen.is_in_reach { seen.target } else { none })
-    )
-  )
+  :readings(fitting.map(seen => {
+    can_be_meant = @can_take(seen.thing) and seen.is_in_reach and seen.thing is not :top_card
+    (seen.at, if can_be_meant { seen.target } else { none })
+  }))
 }
 
 fn are_out_of_reach(fitting: [Seen]) -> Bool {
@@ -365,14 +371,19 @@ fn Scene.expected(self, phrase: Phrase, use: Use) -> Outcome {
   if phrase.position > 0 {
     meant = fitting.get(phrase.position - 1) else return :nothing_to_mean
     if not meant.is_in_reach { return :out_of_reach }
+    if meant.thing is :top_card { return :would_be_next_card }
     is_past_group = called.any(seen => seen.thing.shape is :many and seen.at < meant.at)
-    if phrase is :first_ally | :second_unit and is_past_group { return :could_be_in_group }
+    if not phrase.is_plural and phrase is not :single_ally and is_past_group {
+      return :could_be_in_group
+    }
+
     fitting = [meant]
   } else {
     rivals = called.filter(seen => seen.thing.kind() == phrase.noun or use.can_take(seen.thing))
     fitting.retain(seen => rivals.has(seen))
     if are_out_of_reach(fitting) { return :out_of_reach }
     if fitting.size > 1 { return use.readings(fitting) }
+    if fitting.first()?.thing == :top_card { return :would_be_next_card }
     if not phrase.is_plural and rivals.any(seen => seen.thing.goes_one_by_one()) {
       return :could_be_each
     }
@@ -403,6 +414,7 @@ fn Scene.expected_of_pronoun(self, phrase: Phrase, use: Use) -> Outcome {
 
   if are_out_of_reach(fitting) { return :out_of_reach }
   if fitting.size > 1 { return use.readings(fitting) }
+  if fitting.first()?.thing == :top_card { return :would_be_next_card }
 
   if @tallies.any(((_, tally)) => use.takes.words().has(tally.kind()) and tally.agrees(phrase)) {
     return :could_be_counted
@@ -453,7 +465,7 @@ fn Scene.actual(self, game: Vocabulary, phrase: Phrase, use: Use) -> Outcome {
 
 fn meaning(game: Vocabulary, text: Str, use: Use) -> Target? {
   card = parse(game, text) catch Unreadable(unreadable) {
-    expect reason(unreadable.message) is :wrong_kind | :out_of_reach
+    expect reason(unreadable.message) is :wrong_kind | :out_of_reach | :would_be_next_card
     return none
   }
 
@@ -468,6 +480,7 @@ fn reason(message: Str) -> Outcome {
   if message.contains("several targets together") { return :could_be_together }
   if message.contains("one of an earlier group") { return :could_be_in_group }
   if message.contains("may be a slip") { return :could_be_slip }
+  if message.contains("a different card") { return :would_be_next_card }
   if message.contains("from another branch") { return :out_of_reach }
   expect message.contains("can't go with")
   :wrong_kind
@@ -503,13 +516,13 @@ test "the model's scenes reach every outcome" {
   game = model_game()
   var rng = random.new(1), outcomes = Set<Text>()
   for _ in 0..3000 { outcomes.add("{compare(game, edit rng)}".cut('(').0) }
-  expect outcomes.size == 10
+  expect outcomes.size == 11
 
   for _ in 0..100 {
     outcomes.add("{compare(game, edit rng, has_branches: true)}".cut('(').0)
   }
 
-  expect outcomes.size == 11
+  expect outcomes.size == 12
 }
 
 // The model's scenes seldom have just the target and the count that a phrase needs.
@@ -591,7 +604,8 @@ test "it or them is never another target of its verb, wherever it stands among t
 // "Unless they are wounded" holds if just one of them is unhurt, but "if they are not wounded"
 // needs all of them to be. For anything but a group, the two are the same.
 test "unless is the opposite of if, and is refused for a group" {
-  anything = Thing.all.map(thing => thing.kind()).filter(kind => kind != "deck") + ["your deck"]
+  things = Thing.all.filter(thing => thing is not :top_card)  // No condition can point at that.
+  anything = things.map(thing => thing.kind()).filter(kind => kind != "deck") + ["your deck"]
   describes = anything.map(kind => "\"{kind}\"").join(", ")
   game = Vocabulary.from_json(
     skirmish_json.replace(
@@ -602,7 +616,7 @@ test "unless is the opposite of if, and is refused for a group" {
 
   (state, opposite) = each(("cursed", "not cursed"), ("not cursed", "cursed"))
   (before, after) = each((". Pass ", ""), (". ", ", pass"), (" ", ""))
-  for thing in Thing.all {
+  for thing in things {
     var is_tried = false
     for phrase in Phrase.all {
       start = "{thing.verb} {thing.words}{before}"

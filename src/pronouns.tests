@@ -1,6 +1,7 @@
+import json
 import ./cursor
 import ./parser { Ambiguous, Reading, parse }
-import ./samples { campaign, refusal, refused_words, skirmish, top_card, wordings }
+import ./samples { campaign, campaign_terms, refusal, refused_words, skirmish, top_card, wordings }
 import ./tokens { Span }
 import ./vocabulary { Vocabulary }
 
@@ -377,4 +378,43 @@ test "the top card may be named twice, and other places may be pointed back at" 
   expect wordings(twice, campaign()).0 == twice
   expect wordings("Search your deck, then shuffle it", campaign()).0
     == "Search your deck, then shuffle your deck."
+}
+
+// Any one of a place's spellings may be the one that says that it's a card.
+test "no accepted text or reading takes more cards off the deck than the designer named" {
+  (name, short, synonym) = each(
+    ("the top card", "top", "the deck's top"),
+    ("the top", "top card", "the deck's top"),
+    ("the top", "top", "the top card"),
+  )
+  var game_terms = campaign_terms()
+  game_terms.places.push(terms.Place { name, short, synonyms: [synonym] })
+  for edit verb in game_terms.verbs {
+    if verb.name is "discard" | "return" { verb.objects.push(name) }
+  }
+
+  game_terms.adjectives[1].describes.append([name, "card"])
+  game_terms.events[0].subjects.push(name)
+  game = Vocabulary.from_json(json.encode(game_terms))
+  place = each(name, short, synonym)
+  start = each(
+    "Discard {place}.",
+    "When {place} enters,",
+    "Pass if {place} is tapped.",
+    "Discard {place} or pass. Draw a card.",
+    "Discard this, a card and {place}.",
+    "Draw two cards. Discard {place}. If you have a card,",
+  )
+  for words in ["it", "that card", "the card", "the first card", "the second single card"] {
+    for text in ["{start} discard {words}", "{start} pass. Pass if {words} is tapped"] {
+      found = readings(text, game)
+      var cards = List<Text>()
+      for tried in [text] + found.map(reading => reading.text) {
+        card = json.encode(parse(game, tried) catch _ { continue })
+        expect (tried, card.count("\"{name}\"")) == (tried, 1)
+        expect not cards.has(card)
+        cards.push(card)
+      }
+    }
+  }
 }
