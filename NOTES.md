@@ -19,6 +19,7 @@ None.
    - A pronoun or a phrase that could mean what the trigger's event names, and "it" that falls back to "this" past that.
    - "If you do" without its comma.
    - "Target" after "each", "every" or "all", with or without "other".
+   - A pronoun or a phrase that would mean a place that counts as a noun.
 8. No accepted card, and no house wording, points at a target from outside the branch that chose it. A branch is an option, an "otherwise" sentence, or the costs and effects of the sentence that it answers.
 
 ## Other rules
@@ -59,6 +60,7 @@ None.
 - "It" or "that enemy" is refused if it could mean each one of an earlier "each enemy" or "every enemy", even across sentences. After "all enemies" it can't mean that.
 - "Them" or "those allies" is refused if it could mean several targets together, as after "heal an ally and ready two other allies", even across sentences. "The first group of allies" means just the two. A plural only leaves out a target that it could cover if no effect named that one, and the trigger, condition or cost that did came before the group. So in "exhaust this to move two allies, then heal them" it means the two allies.
 - "That unit" finds each unit, and anything else that the text has called one, such as "an enemy unit" or "a unit in reserve", if its verb can take that. Nouns aren't kinds of each other, and it never means "this unit".
+- A place counts as a noun if its name, its short form or any synonym calls it one, as "the top card of your deck" is called a card, whichever of them was written. It still fits pronouns and phrases, and keeps its position. Its reading says "the first card" or the like, which is refused in turn, or keeps "it" if the text hasn't called it by a noun.
 - Positions are counted as the text is written, so a trigger at the end of its sentence is counted last.
 - "The first ally" is refused if a group of allies comes before the one that it would mean. "The first single ally" leaves groups out, so no noun or adjective may begin with "single".
 - "The wounded ally" finds a target that was chosen as a wounded one, or that a condition has needed to be wounded, as the "otherwise" after "unless it is wounded" does. Verbs don't give adjectives, so "exhaust an ally" doesn't make it "the exhausted ally".

@@ -118,6 +118,11 @@ fn Parser.settle(self, reference: BackReference, span: Span, slot: Slot) -> Ment
       "may be a slip for the {noun} that the event names, which isn't a target, so choose a target, or "
         + "write \"this\" if this card is meant",
     )
+    :doubtful(:next_in_place(noun)) => fail @input.reject_span(
+      span,
+      "would mean a place, which may have a different {noun} by then, so choose the {noun} as a "
+        + "target, or say it all with one verb",
+    )
   }
 }
 
@@ -148,7 +153,16 @@ fn Parser.ambiguity(self, span: Span, mentions: [Mention]) -> Ambiguous {
   claim result.span == span and span.is_within(@input.text) and @has_readings(result, mentions)
 
   readings = mentions.map(mention => @reading(span, mention))
-  choices = readings.map(reading => "{@input.quote(reading.target)} (write \"{reading.phrase}\")")
+  choices = List.filled_by(readings.size, at => {
+    advice: Text = if mentions[at].counts_as is none {
+      "write \"{readings[at].phrase}\""
+    } else {
+      "a place that can't be pointed back at"
+    }
+
+    "{@input.quote(readings[at].target)} ({advice})"
+  })
+
   Ambiguous { span, message: "{@input.quote(span)} could mean {choices.join(" or ")}", readings }
 }
 
@@ -160,7 +174,15 @@ fn Parser.reading(self, pronoun: Span, mention: Mention) -> Reading {
     mention.kind
   }
 
-  phrase = @context.clear_reference(mention, word)
+  // Naming "the top card of your deck" again would say something else. If the text hasn't called
+  // that place by a noun, no words but the pronoun find it.
+  phrase: Text = if mention.counts_as is none {
+    @context.clear_reference(mention, word)
+  } else if mention.other_nouns is [noun, ..] {
+    @context.phrase_for(mention, noun, noun)
+  } else {
+    "it"
+  }
 
   // The span of a contraction, such as "it's", has a verb in it too.
   words = [phrase]

@@ -74,7 +74,7 @@ fn Parser.named_target(edit self) -> Mention? {
   }
 
   index = try @eat_term(:place)
-  Mention.of_place(Named { name: @vocabulary.terms.places[index].name })
+  Mention.of_place(@vocabulary.terms.places[index].name, @vocabulary)
 }
 
 fn Parser.selection(edit self) -> record.Selection {

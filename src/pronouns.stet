@@ -4,6 +4,7 @@
 import ./numbers
 import ./record { Action, Selection, Target }
 import ./terms { Noun }
+import ./vocabulary { Vocabulary }
 
 // A mass noun, such as "gold", can be either "it" or "them", since it may be written as "2 coins".
 pub type Number = singular | plural | either
@@ -16,12 +17,17 @@ pub data Mention {
   is_person: Bool = false,
   says_each: Bool = false,       // It was written as "each enemy", and not as "all enemies".
   other_nouns: List<Text> = [],  // An enemy that was written as "an enemy unit" has "unit" here.
+  counts_as: Text? = none,       // This is the "card" of the place "the top card of your deck".
 }
 
 pub const this_mention = Mention { target: :this, kind: terms.this_card }
 
-pub fn Mention.of_place(place: record.Named) -> Mention {
-  Mention { target: :place(place), kind: place.name }
+pub fn Mention.of_place(name: Str, vocabulary: Vocabulary) -> Mention {
+  Mention {
+    target: :place(record.Named { name }),
+    kind: name,
+    counts_as: vocabulary.place_nouns.get(name),
+  }
 }
 
 pub fn Mention.of_selection(selection: Selection, noun: Noun, says_each: Bool) -> Mention {
@@ -312,7 +318,8 @@ pub fn Context.add_count(edit self, count: NounCount, is_in_event: Bool = false)
   @counted[counted] = @mentions[..@mentions.size - @trailing_count].map(mention => mention.target)
 }
 
-// Something other than the one target that fits a pronoun, which a reader could take it to mean.
+// Something other than the one target that fits a pronoun, which a reader could take it, or its
+// house wording, to mean.
 pub type Doubt =
   | counted_thing(Counted)
   | each_in_turn
@@ -321,6 +328,7 @@ pub type Doubt =
   | slip_for(Mention)
   | slip_for_event_noun(Text)
   | counted_since(Mention, Counted)
+  | next_in_place(Text)
 
 pub fn Context.doubt(self, pronoun: Pronoun, slot: Slot) -> Doubt? {
   // Each doubt only arises where the ability has something to cause it.
@@ -359,6 +367,15 @@ pub fn Context.doubt(self, pronoun: Pronoun, slot: Slot) -> Doubt? {
         and targets_before.has(meant.target)
         and (counted.kind == phrase.noun or counted.other_nouns.has(phrase.noun))
         and (counted.number is :either or phrase.can_be_plural)
+      :next_in_place(noun) =>
+        @mentions.any(mention => mention.counts_as == noun and mention.fits(pronoun, slot))
+    }
+  }
+
+  // A record can only name the place again, and by then that may be the next card.
+  for mention in @mentions {
+    if mention.counts_as is some(noun) and mention.fits(pronoun, slot) {
+      return :next_in_place(noun)
     }
   }
 
@@ -516,6 +533,9 @@ pub fn Context.resolve(self, pronoun: Pronoun, slot: Slot) -> Meaning {
     }
   }
 
+  // Nothing points back at a place that counts as a noun.
+  claim if result is :one(meant) { meant.counts_as is none }
+
   // A clear pronoun is never refused.
   spec fitting = @mentions.count(mention => mention.fits(pronoun, slot))
   claim if fitting == 1
@@ -566,18 +586,21 @@ pub fn Context.resolve_ranked(self, phrase: NounPhrase, rank: Rank) -> Meaning {
     }
   }
 
-  claim if result is :one(meant) { @can_reach(meant.target) }
+  claim if result is :one(meant) { @can_reach(meant.target) and meant.counts_as is none }
 
-  // "The first single ally" is never refused, if there is one and it's in reach.
+  // "The first single ally" is never refused, if there is one that's in reach and isn't such a
+  // place.
   claim if rank.is_single {
     (result is :one(_))
       == (@mentions.filter(mention => mention.is_described_by(phrase)).get(rank.ordinal - 1)
           is some(meant)
-        and @can_reach(meant.target))
+        and @can_reach(meant.target)
+        and meant.counts_as is none)
   }
 
   meant = @described_by(phrase).get(rank.ordinal - 1) else return :nothing
   if not @can_reach(meant.target) { return :out_of_reach }
+  if meant.counts_as is some(noun) { return :doubtful(:next_in_place(noun)) }
   if not rank.is_single and @follows_group(meant, phrase) {
     :doubtful(:member_of_group)
   } else {
@@ -615,14 +638,13 @@ pub fn Context.latest(self, pronoun: Pronoun) -> Mention? {
 // Returns a phrase that can only mean `mention`, such as "that ally" or "the second ally". `word`
 // is its noun or place, as it should be written.
 pub fn Context.clear_reference(self, mention: Mention, word: Str) -> Text {
-  if mention.target is not :earlier(_) { return word }
+  if mention.target is :earlier(_) { @phrase_for(mention, mention.kind, word) } else { word }
+}
 
+// Returns a phrase that finds only `mention`, by a noun that the text has called it.
+pub fn Context.phrase_for(self, mention: Mention, noun: Str, word: Str) -> Text {
   is_plural = mention.number is :plural
-  phrase = NounPhrase {
-    noun: mention.kind,
-    can_be_singular: not is_plural,
-    can_be_plural: is_plural,
-  }
+  phrase = NounPhrase { noun, can_be_singular: not is_plural, can_be_plural: is_plural }
 
   // The phrase has to be clear whatever its verb takes. A reading may name a target out of reach.
   kinds = @mentions.map(each => each.kind) + @counted.map((counted, _) => counted.kind)

@@ -371,6 +371,11 @@ test "nothing points back at a place that counts as a card, as that would be pri
 test "a reading doesn't advise naming the top card again" {
   found = readings("Discard {top_card}, then draw a card, then discard it", campaign())
   expect found.map(reading => reading.text.count(top_card)) == [1, 1]
+  expect found.map(reading => reading.phrase) == ["the first card", "the second card"]
+  expect parse(campaign(), "Discard this and {top_card}, then discard it") fails Ambiguous {
+    message: `"it" could mean "this" (write "this") or "the top card of your deck" (a place that can't be pointed back at)`,
+    ..,
+  }
 }
 
 test "the top card may be named twice, and other places may be pointed back at" {
@@ -407,7 +412,7 @@ test "no accepted text or reading takes more cards off the deck than the designe
   )
   for words in ["it", "that card", "the card", "the first card", "the second single card"] {
     for text in ["{start} discard {words}", "{start} pass. Pass if {words} is tapped"] {
-      found = readings(text, game)
+      found = readings(text, game) catch cursor.Unreadable(_) { continue }
       var cards = List<Text>()
       for tried in [text] + found.map(reading => reading.text) {
         card = json.encode(parse(game, tried) catch _ { continue })

@@ -100,11 +100,13 @@ pub fn Noun.full_forms(self) -> Forms { Forms { name: @name, plural: @plural } }
 
 pub fn Noun.forms(self) -> List<Forms> { [@full_forms()] + listed(@short) + @synonyms }
 
+pub fn Place.spellings(self) -> List<Text> { [@name] + listed(@short) + @synonyms }
+
 pub fn Preposition.spellings(self) -> List<Text> { [@name] + @synonyms }
 
 pub fn Terms.spellings(self) -> List<Spelling> {
   spell(@nouns, :noun, noun => noun.forms().flat_map(form => [form.name] + listed(form.plural)))
-    + spell(@places, :place, term => [term.name] + listed(term.short) + term.synonyms)
+    + spell(@places, :place, place => place.spellings())
     + spell(@adjectives, :adjective, term => [term.name] + listed(term.short) + term.synonyms)
     + spell(@verbs, :verb, term => [term.name] + listed(term.short) + term.synonyms)
     + spell(@verbs, :preposition, verb => verb.prepositions.flat_map(term => term.spellings()))

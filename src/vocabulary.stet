@@ -13,6 +13,9 @@ pub data InvalidVocabulary { message: Text }
 pub type Vocabulary {
   pub readonly terms: Terms,
   phrases: Map<Text, List<Phrase>>,  // These are grouped by their first word, longest first.
+
+  // "The top card of your deck" counts as a card. Other places aren't here.
+  pub readonly place_nouns: Map<Text, Text> = Map(),
 }
 
 data Phrase { keys: List<Text>, spelling: Spelling }
@@ -24,7 +27,8 @@ pub fn Vocabulary.from_json(source: [u8]) -> Vocabulary {
   game = json.decode_strict<Terms>(source) catch e { fail invalid("{e}") }
   var phrases = game.spellings().map(spelling => Phrase.new(spelling))
   phrases.sort_by_int(phrase => -phrase.keys.size)
-  vocabulary = Vocabulary { terms: game, phrases: phrases.group_by(phrase => phrase.keys[0]) }
+  var vocabulary = Vocabulary { terms: game, phrases: phrases.group_by(phrase => phrase.keys[0]) }
+  vocabulary.place_nouns = vocabulary.find_place_nouns()
   vocabulary.check()
   vocabulary
 }
@@ -74,6 +78,14 @@ pub fn Vocabulary.nouns_in(self, keys: [Text]) -> List<Text> {
   }
 
   []
+}
+
+// A place is the same thing however it's written, so any of its spellings can give it a noun.
+fn Vocabulary.find_place_nouns(self) -> Map<Text, Text> {
+  Map.of_pairs(@terms.places.filter_map(place => {
+    nouns = place.spellings().flat_map(text => @nouns_in(tokens.keys(text)))
+    (place.name, try nouns.first())
+  }))
 }
 
 const linking_words = Set.of(tokens.keys("""

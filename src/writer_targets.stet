@@ -62,7 +62,7 @@ fn Writer.name(self, target: Target, style: Style) -> Text {
 fn Writer.mention(self, target: Target) -> Mention {
   match target {
     :this => pronouns.this_mention
-    :place(place) => Mention.of_place(place)
+    :place(place) => Mention.of_place(place.name, @vocabulary)
     :chosen(selection) =>
       Mention.of_selection(selection, @noun(selection.noun), says_each: selection.quantity is :each)
     :earlier(reference) => @context.find(target)

@@ -24,7 +24,8 @@ type AmbiguousError struct {
 	Readings []Reading
 }
 
-// Reading is one thing that an ambiguous pronoun could mean.
+// Reading is one thing that an ambiguous pronoun could mean. If that's a place such as "the top card
+// of your deck", nothing may point back at it, so Text is refused too, and Phrase may be just "it".
 type Reading struct {
 	Target Span   // where that thing first appears
 	Phrase string // words that can only mean it, such as "that ally"
