@@ -130,8 +130,22 @@ fn Designer.looks_ahead(self, clause: Clause) -> Bool {
   })
 }
 
+// Whether "other" in one could set aside what the other has. An ally or an enemy may be written as
+// a unit, and others.tests tries it both ways.
+fn order_matters(effect: Action, conditions: [Condition]) -> Bool {
+  effect.targets().any(target => conditions.any(condition => {
+    (:chosen(selection), :count(tally)) = (target, condition) else return false
+    nouns = [selection.noun, tally.noun].sorted()
+    (selection.is_other or tally.is_other)
+      and (nouns[0] == nouns[1] or (nouns[0] is "ally" | "enemy" and nouns[1] == "unit"))
+  }))
+}
+
 fn Designer.clause(edit self, clause: Clause, is_joined: Bool, after_costs: [Text]) {
-  can_trail = not is_joined and clause.costs.is_empty() and clause.effects.size == 1
+  can_trail = not is_joined
+    and clause.costs.is_empty()
+    and clause.effects.size == 1
+    and not order_matters(clause.effects[0], clause.conditions)
   is_trailing = @looks_ahead(clause) or (can_trail and @rng.chance(0.5))
   if not is_trailing { @conditions(clause.conditions, [",", ", then", ""]) }
   if clause.is_optional { @say(["you may", "may"]) }
