@@ -20,6 +20,7 @@ None.
    - "If you do" without its comma.
    - "Target" after "each", "every" or "all", with or without "other".
    - A pronoun or a phrase that would mean a place that counts as a noun.
+   - A condition or a trigger at the end that house wording would move to the front, if it and the effect both choose or count a noun, and either says "other" or "another" of that.
 8. No accepted card, and no house wording, points at a target from outside the branch that chose it. A branch is an option, an "otherwise" sentence, or the costs and effects of the sentence that it answers.
 
 ## Other rules
@@ -46,6 +47,7 @@ None.
 - The comma after a trigger may be left out, unless the trigger could then end in two places, as it could in a game with the events "attacks" and "attacks you".
 - A vocabulary is refused if a label could also be read as a cost, as "Rest:" could beside a verb "rest" that takes no target.
 - A condition at the end of a sentence is refused after a cost or several effects. A trigger there is refused after several effects, or any cost or condition, since it may only be meant to delay the last effect. "You may" alone is fine.
+- For "other", two nouns are the same if either is written as the other, so "a friendly unit" shares one with "another ally" and "another unit", but not with "another enemy unit". A trigger has the nouns of its subject and its event. An event says "other" of the next noun in its words. Conditions aren't moved if one asks about a target that their effect chooses.
 - "If you have two cards" means two or more. A condition that always holds, or never does, is refused.
 - "Unless" is refused with any condition on a group's state, even one with "not". It's accepted for one thing, one person or a count. An amount of a mass noun is one thing, even if it's written as "3 coins".
 - "Target ally" is the same as "an ally". "This card" always means the card that the text is on.

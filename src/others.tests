@@ -2,7 +2,7 @@
 
 import json
 import ./parser { parse }
-import ./samples { campaign_terms, refused_words, wordings }
+import ./samples { campaign_terms, refusal, refused_words, wordings }
 import ./terms { Event }
 import ./vocabulary { Vocabulary }
 
@@ -13,6 +13,7 @@ test "a condition or a trigger isn't moved in front of an effect if that changes
     ("Heal another ally", "when an ally enters"),
   )
   expect refused_words("{effect} {ending}") == ending
+  expect refusal("{effect} {ending}").ends_with("or choose the target in an earlier sentence")
 }
 
 test "other is accepted if its noun is only on one side, or nothing is moved" {

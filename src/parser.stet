@@ -3,6 +3,7 @@
 part parser_choices
 part parser_conditions
 part parser_events
+part parser_others
 part parser_otherwise
 part parser_references
 part parser_sentences
@@ -26,6 +27,7 @@ type Parser {
   selection_count: Size = 0,
   context: Context = Context(),
   first_spans: Map<Target, Span> = Map(),  // This is where each target first appears.
+  noun_uses: List<NounUse> = [],           // These are in the order that they're read.
 }
   claim every method { @input.text == old @input.text }
   claim every method {
@@ -34,6 +36,7 @@ type Parser {
 
   // Those that are left out can't fail.
   claim every method except [
+    add_event,
     chosen_afresh,
     eat_list_separator,
     eat_preposition,
@@ -47,6 +50,7 @@ type Parser {
 
   // No method hides or changes what `settle` finds wrong. Those that are left out never call it.
   claim every method except [
+    add_event,
     back_reference,
     check_after_choice,
     chosen_afresh,

@@ -2,16 +2,34 @@
 
 part of parser
 
+fn Parser.add_event(edit self, words: Str) {
+  counts = event_nouns(@vocabulary, words)
+  for count in counts {
+    @noun_uses.push(NounUse {
+      noun: count.noun.name,
+      called: count.called,
+      is_other: count.is_other,
+    })
+  }
+
+  @context.add_event(counts)
+}
+
 // An event's words are free text, so those that don't belong to a noun are passed over.
 pub fn event_nouns(vocabulary: Vocabulary, words: Str) -> List<NounCount> {
   var parser = Parser { vocabulary, input: Cursor(words, Span { start: 0, end: words.size }) }
-  var counts = List<NounCount>()
+  var counts = List<NounCount>(), last_end = 0
   while not parser.input.is_at_end() {
     start = parser.input.position
-    counts.push(parser.event_noun() catch _ {
+    count = parser.event_noun() catch _ {
       parser.input.move_to(start + 1)
       continue
-    })
+    }
+
+    // In "attacks another big enemy", a word that the game doesn't list stands between the two.
+    is_other = parser.input.keys_from(last_end).any(key => key is "other" | "another")
+    counts.push(NounCount { ..count, is_other })
+    last_end = parser.input.position
   }
 
   counts

@@ -94,6 +94,7 @@ fn Parser.inverted_ability(edit self, trigger_at: Size) -> Ability {
   @input.move_to(trigger_at)
   (trigger, span) = @trailing_trigger()
   trigger_end = @input.position
+  trigger_uses = @noun_uses.size
   @context.put_trigger_last()
 
   @input.move_to(0)
@@ -104,6 +105,7 @@ fn Parser.inverted_ability(edit self, trigger_at: Size) -> Ability {
   @input.move_to(trigger_end)
   @end_ability()
   @check_reach(span, clauses)
+  @check_move(span, 0, trigger_uses)
   Ability { trigger, clauses }
 }
 
@@ -144,7 +146,7 @@ fn Parser.label(edit self) -> record.Trigger? {
   if found.class is :event_label {
     name = @vocabulary.terms.events[found.index].name
     @context.add_trigger_subject(pronouns.this_mention)
-    @context.add_event(event_nouns(@vocabulary, name))
+    @add_event(name)
     :event(record.Occurrence { name, subject: :this })
   } else {
     :phase(Named { name: @vocabulary.terms.phases[found.index].name })
@@ -180,8 +182,8 @@ fn Parser.occurrence(edit self) -> record.Occurrence {
 
   // A synonym may name something that the house name doesn't, or leave something out.
   written = @input.keys_from(event_start).join(" ")
-  @context.add_event(event_nouns(@vocabulary, event.name))
-  if written != event.name { @context.add_event(event_nouns(@vocabulary, written)) }
+  @add_event(event.name)
+  if written != event.name { @add_event(written) }
   record.Occurrence { name: event.name, subject }
 }
 
@@ -214,11 +216,19 @@ fn Parser.could_end_sooner(self, class: WordClass) -> Bool {
 
 // A sentence is one or more clauses with "then" between them.
 fn Parser.sentence(edit self, edit clauses: List<Clause>) {
+  earlier_uses = @noun_uses.size
   var clause = @clause()
   is_one_action =
     clause.conditions.is_empty() and clause.costs.is_empty() and clause.effects.size == 1
   if is_one_action and @input.sees_any(condition_words) {
+    (ending, effect_uses) = (@input.position, @noun_uses.size)
     clause.conditions = @conditions()
+
+    // Conditions stay at the end of house wording if one asks about a target of this effect.
+    if not clause.effects[0].chosen_ids().any(id => pronouns.asks_about(clause.conditions, id)) {
+      @check_move(@input.span_from(ending), earlier_uses, effect_uses)
+    }
+
     return add_clause(edit clauses, clause)
   }
 

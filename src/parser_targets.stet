@@ -93,6 +93,7 @@ fn Parser.selection(edit self) -> record.Selection {
     fail @input.reject(start, "mixes singular and plural")
   }
 
+  @noun_uses.push(NounUse { noun: phrase.noun, called: @nouns_since(start), is_other })
   @selection_count += 1
   record.Selection {
     id: @selection_count,

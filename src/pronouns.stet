@@ -154,7 +154,7 @@ pub data Counted {
 }
 
 // Words that say how many there are of a noun. `called` has each noun that they call those things.
-pub data NounCount { noun: Noun, called: List<Text>, bound: record.Bound }
+pub data NounCount { noun: Noun, called: List<Text>, bound: record.Bound, is_other: Bool = false }
 
 fn Counted.fits(self, pronoun: Pronoun, slot: Slot) -> Bool {
   agrees(pronoun, @number, @is_person) and slot.accepts.has(@kind)

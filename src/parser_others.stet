@@ -1,0 +1,28 @@
+// Refuses a condition or a trigger that can't be moved in front of its effect, since "another ally"
+// sets aside the ally before it, or else this card.
+
+part of parser
+
+// Words that choose or count a noun. `called` has each noun that they call those things.
+data NounUse { noun: Text, called: List<Text>, is_other: Bool }
+
+// "Another unit" could set aside "a friendly unit", but "another enemy unit" couldn't.
+fn NounUse.has_noun_of(self, other: NounUse) -> Bool {
+  @noun == other.noun or @called.has(other.noun) or other.called.has(@noun)
+}
+
+// The words at `ending` are about to change places with their effect. What one of the two chooses
+// or counts was noted from `start` to `middle` in `noun_uses`, and the other's follows.
+fn Parser.check_move(self, ending: Span, start: Size, middle: Size) {
+  changes_meaning = @noun_uses[start..middle].any(one => {
+    @noun_uses[middle..].any(other => (one.is_other or other.is_other) and one.has_noun_of(other))
+  })
+
+  if changes_meaning {
+    fail @input.reject_span(
+      ending,
+      "would be printed before its effect, which may change what \"other\" or \"another\" means, so "
+        + "write it first if that's meant, or choose the target in an earlier sentence",
+    )
+  }
+}
