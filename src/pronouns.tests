@@ -346,6 +346,22 @@ test "the wounded ally could be one that an otherwise needs to be wounded" {
   ).ends_with("has no earlier target that it could mean")
 }
 
+test "the wounded ally is refused outside the sentence that needed it to be wounded" {
+  text =
+    "Choose an ally. If it is wounded, heal it. {each("Otherwise, move", "Move")} the wounded ally"
+  expect refused_words(text) == "the wounded ally"
+}
+
+test "the wounded ally is accepted where it has to be wounded" {
+  expect refusal(
+    each(
+      "Choose an ally. If it is wounded, heal the wounded ally",
+      "Choose an ally. Unless it is wounded, move it. Otherwise, heal the wounded ally",
+      "Choose a wounded ally. If you have 2 gold, heal it. Otherwise, move the wounded ally",
+    )
+  ) == "accepted"
+}
+
 test "a target from before a choice stays in reach, as this and places do" {
   expect wordings("Choose an ally. Heal it or move it. Ready it").0
     == "Choose an ally. Heal that ally or move that ally. Ready that ally."
