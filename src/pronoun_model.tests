@@ -326,6 +326,7 @@ type Outcome =
   | could_be_in_group
   | could_be_slip
   | would_be_next_card
+  | may_lack_adjective
   | out_of_reach
   | wrong_kind
 
@@ -481,6 +482,7 @@ fn reason(message: Str) -> Outcome {
   if message.contains("one of an earlier group") { return :could_be_in_group }
   if message.contains("may be a slip") { return :could_be_slip }
   if message.contains("a different card") { return :would_be_next_card }
+  if message.contains("only a condition") { return :may_lack_adjective }
   if message.contains("from another branch") { return :out_of_reach }
   expect message.contains("can't go with")
   :wrong_kind
@@ -560,13 +562,87 @@ test "an adjective finds every target that the text has said it of" (allies: [(B
   }
 
   scene = Scene { text: "{choices}{remarks}Heal " }
-  meanings: List<Target?> = match scene.actual(skirmish(), :wounded_ally, :heal) {
+  outcome = scene.actual(skirmish(), :wounded_ally, :heal)
+  if wounded.size == 1 and not allies.any(((is_chosen_wounded, _)) => is_chosen_wounded) {
+    expect outcome is :may_lack_adjective
+    return
+  }
+
+  meanings: List<Target?> = match outcome {
     :means(target) => [target]
     :readings(readings) => readings.map(reading => reading.1)
     else => []
   }
 
   expect meanings.size == wounded.size and wounded.all(target => meanings.has(target))
+}
+
+// The start of the sentence that has the phrase. `needs_wounded` is whether the rest of it only
+// happens to a wounded ally, and `says_wounded` whether any of it does.
+table Lead         | words: Str                                  | says_wounded: Bool        | needs_wounded: Bool {
+  plain            | "heal "                                     | false                     | false
+  wounded          | "if WHO is wounded, pass, then heal "       | true                      | true
+  second_condition | "pass, then if this is tapped and WHO is wounded, pass or heal " | true | true
+  paid             | "if WHO is wounded, pay 1 gold. If you do, heal " | true                | true
+  tapped           | "if WHO is tapped, heal "                   | false                     | false
+  unhurt           | "unless WHO is wounded, heal "              | false                     | false
+  then             | "if WHO is wounded, pass. Then heal "       | true                      | false
+  else_unhurt      | "if WHO is wounded, pass. Otherwise, heal " | true                      | false
+  else_wounded     | "pass unless WHO is wounded. Otherwise, pass and heal " | true          | true
+  after_else       | "if WHO isn't wounded, pass. Otherwise, pass. Heal " | true             | false
+  declined         | "you may pass. If you don't, heal "         | false                     | false
+}
+
+test "an adjective only picks a target that's sure to have it" {
+  game = skirmish()
+  (thing, who, is_group) =
+    each(("an ally", "that ally", false), ("two allies", "those allies", true))
+  is_chosen_wounded = each(false, true)
+  chosen: Text = if is_chosen_wounded {
+    thing.replace("an ", "a ").replace(" ", " wounded ")
+  } else {
+    thing
+  }
+
+  phrases: List<Text> = if is_group {
+    ["the wounded allies", "those damaged allies", "the first group of wounded allies"]
+  } else {
+    [
+      "the wounded ally",
+      "that damaged ally",
+      "the first wounded ally",
+      "the 1st single wounded ally",
+    ]
+  }
+
+  for remark in Remark.all {
+    for lead in Lead.all {
+      start = "Choose {chosen}. {remark.words}{lead.words}".replace("WHO", who)
+
+      // A group can't follow "unless", and isn't all wounded just because one of them is.
+      if is_group and (start.lower_ascii().contains("unless") or lead is :after_else) { continue }
+      for phrase in phrases {
+        outcome: Outcome = if is_chosen_wounded or lead.needs_wounded {
+          :means(:earlier(record.Reference { id: 1 }))
+        } else if remark.says_wounded or lead.says_wounded {
+          :may_lack_adjective
+        } else {
+          :nothing_to_mean
+        }
+
+        expect (start, phrase, outcome_of(game, start, phrase)) == (start, phrase, outcome)
+      }
+    }
+  }
+}
+
+fn outcome_of(game: Vocabulary, start: Str, phrase: Str) -> Outcome {
+  card = parse(game, "{start}{phrase}") catch Unreadable(unreadable) {
+    expect unreadable.span == tokens.Span { start: start.size, end: start.size + phrase.size }
+    return reason(unreadable.message)
+  }
+
+  :means(last_target(card, :heal))
 }
 
 // Returns the targets of the last `count` places that the ability has for one.
