@@ -21,6 +21,7 @@ None.
    - "Target" after "each", "every" or "all", with or without "other".
    - A pronoun or a phrase that would mean a place that counts as a noun.
    - A condition or a trigger at the end that house wording would move to the front, if it and the effect both choose or count a noun, and either says "other" or "another" of that.
+   - A phrase that would pick a target by an adjective that only a condition gave it, outside a sentence that needs that to hold.
 8. No accepted card, and no house wording, points at a target from outside the branch that chose it. A branch is an option, an "otherwise" sentence, or the costs and effects of the sentence that it answers.
 
 ## Other rules
@@ -66,6 +67,7 @@ None.
 - Positions are counted as the text is written, so a trigger at the end of its sentence is counted last.
 - "The first ally" is refused if a group of allies comes before the one that it would mean. "The first single ally" leaves groups out, so no noun or adjective may begin with "single".
 - "The wounded ally" finds a target that was chosen as a wounded one, or that a condition has needed to be wounded, as the "otherwise" after "unless it is wounded" does. Verbs don't give adjectives, so "exhaust an ally" doesn't make it "the exhausted ally".
+- A sentence needs an adjective from its condition on, and "If you do," goes on with that sentence. Afterward the target still fits the adjective and keeps its position by it, so a phrase that fits a second target too is ambiguous.
 - If "gold" is "coin" for short, compact wording still says "that gold", since "that coin" would be just one.
 - "Draw 2 card" and "draw 0 cards" are refused as likely slips.
 - An adjective's `describes` list limits what can be said to be, say, wounded in a condition. Before a noun, any adjective is accepted.

@@ -123,6 +123,11 @@ fn Parser.settle(self, reference: BackReference, span: Span, slot: Slot) -> Ment
       "would mean a place, which may have a different {noun} by then, so choose the {noun} as a "
         + "target, or say it all with one verb",
     )
+    :doubtful(:may_not_be(meant, adjective)) => fail @input.reject_span(
+      span,
+      "may not be {adjective} here, as only a condition in another sentence said so. Repeat the "
+        + "condition, or {@advice(span, meant)}",
+    )
   }
 }
 

@@ -47,6 +47,7 @@ fn Parser.ability(edit self) -> Ability {
   }
 
   while @next_sentence() {
+    @context.end_sentence()
     is_after_colon = @has_cost_colon(start)
     is_otherwise = @sees_otherwise()
     _ = @input.eat_any(["then ,", "then"])

@@ -179,6 +179,8 @@ pub type Context {
   event_nouns: List<Text> = [],
   pub readonly is_triggered_by_this: Bool = false,
   namings: List<Naming> = [],
+  supposed: Map<Target, Set<Text>> = Map(),  // Only a condition gave a target these adjectives.
+  needed: Map<Target, Set<Text>> = Map(),    // The current sentence only happens if it has these.
   // These are the ids that were chosen in a branch that's over.
   pub readonly out_of_reach: Set<Int> = Set(),
 }
@@ -213,9 +215,33 @@ pub fn Context.add_as_lead_in(edit self, take mention: Mention) {
 pub fn Context.add_adjective(edit self, target: Target, adjective: Str) {
   at = @mentions.find_where(known => known.target == target)
     else panic("a condition's subject has been added")
+  @needed.get_or_insert(target, Set()).add(adjective)
+  if @mentions[at].adjectives.has(adjective) { return }
+
+  @supposed.get_or_insert(target, Set()).add(adjective)
   var revised = copy @mentions[at]
-  revised.adjectives.push_unique(adjective)
+  revised.adjectives.push(adjective)
   @revise(at, revised)
+}
+
+// The next sentence may happen whether or not this one's conditions held.
+pub fn Context.end_sentence(edit self) { @needed.clear() }
+
+// Returns an adjective of the phrase that its target may not have in the current sentence.
+fn Context.unsure_adjective(self, meant: Mention, phrase: NounPhrase) -> Text? {
+  supposed = try @supposed.get(meant.target)
+  phrase.adjectives.first_where(adjective => {
+    supposed.has(adjective) and @needed.get(meant.target)?.has(adjective) != true
+  })
+}
+
+// The target has each of the phrase's adjectives from its own words, or from the current sentence.
+spec fn Context.is_sure_of(self, meant: Mention, phrase: NounPhrase) -> Bool {
+  every adjective in phrase.adjectives {
+    if @supposed.get(meant.target) is some(supposed) and supposed.has(adjective) {
+      @needed.get(meant.target) is some(needed) and needed.has(adjective)
+    }
+  }
 }
 
 // What the text says of a target holds for each time that it was named.
@@ -329,6 +355,7 @@ pub type Doubt =
   | slip_for_event_noun(Text)
   | counted_since(Mention, Counted)
   | next_in_place(Text)
+  | may_not_be(Mention, Text)
 
 pub fn Context.doubt(self, pronoun: Pronoun, slot: Slot) -> Doubt? {
   // Each doubt only arises where the ability has something to cause it.
@@ -369,6 +396,10 @@ pub fn Context.doubt(self, pronoun: Pronoun, slot: Slot) -> Doubt? {
         and (counted.number is :either or phrase.can_be_plural)
       :next_in_place(noun) =>
         @mentions.any(mention => mention.counts_as == noun and mention.fits(pronoun, slot))
+      :may_not_be(meant, _) => pronoun is :description(phrase)
+        and @mentions.has(meant)
+        and meant.fits(pronoun, slot)
+        and not @is_sure_of(meant, phrase)
     }
   }
 
@@ -385,14 +416,17 @@ pub fn Context.doubt(self, pronoun: Pronoun, slot: Slot) -> Doubt? {
 
   if @mentions.any(mention => mention.fits_in_turn(pronoun, slot)) { return :each_in_turn }
   if @could_be_group(pronoun, slot) { return :targets_together }
-  if pronoun is :it { @passed_over(slot) } else { @hidden_by_count(pronoun, slot) }
+  if pronoun is :it { return @passed_over(slot) }
+
+  :description(phrase) = pronoun else return none
+  meant = try @mentions.first_where(mention => mention.fits(pronoun, slot))
+  @hidden_by_count(meant, phrase, slot)
+    else :may_not_be(meant, try @unsure_adjective(meant, phrase))
 }
 
 // In "when an ally enters, if you control a wounded ally, heal that ally", the count stands between
 // the phrase and its target.
-fn Context.hidden_by_count(self, pronoun: Pronoun, slot: Slot) -> Doubt? {
-  :description(phrase) = pronoun else return none
-  meant = try @mentions.first_where(mention => mention.fits(pronoun, slot))
+fn Context.hidden_by_count(self, meant: Mention, phrase: NounPhrase, slot: Slot) -> Doubt? {
   for counted, targets_before in @counted {
     if counted.is_described_by(phrase, slot) and targets_before.has(meant.target) {
       return :counted_since(meant, counted)
@@ -536,6 +570,11 @@ pub fn Context.resolve(self, pronoun: Pronoun, slot: Slot) -> Meaning {
   // Nothing points back at a place that counts as a noun.
   claim if result is :one(meant) { meant.counts_as is none }
 
+  // "The wounded ally" is never one that only an earlier sentence's condition took to be wounded.
+  claim if pronoun is :description(phrase) and result is :one(meant) and @mentions.has(meant) {
+    @is_sure_of(meant, phrase)
+  }
+
   // A clear pronoun is never refused.
   spec fitting = @mentions.count(mention => mention.fits(pronoun, slot))
   claim if fitting == 1
@@ -588,14 +627,16 @@ pub fn Context.resolve_ranked(self, phrase: NounPhrase, rank: Rank) -> Meaning {
 
   claim if result is :one(meant) { @can_reach(meant.target) and meant.counts_as is none }
 
-  // "The first single ally" is never refused, if there is one that's in reach and isn't such a
-  // place.
+  claim if result is :one(meant) { @is_sure_of(meant, phrase) }
+
+  // "The first single ally" is never refused for any other reason, if there is one.
   claim if rank.is_single {
     (result is :one(_))
       == (@mentions.filter(mention => mention.is_described_by(phrase)).get(rank.ordinal - 1)
           is some(meant)
         and @can_reach(meant.target)
-        and meant.counts_as is none)
+        and meant.counts_as is none
+        and @is_sure_of(meant, phrase))
   }
 
   meant = @described_by(phrase).get(rank.ordinal - 1) else return :nothing
@@ -603,6 +644,8 @@ pub fn Context.resolve_ranked(self, phrase: NounPhrase, rank: Rank) -> Meaning {
   if meant.counts_as is some(noun) { return :doubtful(:next_in_place(noun)) }
   if not rank.is_single and @follows_group(meant, phrase) {
     :doubtful(:member_of_group)
+  } else if @unsure_adjective(meant, phrase) is some(adjective) {
+    :doubtful(:may_not_be(meant, adjective))
   } else {
     :one(meant)
   }

@@ -350,6 +350,7 @@ test "the wounded ally is refused outside the sentence that needed it to be woun
   text =
     "Choose an ally. If it is wounded, heal it. {each("Otherwise, move", "Move")} the wounded ally"
   expect refused_words(text) == "the wounded ally"
+  expect refusal(text).ends_with(`Repeat the condition, or write "that ally" if "an ally" is meant`)
 }
 
 test "the wounded ally is accepted where it has to be wounded" {
