@@ -404,11 +404,8 @@ pub fn Context.doubt(self, pronoun: Pronoun, slot: Slot) -> Doubt? {
   }
 
   // A record can only name the place again, and by then that may be the next card.
-  for mention in @mentions {
-    if mention.counts_as is some(noun) and mention.fits(pronoun, slot) {
-      return :next_in_place(noun)
-    }
-  }
+  place = @mentions.first_where(each => each.counts_as is not none and each.fits(pronoun, slot))
+  if place?.counts_as is some(noun) { return :next_in_place(noun) }
 
   for counted, _ in @counted {
     if counted.fits(pronoun, slot) { return :counted_thing(counted) }
