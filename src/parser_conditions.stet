@@ -95,9 +95,9 @@ fn Parser.tally(edit self, is_negated: Bool) -> record.Tally {
   }
 
   noun = @vocabulary.terms.noun(phrase.noun) else panic("the noun was just read")
-  called = @nouns_since(start)
-  @noun_uses.push(NounUse { noun: noun.name, called, is_other })
-  @context.add_count(NounCount { noun, called, bound })
+  count = NounCount { noun, called: @nouns_since(start), bound, is_other }
+  @noun_uses.push(NounUse.of_count(count))
+  @context.add_count(count)
   tally
 }
 

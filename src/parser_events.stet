@@ -4,14 +4,7 @@ part of parser
 
 fn Parser.add_event(edit self, words: Str) {
   counts = event_nouns(@vocabulary, words)
-  for count in counts {
-    @noun_uses.push(NounUse {
-      noun: count.noun.name,
-      called: count.called,
-      is_other: count.is_other,
-    })
-  }
-
+  @noun_uses.append(counts.map(NounUse.of_count))
   @context.add_event(counts)
 }
 
@@ -21,14 +14,11 @@ pub fn event_nouns(vocabulary: Vocabulary, words: Str) -> List<NounCount> {
   var counts = List<NounCount>(), last_end = 0
   while not parser.input.is_at_end() {
     start = parser.input.position
-    count = parser.event_noun() catch _ {
+    counts.push(parser.event_noun(last_end) catch _ {
       parser.input.move_to(start + 1)
       continue
-    }
+    })
 
-    // In "attacks another big enemy", a word that the game doesn't list stands between the two.
-    is_other = parser.input.keys_from(last_end).any(key => key is "other" | "another")
-    counts.push(NounCount { ..count, is_other })
     last_end = parser.input.position
   }
 
@@ -36,8 +26,8 @@ pub fn event_nouns(vocabulary: Vocabulary, words: Str) -> List<NounCount> {
 }
 
 // Reads "two or more enemies" as a condition would. With no number, "enemy" is one thing and
-// "enemies" is several.
-fn Parser.event_noun(edit self) -> NounCount {
+// "enemies" is several. The noun before this one ended at the position `last_end`.
+fn Parser.event_noun(edit self, last_end: Size) -> NounCount {
   start = @input.position
   written = @comparison() catch _ { none }
   _ = @input.eat_any(["of your", "of the", "of their"])  // "One of your allies" is one thing.
@@ -52,5 +42,8 @@ fn Parser.event_noun(edit self) -> NounCount {
     } else {
       implied
     },
+
+    // In "attacks another big enemy", a word that the game doesn't list stands between the two.
+    is_other: @input.keys_from(last_end).any(key => key is "other" | "another"),
   }
 }

@@ -6,6 +6,10 @@ part of parser
 // Words that choose or count a noun. `called` has each noun that they call those things.
 data NounUse { noun: Text, called: List<Text>, is_other: Bool }
 
+fn NounUse.of_count(count: NounCount) -> NounUse {
+  NounUse { noun: count.noun.name, called: count.called, is_other: count.is_other }
+}
+
 // "Another unit" could set aside "a friendly unit", but "another enemy unit" couldn't.
 fn NounUse.has_noun_of(self, other: NounUse) -> Bool {
   @noun == other.noun or @called.has(other.noun) or other.called.has(@noun)

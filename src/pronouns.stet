@@ -154,7 +154,7 @@ pub data Counted {
 }
 
 // Words that say how many there are of a noun. `called` has each noun that they call those things.
-pub data NounCount { noun: Noun, called: List<Text>, bound: record.Bound, is_other: Bool = false }
+pub data NounCount { noun: Noun, called: List<Text>, bound: record.Bound, is_other: Bool }
 
 fn Counted.fits(self, pronoun: Pronoun, slot: Slot) -> Bool {
   agrees(pronoun, @number, @is_person) and slot.accepts.has(@kind)
@@ -623,7 +623,6 @@ pub fn Context.resolve_ranked(self, phrase: NounPhrase, rank: Rank) -> Meaning {
   }
 
   claim if result is :one(meant) { @can_reach(meant.target) and meant.counts_as is none }
-
   claim if result is :one(meant) { @is_sure_of(meant, phrase) }
 
   // "The first single ally" is never refused for any other reason, if there is one.

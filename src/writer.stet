@@ -218,6 +218,7 @@ fn Writer.tally(edit self, tally: record.Tally) -> Text {
     noun: things.noun,
     called: @nouns_in(counted),
     bound: tally.bound,
+    is_other: tally.is_other,
   })
 
   "you {@style.choose(relation.name, relation.short)} {counted}"
