@@ -12,7 +12,7 @@ fn Parser.add_event(edit self, words: Str) {
 pub fn event_nouns(vocabulary: Vocabulary, words: Str) -> List<NounCount> {
   var parser = Parser { vocabulary, input: Cursor(words, Span { start: 0, end: words.size }) }
   var counts = List<NounCount>(), last_end = 0
-  while not parser.input.is_at_end() {
+  while vocabulary.has_noun(parser.input.upcoming()) {
     start = parser.input.position
     counts.push(parser.event_noun(last_end) catch _ {
       parser.input.move_to(start + 1)

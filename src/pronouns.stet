@@ -341,7 +341,11 @@ pub fn Context.add_count(edit self, count: NounCount, is_in_event: Bool = false)
     is_in_event,
   }
 
-  @counted[counted] = @mentions[..@mentions.size - @trailing_count].map(mention => mention.target)
+  // The list already has the targets that stood before the last count like this one.
+  edit before = @counted.get_or_insert(counted, [])
+  for mention in @mentions[before.size..@mentions.size - @trailing_count] {
+    before.push(mention.target)
+  }
 }
 
 // Something other than the one target that fits a pronoun, which a reader could take it, or its

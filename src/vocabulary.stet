@@ -57,6 +57,10 @@ pub fn Vocabulary.longest_match(self, upcoming: [Token], classes: [WordClass]) -
   Match { class: found.spelling.class, index: found.spelling.index, size: found.keys.size }
 }
 
+pub fn Vocabulary.has_noun(self, words: [Token]) -> Bool {
+  any at in 0..words.size { @longest_match(words[at..], [:noun]) is not none }
+}
+
 // Lists the nouns that these words call a target by. "An enemy unit" may be both an enemy and a
 // unit, and "the top card of your deck" is a card, but isn't a deck.
 pub fn Vocabulary.nouns_in(self, keys: [Text]) -> List<Text> {
