@@ -112,6 +112,27 @@ func TestUnreadableTextIsPointedAt(t *testing.T) {
 	expect(t, text[span.Start:span.End], "juggle")
 }
 
+func TestTextThatWouldPrintADifferentCardIsRefused(t *testing.T) {
+	game := must(Load([]byte(strings.NewReplacer(
+		`"events": [`, `"events": [{"name": "attacks an enemy", "subjects": ["this"]},`,
+		`"places": [`, `"places": [{"name": "the top card of your deck"},`,
+		`"discard", "objects": [`, `"discard", "objects": ["the top card of your deck",`,
+	).Replace(string(must(os.ReadFile("../../examples/skirmish.json")))))))
+
+	for text, words := range map[string]string{
+		"When this attacks an enemy, destroy it":                            "it",
+		"You may discard a card. If you do discard a card, draw two cards":  "do",
+		"Choose up to two enemies. Deal 2 damage to each target enemy":      "target",
+		"Discard the top card of your deck, then discard that card":         "that card",
+		"Destroy an ally unless you control another ally":                   "unless you control another ally",
+		"Choose an ally. If it is wounded, heal it. Move the wounded ally.": "the wounded ally",
+	} {
+		_, err := game.Parse(text)
+		span := expectError[*UnreadableError](t, err).Span
+		expect(t, text[span.Start:span.End], words)
+	}
+}
+
 func TestFitShortensAndThenRefuses(t *testing.T) {
 	game := skirmish()
 	card := must(game.Parse(medic))
