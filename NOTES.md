@@ -1,11 +1,12 @@
 # Notes
 
 ## Open questions about the spec
-None.
+- **Does a place count as a card if only a spelling that wasn't written says so?** For now it does, as it's the same place. That could be limited to its name and the words that were written, as it is for an event.
+- **Do "a friendly unit" and "another unit" have the same noun?** For now they do, as "a friendly unit" counts units elsewhere. So "Destroy a friendly unit unless you control another unit" is refused, though it's accepted with "an ally".
 
 ## Rules that must always hold
 1. A pronoun is never guessed. If it could mean two earlier targets, and either is in reach, I'm shown every reading.
-2. A pronoun that can mean only one earlier target is taken to mean that one, if it's in reach.
+2. A pronoun that can mean only one earlier target is taken to mean that one, if it's in reach and rule 7 doesn't refuse it.
 3. Full and compact wording both read back as the record that they were written from, with every option and "otherwise" in its place. That includes a record that an earlier version stored.
 4. No cost, condition, option or other word is dropped to make a card fit. Text that won't fit is refused.
 5. Text that's accepted for a card stays inside its box, and is compact only if the full wording won't fit.

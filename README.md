@@ -79,10 +79,22 @@ A condition on a group's state asks about every one of them. "If they are wounde
 
 A pronoun *fits* an earlier target in the same ability if they agree in number and its verb can take that target. For "it" and "them", that rules out a target that the verb has already. "That unit" fits what the text has called a unit, as in "an enemy unit". Full wording never uses "it" or "them". Compact wording does where that's clear. Where a player could take "that ally" for what a condition counts, both give a position, as in "When an ally enters, if you control a wounded ally, heal the first ally."
 
+### Text that would print a different card
+These are refused, with their place and how to reword them. The text can't always settle what was meant, so each rule is simple, and both refuses some clear cards and lets some unclear ones through.
+
+| Refused | Limits |
+|-|-|
+| A pronoun or a phrase that could mean a noun in the trigger's event, which is treated like what a condition counts. Nor does "it" fall back to this card past one that its verb could take. *When this attacks an enemy, destroy it.* | Only the game's nouns are found, in the event's name and in the synonym that was written. So after "attacks" alone, "destroy it" still means this card. Any word that's spelled like a noun is taken for one, and a number is only read where a count could have it, or as in "one of your allies". No words can make that noun a target. |
+| "If you do" without its comma. *If you do discard a card, draw two cards.* | It's refused even where no cost is repeated. After the comma, a repeated cost is an effect. |
+| "Target" after "each", "every" or "all", with or without "other". *Deal 2 damage to each target enemy.* | Anywhere else, "target" means a new choice, even if one was made earlier. |
+| A pronoun or a phrase that would mean a place that counts as one of the game's nouns. *Discard the top card of your deck, then return it to your hand.* If another target fits too, the place has a reading, but that reading's text is refused. | This goes by the words of the place's name, short form and synonyms. So "the top of your deck" isn't a card, and in a game with the noun "deck", "Search your deck, then shuffle it" is refused. Naming a place twice is accepted. |
+| A condition or a trigger at the end that would be moved to the front, if it and the effect both choose or count a noun, and either says "other" or "another" of that. *Destroy an ally unless you control another ally.* | Nouns aren't kinds of each other, so "Destroy an ally unless you control another unit" is accepted, though not with "a friendly unit". So is "Choose an ally. Destroy it unless you control another ally", whose effect chooses nothing. A record doesn't say what "other" sets aside. |
+| A phrase that would pick a target by an adjective that only a condition gave it, outside the sentence that needed that to hold. *If it is wounded, heal it. Otherwise, move the wounded ally.* | Verbs don't remove adjectives, so an ally that was chosen as wounded is still "the wounded ally" once it's healed. A condition's adjective still makes a phrase ambiguous in later sentences, and still counts toward "the second wounded ally". |
+
 ## What's proved, and what isn't
 The proofs are about calls that return, so they don't rule out a panic, which Go gets as an error.
 
-The rules for pronouns, triggers, conditions and branches share one gap. They're proved of what the parser has noted about the text, and the noting is only tested: which words are a target, a group, a pronoun, a cost, a condition, a trigger or an option, and what each verb can take. A noun inside an event's name, as in "attacks an enemy", isn't noted as a target at all.
+The rules for pronouns, triggers, conditions and branches share one gap. They're proved of what the parser has noted about the text, and the noting is only tested: which words are a target, a group, a pronoun, a cost, a condition, a trigger or an option, what each verb can take, which nouns an event names, which places count as a noun, and which adjectives a sentence needs or only a condition gave.
 
 **Pronouns, proved.**
 - "It" fits a single thing that isn't a person, and "them" fits a group or a person. Both fit a mass noun, such as "gold". Neither fits what its verb can't take.
@@ -90,22 +102,24 @@ The rules for pronouns, triggers, conditions and branches share one gap. They're
 - If two or more targets fit a pronoun or a phrase such as "that ally", and any is in reach, the text is refused as ambiguous, with one reading for each target.
 - If just one fits, and it's in reach, it's picked. If none fits, a trigger's "this" is picked where that fits, and otherwise the text is refused.
 - Even then, a pronoun is refused if it's doubtful:
-  - "It" or "them" isn't accepted if it fits what a condition counts.
-  - "That ally" or "those allies" isn't accepted if a count of allies that agrees with it in number comes after its target.
-  - "It" doesn't fall back to a trigger's "this" if its verb or adjective could take an earlier target, apart from one that the verb has already.
+  - "It" or "them" isn't accepted if it fits what a condition counts, or what the trigger's event names.
+  - "That ally" or "those allies" isn't accepted if a count of allies that agrees with it in number, in a condition or in the event, comes after its target.
+  - "It" doesn't fall back to a trigger's "this" if its verb or adjective could take an earlier target, apart from one that the verb has already, or anything that the event names.
+  - No pronoun or phrase, with or without a position, means a place that counts as a noun.
+  - No phrase picks a target by an adjective that only a condition gave it, unless its own sentence needs that to hold.
   - "It" or "that enemy" isn't accepted if it could be each one of an earlier "each enemy".
   - "Them" never leaves out an earlier effect's target that its verb could take, and "those allies" never leaves out an earlier effect's ally, apart from one that the verb has already.
-- A pronoun is only doubtful if its verb or its noun suits something else in the ability: what a condition counts, an earlier "each", a second target, or a group or a person that "it" would pass over.
+- Apart from such a place or adjective, a pronoun is only doubtful if its verb or its noun suits something else in the ability: what a condition counts or the event names, an earlier "each", a second target, or a group or a person that "it" would pass over.
 - "The second ally" can only mean the second target that fits its words, and "the first ally" never skips a group of allies.
 - The exported `parse` returns each of these refusals unchanged.
 
-Only tested: which targets a phrase such as "that unit" fits, which counts a pronoun or a phrase fits, the rest of the rules for plurals and for "each", each reading's words, and putting the picked target in the record. A picked target is still refused if its verb can't take it, or if "it" or "them" turns out to be a later target of the same verb. The test compares the parser with [a separate model](src/pronoun_model.tests) on generated abilities in the sample game.
+Only tested: which targets a phrase such as "that unit" fits, which counts a pronoun or a phrase fits, the rest of the rules for plurals and for "each", each reading's words, and putting the picked target in the record. A picked target is still refused if its verb can't take it, or if "it" or "them" turns out to be a later target of the same verb. The test compares the parser with [a separate model](src/pronoun_model.tests) on generated abilities in the sample game, with nouns added to its events and places.
 
 **Triggers and conditions, proved.**
 - An ability whose trigger was read from the end of its sentence has no cost, condition, choice or "otherwise", and no more than one effect.
 - "Unless" is never accepted before a condition on a group's state.
 
-Only tested: that a condition is recorded the right way round, with or without "not", that other triggers and conditions are accepted, and that a cost with a colon is refused in a later sentence.
+Only tested: that a condition is recorded the right way round, with or without "not", that other triggers and conditions are accepted, that a cost with a colon is refused in a later sentence, and [the refusals that keep "other" from changing its meaning](src/others.tests).
 
 **Branches, proved.**
 - A choice has two or more options.
@@ -135,4 +149,4 @@ Only tested: that no other line breaks would have fitted, and how wide a charact
 
 The round trip can't show that a designer's text was understood, since it starts from the record.
 
-**Also only tested:** what a trigger, condition or cost covers, the refusal of vocabularies and of invalid UTF-8, the JSON itself, how the exported `write` and `fit` pass on their answers, and all the Go code.
+**Also only tested:** what a trigger, condition or cost covers, the refusal of "If you do" without its comma, of "each target enemy", of vocabularies and of invalid UTF-8, the JSON itself, how the exported `write` and `fit` pass on their answers, and all the Go code.

@@ -1,4 +1,5 @@
 # Reviews
+Each review describes the commit that it names. Of their bugs, three are still open: the first review's 5, and the second's 2 and 3.
 
 ## 2027-01-09, at af0b0eb
 I called the built library from Go, with over 100 hand-written cards and 240,000 generated ones. Half of those were in the sample game, and half in a larger one with overlapping nouns, optional prepositions and odd places. Each of the 64,000 that were accepted could be written in both styles, and none panicked. I found nothing wrong with shortened choices. These were fine too: 16 goroutines on one vocabulary, tiny memory limits, extreme boxes and numbers, invalid UTF-8, 8,000 terms, and cards of 800 options or 2,400 sentences (under 0.2 s).
