@@ -2,7 +2,10 @@ import ./cursor
 import ./layout { DoesNotFit, TextBox, fit }
 import ./parser { parse }
 import ./record { Ability, Action, Card, Choice, Clause, Option }
-import ./samples { refusal, refused_words, skirmish, skirmish_json, wordings }
+import ./samples {
+  game_returning_from_allies, game_with_optional_destination, refusal, refused_words, skirmish,
+  skirmish_with, wordings,
+}
 import ./vocabulary { Vocabulary }
 import ./writer { InvalidRecord, Style, write }
 
@@ -195,9 +198,7 @@ test "it is never a target that its option repeats" {
 }
 
 test "an option that is only a target refers to its own copy of what it repeats" {
-  game = Vocabulary.from_json(
-    skirmish_json.replace(`"the discard pile"], "is_optional"`, `"ally"], "is_optional"`)
-  )
+  game = game_returning_from_allies()
   expect parse(game, "Return an ally from that ally to hand or deck") == parse(
     game,
     "Return an ally from that ally to hand or return an ally from the second ally to deck",
@@ -205,9 +206,7 @@ test "an option that is only a target refers to its own copy of what it repeats"
 }
 
 test "words that could end every option aren't given to just the last" {
-  game = Vocabulary.from_json(
-    skirmish_json.replace(`"your hand", "your deck"]`, `"your hand"], "is_optional": true`)
-  )
+  game = game_with_optional_destination()
   expect parse(game, "Return an ally or an item to hand") fails cursor.Unreadable {
     message: `"to" can't follow an option that is only a target, so give each option its verb`,
     ..,
@@ -260,7 +259,7 @@ test "choose one is refused, with advice, unless its options are plain and clear
 }
 
 test "a game's label Choose one is still that label" {
-  game = Vocabulary.from_json(skirmish_json.replace(`"Dawn"`, `"Choose one"`))
+  game = skirmish_with(terms => { terms.phases[0].label = "Choose one" })
   card = parse(game, "At the start of your turn, choose one: pass and pass; or pass")
   expect write(game, card, :compact) == "Choose one: Choose one: pass, then pass; or pass."
   expect parse(game, "Choose one: Pass") == parse(game, "At the start of your turn, pass")

@@ -1,11 +1,10 @@
 // A noun in an event, such as the "enemy" of "attacks an enemy", is like what a condition counts.
 
-import json
 import ./cursor { Unreadable }
 import ./parser { parse }
 import ./random_cards { random_card }
 import ./record
-import ./samples { campaign, campaign_terms, refusal, refused_words, wordings }
+import ./samples { campaign, refusal, refused_words, varied, wordings }
 import ./terms { Event }
 import ./vocabulary { Vocabulary }
 import ./writer { Style, write }
@@ -35,10 +34,10 @@ test "it passes what an event names if its verb can't take that" {
 
 // The game has the event "meets" and these words, and "control" takes every noun.
 fn game_meeting(things: Str) -> Vocabulary {
-  var game = campaign_terms()
-  game.relations[0].objects = game.nouns.map(noun => noun.name)
-  game.events.push(Event { name: "meets {things}", subjects: ["this", "ally", "opponent"] })
-  Vocabulary.from_json(json.encode(game))
+  varied(campaign(), game => {
+    game.relations[0].objects = game.nouns.map(noun => noun.name)
+    game.events.push(Event { name: "meets {things}", subjects: ["this", "ally", "opponent"] })
+  })
 }
 
 // Returns the last sentence's effects, or none if the text is refused as unreadable.

@@ -1,10 +1,8 @@
 // "Another ally" sets aside the ally before it, or else this card, so the order of the two matters.
 
-import json
 import ./parser { parse }
-import ./samples { campaign_terms, refusal, refused_words, wordings }
+import ./samples { campaign, refusal, refused_words, varied, wordings }
 import ./terms { Event }
-import ./vocabulary { Vocabulary }
 
 test "a condition or a trigger isn't moved in front of an effect if that changes what other means" {
   (effect, ending) = each(
@@ -73,13 +71,13 @@ fn sets_aside(one: Str, other: Str) -> Bool {
 }
 
 test "no other ever changes places with a thing that it could set aside" {
-  var game_terms = campaign_terms()
-  game_terms.events.append([
-    Event { name: "helps", synonyms: ["helps another ally"], subjects: ["ally"] },
-    Event { name: "aids each other unit", synonyms: ["assists"], subjects: ["this"] },
-  ])
+  game = varied(campaign(), edited => {
+    edited.events.append([
+      Event { name: "helps", synonyms: ["helps another ally"], subjects: ["ally"] },
+      Event { name: "aids each other unit", synonyms: ["assists"], subjects: ["this"] },
+    ])
+  })
 
-  game = Vocabulary.from_json(json.encode(game_terms))
   for effect in Effect.all {
     for ending in Ending.all {
       matters =

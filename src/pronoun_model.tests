@@ -2,14 +2,13 @@
 // pronoun with a plain model of NOTES.md. The round trip can't check this, as the parser and the
 // writer ask the same code. So the model shares none: its facts about the game are written out.
 
-import json
 import random
 import ./cursor { Unreadable }
 import ./parser { Ambiguous, parse }
 import ./random_cards { pick }
 import ./record { Card, Target }
-import ./samples { campaign_terms, skirmish, skirmish_json }
-import ./terms { Event }
+import ./samples { campaign, skirmish, skirmish_with, varied }
+import ./terms { Adjective, Event }
 import ./tokens
 import ./vocabulary { Vocabulary }
 
@@ -92,27 +91,26 @@ fn Tally.agrees(self, phrase: Phrase) -> Bool {
 
 // Each tally's words are in the name of one event, and only in the synonym of another.
 fn model_game() -> Vocabulary {
-  var game = campaign_terms()
-  game.relations[0].objects = game.nouns.map(noun => noun.name)
-  subjects = copy game.events[1].subjects
-  for at, tally in Tally.all {
-    game.events.append([
-      Event {
-        name: "meets {tally.things}",
-        label: "Meet {at}",
-        synonyms: ["finds {at}"],
-        subjects,
-      },
-      Event {
-        name: "waves {at}",
-        label: "Wave {at}",
-        synonyms: ["greets {tally.things}"],
-        subjects,
-      },
-    ])
-  }
-
-  Vocabulary.from_json(json.encode(game))
+  varied(campaign(), game => {
+    game.relations[0].objects = game.nouns.map(noun => noun.name)
+    subjects = copy game.events[1].subjects
+    for at, tally in Tally.all {
+      game.events.append([
+        Event {
+          name: "meets {tally.things}",
+          label: "Meet {at}",
+          synonyms: ["finds {at}"],
+          subjects,
+        },
+        Event {
+          name: "waves {at}",
+          label: "Wave {at}",
+          synonyms: ["greets {tally.things}"],
+          subjects,
+        },
+      ])
+    }
+  })
 }
 
 // These are in the order that they happen.
@@ -681,14 +679,10 @@ test "it or them is never another target of its verb, wherever it stands among t
 // needs all of them to be. For anything but a group, the two are the same.
 test "unless is the opposite of if, and is refused for a group" {
   things = Thing.all.filter(thing => thing is not :top_card)  // No condition can point at that.
-  anything = things.map(thing => thing.kind()).filter(kind => kind != "deck") + ["your deck"]
-  describes = anything.map(kind => "\"{kind}\"").join(", ")
-  game = Vocabulary.from_json(
-    skirmish_json.replace(
-      `"adjectives": [`,
-      `"adjectives": [{"name": "cursed", "describes": [` + describes + "]},",
-    )
-  )
+  anything = things.map(thing => Text(thing.kind())).filter(kind => kind != "deck") + ["your deck"]
+  game = skirmish_with(edited => {
+    edited.adjectives.insert(0, Adjective { name: "cursed", describes: anything })
+  })
 
   (state, opposite) = each(("cursed", "not cursed"), ("not cursed", "cursed"))
   (before, after) = each((". Pass ", ""), (". ", ", pass"), (" ", ""))

@@ -1,7 +1,9 @@
 import json
 import ./cursor
 import ./parser { Ambiguous, Reading, parse }
-import ./samples { campaign, campaign_terms, refusal, refused_words, skirmish, top_card, wordings }
+import ./samples {
+  add_card_place, campaign, refusal, refused_words, skirmish, top_card, varied, wordings,
+}
 import ./tokens { Span }
 import ./vocabulary { Vocabulary }
 
@@ -409,15 +411,12 @@ test "no accepted text or reading takes more cards off the deck than the designe
     ("the top", "top card", "the deck's top"),
     ("the top", "top", "the top card"),
   )
-  var game_terms = campaign_terms()
-  game_terms.places.push(terms.Place { name, short, synonyms: [synonym] })
-  for edit verb in game_terms.verbs {
-    if verb.name is "discard" | "return" { verb.objects.push(name) }
-  }
+  game = varied(campaign(), edited => {
+    add_card_place(edit edited, terms.Place { name, short, synonyms: [synonym] })
+    edited.adjectives[1].describes.append([name, "card"])
+    edited.events[0].subjects.push(name)
+  })
 
-  game_terms.adjectives[1].describes.append([name, "card"])
-  game_terms.events[0].subjects.push(name)
-  game = Vocabulary.from_json(json.encode(game_terms))
   place = each(name, short, synonym)
   start = each(
     "Discard {place}.",

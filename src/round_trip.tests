@@ -5,8 +5,8 @@ import json
 import random
 import ./parser { parse }
 import ./random_cards { pick, random_card }
-import ./samples { skirmish, skirmish_json }
-import ./terms { Terms }
+import ./samples { skirmish, skirmish_with }
+import ./terms { Forms, Terms }
 import ./tokens
 import ./vocabulary { Vocabulary }
 import ./writer { Style, write }
@@ -25,14 +25,29 @@ test "both wordings of any record read back as that record" (seed: u32) {
 
 // The sample game, with house names that have other nouns in them, in one wording or the other.
 fn nested_nouns() -> Vocabulary {
-  Vocabulary.from_json(
-    skirmish_json
-      .replace(`"name": "foe", "plural": "foes"`, `"name": "foe unit", "plural": "foe units"`)
-      .replace(`"name": "VP"`, `"name": "star gold"`)
-      .replace(`"short": "discards"`, `"short": "the last card of yours"`)
-      .replace(`"item"`, `"item card"`)
-      .replace(`"items"`, `"item cards"`)
-  )
+  skirmish_with(game => {
+    for edit noun in game.nouns {
+      match noun.name {
+        "enemy" => noun.short = Forms { name: "foe unit", plural: "foe units" }
+        "victory point" => noun.short = Forms { name: "star gold" }
+        "item" => noun = terms.Noun { name: "item card", plural: "item cards" }
+        else => {}
+      }
+    }
+
+    for edit place in game.places {
+      if place.name == "the discard pile" { place.short = "the last card of yours" }
+    }
+
+    for edit adjective in game.adjectives { rename_item(edit adjective.describes) }
+    for edit verb in game.verbs { rename_item(edit verb.objects) }
+    for edit relation in game.relations { rename_item(edit relation.objects) }
+    for edit event in game.events { rename_item(edit event.subjects) }
+  })
+}
+
+fn rename_item(edit kinds: List<Text>) {
+  if kinds.find("item") is some(at) { kinds[at] = "item card" }
 }
 
 test "house wording tells apart the targets that it calls by one noun" {

@@ -3,7 +3,7 @@
 import json
 import ./cursor { Unreadable }
 import ./parser
-import ./terms { Event, Place, Terms }
+import ./terms { Event, Place, Preposition, Terms }
 import ./vocabulary { Vocabulary }
 import ./writer { write }
 
@@ -11,27 +11,60 @@ pub const skirmish_json: Str = embed "../examples/skirmish.json"
 
 pub fn skirmish() -> Vocabulary { Vocabulary.from_json(skirmish_json) }
 
+// Returns the sample game with a change to its terms.
+pub fn skirmish_with(change: fn(edit Terms)) -> Vocabulary { varied(skirmish(), change) }
+
+pub fn varied(game: Vocabulary, change: fn(edit Terms)) -> Vocabulary {
+  var changed = copy game.terms
+  change(edit changed)
+  Vocabulary.from_json(json.encode(changed))
+}
+
+// Lets "discard" and "return" take a new place.
+pub fn add_card_place(edit game: Terms, place: Place) {
+  game.places.push(place)
+  for edit verb in game.verbs {
+    if verb.name is "discard" | "return" { verb.objects.push(place.name) }
+  }
+}
+
 pub const top_card = "the top card of your deck"
 
 // The sample game, with terms that have a noun inside them.
-pub fn campaign_terms() -> Terms {
-  var game = copy skirmish().terms
-  subjects: List<Text> = ["this", "ally"]
-  game.events.append([
-    Event { name: "attacks an enemy", label: "Strike", subjects },
-    Event { name: "attacks an opponent", subjects },
-    Event { name: "deals damage", subjects },
-  ])
+pub fn campaign() -> Vocabulary {
+  skirmish_with(game => {
+    subjects: List<Text> = ["this", "ally"]
+    game.events.append([
+      Event { name: "attacks an enemy", label: "Strike", subjects },
+      Event { name: "attacks an opponent", subjects },
+      Event { name: "deals damage", subjects },
+    ])
 
-  game.places.push(Place { name: top_card })
-  for edit verb in game.verbs {
-    if verb.name is "discard" | "return" { verb.objects.push(top_card) }
-  }
-
-  game
+    add_card_place(edit game, Place { name: top_card })
+  })
 }
 
-pub fn campaign() -> Vocabulary { Vocabulary.from_json(json.encode(campaign_terms())) }
+// A verb's middle target can point back at its first, in "return an ally from that ally to hand".
+pub fn game_returning_from_allies() -> Vocabulary {
+  skirmish_with(game => {
+    edit from = preposition_of_return(edit game, "from")
+    from.objects = ["ally"]
+  })
+}
+
+// "Return an ally" is a whole action, which "to hand" may follow.
+pub fn game_with_optional_destination() -> Vocabulary {
+  skirmish_with(game => {
+    edit to = preposition_of_return(edit game, "to")
+    to.objects = ["your hand"]
+    to.is_optional = true
+  })
+}
+
+fn preposition_of_return(edit game: Terms, name: Str) -> edit Preposition {
+  edit verb = game.verbs.first_where(verb => verb.name == "return") else panic("no such verb")
+  verb.prepositions.first_where(each => each.name == name) else panic("no such preposition")
+}
 
 // Returns why the text can't be read.
 pub fn refusal(text: Str, game: Vocabulary = skirmish()) -> Text {

@@ -4,7 +4,9 @@ import ./parser { parse }
 import ./phrasings { differ_in_last_target }
 import ./random_cards { random_card }
 import ./record { Action, Card, Choice }
-import ./samples { skirmish, skirmish_json, wordings }
+import ./samples {
+  game_returning_from_allies, game_with_optional_destination, skirmish, skirmish_with, wordings,
+}
 import ./tokens
 import ./vocabulary { Vocabulary }
 import ./writer { InvalidRecord, Style, write }
@@ -84,9 +86,7 @@ test "a choice stays spelled out unless all its options are alike" {
 }
 
 test "options with different prepositions aren't alike" {
-  game = Vocabulary.from_json(
-    skirmish_json.replace(`"your hand", "your deck"]`, `"your hand"], "is_optional": true`)
-  )
+  game = game_with_optional_destination()
   text = "Return 1 item from discards or return 1 item to hand."
   expect compact(game, text) == text
 }
@@ -119,9 +119,7 @@ test "a later option that ends in a target of its own stays spelled out" {
 }
 
 test "options are alike if each points back at its own shared target" {
-  game = Vocabulary.from_json(
-    skirmish_json.replace(`"the discard pile"], "is_optional"`, `"ally"], "is_optional"`)
-  )
+  game = game_returning_from_allies()
   text = each(
     "Return 1 ally from that ally to hand or deck.",
     "Choose 1 ally. Return 1 ally from the first ally to hand or deck.",
@@ -134,7 +132,12 @@ test "options are alike if each points back at its own shared target" {
 }
 
 test "a place that would be taken for a trigger keeps its verb" {
-  game = Vocabulary.from_json(skirmish_json.replace(`"short": "discards"`, `"short": "At Rest"`))
+  game = skirmish_with(terms => {
+    edit place =
+      terms.places.first_where(each => each.short == "discards") else panic("no such place")
+    place.short = "At Rest"
+  })
+
   text = each(
     "Search deck, search At Rest, or search deck.",
     "Search deck or At Rest.",

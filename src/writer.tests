@@ -1,5 +1,5 @@
 import json
-import ./samples { skirmish, skirmish_json, wordings }
+import ./samples { skirmish, skirmish_with, wordings }
 
 test "the spec's example" {
   expect wordings("When this enters, discard a card to move an ally, then heal it")
@@ -98,12 +98,11 @@ test "compact wording only uses a pronoun that is clear" {
 }
 
 test "three coins aren't called that coin" {
-  game = Vocabulary.from_json(
-    skirmish_json.replace(
-      `"synonyms": [{"name": "coin", "plural": "coins"}]`,
-      `"short": {"name": "coin", "plural": "coins"}`,
-    )
-  )
+  game = skirmish_with(edited => {
+    edit gold = edited.nouns.first_where(noun => noun.name == "gold") else panic("no such noun")
+    gold.short = gold.synonyms.pop()
+  })
+
   card = parser.parse(game, "Gain 3 gold, draw a card, then pay that gold")
   expect write(game, card, :compact) == "Gain 3 coins; draw 1 card; pay that gold."
 }

@@ -21,7 +21,9 @@ func must[T any](value T, err error) T {
 	return value
 }
 
-func skirmish() *Vocabulary { return must(Load(must(os.ReadFile("../../examples/skirmish.json")))) }
+func skirmishJSON() []byte { return must(os.ReadFile("../../examples/skirmish.json")) }
+
+func skirmish() *Vocabulary { return must(Load(skirmishJSON())) }
 
 func expect[T any](t *testing.T, got, want T) {
 	t.Helper()
@@ -113,11 +115,20 @@ func TestUnreadableTextIsPointedAt(t *testing.T) {
 }
 
 func TestTextThatWouldPrintADifferentCardIsRefused(t *testing.T) {
-	game := must(Load([]byte(strings.NewReplacer(
-		`"events": [`, `"events": [{"name": "attacks an enemy", "subjects": ["this"]},`,
-		`"places": [`, `"places": [{"name": "the top card of your deck"},`,
-		`"discard", "objects": [`, `"discard", "objects": ["the top card of your deck",`,
-	).Replace(string(must(os.ReadFile("../../examples/skirmish.json")))))))
+	type term = map[string]any
+	const topCard = "the top card of your deck"
+	var terms map[string][]term
+	if err := json.Unmarshal(skirmishJSON(), &terms); err != nil {
+		t.Fatal(err)
+	}
+	terms["events"] = append(terms["events"], term{"name": "attacks an enemy", "subjects": []string{"this"}})
+	terms["places"] = append(terms["places"], term{"name": topCard})
+	for _, verb := range terms["verbs"] {
+		if verb["name"] == "discard" {
+			verb["objects"] = append(verb["objects"].([]any), topCard)
+		}
+	}
+	game := must(Load(must(json.Marshal(terms))))
 
 	for text, words := range map[string]string{
 		"When this attacks an enemy, destroy it":                            "it",
