@@ -3,13 +3,11 @@ import ./layout { DoesNotFit, TextBox, fit }
 import ./parser { parse }
 import ./record { Ability, Action, Card, Choice, Clause, Option }
 import ./samples {
-  game_returning_from_allies, game_with_optional_destination, refusal, refused_words, skirmish,
-  skirmish_with, wordings,
+  clauses, game_returning_from_allies, game_with_optional_destination, refusal, refused_words,
+  skirmish, skirmish_with, wordings,
 }
 import ./vocabulary { Vocabulary }
 import ./writer { InvalidRecord, Style, write }
-
-fn clauses(text: Str) -> List<Clause> { parse(skirmish(), text).abilities[0].clauses }
 
 // Lists the verbs of each option in the last sentence.
 fn options(text: Str) -> List<Text> {

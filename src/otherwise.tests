@@ -1,12 +1,10 @@
 import ./cursor { Unreadable }
 import ./parser { parse }
 import ./record { Ability, Action, Card, Clause, Outcome }
-import ./samples { refusal, refused_words, skirmish, wordings }
+import ./samples { clauses, refusal, refused_words, skirmish, wordings }
 import ./tokens
 import ./vocabulary { Vocabulary }
 import ./writer { InvalidRecord, Style, write }
-
-fn clauses(text: Str) -> List<Clause> { parse(skirmish(), text).abilities[0].clauses }
 
 test "otherwise answers a condition, and covers only its own sentence" {
   text = "Pick an enemy. If it is tapped, destroy it. Otherwise, tap it. Draw a card"

@@ -7,7 +7,7 @@ import ./cursor { Unreadable }
 import ./parser { Ambiguous, parse }
 import ./random_cards { pick }
 import ./record { Card, Target }
-import ./samples { campaign, skirmish, skirmish_with, varied }
+import ./samples { campaign, clauses, earlier, last_target, skirmish, skirmish_with, varied }
 import ./terms { Adjective, Event }
 import ./tokens
 import ./vocabulary { Vocabulary }
@@ -142,7 +142,7 @@ fn Scene.name(edit self, thing: Thing, part: Part) {
     :top_card => :place(record.Named { name: thing.words })
     else => {
       @selection_count += 1
-      :earlier(record.Reference { id: @selection_count })
+      earlier(@selection_count)
     }
   }
 
@@ -431,19 +431,17 @@ fn Scene.expected_of_pronoun(self, phrase: Phrase, use: Use) -> Outcome {
   if able.any(seen => seen.thing.shape is :many | :person) { :could_be_slip } else { :means(:this) }
 }
 
-fn last_target(card: Card, use: Use) -> Target {
-  clause = card.abilities[0].clauses.last() else panic("an ability has a clause")
-  if use is :ask and clause.conditions is [:state(state)] { return state.subject }
+// Returns the target that the parser puts in this use, which ends the text.
+fn Use.target_in(self, game: Vocabulary, text: Str) -> Target {
+  if self is not :ask { return last_target(text, game) }
 
-  last_option = clause.choice?.options.last()
-  effects = clause.otherwise?.effects else last_option?.effects else clause.effects
-  action = effects.last() else panic("a clause has an effect")
-  action.complements.last()?.target else action.object else panic("every use has a target")
+  some([:state(state)]) = clauses(text, game).last()?.conditions else panic("it's a condition")
+  state.subject
 }
 
 fn Scene.actual(self, game: Vocabulary, phrase: Phrase, use: Use) -> Outcome {
   span = tokens.Span { start: @text.size, end: @text.size + phrase.words.size }
-  card = parse(game, @text + phrase.words + use.after) catch e {
+  target = use.target_in(game, @text + phrase.words + use.after) catch e {
     match e {
       Ambiguous(ambiguous) => {
         expect ambiguous.span == span
@@ -459,16 +457,14 @@ fn Scene.actual(self, game: Vocabulary, phrase: Phrase, use: Use) -> Outcome {
     }
   }
 
-  :means(last_target(card, use))
+  :means(target)
 }
 
 fn meaning(game: Vocabulary, text: Str, use: Use) -> Target? {
-  card = parse(game, text) catch Unreadable(unreadable) {
+  use.target_in(game, text) catch Unreadable(unreadable) {
     expect reason(unreadable.message) is :wrong_kind | :out_of_reach | :would_be_next_card
-    return none
+    none
   }
-
-  last_target(card, use)
 }
 
 fn reason(message: Str) -> Outcome {
@@ -554,9 +550,7 @@ test "an adjective finds every target that the text has said it of" (allies: [(B
   for at, (is_chosen_wounded, remark) in allies {
     choices += if is_chosen_wounded { "Choose a wounded ally. " } else { "Choose an ally. " }
     remarks += remark.words.replace("WHO", "the {["first", "second", "third"][at]} ally")
-    if is_chosen_wounded or remark.says_wounded {
-      wounded.push(:earlier(record.Reference { id: at + 1 }))
-    }
+    if is_chosen_wounded or remark.says_wounded { wounded.push(earlier(at + 1)) }
   }
 
   scene = Scene { text: "{choices}{remarks}Heal " }
@@ -621,7 +615,7 @@ test "an adjective only picks a target that's sure to have it" {
       if is_group and (start.lower_ascii().contains("unless") or lead is :after_else) { continue }
       for phrase in phrases {
         outcome: Outcome = if is_chosen_wounded or lead.needs_wounded {
-          :means(:earlier(record.Reference { id: 1 }))
+          :means(earlier(1))
         } else if remark.says_wounded or lead.says_wounded {
           :may_lack_adjective
         } else {
@@ -635,12 +629,12 @@ test "an adjective only picks a target that's sure to have it" {
 }
 
 fn outcome_of(game: Vocabulary, start: Str, phrase: Str) -> Outcome {
-  card = parse(game, "{start}{phrase}") catch Unreadable(unreadable) {
+  target = last_target("{start}{phrase}", game) catch Unreadable(unreadable) {
     expect unreadable.span == tokens.Span { start: start.size, end: start.size + phrase.size }
     return reason(unreadable.message)
   }
 
-  :means(last_target(card, :heal))
+  :means(target)
 }
 
 // Returns the targets of the last `count` places that the ability has for one.

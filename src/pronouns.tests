@@ -2,18 +2,11 @@ import json
 import ./cursor
 import ./parser { Ambiguous, Reading, parse }
 import ./samples {
-  add_card_place, campaign, refusal, refused_words, skirmish, top_card, varied, wordings,
+  add_card_place, campaign, earlier, last_target, refusal, refused_words, skirmish, top_card,
+  varied, wordings,
 }
 import ./tokens { Span }
 import ./vocabulary { Vocabulary }
-
-fn last_target(text: Str) -> Target? {
-  card = parse(skirmish(), text)
-  action = try (try card.abilities[0].clauses.last()).effects.last()
-  action.complements.last()?.target else action.object
-}
-
-fn earlier(id: Int) -> Target { :earlier(record.Reference { id }) }
 
 fn readings(text: Str, game: Vocabulary = skirmish()) -> List<Reading> {
   _ = parse(game, text) catch Ambiguous(e) { return e.readings }

@@ -3,6 +3,7 @@
 import json
 import ./cursor { Unreadable }
 import ./parser
+import ./record { Clause, Reference, Target }
 import ./terms { Event, Place, Preposition, Terms }
 import ./vocabulary { Vocabulary }
 import ./writer { write }
@@ -83,3 +84,19 @@ pub fn wordings(text: Str, game: Vocabulary = skirmish()) -> (Text, Text) {
   card = parser.parse(game, text)
   (write(game, card, :full), write(game, card, :compact))
 }
+
+// Returns the first ability's clauses.
+pub fn clauses(text: Str, game: Vocabulary = skirmish()) -> List<Clause> {
+  parser.parse(game, text).abilities[0].clauses
+}
+
+// Returns the last target of the first ability's last effect, which may be in a branch.
+pub fn last_target(text: Str, game: Vocabulary = skirmish()) -> Target {
+  clause = clauses(text, game).last() else panic("an ability has a clause")
+  last_option = clause.choice?.options.last()
+  effects = clause.otherwise?.effects else last_option?.effects else clause.effects
+  action = effects.last() else panic("a clause has an effect")
+  action.complements.last()?.target else action.object else panic("the effect has a target")
+}
+
+pub fn earlier(id: Int) -> Target { :earlier(Reference { id }) }
