@@ -99,5 +99,5 @@ test "a card gets the fullest wording that any line breaks would allow" {
     outcomes.add(style.name)
   }
 
-  expect outcomes.size == 3
+  expect outcomes.keys().sorted() == ["compact", "full", "refused"]
 }

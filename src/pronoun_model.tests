@@ -310,10 +310,11 @@ fn Scene.begin_use(edit self, use: Use) {
   }
 }
 
+// What becomes of a pronoun.
 // A reading is where its target is in the text, and what the reading's own text is taken to mean.
 // That's none in "pay that ally", which has a second problem, for a target out of reach, and for
 // the top card.
-type Outcome =
+type Verdict =
   | means(Target)
   | readings(List<(Int, Target?)>)
   | nothing_to_mean
@@ -335,7 +336,7 @@ fn Thing.goes_one_by_one(self) -> Bool { @words.cut(' ').0 is "each" | "every" }
 
 fn Use.can_take(self, thing: Thing) -> Bool { @takes.words().has(thing.kind()) }
 
-fn Use.readings(self, fitting: [Seen]) -> Outcome {
+fn Use.readings(self, fitting: [Seen]) -> Verdict {
   :readings(fitting.map(seen => {
     can_be_meant = @can_take(seen.thing) and seen.is_in_reach and seen.thing is not :top_card
     (seen.at, if can_be_meant { seen.target } else { none })
@@ -358,7 +359,7 @@ fn Scene.others(self, use: Use) -> [Seen] {
   if use is :swap { @seen[..@seen.size - 1] } else { @seen[..] }
 }
 
-fn Scene.expected(self, phrase: Phrase, use: Use) -> Outcome {
+fn Scene.expected(self, phrase: Phrase, use: Use) -> Verdict {
   if phrase is :it | :them { return @expected_of_pronoun(phrase, use) }
 
   called = @seen.filter(seen => {
@@ -405,7 +406,7 @@ fn Scene.has_count_since(self, seen: Seen, phrase: Phrase, use: Use) -> Bool {
   })
 }
 
-fn Scene.expected_of_pronoun(self, phrase: Phrase, use: Use) -> Outcome {
+fn Scene.expected_of_pronoun(self, phrase: Phrase, use: Use) -> Verdict {
   able = @others(use).filter(seen => use.can_take(seen.thing))
   fitting = able.filter(seen => {
     if phrase is :it { seen.thing.shape is :one | :stuff } else { seen.thing.shape is not :one }
@@ -439,7 +440,7 @@ fn Use.target_in(self, game: Vocabulary, text: Str) -> Target {
   state.subject
 }
 
-fn Scene.actual(self, game: Vocabulary, phrase: Phrase, use: Use) -> Outcome {
+fn Scene.actual(self, game: Vocabulary, phrase: Phrase, use: Use) -> Verdict {
   span = tokens.Span { start: @text.size, end: @text.size + phrase.words.size }
   target = use.target_in(game, @text + phrase.words + use.after) catch e {
     match e {
@@ -467,7 +468,7 @@ fn meaning(game: Vocabulary, text: Str, use: Use) -> Target? {
   }
 }
 
-fn reason(message: Str) -> Outcome {
+fn reason(message: Str) -> Verdict {
   if message.contains("has no earlier target") { return :nothing_to_mean }
   if message.contains("isn't a target, so write") { return :could_be_counted_since }
   if message.contains("isn't a target, so say") { return :could_be_counted }
@@ -482,14 +483,14 @@ fn reason(message: Str) -> Outcome {
   :wrong_kind
 }
 
-fn compare(game: Vocabulary, edit rng: random.Rng, has_branches: Bool = false) -> Outcome {
+fn compare(game: Vocabulary, edit rng: random.Rng, has_branches: Bool = false) -> Verdict {
   use = pick(edit rng, Use.all)
   phrase = pick(edit rng, if rng.chance(0.5) { [Phrase.it, :them][..] } else { Phrase.all[..] })
   scene = if has_branches { branching_scene(edit rng, use) } else { random_scene(edit rng, use) }
   scene.check(game, phrase, use)
 }
 
-fn Scene.check(self, game: Vocabulary, phrase: Phrase, use: Use) -> Outcome {
+fn Scene.check(self, game: Vocabulary, phrase: Phrase, use: Use) -> Verdict {
   text = @text + phrase.words
   expected = @expected(phrase, use)
   expect (text, @actual(game, phrase, use)) == (text, expected)
@@ -508,17 +509,24 @@ test "a pronoun among branches means what the model says" (seed: u32) {
   for _ in 0..40 { _ = compare(game, edit rng, has_branches: true) }
 }
 
-test "the model's scenes reach every outcome" {
+// Returns the name of each verdict that this many scenes get.
+fn verdicts_reached(edit rng: random.Rng, count: Int, has_branches: Bool) -> Set<Text> {
   game = model_game()
-  var rng = random.new(1), outcomes = Set<Text>()
-  for _ in 0..3000 { outcomes.add("{compare(game, edit rng)}".cut('(').0) }
-  expect outcomes.size == 11
+  Set.of(List.filled_by(count, _ => Text("{compare(game, edit rng, has_branches)}".cut('(').0)))
+}
 
-  for _ in 0..100 {
-    outcomes.add("{compare(game, edit rng, has_branches: true)}".cut('(').0)
-  }
+// No scene has a condition on an adjective of its targets, so none reaches `may_lack_adjective`.
+test "the model's scenes reach every verdict, apart from the one for adjectives" {
+  var rng = random.new(1)
+  without_branches = verdicts_reached(edit rng, 3000, has_branches: false)
+  expect without_branches == Set.of<Text>([
+    "means", "readings", "nothing_to_mean", "could_be_counted", "could_be_counted_since",
+    "could_be_each", "could_be_together", "could_be_in_group", "could_be_slip",
+    "would_be_next_card", "wrong_kind",
+  ])
 
-  expect outcomes.size == 12
+  with_branches = verdicts_reached(edit rng, 100, has_branches: true)
+  expect with_branches.difference(without_branches).keys() == ["out_of_reach"]
 }
 
 // The model's scenes seldom have just the target and the count that a phrase needs.
@@ -554,13 +562,13 @@ test "an adjective finds every target that the text has said it of" (allies: [(B
   }
 
   scene = Scene { text: "{choices}{remarks}Heal " }
-  outcome = scene.actual(skirmish(), :wounded_ally, :heal)
+  verdict = scene.actual(skirmish(), :wounded_ally, :heal)
   if wounded.size == 1 and not allies.any(((is_chosen_wounded, _)) => is_chosen_wounded) {
-    expect outcome is :may_lack_adjective
+    expect verdict is :may_lack_adjective
     return
   }
 
-  meanings: List<Target?> = match outcome {
+  meanings: List<Target?> = match verdict {
     :means(target) => [target]
     :readings(readings) => readings.map(reading => reading.1)
     else => []
@@ -614,7 +622,7 @@ test "an adjective only picks a target that's sure to have it" {
       // A group can't follow "unless", and isn't all wounded just because one of them is.
       if is_group and (start.lower_ascii().contains("unless") or lead is :after_else) { continue }
       for phrase in phrases {
-        outcome: Outcome = if is_chosen_wounded or lead.needs_wounded {
+        verdict: Verdict = if is_chosen_wounded or lead.needs_wounded {
           :means(earlier(1))
         } else if remark.says_wounded or lead.says_wounded {
           :may_lack_adjective
@@ -622,13 +630,13 @@ test "an adjective only picks a target that's sure to have it" {
           :nothing_to_mean
         }
 
-        expect (start, phrase, outcome_of(game, start, phrase)) == (start, phrase, outcome)
+        expect (start, phrase, verdict_on(game, start, phrase)) == (start, phrase, verdict)
       }
     }
   }
 }
 
-fn outcome_of(game: Vocabulary, start: Str, phrase: Str) -> Outcome {
+fn verdict_on(game: Vocabulary, start: Str, phrase: Str) -> Verdict {
   target = last_target("{start}{phrase}", game) catch Unreadable(unreadable) {
     expect unreadable.span == tokens.Span { start: start.size, end: start.size + phrase.size }
     return reason(unreadable.message)

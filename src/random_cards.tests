@@ -241,14 +241,26 @@ fn Dealer.adjectives(edit self, noun: Str) -> List<Text> {
   names.filter(_ => @rng.chance(0.25))
 }
 
+fn kind_of(choice: Choice?) -> Text {
+  if choice is none { "effects" } else { "choice" }
+}
+
 test "random cards have every kind of branch" {
   game = skirmish()
-  var kinds = Set<(Bool, Bool, Bool)>()
+  var kinds = Set<Text>()
   for seed in 0..300 {
     for clause in random_card(game.terms, seed).abilities[0].clauses {
-      kinds.add((clause.choice is none, clause.otherwise is none, clause.otherwise?.choice is none))
+      answer = clause.otherwise.map(outcome => kind_of(outcome.choice)) else "nothing"
+      kinds.add("{kind_of(clause.choice)}, else {answer}")
     }
   }
 
-  expect kinds.size == 6
+  expect kinds.keys().sorted() == [
+    "choice, else choice",
+    "choice, else effects",
+    "choice, else nothing",
+    "effects, else choice",
+    "effects, else effects",
+    "effects, else nothing",
+  ]
 }
