@@ -121,7 +121,7 @@ test "phrasings of one cost have one record" {
   ) == ["may [pay discard] move pass"]
 }
 
-test "a cost or a choice covers only its own sentence" {
+test "a cost or you may covers only its own sentence" {
   expect outline("Pay 1 gold to draw a card. Then pass.") == ["[pay] draw", "[] pass"]
   expect outline("Pass, then pay 1 gold to draw a card") == ["[] pass", "[pay] draw"]
   expect outline("Pass, then you may draw a card") == ["[] pass", "may [] draw"]
@@ -129,7 +129,7 @@ test "a cost or a choice covers only its own sentence" {
   expect outline("Deal 1 damage to this to draw a card") == ["[deal] draw"]
 }
 
-test "a cost whose reach is in doubt is refused" {
+test "a cost whose scope is in doubt is refused" {
   expect refusal("You may pass, then pay 1 gold to draw a card")
     .starts_with(`"pay 1 gold to draw a card" needs a sentence of its own`)
   expect refusal("Pay 1 gold, then discard a card: Pass")
@@ -236,7 +236,7 @@ test "a condition can follow a single action, and covers only its own sentence" 
   expect outline("Move an ally, then if it is wounded, heal it") == ["[] move", "[] heal"]
 }
 
-test "a condition whose reach is in doubt is refused" {
+test "a condition whose scope is in doubt is refused" {
   start = each("Pass and draw a card", "Pass, then draw a card", "Pay 1 gold to draw a card")
   expect refusal("{start} if this is wounded").starts_with(`"if" could cover all of this sentence`)
   expect refusal("Draw a card if this is wounded, then pass")

@@ -9,7 +9,7 @@ test "the spec's example" {
     )
 }
 
-test "conditions, choices and costs are in both wordings" {
+test "conditions, you may and costs are in both wordings" {
   expect wordings(
     "Dawn: If you hold 3 coins, may spend two gold and tap this. If you do, get 2 VP. Pass"
   )
@@ -36,7 +36,7 @@ test "each ability has a line, and only this card's own triggers have labels" {
   expect wordings("") == ("", "")
 }
 
-test "a trigger at the end of a choice goes first" {
+test "a trigger at the end of a sentence with you may goes first" {
   expect wordings("You may draw a card when this enters").0
     == "When this enters, you may draw a card."
 }
