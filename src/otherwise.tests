@@ -59,17 +59,6 @@ test "otherwise has to begin its sentence, and if you don't needs its comma" {
     and refusal(text).contains("so start a new sentence with just")
 }
 
-test "if you do needs its comma, as what follows may only repeat the cost" {
-  text = each(
-    "You may discard a card. If you do discard a card, draw two cards",
-    "You may pay 1 gold. If you do draw a card",
-  )
-  expect refused_words(text) == "do"
-  expect refusal(text).ends_with(`just "If you do," and its comma, and don't repeat the cost`)
-  expect wordings("You may discard a card. If you do, draw two cards").0
-    == "You may discard a card to draw two cards."
-}
-
 test "otherwise has only effects or a choice" {
   (rest, words) = each(
     ("you may pass", "you may"),

@@ -2,7 +2,6 @@
 // uses neither the parser nor the writer, so it says what a text means without asking them.
 
 import random
-import ./cursor { Unreadable }
 import ./parser { parse }
 import ./random_cards { pick, random_card }
 import ./record { Ability, Action, Card, Clause, Condition, Target }
@@ -19,6 +18,21 @@ pub fn phrase_card(game: Terms, card: Card, seed: Int) -> List<Text> {
   }
 
   designer.pieces
+}
+
+// Returns an ability's text with a colon after the costs of one clause, and that sentence's place.
+pub fn phrase_with_colon(game: Terms, ability: Ability, colon_at: Int, seed: Int) -> (Text, Span) {
+  var designer = Designer { game, rng: random.new(seed) }, span = Span { start: 0, end: 0 }
+  if ability.trigger is some(trigger) { designer.leading_trigger(trigger) }
+  for at, clause in ability.clauses {
+    if at > 0 { designer.say(sentence_breaks) }
+    start = designer.pieces.sum(piece => piece.size + 1)
+    designer.clause(clause, false, if at == colon_at { [":"] } else { cost_ends })
+    if at == colon_at { span = Span { start, end: designer.pieces.join(" ").size } }
+    designer.otherwise(clause)
+  }
+
+  (designer.pieces.join(" "), span)
 }
 
 type Designer {
@@ -56,7 +70,7 @@ const cost_ends: List<Text> = ["to", "→", "->", ". If you do,"]
 const sentence_breaks: List<Text> = [".", ". Then", ". Then,"]
 
 // Whether all that an ability has is one effect, with or without "you may".
-fn is_lone_effect(ability: Ability) -> Bool {
+pub fn is_lone_effect(ability: Ability) -> Bool {
   ability.clauses is [Clause { conditions: [], costs: [], effects: [_], otherwise: none, .. }]
 }
 
@@ -405,95 +419,5 @@ test "every trigger, condition, cost and target reaches the record, in any phras
     card = random_card(game.terms, round)
     text = phrase_card(game.terms, card, round).join(" ")
     expect (text, parse(game, text)) == (text, card)
-  }
-}
-
-// Returns an ability's text with a colon after the costs of one clause, and that sentence's place.
-fn phrase_with_colon(game: Terms, ability: Ability, colon_at: Int, seed: Int) -> (Text, Span) {
-  var designer = Designer { game, rng: random.new(seed) }, span = Span { start: 0, end: 0 }
-  if ability.trigger is some(trigger) { designer.leading_trigger(trigger) }
-  for at, clause in ability.clauses {
-    if at > 0 { designer.say(sentence_breaks) }
-    start = designer.pieces.sum(piece => piece.size + 1)
-    designer.clause(clause, false, if at == colon_at { [":"] } else { cost_ends })
-    if at == colon_at { span = Span { start, end: designer.pieces.join(" ").size } }
-    designer.otherwise(clause)
-  }
-
-  (designer.pieces.join(" "), span)
-}
-
-// A player takes a colon to begin an ability, which no earlier sentence or its trigger is part of.
-test "a cost with a colon is refused in every sentence but the first of its line" (seed: u32) {
-  game = skirmish()
-  for round in Int(seed) * 10..Int(seed) * 10 + 10 {
-    ability = random_card(game.terms, round).abilities[0]
-    for at, clause in ability.clauses {
-      if at == 0 or clause.costs.is_empty() { continue }
-      (text, span) = phrase_with_colon(game.terms, ability, at, round)
-      expect parse(game, text) fails Unreadable { span, .. }
-    }
-  }
-}
-
-// House wording puts the trigger first, where it covers everything. That only keeps the meaning if
-// the text had nothing that could happen sooner.
-test "a trigger at the end is only accepted if it has to cover all of the text" (seed: u32) {
-  game = skirmish()
-  for round in Int(seed) * 100..Int(seed) * 100 + 100 {
-    ability = random_card(game.terms, round).abilities[0]
-    if ability.trigger is not none { continue }
-
-    pieces = phrase_card(game.terms, Card { abilities: [ability] }, round)
-    sentences = pieces[..pieces.size - 1].join(" ")
-    body = sentences.trim_suffix(".")
-    for trigger in ["at the end of the round", "when this enters"] {
-      text = "{body} {trigger}"
-      span = Span { start: body.size + 1, end: text.size }
-      if is_lone_effect(ability) {
-        expect (text, parse(game, text)) == (text, parse(game, "{trigger}, {body}"))
-      } else if not body.contains(".") {
-        expect parse(game, text) fails Unreadable { span, .. }
-      } else {
-        expect parse(game, text) fails Unreadable { .. }
-      }
-    }
-  }
-}
-
-// Until the comma, a designer may still be saying what the player did or didn't do.
-test "nothing between if you do, or don't, and its comma is taken for an effect" (seed: u32) {
-  game = skirmish()
-  for round in Int(seed) * 10..Int(seed) * 10 + 10 {
-    pieces = phrase_card(game.terms, random_card(game.terms, round), round)
-    for at, piece in pieces {
-      if not piece.lower_ascii().contains("if you do") { continue }
-
-      before = "{pieces[..at].join(" ")} {piece.trim_suffix(",")}"
-      for repeated in ["", "pass,", "discard a card,", "pay 1 gold and exhaust this, then"] {
-        text = "{before} {repeated} {pieces[at + 1..].join(" ")}"
-        expect parse(game, text) fails Unreadable { span, .. }
-          and text[span.start..span.end].lower_ascii().starts_with("do")
-          and before.size - piece.size < span.start < before.size
-      }
-    }
-  }
-}
-
-// House wording leaves "target" out, which is only safe where the player picks some of the things.
-test "target makes no difference to a record, and never picks out all of something" (seed: u32) {
-  game = skirmish()
-  card = random_card(game.terms, seed)
-  pieces = phrase_card(game.terms, card, seed)
-  for at in 1..pieces.size {
-    before = pieces[..at].join(" ")
-    text = "{before} target {pieces[at..].join(" ")}"
-    quantity = before.lower_ascii().trim_suffix(" other").words().last()
-    if quantity is some("each" | "every" | "all") {
-      span = Span { start: before.size + 1, end: before.size + " target".size }
-      expect parse(game, text) fails Unreadable { span, .. }
-    } else {
-      expect (text, parse(game, text) catch _ { card }) == (text, card)
-    }
   }
 }

@@ -3,7 +3,7 @@
 import json
 import ./cursor { Unreadable }
 import ./parser
-import ./record { Clause, Reference, Target }
+import ./record { Ability, Clause, Reference, Target }
 import ./terms { Event, Place, Preposition, Terms }
 import ./vocabulary { Vocabulary }
 import ./writer { write }
@@ -85,6 +85,8 @@ pub fn wordings(text: Str, game: Vocabulary = skirmish()) -> (Text, Text) {
   (write(game, card, :full), write(game, card, :compact))
 }
 
+pub fn ability(text: Str) -> Ability { parser.parse(skirmish(), text).abilities[0] }
+
 // Returns the first ability's clauses.
 pub fn clauses(text: Str, game: Vocabulary = skirmish()) -> List<Clause> {
   parser.parse(game, text).abilities[0].clauses
@@ -100,3 +102,12 @@ pub fn last_target(text: Str, game: Vocabulary = skirmish()) -> Target {
 }
 
 pub fn earlier(id: Int) -> Target { :earlier(Reference { id }) }
+
+// Lists the verbs of each clause's costs and effects.
+pub fn outline(text: Str) -> List<Text> {
+  clauses(text).map(clause => {
+    costs = clause.costs.map(cost => cost.verb).join(" ")
+    effects = clause.effects.map(effect => effect.verb).join(" ")
+    "{if clause.is_optional { "may " } else { "" }}[{costs}] {effects}"
+  })
+}
