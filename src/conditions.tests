@@ -1,7 +1,12 @@
 // What a condition asks, with "if" or "unless", and what it covers.
 
+import ./cursor { Unreadable }
+import ./parser { parse }
+import ./pronoun_model { Phrase, Thing }
 import ./record { Amount, Bound, Condition, Target }
-import ./samples { ability, outline, refusal }
+import ./samples { ability, outline, earlier, refusal, skirmish_with, top_card }
+import ./terms { Adjective }
+import ./tokens
 
 fn conditions(text: Str) -> List<Condition> { ability("{text}, pass").clauses[0].conditions }
 
@@ -63,6 +68,40 @@ test "a group can follow if, and one thing or a count can follow unless" {
     == [:state(record.State { subject, adjective: "wounded", is_negated: true })]
   expect ability("Draw a card unless you control two allies").clauses[0].conditions
     == [allies(:at_most(Amount { count: 1 }))]
+}
+
+// "Unless they are wounded" holds if just one of them is unhurt, but "if they are not wounded"
+// needs all of them to be. For anything but a group, the two are the same.
+test "unless is the opposite of if, and is refused for a group" {
+  things = Thing.all.filter(thing => thing is not :top_card)  // No condition can point at that.
+  anything = things.map(thing => Text(thing.kind())).filter(kind => kind != "deck") + ["your deck"]
+  game = skirmish_with(edited => {
+    edited.adjectives.insert(0, Adjective { name: "cursed", describes: anything })
+  })
+
+  (state, opposite) = each(("cursed", "not cursed"), ("not cursed", "cursed"))
+  (before, after) = each((". Pass ", ""), (". ", ", pass"), (" ", ""))
+  for thing in things {
+    var is_tried = false
+    for phrase in Phrase.all {
+      start = "{thing.verb} {thing.words}{before}"
+      subject = "{phrase.words} {if phrase.is_plural { "are" } else { "is" }}"
+      with_if = parse(game, "{start}if {subject} {opposite}{after}") catch _ { continue }
+      is_tried = true
+
+      opening = "{start}unless "
+      condition = "{subject} {state}"
+      text = opening + condition + after
+      if thing.shape is :many {
+        span = tokens.Span { start: opening.size, end: opening.size + condition.size }
+        expect parse(game, text) fails Unreadable { span, .. }
+      } else {
+        expect (text, parse(game, text)) == (text, with_if)
+      }
+    }
+
+    expect is_tried
+  }
 }
 
 test "a condition can follow a single action, and covers only its own sentence" {

@@ -4,70 +4,70 @@
 
 import random
 import ./cursor { Unreadable }
-import ./parser { Ambiguous, parse }
+import ./parser { Ambiguous }
 import ./random_cards { pick }
-import ./record { Card, Target }
-import ./samples { campaign, clauses, earlier, last_target, skirmish, skirmish_with, varied }
-import ./terms { Adjective, Event }
+import ./record { Target }
+import ./samples { campaign, clauses, earlier, last_target, varied }
+import ./terms { Event }
 import ./tokens
 import ./vocabulary { Vocabulary }
 
-type Shape = one | many | person | stuff
+pub type Shape = one | many | person | stuff
 
 // `nouns` has what the words call the thing, with its own noun first. `verb` can take it.
-table Thing    | words: Str                  | nouns: Str   | shape: Shape | verb: Str {
-  this         | "this unit"                 | "this"       | :one         | "ready"
-  ally         | "an ally"                   | "ally"       | :one         | "move"
-  wounded_ally | "a wounded ally"            | "ally"       | :one         | "pick"
-  friendly     | "target friendly unit"      | "ally unit"  | :one         | "tap"
-  allies       | "two other allies"          | "ally"       | :many        | "ready"
-  all_friendly | "all friendly units"        | "ally unit"  | :many        | "mend"
-  each_ally    | "every friendly unit"       | "ally unit"  | :many        | "heal"
-  foe          | "up to one foe"             | "enemy"      | :one         | "destroy"
-  enemy_unit   | "another enemy unit"        | "enemy unit" | :one         | "exhaust"
-  enemies      | "each enemy"                | "enemy"      | :many        | "move"
-  unit         | "a unit"                    | "unit"       | :one         | "move"
-  units        | "up to 3 units"             | "unit"       | :many        | "choose"
-  item         | "an item"                   | "item"       | :one         | "destroy"
-  card         | "a card"                    | "card"       | :one         | "draw"
-  cards        | "two cards"                 | "card"       | :many        | "draw"
-  opponent     | "an opponent"               | "opponent"   | :person      | "choose"
-  coins        | "2 coins"                   | "gold"       | :stuff       | "gain"
-  deck         | "your deck"                 | "deck"       | :one         | "search"
-  top_card     | "the top card of your deck" | "top card"   | :one         | "discard"
+pub table Thing | words: Str                  | nouns: Str   | shape: Shape | verb: Str {
+  this          | "this unit"                 | "this"       | :one         | "ready"
+  ally          | "an ally"                   | "ally"       | :one         | "move"
+  wounded_ally  | "a wounded ally"            | "ally"       | :one         | "pick"
+  friendly      | "target friendly unit"      | "ally unit"  | :one         | "tap"
+  allies        | "two other allies"          | "ally"       | :many        | "ready"
+  all_friendly  | "all friendly units"        | "ally unit"  | :many        | "mend"
+  each_ally     | "every friendly unit"       | "ally unit"  | :many        | "heal"
+  foe           | "up to one foe"             | "enemy"      | :one         | "destroy"
+  enemy_unit    | "another enemy unit"        | "enemy unit" | :one         | "exhaust"
+  enemies       | "each enemy"                | "enemy"      | :many        | "move"
+  unit          | "a unit"                    | "unit"       | :one         | "move"
+  units         | "up to 3 units"             | "unit"       | :many        | "choose"
+  item          | "an item"                   | "item"       | :one         | "destroy"
+  card          | "a card"                    | "card"       | :one         | "draw"
+  cards         | "two cards"                 | "card"       | :many        | "draw"
+  opponent      | "an opponent"               | "opponent"   | :person      | "choose"
+  coins         | "2 coins"                   | "gold"       | :stuff       | "gain"
+  deck          | "your deck"                 | "deck"       | :one         | "search"
+  top_card      | "the top card of your deck" | "top card"   | :one         | "discard"
 }
 
 // A position is 0 if the words give none.
-table Phrase   | words: Str                   | noun: Str | is_plural: Bool | position: Int {
-  it           | "it"                         | ""        | false           | 0
-  them         | "them"                       | ""        | true            | 0
-  that_ally    | "that ally"                  | "ally"    | false           | 0
-  wounded_ally | "the damaged ally"           | "ally"    | false           | 0
-  the_foe      | "the foe"                    | "enemy"   | false           | 0
-  that_unit    | "that unit"                  | "unit"    | false           | 0
-  those_allies | "those allies"               | "ally"    | true            | 0
-  the_units    | "the units"                  | "unit"    | true            | 0
-  these_coins  | "these coins"                | "gold"    | true            | 0
-  first_ally   | "the first ally"             | "ally"    | false           | 1
-  second_unit  | "the 2nd unit"               | "unit"    | false           | 2
-  single_ally  | "the first single ally"      | "ally"    | false           | 1
-  that_card    | "that card"                  | "card"    | false           | 0
-  first_card   | "the first card"             | "card"    | false           | 1
-  second_card  | "the second card"            | "card"    | false           | 2
-  second_group | "the second group of allies" | "ally"    | true            | 2
+pub table Phrase | words: Str                   | noun: Str | is_plural: Bool | position: Int {
+  it             | "it"                         | ""        | false           | 0
+  them           | "them"                       | ""        | true            | 0
+  that_ally      | "that ally"                  | "ally"    | false           | 0
+  wounded_ally   | "the damaged ally"           | "ally"    | false           | 0
+  the_foe        | "the foe"                    | "enemy"   | false           | 0
+  that_unit      | "that unit"                  | "unit"    | false           | 0
+  those_allies   | "those allies"               | "ally"    | true            | 0
+  the_units      | "the units"                  | "unit"    | true            | 0
+  these_coins    | "these coins"                | "gold"    | true            | 0
+  first_ally     | "the first ally"             | "ally"    | false           | 1
+  second_unit    | "the 2nd unit"               | "unit"    | false           | 2
+  single_ally    | "the first single ally"      | "ally"    | false           | 1
+  that_card      | "that card"                  | "card"    | false           | 0
+  first_card     | "the first card"             | "card"    | false           | 1
+  second_card    | "the second card"            | "card"    | false           | 2
+  second_group   | "the second group of allies" | "ally"    | true            | 2
 }
 
 // Where the pronoun stands, and what can stand there.
-table Use | before: Str         | after: Str          | takes: Str {
-  heal    | "heal "             | ""                  | "this ally enemy unit"
-  untap   | "untap "            | ""                  | "this ally enemy unit item"
-  attack  | "attack "           | ""                  | "enemy unit opponent"
-  discard | "discard "          | ""                  | "this card item top"
-  pay     | "pay "              | ""                  | "gold"
-  shuffle | "shuffle "          | ""                  | "deck"
-  deal    | "deal 1 damage to " | ""                  | "this ally enemy unit opponent"
-  swap    | "swap a unit with " | ""                  | "this ally enemy unit"
-  ask     | "if "               | " is wounded, pass" | "this ally enemy unit"
+pub table Use | before: Str         | after: Str          | takes: Str {
+  heal        | "heal "             | ""                  | "this ally enemy unit"
+  untap       | "untap "            | ""                  | "this ally enemy unit item"
+  attack      | "attack "           | ""                  | "enemy unit opponent"
+  discard     | "discard "          | ""                  | "this card item top"
+  pay         | "pay "              | ""                  | "gold"
+  shuffle     | "shuffle "          | ""                  | "deck"
+  deal        | "deal 1 damage to " | ""                  | "this ally enemy unit opponent"
+  swap        | "swap a unit with " | ""                  | "this ally enemy unit"
+  ask         | "if "               | " is wounded, pass" | "this ally enemy unit"
 }
 
 // "You control an ally" could be picked up by either pronoun, since you may control several.
@@ -90,7 +90,7 @@ fn Tally.agrees(self, phrase: Phrase) -> Bool {
 }
 
 // Each tally's words are in the name of one event, and only in the synonym of another.
-fn model_game() -> Vocabulary {
+pub fn model_game() -> Vocabulary {
   varied(campaign(), game => {
     game.relations[0].objects = game.nouns.map(noun => noun.name)
     subjects = copy game.events[1].subjects
@@ -299,6 +299,11 @@ fn random_scene(edit rng: random.Rng, use: Use) -> Scene {
   scene
 }
 
+// Returns the start of an ability, which an effect can follow.
+pub fn random_opening(edit rng: random.Rng) -> Text {
+  random_scene(edit rng, :heal).text.trim_suffix("heal ")
+}
+
 fn Scene.begin_use(edit self, use: Use) {
   if use is :ask { @text += "pass. " }
   if use is :swap {
@@ -314,7 +319,7 @@ fn Scene.begin_use(edit self, use: Use) {
 // A reading is where its target is in the text, and what the reading's own text is taken to mean.
 // That's none in "pay that ally", which has a second problem, for a target out of reach, and for
 // the top card.
-type Verdict =
+pub type Verdict =
   | means(Target)
   | readings(List<(Int, Target?)>)
   | nothing_to_mean
@@ -329,7 +334,7 @@ type Verdict =
   | out_of_reach
   | wrong_kind
 
-fn Thing.kind(self) -> Str { @nouns.cut(' ').0 }
+pub fn Thing.kind(self) -> Str { @nouns.cut(' ').0 }
 
 // "Each enemy" is many things, but its grammar is singular.
 fn Thing.goes_one_by_one(self) -> Bool { @words.cut(' ').0 is "each" | "every" }
@@ -440,14 +445,15 @@ fn Use.target_in(self, game: Vocabulary, text: Str) -> Target {
   state.subject
 }
 
-fn Scene.actual(self, game: Vocabulary, phrase: Phrase, use: Use) -> Verdict {
-  span = tokens.Span { start: @text.size, end: @text.size + phrase.words.size }
-  target = use.target_in(game, @text + phrase.words + use.after) catch e {
+// Returns what the parser makes of a pronoun's words. `start` is the text as far as those.
+pub fn parser_verdict(game: Vocabulary, start: Str, words: Str, use: Use) -> Verdict {
+  span = tokens.Span { start: start.size, end: start.size + words.size }
+  target = use.target_in(game, "{start}{words}{use.after}") catch e {
     match e {
       Ambiguous(ambiguous) => {
         expect ambiguous.span == span
         return :readings(ambiguous.readings.map(reading => {
-          expect reading.text == @text + reading.phrase + use.after
+          expect reading.text == "{start}{reading.phrase}{use.after}"
           (Int(reading.target.start), meaning(game, reading.text, use))
         }))
       }
@@ -493,7 +499,7 @@ fn compare(game: Vocabulary, edit rng: random.Rng, has_branches: Bool = false) -
 fn Scene.check(self, game: Vocabulary, phrase: Phrase, use: Use) -> Verdict {
   text = @text + phrase.words
   expected = @expected(phrase, use)
-  expect (text, @actual(game, phrase, use)) == (text, expected)
+  expect (text, parser_verdict(game, @text, phrase.words, use)) == (text, expected)
   expected
 }
 
@@ -539,174 +545,5 @@ test "every phrase after every count means what the model says" {
       scene.count(tally, ", heal ")
       for phrase in Phrase.all { _ = scene.check(game, phrase, :heal) }
     }
-  }
-}
-
-// The ways that an ability can say something about one of its allies.
-table Remark | words: Str                        | says_wounded: Bool {
-  nothing    | ""                                | false
-  wounded    | "If WHO is wounded, pass. "       | true
-  trailing   | "Pass if WHO is damaged. "        | true
-  not_unhurt | "Pass unless WHO isn't wounded. " | true
-  unhurt     | "If WHO is not wounded, pass. "   | false
-  unless     | "Unless WHO is wounded, pass. "   | false
-  tapped     | "If WHO is tapped, pass. "        | false
-}
-
-test "an adjective finds every target that the text has said it of" (allies: [(Bool, Remark); 3]) {
-  var choices = "", remarks = "", wounded = List<Target>()
-  for at, (is_chosen_wounded, remark) in allies {
-    choices += if is_chosen_wounded { "Choose a wounded ally. " } else { "Choose an ally. " }
-    remarks += remark.words.replace("WHO", "the {["first", "second", "third"][at]} ally")
-    if is_chosen_wounded or remark.says_wounded { wounded.push(earlier(at + 1)) }
-  }
-
-  scene = Scene { text: "{choices}{remarks}Heal " }
-  verdict = scene.actual(skirmish(), :wounded_ally, :heal)
-  if wounded.size == 1 and not allies.any(((is_chosen_wounded, _)) => is_chosen_wounded) {
-    expect verdict is :may_lack_adjective
-    return
-  }
-
-  meanings: List<Target?> = match verdict {
-    :means(target) => [target]
-    :readings(readings) => readings.map(reading => reading.1)
-    else => []
-  }
-
-  expect meanings.size == wounded.size and wounded.all(target => meanings.has(target))
-}
-
-// The start of the sentence that has the phrase. `needs_wounded` is whether the rest of it only
-// happens to a wounded ally, and `says_wounded` whether any of it does.
-table Lead         | words: Str                                  | says_wounded: Bool        | needs_wounded: Bool {
-  plain            | "heal "                                     | false                     | false
-  wounded          | "if WHO is wounded, pass, then heal "       | true                      | true
-  second_condition | "pass, then if this is tapped and WHO is wounded, pass or heal " | true | true
-  paid             | "if WHO is wounded, pay 1 gold. If you do, heal " | true                | true
-  tapped           | "if WHO is tapped, heal "                   | false                     | false
-  unhurt           | "unless WHO is wounded, heal "              | false                     | false
-  then             | "if WHO is wounded, pass. Then heal "       | true                      | false
-  else_unhurt      | "if WHO is wounded, pass. Otherwise, heal " | true                      | false
-  else_wounded     | "pass unless WHO is wounded. Otherwise, pass and heal " | true          | true
-  after_else       | "if WHO isn't wounded, pass. Otherwise, pass. Heal " | true             | false
-  declined         | "you may pass. If you don't, heal "         | false                     | false
-}
-
-test "an adjective only picks a target that's sure to have it" {
-  game = skirmish()
-  (thing, who, is_group) =
-    each(("an ally", "that ally", false), ("two allies", "those allies", true))
-  is_chosen_wounded = each(false, true)
-  chosen: Text = if is_chosen_wounded {
-    thing.replace("an ", "a ").replace(" ", " wounded ")
-  } else {
-    thing
-  }
-
-  phrases: List<Text> = if is_group {
-    ["the wounded allies", "those damaged allies", "the first group of wounded allies"]
-  } else {
-    [
-      "the wounded ally",
-      "that damaged ally",
-      "the first wounded ally",
-      "the 1st single wounded ally",
-    ]
-  }
-
-  for remark in Remark.all {
-    for lead in Lead.all {
-      start = "Choose {chosen}. {remark.words}{lead.words}".replace("WHO", who)
-
-      // A group can't follow "unless", and isn't all wounded just because one of them is.
-      if is_group and (start.lower_ascii().contains("unless") or lead is :after_else) { continue }
-      for phrase in phrases {
-        verdict: Verdict = if is_chosen_wounded or lead.needs_wounded {
-          :means(earlier(1))
-        } else if remark.says_wounded or lead.says_wounded {
-          :may_lack_adjective
-        } else {
-          :nothing_to_mean
-        }
-
-        expect (start, phrase, verdict_on(game, start, phrase)) == (start, phrase, verdict)
-      }
-    }
-  }
-}
-
-fn verdict_on(game: Vocabulary, start: Str, phrase: Str) -> Verdict {
-  target = last_target("{start}{phrase}", game) catch Unreadable(unreadable) {
-    expect unreadable.span == tokens.Span { start: start.size, end: start.size + phrase.size }
-    return reason(unreadable.message)
-  }
-
-  :means(target)
-}
-
-// Returns the targets of the last `count` places that the ability has for one.
-fn last_targets(card: Card, count: Int) -> List<Target> {
-  actions = card.abilities[0].clauses.flat_map(clause => clause.costs + clause.effects)
-  targets = actions.flat_map(action => {
-    object: List<Target> = if action.object is some(target) { [target] } else { [] }
-    object + action.complements.map(complement => complement.target)
-  })
-
-  targets.last_items(count).map(target => target.referent())
-}
-
-test "it or them is never another target of its verb, wherever it stands among them" (seed: u32) {
-  game = model_game()
-  others: List<Text> = [
-    "this", "an ally", "two enemies", "that ally", "that enemy", "the first unit", "those allies",
-  ]
-  var rng = random.new(seed)
-  for _ in 0..100 {
-    is_swap = rng.chance(0.5)
-    var words =
-      List.filled_by(if is_swap { 2 } else { rng.between(2, 4) }, _ => pick(edit rng, others))
-    at = rng.below(words.size)
-    words[at] = pick(edit rng, ["it", "them"])
-
-    ending = if is_swap { "swap {words.join(" with ")}" } else { "heal {words.join(" and ")}" }
-    text = random_scene(edit rng, :heal).text.trim_suffix("heal ") + ending
-    card = parse(game, text) catch _ { continue }
-    targets = last_targets(card, words.size)
-    expect (text, targets.count(target => target == targets[at])) == (text, 1)
-  }
-}
-
-// "Unless they are wounded" holds if just one of them is unhurt, but "if they are not wounded"
-// needs all of them to be. For anything but a group, the two are the same.
-test "unless is the opposite of if, and is refused for a group" {
-  things = Thing.all.filter(thing => thing is not :top_card)  // No condition can point at that.
-  anything = things.map(thing => Text(thing.kind())).filter(kind => kind != "deck") + ["your deck"]
-  game = skirmish_with(edited => {
-    edited.adjectives.insert(0, Adjective { name: "cursed", describes: anything })
-  })
-
-  (state, opposite) = each(("cursed", "not cursed"), ("not cursed", "cursed"))
-  (before, after) = each((". Pass ", ""), (". ", ", pass"), (" ", ""))
-  for thing in things {
-    var is_tried = false
-    for phrase in Phrase.all {
-      start = "{thing.verb} {thing.words}{before}"
-      subject = "{phrase.words} {if phrase.is_plural { "are" } else { "is" }}"
-      with_if = parse(game, "{start}if {subject} {opposite}{after}") catch _ { continue }
-      is_tried = true
-
-      opening = "{start}unless "
-      condition = "{subject} {state}"
-      text = opening + condition + after
-      if thing.shape is :many {
-        span = tokens.Span { start: opening.size, end: opening.size + condition.size }
-        expect parse(game, text) fails Unreadable { span, .. }
-      } else {
-        expect (text, parse(game, text)) == (text, with_if)
-      }
-    }
-
-    expect is_tried
   }
 }

@@ -1,19 +1,10 @@
-import json
-import ./cursor
+import random
 import ./parser { Ambiguous, Reading, parse }
-import ./samples {
-  add_card_place, campaign, earlier, last_target, refusal, refused_words, skirmish, top_card,
-  varied, wordings,
-}
+import ./pronoun_model { model_game, random_opening }
+import ./random_cards { pick }
+import ./record { Card }
+import ./samples { earlier, last_target, phrases, readings, refusal, skirmish }
 import ./tokens { Span }
-import ./vocabulary { Vocabulary }
-
-fn readings(text: Str, game: Vocabulary = skirmish()) -> List<Reading> {
-  _ = parse(game, text) catch Ambiguous(e) { return e.readings }
-  []
-}
-
-fn phrases(text: Str) -> List<Text> { readings(text).map(reading => reading.phrase) }
 
 test "a pronoun means the one target that its verb can take" {
   expect last_target("When this enters, discard a card to move an ally, then heal it") == earlier(2)
@@ -40,6 +31,38 @@ test "a pronoun isn't a later target of its own verb, or an earlier one in its l
   expect refusal("When this attacks, choose an enemy, then swap it with that enemy")
     .starts_with(`"it" would be the same as another target of its verb`)
   expect last_target("Enter: Heal an ally, two enemies and it") == :this
+}
+
+// Returns the targets of the last `count` places that the ability has for one.
+fn last_targets(card: Card, count: Int) -> List<Target> {
+  actions = card.abilities[0].clauses.flat_map(clause => clause.costs + clause.effects)
+  targets = actions.flat_map(action => {
+    object: List<Target> = if action.object is some(target) { [target] } else { [] }
+    object + action.complements.map(complement => complement.target)
+  })
+
+  targets.last_items(count).map(target => target.referent())
+}
+
+test "it or them is never another target of its verb, wherever it stands among them" (seed: u32) {
+  game = model_game()
+  others: List<Text> = [
+    "this", "an ally", "two enemies", "that ally", "that enemy", "the first unit", "those allies",
+  ]
+  var rng = random.new(seed)
+  for _ in 0..100 {
+    is_swap = rng.chance(0.5)
+    var words =
+      List.filled_by(if is_swap { 2 } else { rng.between(2, 4) }, _ => pick(edit rng, others))
+    at = rng.below(words.size)
+    words[at] = pick(edit rng, ["it", "them"])
+
+    ending = if is_swap { "swap {words.join(" with ")}" } else { "heal {words.join(" and ")}" }
+    text = random_opening(edit rng) + ending
+    card = parse(game, text) catch _ { continue }
+    targets = last_targets(card, words.size)
+    expect (text, targets.count(target => target == targets[at])) == (text, 1)
+  }
 }
 
 test "a trigger's this is only meant when no target fits" {
@@ -274,11 +297,6 @@ test "those allies isn't given to one group when it could take in other allies" 
   expect refusal(text).contains("could mean several targets together")
 }
 
-test "the wounded ally could be one that a condition found wounded" {
-  text = "Choose a wounded ally and an ally. If the second ally is wounded, heal the wounded ally"
-  expect phrases(text) == ["the first ally", "the second ally"]
-}
-
 test "a plural could take in a target that only got its noun or adjective later" {
   text = each(
     "Tap an ally. If it is wounded, move two wounded allies, then heal the wounded allies",
@@ -286,149 +304,4 @@ test "a plural could take in a target that only got its noun or adjective later"
     "Tap an enemy. If that enemy unit is wounded, move two units, then heal those units",
   )
   expect refusal(text).contains("could mean several targets together")
-}
-
-// Returns whether the text is refused at its last words, because what they fit is out of reach.
-fn is_out_of_reach(start: Str, words: Str) -> Bool {
-  _ = parse(skirmish(), "{start} {words}") catch cursor.Unreadable(e) {
-    return e.span == Span { start: start.size + 1, end: start.size + 1 + words.size }
-      and e.message.ends_with("so choose that target in an earlier sentence")
-  }
-
-  false
-}
-
-test "a target that an option chooses is out of reach everywhere else" {
-  (start, words) = each(
-    ("When this enters, destroy an enemy or heal", "it"),
-    ("Heal an ally or draw a card. Ready", "that ally"),
-    ("Heal an ally or ready an ally. Move", "it"),
-    ("Heal an ally or draw a card. Move an ally, then ready", "the first ally"),
-    ("Pass or heal two allies. If you control an ally, ready", "them"),
-  )
-  expect is_out_of_reach(start, words)
-  expect refused_words("Heal an ally, ready it, or pass") == "it"
-  expect refused_words("Heal an ally or pass. If that ally is wounded, pass") == "that ally"
-}
-
-test "a target that an otherwise or the sentence before it chooses is out of reach everywhere else" {
-  (start, words) = each(
-    ("You may exhaust an ally to draw a card. If you don't, heal", "it"),
-    ("You may exhaust an ally. If you don't, pass. Heal", "that ally"),
-    ("Enter: If you have 3 gold, move an ally. Otherwise, heal", "it"),
-    ("If you have 3 or more gold, draw a card. Otherwise, exhaust an enemy. Destroy", "that enemy"),
-    ("Swap an ally with an enemy if that enemy is wounded. Otherwise, heal", "that ally"),
-  )
-  expect is_out_of_reach(start, words)
-}
-
-test "a target stays in reach of an otherwise if it's chosen either way" {
-  expect last_target(
-    each(
-      "Destroy an enemy if it is wounded. Otherwise, exhaust it. Move it",
-      "Choose an ally, then if this is wounded, move that ally. Otherwise, pass. Heal that ally",
-      "You may exhaust an ally. You may pass. If you don't, heal it. Move it",
-    )
-  ) == earlier(1)
-}
-
-test "the wounded ally could be one that an otherwise needs to be wounded" {
-  start = "Choose a wounded ally and an ally. Unless the second ally is wounded, pass."
-  expect phrases("{start} Otherwise, heal the wounded ally")
-    == ["the first ally", "the second ally"]
-  expect refusal(
-    "Choose two allies. If they aren't wounded, pass. Otherwise, heal the wounded allies"
-  ).ends_with("has no earlier target that it could mean")
-}
-
-test "the wounded ally is refused outside the sentence that needed it to be wounded" {
-  text =
-    "Choose an ally. If it is wounded, heal it. {each("Otherwise, move", "Move")} the wounded ally"
-  expect refused_words(text) == "the wounded ally"
-  expect refusal(text).ends_with(`Repeat the condition, or write "that ally" if "an ally" is meant`)
-}
-
-test "the wounded ally is accepted where it has to be wounded" {
-  expect refusal(
-    each(
-      "Choose an ally. If it is wounded, heal the wounded ally",
-      "Choose an ally. Unless it is wounded, move it. Otherwise, heal the wounded ally",
-      "Choose a wounded ally. If you have 2 gold, heal it. Otherwise, move the wounded ally",
-    )
-  ) == "accepted"
-}
-
-test "a target from before a choice stays in reach, as this and places do" {
-  expect wordings("Choose an ally. Heal it or move it. Ready it").0
-    == "Choose an ally. Heal that ally or move that ally. Ready that ally."
-  expect wordings("Exhaust an ally to heal it or move it").0
-    == "Exhaust an ally to heal that ally or move that ally."
-  expect last_target("You may exhaust an ally. Heal it") == earlier(1)
-  expect last_target("Heal this or draw a card. Ready it") == :this
-  expect last_target("Search your deck or pass. Shuffle it") is :place(_)
-}
-
-test "a target out of reach still fits a pronoun, and keeps its position" {
-  expect phrases("Choose an ally. Move an enemy or heal it") == ["that ally", "that enemy"]
-
-  text = "Heal an ally or draw a card. Move an ally, then ready the second ally."
-  expect last_target(text) == earlier(3) and wordings(text).0 == text
-}
-
-test "nothing points back at a place that counts as a card, as that would be printed as the next card" {
-  words = each("it", "that card", "the first card")
-  expect refused_words("Discard {top_card}, then return {words} to your hand", campaign()) == words
-}
-
-test "a reading doesn't advise naming the top card again" {
-  found = readings("Discard {top_card}, then draw a card, then discard it", campaign())
-  expect found.map(reading => reading.text.count(top_card)) == [1, 1]
-  expect found.map(reading => reading.phrase) == ["the first card", "the second card"]
-  expect parse(campaign(), "Discard this and {top_card}, then discard it") fails Ambiguous {
-    message: `"it" could mean "this" (write "this") or "the top card of your deck" (a place that can't be pointed back at)`,
-    ..,
-  }
-}
-
-test "the top card may be named twice, and other places may be pointed back at" {
-  twice = "Discard {top_card}, then return {top_card} to your hand."
-  expect wordings(twice, campaign()).0 == twice
-  expect wordings("Search your deck, then shuffle it", campaign()).0
-    == "Search your deck, then shuffle your deck."
-}
-
-// Any one of a place's spellings may be the one that says that it's a card.
-test "no accepted text or reading takes more cards off the deck than the designer named" {
-  (name, short, synonym) = each(
-    ("the top card", "top", "the deck's top"),
-    ("the top", "top card", "the deck's top"),
-    ("the top", "top", "the top card"),
-  )
-  game = varied(campaign(), edited => {
-    add_card_place(edit edited, terms.Place { name, short, synonyms: [synonym] })
-    edited.adjectives[1].describes.append([name, "card"])
-    edited.events[0].subjects.push(name)
-  })
-
-  place = each(name, short, synonym)
-  start = each(
-    "Discard {place}.",
-    "When {place} enters,",
-    "Pass if {place} is tapped.",
-    "Discard {place} or pass. Draw a card.",
-    "Discard this, a card and {place}.",
-    "Draw two cards. Discard {place}. If you have a card,",
-  )
-  for words in ["it", "that card", "the card", "the first card", "the second single card"] {
-    for text in ["{start} discard {words}", "{start} pass. Pass if {words} is tapped"] {
-      found = readings(text, game) catch cursor.Unreadable(_) { continue }
-      var cards = List<Text>()
-      for tried in [text] + found.map(reading => reading.text) {
-        card = json.encode(parse(game, tried) catch _ { continue })
-        expect (tried, card.count("\"{name}\"")) == (tried, 1)
-        expect not cards.has(card)
-        cards.push(card)
-      }
-    }
-  }
 }

@@ -1,13 +1,78 @@
-// Checks on finished records that no target is used where it may not have been chosen. It follows
-// each way that an ability can go, and doesn't ask the parser's notes.
+// A target that a branch chooses can't be used outside that branch.
 
 import json
 import random
+import ./cursor
 import ./parser { parse }
 import ./random_cards { pick, random_card }
 import ./record { Action, Card, Choice, Clause, Target }
-import ./samples { skirmish }
+import ./samples { earlier, last_target, phrases, refused_words, skirmish, wordings }
+import ./tokens { Span }
 import ./writer { InvalidRecord, Style, write }
+
+// Returns whether the text is refused at its last words, because what they fit is out of reach.
+fn is_out_of_reach(start: Str, words: Str) -> Bool {
+  _ = parse(skirmish(), "{start} {words}") catch cursor.Unreadable(e) {
+    return e.span == Span { start: start.size + 1, end: start.size + 1 + words.size }
+      and e.message.ends_with("so choose that target in an earlier sentence")
+  }
+
+  false
+}
+
+test "a target that an option chooses is out of reach everywhere else" {
+  (start, words) = each(
+    ("When this enters, destroy an enemy or heal", "it"),
+    ("Heal an ally or draw a card. Ready", "that ally"),
+    ("Heal an ally or ready an ally. Move", "it"),
+    ("Heal an ally or draw a card. Move an ally, then ready", "the first ally"),
+    ("Pass or heal two allies. If you control an ally, ready", "them"),
+  )
+  expect is_out_of_reach(start, words)
+  expect refused_words("Heal an ally, ready it, or pass") == "it"
+  expect refused_words("Heal an ally or pass. If that ally is wounded, pass") == "that ally"
+}
+
+test "a target that an otherwise or the sentence before it chooses is out of reach everywhere else" {
+  (start, words) = each(
+    ("You may exhaust an ally to draw a card. If you don't, heal", "it"),
+    ("You may exhaust an ally. If you don't, pass. Heal", "that ally"),
+    ("Enter: If you have 3 gold, move an ally. Otherwise, heal", "it"),
+    ("If you have 3 or more gold, draw a card. Otherwise, exhaust an enemy. Destroy", "that enemy"),
+    ("Swap an ally with an enemy if that enemy is wounded. Otherwise, heal", "that ally"),
+  )
+  expect is_out_of_reach(start, words)
+}
+
+test "a target stays in reach of an otherwise if it's chosen either way" {
+  expect last_target(
+    each(
+      "Destroy an enemy if it is wounded. Otherwise, exhaust it. Move it",
+      "Choose an ally, then if this is wounded, move that ally. Otherwise, pass. Heal that ally",
+      "You may exhaust an ally. You may pass. If you don't, heal it. Move it",
+    )
+  ) == earlier(1)
+}
+
+test "a target from before a choice stays in reach, as this and places do" {
+  expect wordings("Choose an ally. Heal it or move it. Ready it").0
+    == "Choose an ally. Heal that ally or move that ally. Ready that ally."
+  expect wordings("Exhaust an ally to heal it or move it").0
+    == "Exhaust an ally to heal that ally or move that ally."
+  expect last_target("You may exhaust an ally. Heal it") == earlier(1)
+  expect last_target("Heal this or draw a card. Ready it") == :this
+  expect last_target("Search your deck or pass. Shuffle it") is :place(_)
+}
+
+test "a target out of reach still fits a pronoun, and keeps its position" {
+  expect phrases("Choose an ally. Move an enemy or heal it") == ["that ally", "that enemy"]
+
+  text = "Heal an ally or draw a card. Move an ally, then ready the second ally."
+  expect last_target(text) == earlier(3) and wordings(text).0 == text
+}
+
+// The rest checks finished records. It follows each way that an ability can go, and doesn't ask the
+// parser's notes.
 
 // Adds the ids that these targets choose, and returns whether all that they use was known by then.
 fn follow(edit known: Set<Int>, targets: [Target]) -> Bool {

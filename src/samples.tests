@@ -2,7 +2,7 @@
 
 import json
 import ./cursor { Unreadable }
-import ./parser
+import ./parser { Ambiguous, Reading }
 import ./record { Ability, Clause, Reference, Target }
 import ./terms { Event, Place, Preposition, Terms }
 import ./vocabulary { Vocabulary }
@@ -111,3 +111,10 @@ pub fn outline(text: Str) -> List<Text> {
     "{if clause.is_optional { "may " } else { "" }}[{costs}] {effects}"
   })
 }
+
+pub fn readings(text: Str, game: Vocabulary = skirmish()) -> List<Reading> {
+  _ = parser.parse(game, text) catch Ambiguous(e) { return e.readings }
+  []
+}
+
+pub fn phrases(text: Str) -> List<Text> { readings(text).map(reading => reading.phrase) }
