@@ -2,7 +2,7 @@
 
 import ./pronoun_model { Verdict, parser_verdict }
 import ./record { Target }
-import ./samples { earlier, phrases, readings, refusal, refused_words, skirmish }
+import ./samples { earlier, phrases, readings, refusal, refused_words, skirmish, wordings }
 
 test "the wounded ally could be one that a condition found wounded" {
   text = "Choose a wounded ally and an ally. If the second ally is wounded, heal the wounded ally"
@@ -33,6 +33,16 @@ test "the wounded ally is accepted where it has to be wounded" {
       "Choose a wounded ally. If you have 2 gold, heal it. Otherwise, move the wounded ally",
     )
   ) == "accepted"
+}
+
+test "a sentence still needs its adjective after if you do" {
+  expect wordings(
+    "Choose an ally. If it is wounded, you may pay 1 gold. If you do, heal the wounded ally"
+  )
+    == (
+      "Choose an ally. If that ally is wounded, you may pay 1 gold to heal that ally.",
+      "Choose 1 ally. If it is wounded, may pay 1 gold → heal that ally.",
+    )
 }
 
 // The ways that an ability can say something about one of its allies.

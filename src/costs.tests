@@ -49,6 +49,13 @@ test "a cost with a colon isn't taken into the ability before it" {
     == [ability("When this enters, exhaust this to gain 1 gold")]
 }
 
+test "a cost's colon is told from the colon of choose one" {
+  expect refusal("Choose one: Draw a card; or pass. Exhaust this: Gain 1 gold")
+    .starts_with(`"Exhaust this: Gain 1 gold" may or may not be an ability of its own`)
+  expect wordings("Exhaust this: Choose one: Draw a card; or gain 1 gold").1
+    == "Exhaust this → draw 1 card or gain 1 gold."
+}
+
 // A player takes a colon to begin an ability, which no earlier sentence or its trigger is part of.
 test "a cost with a colon is refused in every sentence but the first of its line" (seed: u32) {
   game = skirmish()
@@ -71,6 +78,10 @@ test "if you do needs its comma, as what follows may only repeat the cost" {
   expect refusal(text).ends_with(`just "If you do," and its comma, and don't repeat the cost`)
   expect wordings("You may discard a card. If you do, draw two cards").0
     == "You may discard a card to draw two cards."
+}
+
+test "if you do needs a cost before it" {
+  expect refusal("If you do, draw a card").starts_with(`"do" can only follow a cost`)
 }
 
 // Until the comma, a designer may still be saying what the player did or didn't do.

@@ -32,6 +32,18 @@ test "it passes what an event names if its verb can't take that" {
     == "Strike: Draw 1 card; discard it."
 }
 
+test "what an event names takes no position" {
+  start = "When this attacks an enemy, exhaust an enemy, then destroy the"
+  expect wordings("{start} first enemy", campaign()).1 == "Strike: Exhaust 1 foe; destroy that foe."
+  expect refusal("{start} second enemy", campaign())
+    == `"the second enemy" has no earlier target that it could mean`
+}
+
+test "it could mean a mass noun that an event names" {
+  expect refusal("When this deals damage, deal it to an enemy", campaign())
+    .starts_with(`"it" could mean the damage that the event names`)
+}
+
 // The game has the event "meets" and these words, and "control" takes every noun.
 fn game_meeting(things: Str) -> Vocabulary {
   varied(campaign(), game => {

@@ -33,6 +33,12 @@ test "other is accepted if its noun is only on one side, or nothing is moved" {
   expect wordings(text).0 == full
 }
 
+test "a friendly unit shares a noun with another unit, though an ally doesn't" {
+  ending = "unless you control another unit"
+  expect refused_words("Destroy a friendly unit {ending}") == ending
+  expect wordings("Destroy an ally {ending}").0 == "If you control no other units, destroy an ally."
+}
+
 // `nouns` has what the words choose or count, each with a "+" if they say "other" of it. A "unit"
 // after a slash is a second noun that they call it by.
 table Effect   | words: Str                              | nouns: Str {

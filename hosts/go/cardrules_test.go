@@ -97,6 +97,19 @@ func TestBranchesCanBeBuiltByHand(t *testing.T) {
 	expectError[*RecordError](t, err)
 }
 
+func TestBranchesAreStoredAsJSON(t *testing.T) {
+	const stored = `{"abilities":[{"clauses":[{"is_optional":true,"choice":{"options":[` +
+		`{"effects":[{"verb":"pass"}]},{"effects":[{"verb":"heal","object":{"type":"this"}}]}]},` +
+		`"otherwise":{"effects":[{"verb":"pass"}]}}]}]}`
+	game := skirmish()
+	parsed := must(game.Parse("You may pass or heal this. If you don't, pass"))
+	expect(t, string(must(json.Marshal(parsed))), stored)
+
+	var card Card
+	expect(t, json.Unmarshal([]byte(stored), &card), nil)
+	expect(t, must(game.Write(card, Full)), "You may pass or heal this. If you don't, pass.")
+}
+
 func TestAmbiguousPronounHasBothReadings(t *testing.T) {
 	_, err := skirmish().Parse("Swap an ally with a foe, then heal it")
 	ambiguous := expectError[*AmbiguousError](t, err)
