@@ -92,9 +92,33 @@ pub type WordClass =
 // verb's.
 pub data Spelling { text: Text, class: WordClass, index: Size }
 
-pub fn Terms.noun(self, name: Str) -> read Noun? { @nouns.first_where(noun => noun.name == name) }
+pub fn Terms.noun(self, name: Str) -> read Noun? { @nouns.first_where(term => term.name == name) }
 
-pub fn Terms.verb(self, name: Str) -> read Verb? { @verbs.first_where(verb => verb.name == name) }
+pub fn Terms.place(self, name: Str) -> read Place? {
+  @places.first_where(term => term.name == name)
+}
+
+pub fn Terms.adjective(self, name: Str) -> read Adjective? {
+  @adjectives.first_where(term => term.name == name)
+}
+
+pub fn Terms.verb(self, name: Str) -> read Verb? { @verbs.first_where(term => term.name == name) }
+
+pub fn Terms.relation(self, name: Str) -> read Relation? {
+  @relations.first_where(term => term.name == name)
+}
+
+pub fn Terms.event(self, name: Str) -> read Event? {
+  @events.first_where(term => term.name == name)
+}
+
+pub fn Terms.phase(self, name: Str) -> read Phase? {
+  @phases.first_where(term => term.name == name)
+}
+
+pub fn Verb.preposition(self, name: Str) -> read Preposition? {
+  @prepositions.first_where(term => term.name == name)
+}
 
 pub fn Noun.full_forms(self) -> Forms { Forms { name: @name, plural: @plural } }
 

@@ -74,13 +74,11 @@ fn write_ability(vocabulary: Vocabulary, ability: Ability, style: Style) -> Text
 fn Writer.trigger(edit self, trigger: record.Trigger) -> (Text, Text?) {
   match trigger {
     :phase(named) => {
-      phase = @vocabulary.terms.phases.first_where(phase => phase.name == named.name)
-        else fail unknown("phase", named.name)
+      phase = @vocabulary.terms.phase(named.name) else fail unknown("phase", named.name)
       ("at {phase.name}", phase.label)
     }
     :event(occurrence) => {
-      event = @vocabulary.terms.events.first_where(event => event.name == occurrence.name)
-        else fail unknown("event", occurrence.name)
+      event = @vocabulary.terms.event(occurrence.name) else fail unknown("event", occurrence.name)
 
       // "When 1 foe enters" could be taken to rule out two at once.
       subject = @name(occurrence.subject, :full)
@@ -149,10 +147,12 @@ fn Writer.choice(edit self, choice: record.Choice) -> Text {
   }
 }
 
-// `alternatives` are the targets that later options put in place of its last one.
-fn Writer.action(edit self, action: Action, alternatives: [Target] = []) -> Text {
+fn Writer.action(edit self, action: Action) -> Text { @action_and_last_slot(action, []).0 }
+
+// `alternatives` are the targets that later options put in place of its last one, in the same slot.
+fn Writer.action_and_last_slot(edit self, action: Action, alternatives: [Target]) -> (Text, Slot?) {
   verb = @vocabulary.terms.verb(action.verb) else fail unknown("verb", action.verb)
-  var text = @style.choose(verb.name, verb.short), taken = List<Target>()
+  var text = @style.choose(verb.name, verb.short), taken = List<Target>(), last_slot: Slot? = none
   if action.object is some(object) {
     slot = Slot {
       word: verb.name,
@@ -162,18 +162,20 @@ fn Writer.action(edit self, action: Action, alternatives: [Target] = []) -> Text
 
     text += " {@target(object, slot)}"
     taken.push(object.referent())
+    last_slot = slot
   }
 
   for at, complement in action.complements {
-    preposition = verb.prepositions.first_where(each => each.name == complement.preposition)
+    preposition = verb.preposition(complement.preposition)
       else fail unknown("preposition", "{verb.name} … {complement.preposition}")
     later = repeats(complement.target, action.complements[at + 1..], alternatives)
     slot = Slot { word: preposition.name, accepts: preposition.objects, taken: copy taken + later }
     text += " {preposition.name} {@target(complement.target, slot)}"
     taken.push(complement.target.referent())
+    last_slot = slot
   }
 
-  text
+  (text, last_slot)
 }
 
 // A target that its verb names again can't be "it", so it counts as taken already. The verb's last
@@ -210,8 +212,8 @@ fn Writer.state(edit self, state: record.State) -> Text {
 }
 
 fn Writer.tally(edit self, tally: record.Tally) -> Text {
-  relation = @vocabulary.terms.relations.first_where(relation => relation.name == tally.relation)
-    else fail unknown("relation", tally.relation)
+  relation =
+    @vocabulary.terms.relation(tally.relation) else fail unknown("relation", tally.relation)
   things = @things(tally.is_other, tally.adjectives, tally.noun)
   counted = things.bounded(tally.bound, @style)
   @context.add_count(NounCount {

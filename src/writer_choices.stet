@@ -74,17 +74,7 @@ fn last_target(effect: Action) -> Target {
 // that's left out takes no position.
 fn Writer.shortened(edit self, effects: [Action]) -> List<Text> {
   alternatives = effects[1..].map(last_target)
-  first = @action(effects[0], alternatives)
-  slot = @last_slot(effects[0])
+  (first, last_slot) = @action_and_last_slot(effects[0], alternatives)
+  slot = last_slot else panic("options that are alike have a target")
   [first] + alternatives.map(target => @target(target, slot))
-}
-
-fn Writer.last_slot(self, action: Action) -> Slot {
-  verb = @vocabulary.terms.verb(action.verb) else panic("the verb was just written")
-  last = action.complements.last() else return Slot { word: verb.name, accepts: verb.objects }
-  preposition = verb.prepositions.first_where(each => each.name == last.preposition)
-    else panic("the preposition was just written")
-  targets = action.targets()
-  taken = targets[..targets.size - 1].map(target => target.referent())
-  Slot { word: preposition.name, accepts: preposition.objects, taken }
 }

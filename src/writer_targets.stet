@@ -34,8 +34,7 @@ fn Writer.name(self, target: Target, style: Style) -> Text {
   match target {
     :this => terms.this_card
     :place(named) => {
-      place = @vocabulary.terms.places.first_where(place => place.name == named.name)
-        else fail unknown("place", named.name)
+      place = @vocabulary.terms.place(named.name) else fail unknown("place", named.name)
       style.choose(place.name, place.short)
     }
     :chosen(selection) => {
@@ -75,8 +74,7 @@ fn Writer.noun(self, name: Str) -> Noun {
 }
 
 fn Writer.adjective(self, name: Str) -> terms.Adjective {
-  @vocabulary.terms.adjectives.first_where(adjective => adjective.name == name)
-    else fail unknown("adjective", name)
+  @vocabulary.terms.adjective(name) else fail unknown("adjective", name)
 }
 
 // The "other wounded allies" of "two other wounded allies".
