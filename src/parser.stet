@@ -16,7 +16,7 @@ import ./record {
   Ability, Action, Amount, Bound, Card, Choice, Clause, Condition, Count, Named, Option, Outcome,
   Target,
 }
-import ./terms { Preposition, Verb, WordClass }
+import ./terms { Noun, Preposition, Verb, WordClass }
 import ./tokens { Span }
 import ./vocabulary { Vocabulary }
 
@@ -103,25 +103,34 @@ pub fn parse(vocabulary: Vocabulary, text: Str) -> Card {
   card
 }
 
+// The verb that was read last, which a target that stands alone can share, as the second does in
+// "heal an ally and an enemy" or "deal 2 damage to an enemy or an ally".
+data LastVerb {
+  verb: read Verb? = none,
+  preposition: read Preposition? = none,  // This is the last one that was written, if any was.
+  arguments: List<Argument> = [],
+}
+
 // One of a verb's targets. `pronoun` is the place of the "it" or "them" that stood for it, if any.
 data Argument { target: Target, pronoun: Span? }
 
-// Leaves the verb's targets in `arguments`.
-fn Parser.action(edit self, edit arguments: List<Argument>) -> Action {
+// Leaves the action's verb in `last`.
+fn Parser.action(edit self, edit last: LastVerb) -> Action {
   _ = @input.eat("you")
   if @sees_choice(after: 0) { @input.refuse_any([choose_one, "either"], misplaced_choice) }
   index = @eat_term(:verb) else fail @missing("a verb")
   verb = @vocabulary.terms.verbs[index]
   var action = Action { verb: verb.name }
-  arguments.clear()
+  last = LastVerb { verb }
   if not verb.objects.is_empty() {
-    action.object = @argument(verb.name, verb.objects, edit arguments)
+    action.object = @argument(verb.name, verb.objects, edit last.arguments)
   }
 
   for preposition in verb.prepositions {
     if @eat_preposition(preposition) {
-      target = @complement(verb, preposition, edit arguments)
+      target = @complement(verb, preposition, edit last.arguments)
       action.complements.push(record.Complement { preposition: preposition.name, target })
+      last.preposition = preposition
     } else if not preposition.is_optional {
       fail @input.expected("\"{preposition.name}\" and a target")
     }

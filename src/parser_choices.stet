@@ -42,15 +42,15 @@ fn Parser.outcome(edit self) -> Outcome {
   if @input.eat(choose_one) { return Outcome { choice: @menu(start) } }
 
   has_either = @sees_keyword("either", after: 0) and @input.eat("either")
-  var arguments = List<Argument>()
-  first = @action(edit arguments)
+  var last = LastVerb {}
+  first = @action(edit last)
   if has_either or @sees_more_options() {
-    choice = @listed_choice(first, edit arguments)
+    choice = @listed_choice(first, edit last)
     @check_after_choice(start)
     return Outcome { choice }
   }
 
-  effects = @actions(first, edit arguments)
+  effects = @actions(first, edit last)
   @input.refuse_any(["or", ", or", "; or"], unclear_options)
   Outcome { effects }
 }
@@ -89,7 +89,7 @@ fn Parser.sees_more_options(self) -> Bool {
 }
 
 // Reads the rest of "A or B", "A or B or C" or "A, B, or C".
-fn Parser.listed_choice(edit self, take first: Action, edit arguments: List<Argument>) -> Choice {
+fn Parser.listed_choice(edit self, take first: Action, edit last: LastVerb) -> Choice {
   claim if succeeds { result.options.size >= 2 and @has_ended_all(result.options) }
 
   var options: List<Option> = [@end_option([first])], has_or = false
@@ -104,7 +104,7 @@ fn Parser.listed_choice(edit self, take first: Action, edit arguments: List<Argu
       fail @input.expected("\"or\" and another option")
     }
 
-    effect = @target_option(options, edit arguments) else @option_action(edit arguments)
+    effect = @target_option(options, edit last) else @option_action(edit last)
     options.push(@end_option([effect]))
   }
 }
@@ -131,12 +131,12 @@ fn Parser.menu(edit self, start: Size) -> Choice {
     result.options.size >= 2 and @has_ended_all(result.options) and not @sees_cost_end()
   }
 
-  var options = List<Option>(), arguments = List<Argument>(), has_or = false
+  var options = List<Option>(), last = LastVerb {}, has_or = false
   loop {
     invariant @has_ended_all(options)
 
     option_start = @input.position
-    effects = @option_effects(options, edit arguments)
+    effects = @option_effects(options, edit last)
     options.push(@end_option(effects))
     @input.refuse_any(or_phrases, "is inside an option, so put a semicolon before each option")
     @input.refuse_any(["; then", "; and"], unclear_step)
@@ -159,53 +159,47 @@ fn Parser.menu(edit self, start: Size) -> Choice {
 }
 
 // Reads the option of a menu that follows `earlier`.
-fn Parser.option_effects(
-  edit self,
-  earlier: [Option],
-  edit arguments: List<Argument>,
-) -> List<Action> {
-  if @target_option(earlier, edit arguments) is some(effect) {
+fn Parser.option_effects(edit self, earlier: [Option], edit last: LastVerb) -> List<Action> {
+  if @target_option(earlier, edit last) is some(effect) {
     @input.refuse_any([", and", "and", ", then", "then"], after_lone_target)
     return [effect]
   }
 
   var effects = List<Action>()
   loop {
-    first = @option_action(edit arguments)
-    effects.append(@actions(first, edit arguments))
+    first = @option_action(edit last)
+    effects.append(@actions(first, edit last))
     if @input.sees(";") or not @input.eat_any(then_phrases) { return effects }
     _ = @input.eat(",")
   }
 }
 
-fn Parser.option_action(edit self, edit arguments: List<Argument>) -> Action {
+fn Parser.option_action(edit self, edit last: LastVerb) -> Action {
   @input.refuse_any(lead_in_words, "can't be part of an option, so put it before the whole choice")
-  @action(edit arguments)
+  @action(edit last)
 }
 
-// Reads an option that is only a target, if one comes next. `arguments` has the targets of the last
-// verb in `earlier`.
-fn Parser.target_option(edit self, earlier: [Option], edit arguments: List<Argument>) -> Action? {
-  if arguments.is_empty() or not @sees_target() { return none }
+// Reads an option that is only a target, if one comes next. `last` is the last verb in `earlier`.
+fn Parser.target_option(edit self, earlier: [Option], edit last: LastVerb) -> Action? {
+  verb = try last.verb
+  if last.arguments.is_empty() or not @sees_target() { return none }
 
   [previous] = earlier[earlier.size - 1].effects[..] else fail @input.reject_span(
     @input.upcoming()[0].span,
     "begins an option that could repeat several effects or just the last, so give it its verb",
   )
-  @repeated_action(previous, edit arguments)
+  @repeated_action(previous, verb, edit last)
 }
 
 // Reads the end of "deal 2 damage to an enemy or an ally" as "deal 2 damage to an ally".
-fn Parser.repeated_action(edit self, previous: Action, edit arguments: List<Argument>) -> Action {
-  verb = @vocabulary.terms.verb(previous.verb) else panic("the verb was just read")
-  _ = arguments.pop()
+fn Parser.repeated_action(edit self, previous: Action, verb: Verb, edit last: LastVerb) -> Action {
+  _ = last.arguments.pop()
   var action = @chosen_afresh(previous)
-  if edit action.complements.last() is some(last) {
-    preposition = verb.prepositions.first_where(each => each.name == last.preposition)
-      else panic("the preposition was just read")
-    last.target = @complement(verb, preposition, edit arguments)
+  if last.preposition is some(preposition) {
+    target = @complement(verb, preposition, edit last.arguments)
+    action.complements[action.complements.size - 1].target = target
   } else {
-    action.object = @argument(verb.name, verb.objects, edit arguments)
+    action.object = @argument(verb.name, verb.objects, edit last.arguments)
   }
 
   // In "move an ally or an enemy to your hand", both options may be meant to end the same way.

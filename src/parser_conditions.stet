@@ -77,7 +77,7 @@ fn Parser.tally(edit self, is_negated: Bool) -> record.Tally {
   is_another = @input.sees("another")
   (comparison, number) = @comparison()
   is_other = is_another or @input.eat("other")
-  phrase = @noun_phrase()
+  (phrase, noun) = @noun_phrase()
   @check_fit(@input.span_from(start), phrase.noun, Slot {
     word: relation.name,
     accepts: relation.objects,
@@ -94,7 +94,6 @@ fn Parser.tally(edit self, is_negated: Bool) -> record.Tally {
     noun: phrase.noun,
   }
 
-  noun = @vocabulary.terms.noun(phrase.noun) else panic("the noun was just read")
   count = NounCount { noun, called: @nouns_since(start), bound, is_other }
   @noun_uses.push(NounUse.of_count(count))
   @context.add_count(count)

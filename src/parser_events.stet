@@ -32,10 +32,10 @@ fn Parser.event_noun(edit self, last_end: Size) -> NounCount {
   written = @comparison() catch _ { none }
   _ = @input.eat_any(["of your", "of the", "of their"])  // "One of your allies" is one thing.
   _ = @input.eat("other")
-  phrase = @noun_phrase()
+  (phrase, noun) = @noun_phrase()
   implied: Bound = :at_least(Amount { count: if phrase.can_be_singular { 1 } else { 2 } })
   NounCount {
-    noun: @vocabulary.terms.noun(phrase.noun) else panic("the noun was just read"),
+    noun,
     called: @nouns_since(start),
     bound: if written is some((comparison, number)) {
       bound_for(comparison, number) else implied

@@ -37,7 +37,7 @@ fn Parser.back_reference(edit self) -> BackReference? {
 
 // Reads the rest of a phrase whose first words gave it this number, if any.
 fn Parser.description(edit self, number: pronouns.Number?) -> NounPhrase {
-  var phrase = @noun_phrase()
+  var phrase = @noun_phrase().0
   if number == :singular { phrase.can_be_plural = false }
   if number == :plural { phrase.can_be_singular = false }
   phrase

@@ -302,11 +302,10 @@ fn Parser.clause(edit self) -> Clause {
 fn Parser.sees_cost_end(self) -> Bool { @input.sees_any(cost_ends) }
 
 // Reads the rest of a list such as "pay 1 gold, discard a card and exhaust this".
-fn Parser.actions(edit self, take first: Action, edit arguments: List<Argument>) -> List<Action> {
+fn Parser.actions(edit self, take first: Action, edit last: LastVerb) -> List<Action> {
   var actions: List<Action> = [first]
   while @eat_list_separator() {
-    next = @further_object(actions[actions.size - 1], edit arguments) else @action(edit arguments)
-    actions.push(next)
+    actions.push(@further_object(edit last) else @action(edit last))
   }
 
   actions
@@ -323,11 +322,11 @@ fn Parser.eat_list_separator(edit self) -> Bool {
 
 // Reads the end of "choose an ally and an enemy" as "choose an enemy". That's only for a verb with
 // no prepositions, since "deal 2 damage to an ally and an enemy" may or may not split the damage.
-fn Parser.further_object(edit self, previous: Action, edit arguments: List<Argument>) -> Action? {
-  if previous.object is none { return none }
+fn Parser.further_object(edit self, edit last: LastVerb) -> Action? {
+  verb = try last.verb
+  if verb.objects.is_empty() or not verb.prepositions.is_empty() or not @sees_target() {
+    return none
+  }
 
-  verb = @vocabulary.terms.verb(previous.verb) else panic("the verb was just read")
-  if not verb.prepositions.is_empty() or not @sees_target() { return none }
-
-  Action { verb: verb.name, object: @argument(verb.name, verb.objects, edit arguments) }
+  Action { verb: verb.name, object: @argument(verb.name, verb.objects, edit last.arguments) }
 }

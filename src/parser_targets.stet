@@ -57,8 +57,7 @@ fn Parser.new_target(edit self) -> (Target, Mention) {
   if @named_target() is some(mention) { return (mention.target, mention) }
 
   says_each = @input.sees_any(["each", "every"])
-  selection = @selection()
-  noun = @vocabulary.terms.noun(selection.noun) else panic("the noun was just read")
+  (selection, noun) = @selection()
   (:chosen(selection), Mention.of_selection(selection, noun, says_each))
 }
 
@@ -77,7 +76,7 @@ fn Parser.named_target(edit self) -> Mention? {
   Mention.of_place(@vocabulary.terms.places[index].name, @vocabulary)
 }
 
-fn Parser.selection(edit self) -> record.Selection {
+fn Parser.selection(edit self) -> (record.Selection, read Noun) {
   start = @input.position
   is_another = @input.sees("another")
   is_all = @input.sees("all")
@@ -85,7 +84,7 @@ fn Parser.selection(edit self) -> record.Selection {
   is_other = is_another or @input.eat("other")
   if quantity is :each { @input.refuse_any(["target"], unclear_target) }
   _ = @input.eat("target")
-  phrase = @noun_phrase()
+  (phrase, noun) = @noun_phrase()
 
   // "Draw 2 card" has a slip in the number or in the noun, and there's no telling which.
   needs_plural = if quantity is :each { is_all } else { quantity.is_plural() }
@@ -95,13 +94,15 @@ fn Parser.selection(edit self) -> record.Selection {
 
   @noun_uses.push(NounUse { noun: phrase.noun, called: @nouns_since(start), is_other })
   @selection_count += 1
-  record.Selection {
+  selection = record.Selection {
     id: @selection_count,
     quantity,
     is_other,
     adjectives: phrase.adjectives,
     noun: phrase.noun,
   }
+
+  (selection, noun)
 }
 
 fn Parser.quantity(edit self) -> record.Quantity {
@@ -117,7 +118,7 @@ fn Parser.quantity(edit self) -> record.Quantity {
   if is_limit { :up_to(amount) } else { :exactly(amount) }
 }
 
-fn Parser.noun_phrase(edit self) -> NounPhrase {
+fn Parser.noun_phrase(edit self) -> (NounPhrase, read Noun) {
   var indexes = List<Size>()
   while @eat_term(:adjective, rival: :noun) is some(index) { indexes.push_unique(index) }
 
@@ -125,10 +126,12 @@ fn Parser.noun_phrase(edit self) -> NounPhrase {
   noun_index = @eat_term(:noun) else fail @input.expected("a noun")
   noun = @vocabulary.terms.nouns[noun_index]
   written = @input.keys_from(start)
-  NounPhrase {
+  phrase = NounPhrase {
     adjectives: indexes.sorted().map(index => @vocabulary.terms.adjectives[index].name),
     noun: noun.name,
     can_be_singular: noun.forms().any(form => tokens.keys(form.name) == written),
     can_be_plural: noun.forms().any(form => tokens.keys(form.plural else form.name) == written),
   }
+
+  (phrase, noun)
 }
