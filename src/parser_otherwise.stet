@@ -42,7 +42,7 @@ fn Parser.otherwise(edit self, answered: Clause) -> Outcome {
   @input.refuse_any(lead_in_words, lead_in_of_otherwise)
   body = @input.position
   var clauses = List<Clause>()
-  @sentence(edit clauses)
+  _ = @sentence(edit clauses)
   if clauses.any(clause => clause.has_lead_in()) { fail @input.reject(body, lead_in_of_otherwise) }
   @input.refuse_any(trigger_words, lead_in_of_otherwise)
 

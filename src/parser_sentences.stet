@@ -37,8 +37,8 @@ fn Parser.ability(edit self) -> Ability {
   trigger = @leading_trigger()
   if trigger is none and @find_trailing_event() is some(at) { return @inverted_ability(at) }
 
-  var clauses = List<Clause>(), start = @input.position
-  @sentence(edit clauses)
+  var clauses = List<Clause>()
+  first_cost_end = @sentence(edit clauses)
   if trigger is none and @input.sees("at") {
     (phase, span) = @trailing_trigger()
     @end_ability()
@@ -48,30 +48,22 @@ fn Parser.ability(edit self) -> Ability {
 
   while @next_sentence() {
     @context.end_sentence()
-    is_after_colon = @has_cost_colon(start)
     is_otherwise = @sees_otherwise()
     _ = @input.eat_any(["then ,", "then"])
     start = @input.position
+
+    // In many games, a cost before a colon begins an ability, and pays for the whole paragraph.
     if is_otherwise {
       edit answered = clauses[clauses.size - 1]
       answered.otherwise = @otherwise(answered)
-    } else {
-      @sentence(edit clauses)
+    } else if @sentence(edit clauses) == :colon {
+      fail @input.reject(start, unclear_ability)
     }
 
-    // In many games, a cost before a colon begins an ability, and pays for the whole paragraph.
-    if @has_cost_colon(start) { fail @input.reject(start, unclear_ability) }
-    if is_after_colon { fail @input.reject(start, unclear_cost) }
+    if first_cost_end == :colon { fail @input.reject(start, unclear_cost) }
   }
 
   Ability { trigger, clauses }
-}
-
-// Whether a cost has ended with a colon since the position `start`. No cost ends with "one", so
-// that colon is from "choose one:".
-fn Parser.has_cost_colon(self, start: Size) -> Bool {
-  keys = @input.keys_from(start)
-  any at in 1..keys.size { keys[at] == ":" and keys[at - 1] != "one" }
 }
 
 // Consumes the end of a sentence, and returns whether another follows.
@@ -100,7 +92,7 @@ fn Parser.inverted_ability(edit self, trigger_at: Size) -> Ability {
 
   @input.move_to(0)
   var clauses = List<Clause>()
-  @sentence(edit clauses)
+  _ = @sentence(edit clauses)
   if @input.position != trigger_at { fail @input.expected("the end of the sentence") }
 
   @input.move_to(trigger_end)
@@ -215,10 +207,11 @@ fn Parser.could_end_sooner(self, class: WordClass) -> Bool {
   }
 }
 
-// A sentence is one or more clauses with "then" between them.
-fn Parser.sentence(edit self, edit clauses: List<Clause>) {
+// A sentence is one or more clauses with "then" between them. Returns how the first one's costs
+// end, as only those may end with a colon.
+fn Parser.sentence(edit self, edit clauses: List<Clause>) -> CostEnd? {
   earlier_uses = @noun_uses.size
-  var clause = @clause()
+  var (clause, cost_end) = @clause()
   is_one_action =
     clause.conditions.is_empty() and clause.costs.is_empty() and clause.effects.size == 1
   if is_one_action and @input.sees_any(condition_words) {
@@ -230,14 +223,15 @@ fn Parser.sentence(edit self, edit clauses: List<Clause>) {
       @check_move(@input.span_from(ending), earlier_uses, effect_uses)
     }
 
-    return add_clause(edit clauses, clause)
+    add_clause(edit clauses, clause)
+    return cost_end
   }
 
   while @input.eat_any(then_phrases) {
     _ = @input.eat(",")
     start = @input.position
-    next = @clause()
-    if @has_cost_colon(start) {
+    (next, next_cost_end) = @clause()
+    if next_cost_end == :colon {
       fail @input.reject(
         start,
         "may or may not have more costs before it, so join costs with \"and\"",
@@ -267,6 +261,7 @@ fn Parser.sentence(edit self, edit clauses: List<Clause>) {
   }
 
   add_clause(edit clauses, clause)
+  cost_end
 }
 
 // Joins plain clauses, so that "Draw a card. Pass." has the record of "Draw a card, then pass."
@@ -278,25 +273,37 @@ fn add_clause(edit clauses: List<Clause>, take clause: Clause) {
   }
 }
 
-fn Parser.clause(edit self) -> Clause {
+// Also returns how its costs end, if it has any.
+fn Parser.clause(edit self) -> (Clause, CostEnd?) {
   conditions = @conditions()
   if not conditions.is_empty() { _ = @input.eat_any([", then", "then", ","]) }
 
   is_optional = @input.eat_any(["you may", "may"])
   start = @context.position()
   var costs = List<Action>(), outcome = @outcome()
-  if @input.eat_any(cost_ends) {
+  cost_end = eat_cost_end(edit @input)
+  if cost_end is not none {
     @context.end_lead_in(start)
     costs = replace(edit outcome, @outcome()).effects
   }
 
-  Clause {
+  clause = Clause {
     conditions,
     is_optional,
     costs,
     effects: take outcome.effects,
     choice: take outcome.choice,
   }
+
+  (clause, cost_end)
+}
+
+// A record doesn't say how a cost ended, but a colon may be meant to cover more than its sentence.
+type CostEnd = colon | words_or_arrow
+
+fn eat_cost_end(edit input: Cursor) -> CostEnd? {
+  if input.eat(":") { return :colon }
+  if input.eat_any(cost_ends) { :words_or_arrow } else { none }
 }
 
 fn Parser.sees_cost_end(self) -> Bool { @input.sees_any(cost_ends) }
