@@ -119,7 +119,7 @@ Only tested: which targets a phrase such as "that unit" fits, which counts a pro
 - An ability whose trigger was read from the end of its sentence has no cost, condition, choice or "otherwise", and no more than one effect.
 - "Unless" is never accepted before a condition on a group's state.
 
-Only tested: that a condition is recorded the right way round, with or without "not", that other triggers and conditions are accepted, that a cost with a colon is refused in a later sentence, and [the refusals that keep "other" from changing its meaning](src/others.tests).
+Only tested: that a condition is recorded the right way round, with or without "not", that other triggers and conditions are accepted, that a cost with a colon is refused in a later sentence, and [the refusals that keep "other" from changing its meaning](src/reordering.tests).
 
 **Branches, proved.**
 - A choice has two or more options.

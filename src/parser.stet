@@ -3,9 +3,9 @@
 part parser_choices
 part parser_conditions
 part parser_events
-part parser_others
 part parser_otherwise
 part parser_references
+part parser_reordering
 part parser_sentences
 part parser_targets
 

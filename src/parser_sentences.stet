@@ -87,7 +87,7 @@ fn Parser.inverted_ability(edit self, trigger_at: Size) -> Ability {
   @input.move_to(trigger_at)
   (trigger, span) = @trailing_trigger()
   trigger_end = @input.position
-  trigger_uses = @noun_uses.size
+  first_effect_use = @noun_uses.size
   @context.put_trigger_last()
 
   @input.move_to(0)
@@ -98,7 +98,11 @@ fn Parser.inverted_ability(edit self, trigger_at: Size) -> Ability {
   @input.move_to(trigger_end)
   @end_ability()
   @check_reach(span, clauses)
-  @check_move(span, 0, trigger_uses)
+  @check_move(
+    span,
+    in_effect: @noun_uses[first_effect_use..],
+    in_ending: @noun_uses[..first_effect_use],
+  )
   Ability { trigger, clauses }
 }
 
@@ -210,17 +214,21 @@ fn Parser.could_end_sooner(self, class: WordClass) -> Bool {
 // A sentence is one or more clauses with "then" between them. Returns how the first one's costs
 // end, as only those may end with a colon.
 fn Parser.sentence(edit self, edit clauses: List<Clause>) -> CostEnd? {
-  earlier_uses = @noun_uses.size
+  first_effect_use = @noun_uses.size
   var (clause, cost_end) = @clause()
   is_one_action =
     clause.conditions.is_empty() and clause.costs.is_empty() and clause.effects.size == 1
   if is_one_action and @input.sees_any(condition_words) {
-    (ending, effect_uses) = (@input.position, @noun_uses.size)
+    (ending, first_condition_use) = (@input.position, @noun_uses.size)
     clause.conditions = @conditions()
 
     // Conditions stay at the end of house wording if one asks about a target of this effect.
     if not clause.effects[0].chosen_ids().any(id => pronouns.asks_about(clause.conditions, id)) {
-      @check_move(@input.span_from(ending), earlier_uses, effect_uses)
+      @check_move(
+        @input.span_from(ending),
+        in_effect: @noun_uses[first_effect_use..first_condition_use],
+        in_ending: @noun_uses[first_condition_use..],
+      )
     }
 
     add_clause(edit clauses, clause)

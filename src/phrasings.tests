@@ -145,7 +145,7 @@ fn Designer.looks_ahead(self, clause: Clause) -> Bool {
 }
 
 // Whether "other" in one could set aside what the other has. An ally or an enemy may be written as
-// a unit, and others.tests tries it both ways.
+// a unit, and reordering.tests tries it both ways.
 fn order_matters(effect: Action, conditions: [Condition]) -> Bool {
   effect.targets().any(target => conditions.any(condition => {
     (:chosen(selection), :count(tally)) = (target, condition) else return false

@@ -15,11 +15,11 @@ fn NounUse.has_noun_of(self, other: NounUse) -> Bool {
   @noun == other.noun or @called.has(other.noun) or other.called.has(@noun)
 }
 
-// The words at `ending` are about to change places with their effect. What one of the two chooses
-// or counts was noted from `start` to `middle` in `noun_uses`, and the other's follows.
-fn Parser.check_move(self, ending: Span, start: Size, middle: Size) {
-  changes_meaning = @noun_uses[start..middle].any(one => {
-    @noun_uses[middle..].any(other => (one.is_other or other.is_other) and one.has_noun_of(other))
+// The words at `ending` are about to change places with their effect. The lists have what each of
+// the two chooses or counts.
+fn Parser.check_move(self, ending: Span, in_effect: [NounUse], in_ending: [NounUse]) {
+  changes_meaning = in_effect.any(one => {
+    in_ending.any(other => (one.is_other or other.is_other) and one.has_noun_of(other))
   })
 
   if changes_meaning {
