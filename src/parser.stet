@@ -118,7 +118,7 @@ data Argument { target: Target, pronoun: Span? }
 fn Parser.action(edit self, edit last: LastVerb) -> Action {
   _ = @input.eat("you")
   if @sees_choice(after: 0) { @input.refuse_any([choose_one, "either"], misplaced_choice) }
-  index = @eat_term(:verb) else fail @missing("a verb")
+  index = @eat_term(:verb) else fail @expected_term("a verb")
   verb = @vocabulary.terms.verbs[index]
   var action = Action { verb: verb.name }
   last = LastVerb { verb }
@@ -193,4 +193,20 @@ fn Parser.eat_term(edit self, class: WordClass, rival: WordClass? = none) -> Siz
   if found.class != class { return none }
   @input.skip(found.size)
   found.index
+}
+
+// Says what's wrong where a term was expected. It may be an "otherwise" or an "if you do" that's
+// out of place, or has no comma.
+fn Parser.expected_term(self, what: Str) -> cursor.Unreadable {
+  complaint: Text = if @input.sees_any(["otherwise", "don't", "do not"]) {
+    "can only answer the sentence before its own, so start a new sentence with just \"Otherwise,\" or "
+      + "\"If you don't,\". For a condition, write \"unless\""
+  } else if @input.sees("do") {
+    "can only follow a cost, so start the next sentence with just \"If you do,\" and its comma, and "
+      + "don't repeat the cost"
+  } else {
+    return @input.expected(what)
+  }
+
+  @input.reject_span(@input.upcoming()[0].span, complaint)
 }

@@ -238,10 +238,10 @@ fn renumber(edit target: Target, first_id: Int, shift: Int) {
 fn Parser.check_after_choice(edit self, start: Size) {
   claim if succeeds { not @sees_cost_end() }
 
-  @input.refuse_any(["if", "unless", ", if", ", unless"], unclear_reach)
+  @input.refuse_any(["if", "unless", ", if", ", unless"], unclear_scope)
   if @input.sees(",") and @input.sees_any(trigger_words, after: 1) { @input.skip(1) }
   trigger_start = @input.position
-  if @trigger() is not none { fail @input.reject(trigger_start, unclear_reach) }
+  if @trigger() is not none { fail @input.reject(trigger_start, unclear_scope) }
 
   @input.refuse_any(then_phrases, unclear_options)
   @input.refuse_any([", and", "and", ","], unclear_options)

@@ -70,7 +70,7 @@ fn Parser.state(edit self, is_negated: Bool) -> record.State {
 
 // Reads "control two or more allies".
 fn Parser.tally(edit self, is_negated: Bool) -> record.Tally {
-  index = @eat_term(:relation) else fail @missing("a relation")
+  index = @eat_term(:relation) else fail @expected_term("a relation")
   relation = @vocabulary.terms.relations[index]
 
   start = @input.position

@@ -67,19 +67,3 @@ fn why_unanswerable(answered: Clause, says_dont: Bool) -> Text? {
     "follows a sentence that always happens, so give that one a condition, \"you may\" or a cost"
   }
 }
-
-// Says what's wrong where a term was expected. It may be an "otherwise" or an "if you do" that's
-// out of place, or has no comma.
-fn Parser.missing(self, what: Str) -> cursor.Unreadable {
-  complaint: Text = if @input.sees_any(["otherwise", "don't", "do not"]) {
-    "can only answer the sentence before its own, so start a new sentence with just \"Otherwise,\" or "
-      + "\"If you don't,\". For a condition, write \"unless\""
-  } else if @input.sees("do") {
-    "can only follow a cost, so start the next sentence with just \"If you do,\" and its comma, and "
-      + "don't repeat the cost"
-  } else {
-    return @input.expected(what)
-  }
-
-  @input.reject_span(@input.upcoming()[0].span, complaint)
-}

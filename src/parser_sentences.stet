@@ -11,7 +11,7 @@ const cost_ends: [Str] = ["to", ":", tokens.arrow, ". if you do ,"]
 const condition_words: [Str] = ["if", "unless"]
 const trigger_words: [Str] = ["when", "whenever", "at"]
 
-const unclear_reach =
+const unclear_scope =
   "could cover all of this sentence or just its end, so put it before what it covers"
 
 const unclear_cost = "may or may not be paid for by the cost before the colon, so join it on with "
@@ -42,7 +42,7 @@ fn Parser.ability(edit self) -> Ability {
   if trigger is none and @input.sees("at") {
     (phase, span) = @trailing_trigger()
     @end_ability()
-    @check_reach(span, clauses)
+    @check_trigger_scope(span, clauses)
     return Ability { trigger: phase, clauses }
   }
 
@@ -97,7 +97,7 @@ fn Parser.inverted_ability(edit self, trigger_at: Size) -> Ability {
 
   @input.move_to(trigger_end)
   @end_ability()
-  @check_reach(span, clauses)
+  @check_trigger_scope(span, clauses)
   @check_move(
     span,
     in_effect: @noun_uses[first_effect_use..],
@@ -119,12 +119,12 @@ fn Parser.end_ability(edit self) {
 
 // A trigger that follows these clauses might only be meant to delay their last effect, and not a
 // cost, a condition, another effect or another option.
-fn Parser.check_reach(self, trigger: Span, clauses: [Clause]) {
+fn Parser.check_trigger_scope(self, trigger: Span, clauses: [Clause]) {
   has_lead_in =
     clauses.any(clause => not clause.costs.is_empty() or not clause.conditions.is_empty())
   has_branch = clauses.any(clause => clause.choice is not none or clause.otherwise is not none)
   if has_lead_in or has_branch or clauses.sum(clause => clause.effects.size) > 1 {
-    fail @input.reject_span(trigger, unclear_reach)
+    fail @input.reject_span(trigger, unclear_scope)
   }
 }
 
@@ -265,7 +265,7 @@ fn Parser.sentence(edit self, edit clauses: List<Clause>) -> CostEnd? {
   if @input.sees_any(condition_words) {
     start = @input.position
     @input.skip(1)
-    fail @input.reject(start, unclear_reach)
+    fail @input.reject(start, unclear_scope)
   }
 
   add_clause(edit clauses, clause)
