@@ -3,6 +3,7 @@
 part parser_choices
 part parser_conditions
 part parser_events
+part parser_explanations
 part parser_otherwise
 part parser_references
 part parser_reordering
