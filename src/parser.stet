@@ -11,8 +11,9 @@ part parser_sentences
 part parser_targets
 
 import ./cursor { Cursor }
+import ./mentions { Mention, NounPhrase, Number, Pronoun, Rank, Slot, this_mention }
 import ./numbers
-import ./pronouns { Context, Mention, NounCount, NounPhrase, Pronoun, Slot }
+import ./pronouns { Context, NounCount }
 import ./record {
   Ability, Action, Amount, Bound, Card, Choice, Clause, Condition, Count, Named, Option, Outcome,
   Target,

@@ -3,7 +3,7 @@
 part of parser
 
 // Words that refer back, such as "it", "that ally" or "the second ally".
-type BackReference = plain(Pronoun) | ranked(NounPhrase, pronouns.Rank)
+type BackReference = plain(Pronoun) | ranked(NounPhrase, Rank)
 
 // Returns none, and consumes nothing, if the next words don't refer back.
 fn Parser.back_reference(edit self) -> BackReference? {
@@ -19,16 +19,14 @@ fn Parser.back_reference(edit self) -> BackReference? {
   ordinal =
     @input.eat_number(numbers.read_ordinal) else return :plain(:description(@description(none)))
 
-  if @input.eat("group of") {
-    return :ranked(@description(:plural), pronouns.Rank { ordinal })
-  }
+  if @input.eat("group of") { return :ranked(@description(:plural), Rank { ordinal }) }
 
   is_single = @input.eat("single")
-  :ranked(@description(:singular), pronouns.Rank { ordinal, is_single })
+  :ranked(@description(:singular), Rank { ordinal, is_single })
 }
 
 // Reads the rest of a phrase whose first words gave it this number, if any.
-fn Parser.description(edit self, number: pronouns.Number?) -> NounPhrase {
+fn Parser.description(edit self, number: Number?) -> NounPhrase {
   var phrase = @noun_phrase().0
   if number == :singular { phrase.can_be_plural = false }
   if number == :plural { phrase.can_be_singular = false }
@@ -57,7 +55,7 @@ fn Parser.settle(self, reference: BackReference, span: Span, slot: Slot) -> Ment
       fails cursor.Unreadable(refusal) and refusal.span == span
     } else if fitting.size == 1 {
       succeeds and result == fitting[0]
-    } else if @context.is_triggered_by_this and pronouns.this_mention.fits(pronoun, slot) {
+    } else if @context.is_triggered_by_this and this_mention.fits(pronoun, slot) {
       succeeds and result.target is :this
     } else {
       fails cursor.Unreadable(refusal) and refusal.span == span

@@ -142,7 +142,7 @@ fn Parser.label(edit self) -> record.Trigger? {
   @input.skip(found.size)
   if found.class is :event_label {
     name = @vocabulary.terms.events[found.index].name
-    @context.add_trigger_subject(pronouns.this_mention)
+    @context.add_trigger_subject(this_mention)
     @add_event(name)
     :event(record.Occurrence { name, subject: :this })
   } else {

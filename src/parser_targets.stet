@@ -69,7 +69,7 @@ fn Parser.named_target(edit self) -> Mention? {
       @input.skip(noun.size)
     }
 
-    return pronouns.this_mention
+    return this_mention
   }
 
   index = try @eat_term(:place)

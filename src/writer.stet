@@ -6,9 +6,10 @@ part writer_targets
 
 import unicode
 import ./cursor
+import ./mentions { Mention, Pronoun, Slot, this_mention }
 import ./numbers
 import ./parser
-import ./pronouns { Context, Mention, NounCount, Slot }
+import ./pronouns { Context, NounCount }
 import ./record { Ability, Action, Card, Clause, Condition, Target }
 import ./terms { Noun }
 import ./tokens

@@ -21,7 +21,7 @@ fn Writer.nouns_in(self, text: Str) -> List<Text> { @vocabulary.nouns_in(tokens.
 // with, so that a player needn't work out which nouns the verb takes.
 fn Writer.clear_pronoun(self, mention: Mention, slot: Slot) -> Text? {
   is_them = mention.number is :plural or mention.is_person
-  pronoun: pronouns.Pronoun = if is_them { :them } else { :it }
+  pronoun: Pronoun = if is_them { :them } else { :it }
   if @context.resolve(pronoun, slot) != :one(mention) or @context.latest(pronoun) != mention {
     return none
   }
@@ -60,7 +60,7 @@ fn Writer.name(self, target: Target, style: Style) -> Text {
 
 fn Writer.mention(self, target: Target) -> Mention {
   match target {
-    :this => pronouns.this_mention
+    :this => this_mention
     :place(place) => Mention.of_place(place.name, @vocabulary)
     :chosen(selection) =>
       Mention.of_selection(selection, @noun(selection.noun), says_each: selection.quantity is :each)
