@@ -12,8 +12,9 @@ part parser_targets
 
 import ./cursor { Cursor }
 import ./mentions { Mention, NounPhrase, Number, Pronoun, Rank, Slot, this_mention }
+import ./noun_uses { Counted, NounUse }
 import ./numbers
-import ./pronouns { Context, NounCount }
+import ./pronouns { Context }
 import ./record {
   Ability, Action, Amount, Bound, Card, Choice, Clause, Condition, Count, Named, Option, Outcome,
   Target,
@@ -38,6 +39,7 @@ type Parser {
 
   // Those that are left out can't fail.
   claim every method except [
+    add_count,
     add_event,
     chosen_afresh,
     eat_list_separator,
@@ -52,6 +54,7 @@ type Parser {
 
   // No method hides or changes what `settle` finds wrong. Those that are left out never call it.
   claim every method except [
+    add_count,
     add_event,
     back_reference,
     check_after_choice,

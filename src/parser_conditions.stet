@@ -94,10 +94,13 @@ fn Parser.tally(edit self, is_negated: Bool) -> record.Tally {
     noun: phrase.noun,
   }
 
-  count = NounCount { noun, called: @nouns_since(start), bound, is_other }
-  @noun_uses.push(NounUse.of_count(count))
-  @context.add_count(count)
+  @add_count(Counted(noun, @nouns_since(start), is_other, bound))
   tally
+}
+
+fn Parser.add_count(edit self, take counted: Counted) {
+  @context.add_count(counted)
+  @noun_uses.push(take counted.things)
 }
 
 type Comparison = at_least | at_most | more_than | fewer_than

@@ -38,9 +38,9 @@ fn Parser.explain(self, doubt: pronouns.Doubt) -> Text {
   }
 }
 
-fn could_mean(counted: pronouns.Counted) -> Text {
+fn could_mean(counted: Counted) -> Text {
   what = if counted.is_in_event {
-    "the {counted.kind} that the event names"
+    "the {counted.things.kind} that the event names"
   } else {
     "what a condition counts"
   }

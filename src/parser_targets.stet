@@ -92,7 +92,7 @@ fn Parser.selection(edit self) -> (record.Selection, read Noun) {
     fail @input.reject(start, "mixes singular and plural")
   }
 
-  @noun_uses.push(NounUse { noun: phrase.noun, called: @nouns_since(start), is_other })
+  @noun_uses.push(NounUse(noun, @nouns_since(start), is_other))
   @selection_count += 1
   selection = record.Selection {
     id: @selection_count,

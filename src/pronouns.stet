@@ -1,33 +1,10 @@
 // Keeps track of what an ability has mentioned, and says what a pronoun can mean at that point.
 // The parser and the writer both ask here, which is why they agree.
 
-import ./mentions { Mention, NounPhrase, Number, Pronoun, Rank, Slot, agrees, this_mention }
+import ./mentions { Mention, NounPhrase, Pronoun, Rank, Slot, agrees, this_mention }
+import ./noun_uses { Counted }
 import ./numbers
 import ./record { Action, Target }
-import ./terms { Noun }
-
-// The "an ally" of "if you control an ally", or of "when this heals an ally". It isn't a target,
-// since there may be several, but a reader could still take a pronoun to mean it.
-pub data Counted {
-  kind: Text,
-  other_nouns: List<Text>,
-  number: Number,
-  is_person: Bool,
-  is_in_event: Bool,
-}
-
-// Words that say how many there are of a noun. `called` has each noun that they call those things.
-pub data NounCount { noun: Noun, called: List<Text>, bound: record.Bound, is_other: Bool }
-
-fn Counted.fits(self, pronoun: Pronoun, slot: Slot) -> Bool {
-  agrees(pronoun, @number, @is_person) and slot.accepts.has(@kind)
-}
-
-// A phrase finds it by its nouns as it would a target, whatever adjectives either of them has.
-fn Counted.is_described_by(self, phrase: NounPhrase, slot: Slot) -> Bool {
-  (phrase.noun == @kind or (@other_nouns.has(phrase.noun) and slot.accepts.has(@kind)))
-    and (@number is :either or phrase.can_be_plural)
-}
 
 // One time that a target was named. A *lead-in* is a trigger, a condition or a list of costs. If
 // the target was named in one that's over, `lead_in_end` is the position of the first naming after
@@ -39,7 +16,6 @@ pub type Context {
   pub readonly mentions: List<Mention> = [],
   trailing_count: Size = 0,  // This many at the end of `mentions` were read ahead of their place.
   counted: Map<Counted, List<Target>> = Map(),  // These targets stand before its latest count.
-  event_nouns: List<Text> = [],
   pub readonly is_triggered_by_this: Bool = false,
   namings: List<Naming> = [],
   supposed: Map<Target, Set<Text>> = Map(),  // Only a condition gave a target these adjectives.
@@ -182,28 +158,9 @@ pub fn Context.add_trigger_subject(edit self, take mention: Mention) {
 // does.
 pub fn Context.put_trigger_last(edit self) { @trailing_count = @mentions.size }
 
-// Notes what the trigger's event names. That comes after the trigger's subject, and before every
-// other target, even if the trigger is written last.
-pub fn Context.add_event(edit self, counts: [NounCount]) {
-  for count in counts {
-    @event_nouns.push(count.noun.name)
-    @add_count(count, is_in_event: true)
-  }
-}
-
-pub fn Context.add_count(edit self, count: NounCount, is_in_event: Bool = false) {
-  (:at_least(amount) | :at_most(amount)) = count.bound else return
-
-  // "An ally" and "one or more allies" have the same record, so either pronoun could mean that.
-  noun = count.noun
-  counted = Counted {
-    kind: noun.name,
-    other_nouns: count.called.filter(other => other != noun.name),
-    number: if amount.count == 1 or noun.plural is none { :either } else { :plural },
-    is_person: noun.is_person,
-    is_in_event,
-  }
-
+// What the trigger's event names is added after the trigger's subject, and before every other
+// target, even if the trigger is written last.
+pub fn Context.add_count(edit self, counted: Counted) {
   // The list already has the targets that stood before the last count like this one.
   edit before = @counted.get_or_insert(counted, [])
   for mention in @mentions[before.size..@mentions.size - @trailing_count] {
@@ -228,8 +185,10 @@ pub fn Context.doubt(self, pronoun: Pronoun, slot: Slot) -> Doubt? {
   // Each doubt only arises where the ability has something to cause it.
   claim if result is some(doubt) {
     match doubt {
-      :counted_thing(counted) =>
-        pronoun is not :description(_) and @counted.has(counted) and slot.accepts.has(counted.kind)
+      :counted_thing(counted) => pronoun is not :description(_)
+        and @counted.has(counted)
+        and counted.number is not none
+        and slot.accepts.has(counted.things.kind)
       :each_in_turn => @mentions.any(mention => {
         mention.says_each
           and mention.number is :plural
@@ -251,7 +210,7 @@ pub fn Context.doubt(self, pronoun: Pronoun, slot: Slot) -> Doubt? {
       :slip_for_event_noun(noun) => pronoun is :it
         and @is_triggered_by_this
         and this_mention.can_fill(slot)
-        and @event_nouns.has(noun)
+        and @counted.any((counted, _) => counted.is_in_event and counted.things.kind == noun)
         and slot.accepts.has(noun)
         and not @mentions.any(mention => mention.fits(pronoun, slot))
       :counted_since(meant, counted) => pronoun is :description(phrase)
@@ -259,8 +218,9 @@ pub fn Context.doubt(self, pronoun: Pronoun, slot: Slot) -> Doubt? {
         and meant.fits(pronoun, slot)
         and @counted.get(counted) is some(targets_before)
         and targets_before.has(meant.target)
-        and (counted.kind == phrase.noun or counted.other_nouns.has(phrase.noun))
-        and (counted.number is :either or phrase.can_be_plural)
+        and (counted.things.kind == phrase.noun or counted.things.other_nouns.has(phrase.noun))
+        and counted.number is some(number)
+        and (number is :either or phrase.can_be_plural)
       :next_in_place(noun) =>
         @mentions.any(mention => mention.counts_as == noun and mention.fits(pronoun, slot))
       :may_not_be(meant, _) => pronoun is :description(phrase)
@@ -309,7 +269,12 @@ fn Context.passed_over(self, slot: Slot) -> Doubt? {
     return :slip_for(passed)
   }
 
-  :slip_for_event_noun(try @event_nouns.first_where(noun => slot.accepts.has(noun)))
+  for counted, _ in @counted {
+    noun = counted.things.kind
+    if counted.is_in_event and slot.accepts.has(noun) { return :slip_for_event_noun(noun) }
+  }
+
+  none
 }
 
 spec fn Context.has_two_for(self, pronoun: Pronoun, slot: Slot) -> Bool {
@@ -374,7 +339,9 @@ pub fn Context.resolve(self, pronoun: Pronoun, slot: Slot) -> Meaning {
 
   // Nor does it while something that the event names could have.
   claim if result is :one(meant) and not @mentions.has(meant) and pronoun is :it {
-    every noun in @event_nouns { not slot.accepts.has(noun) }
+    every counted, _ in @counted {
+      not (counted.is_in_event and slot.accepts.has(counted.things.kind))
+    }
   }
 
   // "Them" never drops a target of an earlier effect that its verb could take as well.
@@ -409,7 +376,9 @@ pub fn Context.resolve(self, pronoun: Pronoun, slot: Slot) -> Meaning {
   // Nor does "that ally" reach back past a count of allies that agrees with it.
   claim if pronoun is :description(phrase) and result is :one(meant) {
     every counted, targets_before in @counted {
-      if counted.kind == phrase.noun and (counted.number is :either or phrase.can_be_plural) {
+      if counted.things.kind == phrase.noun
+          and counted.number is some(number)
+          and (number is :either or phrase.can_be_plural) {
         not @mentions.has(meant) or not targets_before.has(meant.target)
       }
     }
@@ -553,7 +522,7 @@ pub fn Context.phrase_for(self, mention: Mention, noun: Str, word: Str) -> Text 
   phrase = NounPhrase { noun, can_be_singular: not is_plural, can_be_plural: is_plural }
 
   // The phrase has to be clear whatever its verb takes. A reading may name a target out of reach.
-  kinds = @mentions.map(each => each.kind) + @counted.map((counted, _) => counted.kind)
+  kinds = @mentions.map(each => each.kind) + @counted.map((counted, _) => counted.things.kind)
   anywhere = Slot { word, accepts: kinds }
   pronoun: Pronoun = :description(phrase)
   if @candidates(pronoun, anywhere) == [mention] and @doubt(pronoun, anywhere) is none {

@@ -7,9 +7,10 @@ part writer_targets
 import unicode
 import ./cursor
 import ./mentions { Mention, Pronoun, Slot, this_mention }
+import ./noun_uses { Counted }
 import ./numbers
 import ./parser
-import ./pronouns { Context, NounCount }
+import ./pronouns { Context }
 import ./record { Ability, Action, Card, Clause, Condition, Target }
 import ./terms { Noun }
 import ./tokens
@@ -84,7 +85,7 @@ fn Writer.trigger(edit self, trigger: record.Trigger) -> (Text, Text?) {
       // "When 1 foe enters" could be taken to rule out two at once.
       subject = @name(occurrence.subject, :full)
       @context.add_trigger_subject(@mention(occurrence.subject).called(@nouns_in(subject)))
-      @context.add_event(parser.event_nouns(@vocabulary, event.name))
+      for counted in parser.event_nouns(@vocabulary, event.name) { @context.add_count(counted) }
       ("when {subject} {event.name}", if occurrence.subject is :this { event.label } else { none })
     }
   }
@@ -217,13 +218,7 @@ fn Writer.tally(edit self, tally: record.Tally) -> Text {
     @vocabulary.terms.relation(tally.relation) else fail unknown("relation", tally.relation)
   things = @things(tally.is_other, tally.adjectives, tally.noun)
   counted = things.bounded(tally.bound, @style)
-  @context.add_count(NounCount {
-    noun: things.noun,
-    called: @nouns_in(counted),
-    bound: tally.bound,
-    is_other: tally.is_other,
-  })
-
+  @context.add_count(Counted(things.noun, @nouns_in(counted), tally.is_other, tally.bound))
   "you {@style.choose(relation.name, relation.short)} {counted}"
 }
 
