@@ -50,6 +50,14 @@ pub fn Mention.called(self, nouns: [Text]) -> Mention {
 
 pub type Pronoun = it | them | description(NounPhrase)
 
+pub fn Pronoun.can_be_plural(self) -> Bool {
+  match self {
+    :it => false
+    :them => true
+    :description(phrase) => phrase.can_be_plural
+  }
+}
+
 // Adjectives and a noun. Some nouns, such as "sheep", can be both singular and plural.
 pub data NounPhrase {
   adjectives: List<Text> = [],

@@ -9,7 +9,14 @@ import ./record { Action, Target }
 // One time that a target was named. A *lead-in* is a trigger, a condition or a list of costs. If
 // the target was named in one that's over, `lead_in_end` is the position of the first naming after
 // it.
-data Naming { mention: Mention, lead_in_end: Size? = none }
+data Naming {
+  index: Size,  // This is the target's place in `mentions`.
+  lead_in_end: Size? = none,
+
+  // A place that's named again may be called less than before, as "the top" is after "the top
+  // card". Only then does a naming keep its own words, until the text says something new of it.
+  own_words: Mention? = none,
+}
 
 pub type Context {
   // These are in the order that they first appear.
@@ -27,6 +34,11 @@ pub type Context {
     every earlier in 0..at { @mentions[earlier].target != mention.target }
   }
 
+  claim every naming in @namings {
+    naming.index < @mentions.size
+      and if naming.own_words is some(words) { words.target == @mentions[naming.index].target }
+  }
+
   // A target never comes back into reach.
   claim every method {
     every id in old @out_of_reach { @out_of_reach.has(id) }
@@ -35,12 +47,36 @@ pub type Context {
 pub fn Context.new() -> Context { Context {} }
 
 pub fn Context.add(edit self, take mention: Mention) {
-  @namings.push(Naming { mention })
-  if @mentions.find_where(known => known.target == mention.target) is some(at) {
-    @revise(at, @mentions[at].called(mention.other_nouns))
-  } else {
-    @mentions.insert(@mentions.size - @trailing_count, mention)
+  index = @mentions.find_where(known => known.target == mention.target) else {
+    new = Naming { index: @insert(mention) }
+    @namings.push(new)
+    return
   }
+
+  var naming = Naming { index }
+  revised = @mentions[index].called(mention.other_nouns)
+  if revised != @mentions[index] {
+    @revise(index, revised)
+  } else if mention != revised {
+    naming.own_words = mention
+  }
+
+  @namings.push(naming)
+}
+
+// Adds a new target where the text has it, and returns its index.
+fn Context.insert(edit self, take mention: Mention) -> Size {
+  proved require not @mentions.any(known => known.target == mention.target)
+
+  index = @mentions.size - @trailing_count
+  @mentions.insert(index, mention)
+  if @trailing_count > 0 {
+    for edit naming in @namings {
+      if naming.index >= index { naming.index += 1 }
+    }
+  }
+
+  index
 }
 
 // Adds a target that is all that its trigger or condition names.
@@ -83,16 +119,18 @@ spec fn Context.is_sure_of(self, meant: Mention, phrase: NounPhrase) -> Bool {
   }
 }
 
-// What the text says of a target holds for each time that it was named.
-fn Context.revise(edit self, at: Size, take mention: Mention) {
-  require at < @mentions.size and mention.target == @mentions[at].target
+// Something new that the text says of a target holds for each time that it has been named.
+fn Context.revise(edit self, index: Size, take mention: Mention) {
+  require index < @mentions.size and mention.target == @mentions[index].target
 
-  if mention == @mentions[at] { return }
+  @mentions[index] = mention
   for edit naming in @namings {
-    if naming.mention.target == mention.target { naming.mention = copy mention }
+    if naming.index == index { naming.own_words = none }
   }
+}
 
-  @mentions[at] = mention
+fn Context.as_named(self, naming: Naming) -> read Mention {
+  naming.own_words else @mentions[naming.index]
 }
 
 pub fn Context.position(self) -> Size { @namings.size }
@@ -281,8 +319,8 @@ spec fn Context.has_two_for(self, pronoun: Pronoun, slot: Slot) -> Bool {
   @mentions.count(mention => mention.can_join(pronoun, slot)) >= 2 or any one in @mentions {
     any other in @namings {
       one.fits(pronoun, slot)
-        and other.mention.can_join(pronoun, slot)
-        and one.target != other.mention.target
+        and @as_named(other).can_join(pronoun, slot)
+        and one.target != @as_named(other).target
     }
   }
 }
@@ -290,14 +328,16 @@ spec fn Context.has_two_for(self, pronoun: Pronoun, slot: Slot) -> Bool {
 // Where a plural could cover several targets, it's only clear if one of them fits it, and the
 // others were only named in lead-ins that were over before that one appeared.
 fn Context.could_be_group(self, pronoun: Pronoun, slot: Slot) -> Bool {
-  meant = @mentions.first_where(mention => mention.fits(pronoun, slot))
+  if not pronoun.can_be_plural() { return false }
+
+  meant = @mentions.find_where(mention => mention.fits(pronoun, slot))
     else return @mentions.count(mention => mention.can_join(pronoun, slot)) > 1
-  first = @namings.find_where(naming => naming.mention.target == meant.target)
-    else panic("every mention has been named")
+  first =
+    @namings.find_where(naming => naming.index == meant) else panic("every mention has been named")
   @namings.any(naming => {
-    naming.mention.can_join(pronoun, slot)
-      and naming.mention.target != meant.target
+    naming.index != meant
       and not (naming.lead_in_end is some(end) and end <= first)
+      and @as_named(naming).can_join(pronoun, slot)
   })
 }
 
@@ -347,8 +387,8 @@ pub fn Context.resolve(self, pronoun: Pronoun, slot: Slot) -> Meaning {
   // "Them" never drops a target of an earlier effect that its verb could take as well.
   claim if pronoun is :them and result is :one(meant) {
     every naming in @namings {
-      if naming.lead_in_end is none and naming.mention.can_fill(slot) {
-        naming.mention.target == meant.target
+      if naming.lead_in_end is none and @as_named(naming).can_fill(slot) {
+        @as_named(naming).target == meant.target
       }
     }
   }
@@ -360,9 +400,9 @@ pub fn Context.resolve(self, pronoun: Pronoun, slot: Slot) -> Meaning {
       and meant != this_mention {
     every naming in @namings {
       if naming.lead_in_end is none
-          and naming.mention.kind == phrase.noun
+          and @as_named(naming).kind == phrase.noun
           and phrase.adjectives.is_empty() {
-        naming.mention.target == meant.target or slot.taken.has(naming.mention.target)
+        @as_named(naming).target == meant.target or slot.taken.has(@as_named(naming).target)
       }
     }
   }
