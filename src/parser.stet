@@ -10,11 +10,11 @@ part parser_reordering
 part parser_sentences
 part parser_targets
 
+import ./context { Context, Doubt, asks_about }
 import ./cursor { Cursor }
 import ./mentions { Mention, NounPhrase, Number, Pronoun, Rank, Slot, this_mention }
 import ./noun_uses { Counted, NounUse }
 import ./numbers
-import ./pronouns { Context }
 import ./record {
   Ability, Action, Amount, Bound, Card, Choice, Clause, Condition, Count, Named, Option, Outcome,
   Target,

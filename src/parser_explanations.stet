@@ -17,7 +17,7 @@ const only_out_of_reach =
     + "in an earlier sentence"
 
 // Ends a message that begins by quoting the pronoun.
-fn Parser.explain(self, doubt: pronouns.Doubt) -> Text {
+fn Parser.explain(self, doubt: Doubt) -> Text {
   match doubt {
     :targets_together => "could mean several targets together, so name each one that is meant, with \"the first group of\" "
       + "for a group"

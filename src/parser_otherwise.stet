@@ -26,7 +26,7 @@ fn Parser.otherwise(edit self, answered: Clause) -> Outcome {
   claim if succeeds {
     every action in answered.costs + answered.effects {
       every id in action.chosen_ids() {
-        @context.out_of_reach.has(id) or pronouns.asks_about(answered.conditions, id)
+        @context.out_of_reach.has(id) or asks_about(answered.conditions, id)
       }
     }
   }

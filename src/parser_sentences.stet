@@ -223,7 +223,7 @@ fn Parser.sentence(edit self, edit clauses: List<Clause>) -> CostEnd? {
     clause.conditions = @conditions()
 
     // Conditions stay at the end of house wording if one asks about a target of this effect.
-    if not clause.effects[0].chosen_ids().any(id => pronouns.asks_about(clause.conditions, id)) {
+    if not clause.effects[0].chosen_ids().any(id => asks_about(clause.conditions, id)) {
       @check_move(
         @input.span_from(ending),
         in_effect: @noun_uses[first_effect_use..first_condition_use],

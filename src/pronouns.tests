@@ -1,8 +1,10 @@
+// What "it", "them" and phrases such as "that ally" mean, by example.
+
 import random
 import ./parser { Ambiguous, Reading, parse }
 import ./pronoun_model { model_game, random_opening }
 import ./random_cards { pick }
-import ./record { Card }
+import ./record { Card, Target }
 import ./samples { earlier, last_target, phrases, readings, refusal, skirmish }
 import ./tokens { Span }
 

@@ -5,12 +5,12 @@ part writer_choices
 part writer_targets
 
 import unicode
+import ./context { Context }
 import ./cursor
 import ./mentions { Mention, Pronoun, Slot, this_mention }
 import ./noun_uses { Counted }
 import ./numbers
 import ./parser
-import ./pronouns { Context }
 import ./record { Ability, Action, Card, Clause, Condition, Target }
 import ./terms { Noun }
 import ./tokens
