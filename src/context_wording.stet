@@ -17,13 +17,13 @@ pub fn Context.phrase_for(self, mention: Mention, noun: Str, word: Str) -> Text 
   kinds = @mentions.map(each => each.kind) + @counted.map((counted, _) => counted.things.kind)
   anywhere = Slot { word, accepts: kinds }
   pronoun: Pronoun = :description(phrase)
-  if @candidates(pronoun, anywhere) == [mention] and @doubt(pronoun, anywhere) is none {
+  is_only_fit = @mentions.all(each => each.fits(pronoun, anywhere) == (each == mention))
+  if is_only_fit and @doubt(pronoun, anywhere) is none {
     return if is_plural { "those {word}" } else { "that {word}" }
   }
 
-  index =
-    @described_by(phrase).find(mention) else panic("only what has been mentioned is referred to")
-  ordinal = numbers.ordinal(index + 1)
+  index = @mentions.find(mention) else panic("only what has been mentioned is referred to")
+  ordinal = numbers.ordinal(@mentions[..=index].count(each => each.is_described_by(phrase)))
   if is_plural { return "the {ordinal} group of {word}" }
   if @follows_group(mention, phrase) {
     "the {ordinal} single {word}"
