@@ -56,7 +56,7 @@ These add to what SPEC.md and README.md say.
 - "It" or "them" is refused if it would mean a later target of the same verb, as in "swap it with that enemy".
 - "It" or "that enemy" is refused if it could mean each one of an earlier "each enemy" or "every enemy", even across sentences. After "all enemies" it can't mean that.
 - "Them" or "those allies" is refused if it could mean several targets together, as after "heal an ally and ready two other allies", even across sentences. "The first group of allies" means just the two. A plural only leaves out a target that it could cover if no effect named that one, and the trigger, condition or cost that did came before the group. So in "exhaust this to move two allies, then heal them" it means the two allies.
-- "That unit" only finds something that was called a unit, such as "an enemy unit" or "a unit in reserve", if its verb can take that. It never means "this unit".
+- "That unit" finds each unit. It finds anything else that was called one, such as "an enemy unit" or "a unit in reserve", only if its verb can take that. It never means "this unit".
 - Positions are counted as the text is written, so a trigger at the end of its sentence is counted last. "The first ally" is refused if a group of allies comes before the one that it would mean. "The first single ally" leaves groups out, so no noun or adjective may begin with "single".
 - "The wounded ally" finds a target that was chosen as a wounded one, or that a condition has needed to be wounded, as the "otherwise" after "unless it is wounded" does. A sentence needs an adjective from its condition on, and "If you do," goes on with that sentence. Verbs don't give adjectives, so "exhaust an ally" doesn't make it "the exhausted ally".
 - A place counts as a noun if its name, its short form or any synonym calls it one, whichever of them was written. It still fits pronouns and phrases, and keeps its position. Its reading says "the first card" or the like, or keeps "it" if the text hasn't called it by a noun.

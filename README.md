@@ -1,5 +1,7 @@
 # Card Rules Wording
-A library for Go that reads the restricted English on game cards into triggers, conditions, costs, effects and choices, settles what each pronoun means, and writes the card back in house wording that fits its text box.
+Card designers phrase the same ability in many ways. This library gives every card of a game one house wording. It reads the restricted English on a card into a record of triggers, conditions, costs, effects and choices, and settles what each pronoun means. It then writes the card back in full or compact wording, whichever fits the card's text box. If the text is unclear or won't fit, the library refuses it and says why.
+
+It's written in Stet, and is meant to be called from a Go program that keeps the card database.
 
 | | |
 |-|-|
@@ -8,14 +10,20 @@ A library for Go that reads the restricted English on game cards into triggers, 
 | Compact wording | Enter: Discard 1 card → move 1 ally; heal it. |
 
 ## Building and running it
-You need Stet, Go 1.24 or later, and a C compiler for cgo.
+You need Stet, Go 1.24 or later, and a C compiler for cgo. From the top of this repository, these commands build the library and run `cardproof`, a small caller that lays out each card of a database:
 
     stet build cardrules.stet --lib c -o hosts/go/lib
     cd hosts/go
     go run ./cmd/cardproof ../../examples/skirmish.json ../../examples/cards.json
 
-`cardproof` is a small caller that lays out each card of a database. Two of the four example cards are meant to be refused, so it exits with 1:
+Two of the four example cards are meant to be refused, so it prints this and exits with 1:
 
+    Field Medic: full
+      | When this enters, discard a card to
+      | move an ally, then heal that ally.
+    Medic Token: compact
+      | Enter: Discard 1 card →
+      | move 1 ally; heal it.
     Turncoat: refused: "it" could mean "an ally" (write "that ally") or "an enemy" (write "that enemy")
       1. Swap an ally with an enemy, then heal that ally.
       2. Swap an ally with an enemy, then heal that enemy.
@@ -23,28 +31,49 @@ You need Stet, Go 1.24 or later, and a C compiler for cgo.
       Dawn: If you have 3+ gold, may pay 2 gold & exhaust this → gain 1 VP.
 
 ## Calling it from Go
-In your go.mod, add `require cardrules v0.0.0` and `replace cardrules => PATH/hosts/go`.
+This program loads a game, reads one card and fits it into two lines. Once the library is built, save it as hosts/go/try/main.go, and run `go run ./try` in hosts/go.
 
 ```go
-func printCard(vocabularyJSON []byte, text string) error {
-	game, err := cardrules.Load(vocabularyJSON) // Goroutines can share this.
+package main
+
+import (
+	"fmt"
+	"log"
+	"os"
+	"strings"
+
+	"cardrules"
+)
+
+func main() {
+	vocabulary, err := os.ReadFile("../../examples/skirmish.json")
 	if err != nil {
-		return err // *VocabularyError
+		log.Fatal(err)
 	}
-	card, err := game.Parse(text)
+	game, err := cardrules.Load(vocabulary) // Goroutines can share the game.
 	if err != nil {
-		return err // *UnreadableError has the place, and *AmbiguousError each reading too.
+		log.Fatal(err) // This is a *VocabularyError.
+	}
+	card, err := game.Parse("When this enters, discard a card to move an ally, then heal it")
+	if err != nil {
+		log.Fatal(err) // An *UnreadableError has the place, and an *AmbiguousError has each reading too.
 	}
 	layout, err := game.Fit(card, cardrules.TextBox{Columns: 24, Lines: 2})
 	if err != nil {
-		return err // *FitError has the whole compact wording, and the room that it needs.
+		log.Fatal(err) // A *FitError has the whole compact wording, and the room that it needs.
 	}
 	for _, lines := range layout.Paragraphs {
 		fmt.Println(strings.Join(lines, "\n"))
 	}
-	return nil
 }
 ```
+
+The full wording is too long for that box, so it prints the compact one:
+
+    Enter: Discard 1 card →
+    move 1 ally; heal it.
+
+To call the library from a module of your own, add `require cardrules v0.0.0` and `replace cardrules => PATH/hosts/go` to its go.mod, where PATH is this repository.
 
 `game.Write(card, cardrules.Full)` gives one wording without fitting it. A `Card` is [nested structs](hosts/go/record.go) that you can store as JSON. A `Clause` has either `Effects` or a `Choice`, and may have an `Otherwise`, so code that walks a card has to look at all three.
 
@@ -77,8 +106,9 @@ A *branch* is an option, an "otherwise" sentence, or the costs and effects of th
 
 A condition on a group's state asks about every one of them. "If they are wounded" needs all of them to be, and "if they are not wounded" needs none to be. "Unless they are wounded" could be taken either way, so it's refused.
 
-A pronoun *fits* an earlier target in the same ability if they agree in number and its verb can take that target. For "it" and "them", that rules out a target that the verb has already. "That unit" fits what the text has called a unit, as in "an enemy unit". Full wording never uses "it" or "them". Compact wording does where that's clear. Where a player could take "that ally" for what a condition counts, both give a position, as in "When an ally enters, if you control a wounded ally, heal the first ally."
+A pronoun *fits* an earlier target in the same ability if they agree in number and its verb can take that target. For "it" and "them", that rules out a target that the verb has already. "That unit" fits what the text has called a unit, as in "an enemy unit". Full wording never uses "it" or "them". Compact wording does where that's clear. Where a player could take "that ally" for what a condition counts, both give a position, as in "When an ally enters, if you control a wounded ally, heal the first ally." For a group, they say "the first group of allies".
 
+## Limits
 ### Text that would print a different card
 These are refused, with their place and how to reword them. The text can't always settle what was meant, so each rule is simple, and both refuses some clear cards and lets some unclear ones through.
 
@@ -91,12 +121,33 @@ These are refused, with their place and how to reword them. The text can't alway
 | A condition or a trigger at the end that would be moved to the front, if it and the effect both choose or count a noun, and either says "other" or "another" of that. *Destroy an ally unless you control another ally.* | Nouns aren't kinds of each other, so "Destroy an ally unless you control another unit" is accepted, though not with "a friendly unit". So is "Choose an ally. Destroy it unless you control another ally", whose effect chooses nothing. A record doesn't say what "other" sets aside. |
 | A phrase that would pick a target by an adjective that only a condition gave it, outside the sentence that needed that to hold. *If it is wounded, heal it. Otherwise, move the wounded ally.* | Verbs don't remove adjectives, so an ally that was chosen as wounded is still "the wounded ally" once it's healed. A condition's adjective still makes a phrase ambiguous in later sentences, and still counts toward "the second wounded ally". |
 
-## What's proved, and what isn't
+### Other known limits
+- A label on an event that can't happen to this card parses, but then full wording and `Fit` fail.
+- In a game with the label "Choose one", some choices parse and can't be written, such as "You choose one: draw a card and pass; or pass."
+- A place written "the deck" takes over the phrase that points back at "a deck". So "Search a deck, then shuffle the deck" shuffles the place.
+- "It" can fall to a trigger's or a cost's "this" past a target that it doesn't fit, as in "Exhaust this: Choose an opponent, then deal 1 damage to it". It can also do so in the "otherwise" of "unless you control a wounded ally".
+- "To" before a verb always ends a cost, even in "Choose an opponent to discard a card".
+- A comma can make an intended cost an option, so "Pay 1 gold, draw a card or gain 1 VP" is a choice of three.
+- "That coin" means the whole amount, even after "gain 3 coins".
+- An ambiguity may advise words that are then refused, such as those for a target out of reach.
+- `cardproof` doesn't show where an ability ends.
+
+## What's proved, and what is only tested
+[SPEC.md](SPEC.md) makes three promises.
+
+1. **A pronoun that could mean two earlier targets is reported with both readings.** That is proved for the targets that the parser has noted, as long as one of them is in reach. That it notes the right targets, and words each reading correctly, is only tested.
+2. **Full and compact wording both read back as the same record.** That is checked on every call, and it's proved that no wording is returned without passing the check. That valid records pass it is only tested, and two of the limits above are cases where they don't.
+3. **Text that won't fit is refused, without dropping a cost or a condition.** It's proved that a fitted card stays inside its box and has the whole wording of its record, and that a refusal for size has the whole compact wording. That each cost and condition in a designer's text reaches the record is only tested.
+
+The Go code is only tested. The rest of this section gives the details.
+
+### What the proofs leave out
 The proofs are about calls that return, so they don't rule out a panic, which Go gets as an error.
 
 The rules for pronouns, triggers, conditions and branches share one gap. They're proved of what the parser has noted about the text, and the noting is only tested: which words are a target, a group, a pronoun, a cost, a condition, a trigger or an option, what each verb can take, which nouns an event names, which places count as a noun, and which adjectives a sentence needs or only a condition gave.
 
-**Pronouns, proved.**
+### Pronouns
+These rules are proved:
 - "It" fits a single thing that isn't a person, and "them" fits a group or a person. Both fit a mass noun, such as "gold". Neither fits what its verb can't take.
 - A pronoun or a phrase such as "that ally" or "the second ally" never means a target out of reach. If all that it fits is out of reach, it's refused as unreadable, and doesn't fall back to a trigger's "this".
 - If two or more targets fit a pronoun or a phrase such as "that ally", and any is in reach, the text is refused as ambiguous, with one reading for each target.
@@ -113,40 +164,60 @@ The rules for pronouns, triggers, conditions and branches share one gap. They're
 - "The second ally" can only mean the second target that fits its words, and "the first ally" never skips a group of allies.
 - The exported `parse` returns each of these refusals unchanged.
 
-Only tested: which targets a phrase such as "that unit" fits, which counts a pronoun or a phrase fits, the rest of the rules for plurals and for "each", each reading's words, and putting the picked target in the record. A picked target is still refused if its verb can't take it, or if "it" or "them" turns out to be a later target of the same verb. The test compares the parser with [a separate model](src/pronoun_model.tests) on generated abilities in the sample game, with nouns added to its events and places.
+Only tests cover which targets a phrase such as "that unit" fits, which counts a pronoun or a phrase fits, the rest of the rules for plurals and for "each", each reading's words, and putting the picked target in the record. A picked target is still refused if its verb can't take it, or if "it" or "them" turns out to be a later target of the same verb. The test compares the parser with [a separate model](src/pronoun_model.tests) on generated abilities in the sample game, with nouns added to its events and places.
 
-**Triggers and conditions, proved.**
+### Triggers and conditions
+These rules are proved:
 - An ability whose trigger was read from the end of its sentence has no cost, condition, choice or "otherwise", and no more than one effect.
 - "Unless" is never accepted before a condition on a group's state.
 
-Only tested: that a condition is recorded the right way round, with or without "not", that other triggers and conditions are accepted, that a cost with a colon is refused in a later sentence, and [the refusals that keep "other" from changing its meaning](src/reordering.tests).
+Only tests check that a condition is recorded the right way round, with or without "not", that other triggers and conditions are accepted, that a cost with a colon is refused in a later sentence, and [the refusals that keep "other" from changing its meaning](src/reordering.tests).
 
-**Branches, proved.**
+### Branches
+These rules are proved:
 - A choice has two or more options.
 - An "otherwise" is only accepted after a sentence that has conditions, or else "you may" or a cost, but not both, and that has no "otherwise" yet.
 - After a choice, every target that its options chose is marked as out of reach.
 - After an "otherwise", so is every target that it chose. So are those of the sentence that it answers, unless that sentence's condition asks about them.
 - That mark is never removed.
 
-Only tested: that a choice is all the effects of its sentence, what an option that is only a target repeats, which sentence an "otherwise" answers, and the other refusals around "or" and "otherwise". So is the rest of reach: that each branch is marked before the next is read, which targets a condition asks about, and that pronouns are kept from just the marked targets. [A separate check](src/reach.tests) follows each branch of finished records, to test that none points at a target from outside the branch that chose it.
+Only tests check that a choice is all the effects of its sentence, what an option that is only a target repeats, which sentence an "otherwise" answers, and the other refusals around "or" and "otherwise". The same goes for the rest of reach: that each branch is marked before the next is read, which targets a condition asks about, and that pronouns are kept from just the marked targets. [A separate check](src/reach.tests) follows each branch of finished records, to test that none points at a target from outside the branch that chose it.
 
-**Shortened choices, proved.** A choice is only picked for shortening if the wording is compact, each option is one effect, and all have the same verb. That the short form still shows every option, in its order, is checked on every call, as described below.
+### Shortened choices
+It's proved that a choice is only picked for shortening if the wording is compact, each option is one effect, and all have the same verb. That the short form still shows every option, in its order, is checked on every call, as described below.
 
-Only tested: that the options also share their prepositions and their targets before the last, that alike options do get shortened, and the words that are written. [The test](src/short_choices.tests) compares the verbs in each wording with a separate model, on generated records.
+Only tests check that the options also share their prepositions and their targets before the last, that alike options do get shortened, and which words are written. [The test](src/short_choices.tests) compares the verbs in each wording with a separate model, on generated records.
 
-**Fitting, proved.**
+### Fitting
+These rules are proved:
 - The lines of a fitted card are its whole wording, with nothing dropped or reordered, and they stay inside the box.
 - Compact wording is only used if the full wording won't fit, even with as many words as possible on each line. A card is only refused as too large if neither fits that way.
 - That refusal has the whole compact wording, and the number of lines that it needs.
 
-Only tested: that no other line breaks would have fitted, and how wide a character is.
+Only tests check that no other line breaks would have fitted, and how wide a character is.
 
-**Skipping nothing.** It's proved that an ability is only accepted once the parser has come to the end of its line. That the words on the way reach the record is only tested. [Generated records](src/phrasings.tests) are put in designers' phrasings and have to come back exactly, and [damaged text](src/nothing_skipped.tests) has to be refused or keep each of its verbs, costs, conditions, triggers, options and "otherwise" sentences.
+### Skipping nothing
+It's proved that an ability is only accepted once the parser has come to the end of its line. That the words on the way reach the record is only tested. [Generated records](src/phrasings.tests) are put in designers' phrasings and have to come back exactly, and [damaged text](src/nothing_skipped.tests) has to be refused or keep each of its verbs, costs, conditions, triggers, options and "otherwise" sentences.
 
-**Checked on every call,** with a proof that no answer gets around the check:
+### Checks on every call
+Two things are checked on every call, and it's proved that no answer gets around either check:
 - Wording is parsed again before it's returned, and is refused unless it gives the same record, with every cost, condition, option and "otherwise". So house wording is never text that the parser refuses. That valid records always pass is only tested, on generated records and vocabularies.
 - The place that the parser gives for a refusal lies within the text. That it's the right place is only tested.
 
 The round trip can't show that a designer's text was understood, since it starts from the record.
 
-**Also only tested:** what a trigger, condition or cost covers, the refusal of "If you do" without its comma, of "each target enemy", of vocabularies and of invalid UTF-8, the JSON itself, how the exported `write` and `fit` pass on their answers, and all the Go code.
+### Everything else
+These are only tested too: what a trigger, condition or cost covers, the refusal of "If you do" without its comma, of "each target enemy", of vocabularies and of invalid UTF-8, the JSON itself, how the exported `write` and `fit` pass on their answers, and all the Go code.
+
+## Working on it
+[NOTES.md](NOTES.md) has the rules that must always hold, and the finer ones that this page leaves out. After a change, run `stet prove --thorough` and then `stet test --thorough --scripts`, which runs the Go tests too.
+
+| To change | Look in |
+|-|-|
+| The functions that Go calls | cardrules.stet and hosts/go |
+| A game's terms, or the record | src/terms.stet, src/vocabulary.stet and src/record.stet |
+| What text is read, and how it's refused | src/parser.stet and its parts |
+| What a pronoun can mean | src/mentions.stet, src/noun_uses.stet, and src/context.stet and its parts |
+| House wording, or how it's fitted | src/writer.stet and its parts, and src/layout.stet |
+
+Each file of tests in src is named for its module or its topic, such as costs.tests or reach.tests. The helpers and games that they share are in samples.tests. The generators and the model are in random_cards.tests, phrasings.tests and pronoun_model.tests.
